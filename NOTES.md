@@ -1,0 +1,29 @@
+# Notes
+
+## Open questions
+- **Should accepted talks be published?** The brief says that speakers read only their own proposals, so the public page has counts and no titles or names, even for accepted talks. Chairs can download the program and publish it elsewhere.
+- **Is "up to three proposals" at a time, or ever?** It's at a time here. Withdrawing one frees its place, and a declined one keeps its place until it's withdrawn.
+- **May a chair accept their own talk?** They may, since a small conference can have only one chair. They can't rate it.
+- **Is a speaker an account?** We assume so. Someone who joins with two email addresses is counted twice, and only a chair could notice.
+
+## Rules that must always hold
+### Who may see and do what
+- A **visitor** sees the conference's details, its topics, and how much each topic needs. They see no proposal and no name.
+- A **speaker** is anyone who has joined. They submit, read, edit and withdraw their own proposals, and nobody else's. They never see a rating.
+- A **chair** also sets the details and the topics, reads and rates every proposal, and accepts or declines them. A chair never changes a speaker's words.
+- An **admin** is a chair who can also appoint chairs.
+
+### Proposals and talks
+- Nobody has more than three proposals.
+- Each proposal is under exactly one topic, which exists.
+- Nobody has two accepted talks, even if two chairs act at once.
+- No topic has more accepted talks than it wants.
+- Only a chair decides on a proposal, and what they accept is what they read.
+- Nothing is submitted or reworded after the deadline, or reworded once it's decided.
+
+### What's advertised
+- The number of talks that "could be filled" is the most that any program could have, with each speaker giving one talk.
+- A topic is advertised as short exactly when one more speaker on that topic would fill another opening.
+
+## Other rules
+- An accepted talk is fixed. It takes its opening and its speaker, whose other proposals are set aside until the acceptance is undone. Declined proposals don't count.
