@@ -1,0 +1,33 @@
+// The dialogs in which a chair describes a topic.
+import editing { Draft }
+import widgets/dialog
+import ../../src/topics { TopicDetails }
+import ./layout { Field, LongField }
+
+pub view NewTopicDialog(on.close) {
+  var draft = Draft<TopicDetails>.blank()
+
+  <dialog.Dialog aria-label="New topic" on.close={on.close()}>
+    <form
+      edits={edit @draft}
+      key="new-topic"
+      on.submit={
+        _ = await Server.topics.add(form)
+        on.close()
+      }
+    >
+      <h2>"New topic"</h2>
+      <TopicFields topic={edit @draft}/>
+      <footer>
+        <button type="button" on.click={on.close()}>"Cancel"</button>
+        <button class="primary">"Add"</button>
+      </footer>
+    </form>
+  </dialog.Dialog>
+}
+
+view TopicFields(edit topic: Draft<TopicDetails>) {
+  <Field label="Topic" value={edit @topic.name} required autofocus/>
+  <Field label="Talks wanted" type="number" min="0" value={edit @topic.wanted} required/>
+  <LongField label="What you're hoping to hear" rows="3" value={edit @topic.brief}/>
+}

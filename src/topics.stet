@@ -1,0 +1,34 @@
+// The topics that the chairs want talks on.
+import calls
+import unicode
+import server/backend { Staff, Tx }
+import ./rows { Brief, Topic, TopicName, Wanted }
+import ./state { State }
+
+pub data TopicDetails { name: TopicName, brief: Brief, wanted: Wanted }
+pub data ListedTopic { key id: Text, topic: TopicDetails }
+
+fn TopicDetails.new(topic: Topic) -> TopicDetails {
+  TopicDetails { name: topic.name, brief: topic.brief, wanted: topic.wanted }
+}
+
+fn TopicDetails.to_row(self) -> Topic { Topic { name: @name, brief: @brief, wanted: @wanted } }
+
+export query list(_: Staff, db: State) -> List<ListedTopic> {
+  db.topics.all().map(row => ListedTopic { id: row.key(), topic: TopicDetails(row.value()) })
+}
+
+export mutation add(_: Staff, edit db: State, edit tx: Tx, topic: TopicDetails) -> Text {
+  id = tx.new_id()
+  check_name_is_free(db, id, topic.name)
+  db.topics.insert(id, topic.to_row())
+  id
+}
+
+fn check_name_is_free(db: State, id: Str, name: Str) {
+  for other in db.topics.all() {
+    if other.key() != id and unicode.name_key(other.value().name) == unicode.name_key(name) {
+      fail calls.invalid("There's already a topic with that name.", field: "name")
+    }
+  }
+}
