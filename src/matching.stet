@@ -4,6 +4,7 @@
 // A speaker can be placed if one of their topics has a vacancy, or can be given one by a chain of
 // moves, each of which takes a placed speaker to another of their own topics. When nobody else can
 // be placed that way, no lineup at all is fuller.
+part proofs/matching
 
 // For each speaker, the topic that they speak on, if any. So nobody can give two talks.
 pub type Lineup = List<Size?>
@@ -13,7 +14,35 @@ pub data Pool {
   offers: List<List<Size>>,  // for each speaker, the topics that they've proposed
 }
 
+// ## What the answers mean
+
+// Everyone who is placed has proposed their topic, and no topic has more talks than openings.
+spec fn is_possible(openings: [Size], offers: [List<Size>], lineup: [Size?]) -> Bool {
+  lineup.size == offers.size
+    and every speaker, place in lineup {
+      if place is some(topic) { topic < openings.size and offers[speaker].has(topic) }
+    }
+    and every topic in 0..openings.size { talks_on(lineup, topic) <= openings[topic] }
+}
+
+spec fn talks_on(lineup: [Size?], topic: Int) -> Int {
+  lineup.count(place => place is some(it) and it == topic)
+}
+
+spec fn talks(lineup: [Size?]) -> Int { lineup.count(place => place is not none) }
+
+spec fn can_fill_more(openings: [Size], offers: [List<Size>], than: Int) -> Bool {
+  any lineup: Lineup {
+    is_possible(openings, offers, lineup) and talks(lineup) > than
+  }
+}
+
+// ## The answers
+
 pub type Matching { pool: Pool, pub readonly lineup: Lineup }
+  // The lineup could really be used, and no other fills more openings.
+  claim is_possible(@pool.openings, @pool.offers, @lineup)
+  claim not can_fill_more(@pool.openings, @pool.offers, talks(@lineup))
 
 // Where there's a choice of whom to leave out, earlier speakers are kept.
 pub fn Matching.new(take pool: Pool) -> Matching {
@@ -22,23 +51,39 @@ pub fn Matching.new(take pool: Pool) -> Matching {
   Matching { pool, lineup }
 }
 
-pub fn Matching.filled(self) -> Int { placed(@lineup) }
+pub fn Matching.filled(self) -> Int {
+  claim result == talks(@lineup)
 
-pub fn Matching.is_short(self, topic: Size) -> Bool { @gain_from(1, topic) > 0 }
+  placed(@lineup)
+}
 
-// How many more openings would be filled if some new speakers each offered just this topic.
-pub fn Matching.gain_from(self, newcomers: Size, topic: Size) -> Int {
+pub fn Matching.is_short(self, topic: Size) -> Bool {
+  // A topic is short exactly when one more speaker on it would fill another opening.
+  claim result == can_fill_more(@pool.openings, @pool.offers + [[topic]], talks(@lineup))
+
+  @gain_from([[topic]]) > 0
+}
+
+// How many new speakers on this topic would each fill another opening.
+pub fn Matching.room_on(self, topic: Size) -> Int {
+  @gain_from(List.filled(@pool.openings[topic], [topic]))
+}
+
+// How many more openings would be filled if new speakers made these offers.
+fn Matching.gain_from(self, newcomers: [List<Size>]) -> Int {
+  spec offers = @pool.offers + newcomers
+  claim can_fill_more(@pool.openings, offers, talks(@lineup) + result - 1)
+  claim not can_fill_more(@pool.openings, offers, talks(@lineup) + result)
+
   var pool = copy @pool, lineup = copy @lineup
-  for _ in 0..newcomers {
-    pool.offers.push([topic])
-    lineup.push(none)
-  }
-
+  pool.offers.extend(newcomers)
+  lineup.grow_by(newcomers.size, none)
   pool.fill(edit lineup)
   placed(lineup) - @filled()
 }
 
-// Whether fewer openings could be filled if this speaker had to speak on this topic.
+// Whether fewer openings could be filled if this speaker had to speak on this topic, which has to
+// have an opening.
 pub fn Matching.is_wasteful(self, speaker: Size, topic: Size) -> Bool {
   if @lineup[speaker] is none or @lineup[speaker] == topic { return false }
 
@@ -64,24 +109,45 @@ fn Way.chain(self) -> Size {
 }
 
 fn Pool.fill(self, edit lineup: Lineup) {
+  proved require is_possible(@openings, @offers, lineup)
+  claim is_possible(@openings, @offers, lineup)
+  claim not can_fill_more(@openings, @offers, talks(lineup))
+
   loop {
+    invariant is_possible(@openings, @offers, lineup)
+
     ways = @find_ways(lineup)
-    (speaker, topic) = @next_to_place(lineup, ways) else return
+    (speaker, topic) = @next_to_place(lineup, ways) else {
+      proof none_is_fuller(self, lineup, ways)
+      return
+    }
+
     @make_room(edit lineup, ways, topic)
-    lineup[speaker] = topic
+    @place(edit lineup, speaker, topic)
   }
 }
 
 // Works back from the vacancies, until no more topics can be unblocked.
 fn Pool.find_ways(self, lineup: Lineup) -> List<Way> {
+  proved require is_possible(@openings, @offers, lineup)
+  claim are_real(self, lineup, result) and are_complete(self, lineup, result)
+
   var ways = @vacancies(lineup)
-  while @unblock(lineup, edit ways) {}
-  ways
+  loop {
+    invariant are_real(self, lineup, ways)
+
+    if not @unblock(lineup, edit ways) { return ways }
+  }
 }
 
 fn Pool.vacancies(self, lineup: Lineup) -> List<Way> {
+  claim are_real(self, lineup, result)
+
   var taken = List.filled(@openings.size, 0)
-  for place in lineup {
+  for done, place in lineup {
+    invariant taken.size == @openings.size
+    invariant every topic, count in taken { count == talks_on(lineup[..done], topic) }
+
     if place is some(topic) { taken[topic] += 1 }
   }
 
@@ -94,8 +160,17 @@ fn Pool.vacancies(self, lineup: Lineup) -> List<Way> {
 
 // Unblocks each topic that has a speaker with somewhere else to go. Returns whether there was one.
 fn Pool.unblock(self, lineup: Lineup, edit ways: List<Way>) -> Bool {
+  proved require is_possible(@openings, @offers, lineup) and are_real(self, lineup, ways)
+  claim are_real(self, lineup, ways)
+  claim result or are_complete(self, lineup, ways)
+
   var has_changed = false
   for speaker, place in lineup {
+    invariant are_real(self, lineup, ways)
+    invariant has_changed or every earlier in 0..speaker {
+      if is_on_blocked(lineup[earlier], ways) { is_stuck(@offers[earlier], ways) }
+    }
+
     if place is some(topic)
         and ways[topic] is :blocked
         and first_open(@offers[speaker], ways) is some(to) {
@@ -108,7 +183,22 @@ fn Pool.unblock(self, lineup: Lineup, edit ways: List<Way>) -> Bool {
 }
 
 fn Pool.next_to_place(self, lineup: Lineup, ways: [Way]) -> (Size, Size)? {
+  proved require lineup.size == @offers.size
+  claim match result {
+    some((speaker, topic)) => speaker < lineup.size
+      and lineup[speaker] is none
+      and @offers[speaker].has(topic)
+      and is_open(topic, ways)
+    none => every speaker, place in lineup {
+      if place is none { is_stuck(@offers[speaker], ways) }
+    }
+  }
+
   for speaker, place in lineup {
+    invariant every earlier in 0..speaker {
+      if lineup[earlier] is none { is_stuck(@offers[earlier], ways) }
+    }
+
     if place is none and first_open(@offers[speaker], ways) is some(topic) {
       return (speaker, topic)
     }
@@ -118,11 +208,40 @@ fn Pool.next_to_place(self, lineup: Lineup, ways: [Way]) -> (Size, Size)? {
 }
 
 fn first_open(topics: [Size], ways: [Way]) -> Size? {
+  claim if result is some(topic) {
+    topics.has(topic) and is_open(topic, ways)
+  } else {
+    is_stuck(topics, ways)
+  }
+
   topics.first_where(topic => ways[topic] is not :blocked)
 }
 
 fn Pool.make_room(self, edit lineup: Lineup, ways: [Way], topic: Size) {
+  proved require is_possible(@openings, @offers, lineup)
+  proved require are_real(self, lineup, ways) and is_open(topic, ways)
+  decreases ways[topic].chain()
+  claim terminates
+  claim is_possible(@openings, @offers, lineup) and talks_on(lineup, topic) < @openings[topic]
+
+  // Those who are further along the chain haven't moved yet.
+  claim every speaker, place in old lineup {
+    if place is some(at) and ways[at].chain() > ways[topic].chain() { lineup[speaker] == place }
+  }
+
   :by_moving(move) = ways[topic] else return
   @make_room(edit lineup, ways, move.to)
-  lineup[move.speaker] = move.to
+  @place(edit lineup, move.speaker, move.to)
+}
+
+fn Pool.place(self, edit lineup: Lineup, speaker: Size, topic: Size) {
+  proved require is_possible(@openings, @offers, lineup)
+  proved require speaker < lineup.size and @offers[speaker].has(topic)
+  proved require topic < @openings.size and talks_on(lineup, topic) < @openings[topic]
+  claim is_possible(@openings, @offers, lineup)
+  claim if (old lineup)[speaker] is some(left) and left != topic {
+    talks_on(lineup, left) < @openings[left]
+  }
+
+  lineup[speaker] = topic
 }

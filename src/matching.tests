@@ -63,7 +63,7 @@ test "what's filled, and what newcomers add" (
     larger.push([topic])
     expect matching.is_short(topic) == (most_by_trying(pool.openings, larger) > most)
     larger.push([topic])
-    expect matching.gain_from(2, topic) == most_by_trying(pool.openings, larger) - most
+    expect matching.room_on(topic) == most_by_trying(pool.openings, larger) - most
   }
 }
 
