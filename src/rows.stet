@@ -3,6 +3,28 @@
 pub type UserName = Text
   where not it.is_blank() and it.char_count() <= 100, "Enter a name of up to 100 characters."
 
+// ## The conference
+
+pub type ConferenceName = Text
+  where not it.is_blank() and it.char_count() <= 80, "Enter a name of up to 80 characters."
+
+pub type Venue = Text where it.char_count() <= 120, "Keep this to 120 characters."
+pub type Paragraph = Text where it.char_count() <= 1_000, "Keep this to 1,000 characters."
+
+pub data Conference {
+  name: ConferenceName = "Call for Missing Talks",
+  venue: Venue = "",
+  welcome: Paragraph = "",
+  deadline: Moment? = none,
+}
+
+pub fn Conference.is_open(self, now: Moment) -> Bool {
+  // The rules and the mutations both call this, so only this claim would notice a mistake in it.
+  claim result != (@deadline is some(closed_at) and closed_at <= now)
+
+  if @deadline is some(deadline) { now < deadline } else { true }
+}
+
 // ## Topics
 
 pub type TopicName = Text

@@ -3,11 +3,12 @@ import server/members
 import server/saved_state
 import server/store
 import ./roles { Role }
-import ./rows { Topic, UserName }
+import ./rows { Conference, Topic, UserName }
 
 pub type State {
   // By user id. Show these to others, and not email addresses.
   pub names: store.Table<Text, UserName> = store.Table(),
+  pub conference: Conference = Conference {},
   pub topics: store.Table<Text, Topic> = store.Table(),  // by id, oldest first
 }
 
@@ -32,11 +33,15 @@ pub State is saved_state.Stored {
   // How rows may change. This runs after every change, and nothing is saved if a rule is broken.
   // `stet prove` shows that no mutation breaks one that has a `proved require`.
   fn rules(before: State, after: State, edit tx: saved_state.Tx) {
-    State { names, topics } = after
+    State { names, conference, topics } = after
     is_chair = tx.role >= Role.chair.rank()
 
     only_own_name = names.all_changes(before.names, (user_id, _, _) => user_id == tx.user_id)
     tx.guard_rule("only a chair can set someone else's name", only_own_name or is_chair)
+
+    same_details = conference == before.conference
+    kept_details = tx.keeps_rule("only a chair can change the details", same_details or is_chair)
+    proved require kept_details
 
     same_topics = topics.all_changes(before.topics, (_, _, _) => false)
     kept_topics = tx.keeps_rule("only a chair can change the topics", same_topics or is_chair)

@@ -27,3 +27,8 @@ test "only a chair can change the topics" {
   expect broken_by("chair", db => db.topics.put("new", design)) == ""
   expect broken_by("ann", db => db.topics.put("new", design)).contains("change the topics")
 }
+
+test "only a chair can change the details" {
+  expect broken_by("chair", db => { db.conference.venue = "Oslo" }) == ""
+  expect broken_by("ann", db => { db.conference.venue = "Oslo" }).contains("change the details")
+}

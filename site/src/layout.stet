@@ -73,8 +73,14 @@ view Link(section: Str, children: view()) {
 
 // An input and its label. If what's typed is refused, Stet puts the reason after the label, inside
 // the div.
-pub view Field(label: Str, ...input) {<div><label>{label} <input .../></label></div>}
+pub view Field(label: Str, hint: Str = "", ...input) {
+  <div><label>{label} <input .../></label><Hint hint={hint}/></div>
+}
 
-pub view LongField(label: Str, ...textarea) {
-  <div><label>{label} <textarea ...></textarea></label></div>
+pub view LongField(label: Str, hint: Str = "", ...textarea) {
+  <div><label>{label} <textarea ...></textarea></label><Hint hint={hint}/></div>
+}
+
+view Hint(hint: Str) {
+  if not hint.is_empty() { <small class="muted hint">{hint}</small> }
 }

@@ -1,22 +1,56 @@
 // Where the chairs say what they're looking for.
+import editing { Draft }
 import icons { Icon }
+import widgets/toasts
+import ../../src/conference { ConferenceDetails }
 import ../../src/topics { ListedTopic }
-import ./layout { Shell }
+import ./layout { Field, LongField, Shell }
 import ./topic_forms { NewTopicDialog }
 
 view SetupScreen() at "/setup" in Shell {
+  live details = await Server.conference.details()
   live listed = await Server.topics.list()
 
   <title>"Setup"</title>
   <h1>"Set up the call"</h1>
-  <Topics listed={@listed}/>
+  <div class="columns">
+    <Topics listed={@listed}/>
+    <ConferenceForm details={@details}/>
+  </div>
+}
+
+view ConferenceForm(details: ConferenceDetails) {
+  var draft = Draft.of(details)
+
+  <section>
+    <hgroup><h2>"The conference"</h2><p>"This heads the public page."</p></hgroup>
+    <form
+      edits={edit @draft}
+      key="conference"
+      on.submit={
+        await Server.conference.update(form)
+        toasts.show("The details are saved.", kind: :success)
+      }
+    >
+      <Field label="Name" value={edit @draft.name} required/>
+      <Field label="Where and when" placeholder="Lisbon, 14–15 June" value={edit @draft.venue}/>
+      <LongField label="A word to speakers" rows="4" value={edit @draft.welcome}/>
+      <Field
+        label="Deadline"
+        hint="This is in your time zone. Leave it blank to keep the call open."
+        type="datetime-local"
+        value={edit @draft.deadline}
+      />
+      <footer><button>"Save details"</button></footer>
+    </form>
+  </section>
 }
 
 view Topics(listed: List<ListedTopic>) {
   live wanted = listed.sum(it => it.topic.wanted)
   var is_adding = false
 
-  <section>
+  <section class="wide">
     <header>
       <hgroup><h2>"Topics"</h2><p>"{@wanted.with_noun("talk", "talks")} wanted in all"</p></hgroup>
       <button class="primary" on.click={@is_adding = true}>
