@@ -1,6 +1,27 @@
 // Who may see and do what. Queries and mutations ask these functions, and don't test the user
 // themselves. An export that's only for chairs takes a `Staff`.
+import calls
 import server/backend { User }
+import server/private_rows { Private }
 import ./roles { Role }
+import ./rows { Proposal }
+import ./state { State }
 
 pub fn is_chair(user: User) -> Bool { user.role >= Role.chair.rank() }
+
+// Returns none if the row is someone else's.
+pub fn own<T>(user: User, stored: Private<T>) -> read T? {
+  from stored
+  claim (result is not none) == (stored.owner == user.id)
+
+  stored.read(private_rows.read_as(user.id))
+}
+
+// Someone else's proposal gets the same refusal as one that doesn't exist.
+pub fn own_proposal(db: State, user: User, id: Str) -> Proposal {
+  if db.proposals.get(id) is some(stored) and own(user, stored) is some(proposal) {
+    return proposal
+  }
+
+  fail calls.not_found("You have no such proposal. It may have been withdrawn.")
+}

@@ -4,6 +4,9 @@ import server/two_worlds
 import ./account { joined, signed_in }
 import ./main { play }
 import ./people { invited }
+import ./proposals { propose }
+import ./rows { TopicName }
+import ./topics { add_topic }
 
 // This fails if a user can see or change what's another's, or use what's only for chairs. It finds
 // each export by itself, so only what's meant for everyone is listed.
@@ -12,6 +15,7 @@ test "each route keeps users apart" with scenarios {
   access_test.run(play, set_up_users, [
     :shared("/_calls/account/join"),
     :shared("/_calls/reset/*"),
+    :shared_input("/_calls/proposals/*", "topic_id"),
   ])
 }
 
@@ -43,6 +47,12 @@ fn set_up_users(name: Str) -> Customer {
   expect signed_out.post("/_calls/sign_out", "").status() == 204
   ((clerk, _), (leaver, leaver_id)) =
     (invited("clerk-{name}", :chair), invited("left-{name}", :chair))
+
+  // Topics are public, so this one's name mustn't have the user's in it.
+  topic_name = TopicName.of("Topic {admin.send(Server.topics.list()).size}") else never
+  topic = add_topic(admin, topic_name, 2)
+  _ = propose(leaver, topic, "A talk by left-{name}")
+  _ = propose(user, topic, "A talk by {name}")
   Customer {
     people: [user],
     staff: [copy admin, copy clerk],  // They may see every user's data.

@@ -34,3 +34,23 @@ pub type Brief = Text where it.char_count() <= 300, "Keep this to 300 characters
 pub type Wanted = Int where 0 <= it <= 200, "Enter a number from 0 to 200."
 
 pub data Topic { name: TopicName, brief: Brief, wanted: Wanted }
+
+// ## Proposals
+
+pub type Title = Text
+  where not it.is_blank() and it.char_count() <= 120, "Enter a title of up to 120 characters."
+
+pub type Abstract = Text
+  where not it.is_blank() and it.char_count() <= 3_000,
+    "Enter an abstract of up to 3,000 characters."
+
+pub type Status = pending | accepted | declined
+
+// It's saved as a `Private`, whose owner is the speaker.
+pub data Proposal {
+  topic_id: Text,
+  title: Title,
+  abstract: Abstract,
+  submitted_at: Moment,
+  status: Status = :pending,
+}

@@ -1,18 +1,32 @@
 // What the server saves, and the rules that every change has to follow.
 import server/members
+import server/private_rows { Private }
 import server/saved_state
 import server/store
+import ../share/limits { max_proposals }
 import ./roles { Role }
-import ./rows { Conference, Topic, UserName }
+import ./rows { Conference, Proposal, Topic, UserName }
 
 pub type State {
   // By user id. Show these to others, and not email addresses.
   pub names: store.Table<Text, UserName> = store.Table(),
   pub conference: Conference = Conference {},
   pub topics: store.Table<Text, Topic> = store.Table(),  // by id, oldest first
+  pub proposals: store.Table<Text, Private<Proposal>, store.InMemory, ProposalIndexes> =
+    store.Table(),
 }
 
 pub State is store.Tables
+
+pub data ProposalIndexes { speaker: store.Index<Text>, topic: store.Index<Text> }
+
+pub ProposalIndexes is store.Indexes<Text, Private<Proposal>> {
+  fn add_keys(edit self, _id: Text, stored: Private<Proposal>) {
+    proposal = stored.read_for_index(@topic)
+    @speaker.add(stored.owner)
+    @topic.add(proposal.topic_id)
+  }
+}
 
 pub const database = saved_state.Database<State>.new()
 
@@ -33,7 +47,7 @@ pub State is saved_state.Stored {
   // How rows may change. This runs after every change, and nothing is saved if a rule is broken.
   // `stet prove` shows that no mutation breaks one that has a `proved require`.
   fn rules(before: State, after: State, edit tx: saved_state.Tx) {
-    State { names, conference, topics } = after
+    State { names, conference, topics, proposals } = after
     is_chair = tx.role >= Role.chair.rank()
 
     only_own_name = names.all_changes(before.names, (user_id, _, _) => user_id == tx.user_id)
@@ -46,5 +60,63 @@ pub State is saved_state.Stored {
     same_topics = topics.all_changes(before.topics, (_, _, _) => false)
     kept_topics = tx.keeps_rule("only a chair can change the topics", same_topics or is_chair)
     proved require kept_topics
+
+    kept_words = tx.keeps_rule(
+      "only its speaker can write or withdraw a proposal",
+      only_own_words(before, after, tx.user_id),
+    )
+    proved require kept_words
+
+    is_in_time = proposals.all_new_values(
+      before.proposals,
+      it => wording(it),
+      _ => before.conference.is_open(tx.now),
+    )
+    kept_deadline = tx.keeps_rule("nothing is submitted or reworded after the deadline", is_in_time)
+    proved require kept_deadline
   }
+
+  // How rows agree with each other. A new release also tests these on all the saved rows.
+  fn invariants(before: State, after: State, edit checks: saved_state.Checks) {
+    State { topics, proposals, .. } = after
+
+    is_within_limit = proposals.all_new_values(
+      before.proposals,
+      stored => stored.owner,
+      speaker => proposals.count_by(it => it.speaker, speaker) <= max_proposals,
+    )
+    kept_limit = checks.keeps_rule("nobody has more than three proposals", is_within_limit)
+    proved require kept_limit
+
+    topics_exist = proposals.all_new_values(
+      before.proposals,
+      stored => inside(stored).topic_id,
+      id => topics.has(id),
+    )
+      and topics.all_changes(
+        before.topics,
+        (id, _, _) => topics.has(id) or proposals.count_by(it => it.topic, id) == 0,
+      )
+    kept_topics = checks.keeps_rule("a proposal's topic exists", topics_exist)
+    proved require kept_topics
+  }
+}
+
+fn only_own_words(before: State, after: State, user_id: Str) -> Bool {
+  after.proposals.all_changes(before.proposals, (_, old_row, new_row) => match (old_row, new_row) {
+    (some(was), some(now)) =>
+      was.owner == now.owner and (now.owner == user_id or wording(was) == wording(now))
+    (some(withdrawn), none) => withdrawn.owner == user_id
+    (none, added) => added?.owner == user_id
+  })
+}
+
+fn wording(stored: Private<Proposal>) -> (Text, Text, Text) {
+  Proposal { topic_id, title, abstract, .. } = inside(stored)
+  (topic_id, title, abstract)
+}
+
+// The rules look inside everyone's rows. The claim in main.stet keeps other code from calling this.
+fn inside(stored: Private<Proposal>) -> Proposal {
+  stored.read(private_rows.read_as(stored.owner)) else never
 }

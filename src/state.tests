@@ -1,17 +1,29 @@
 // These tests break each of State's rules on purpose. The mutations never do, so nothing else would
 // notice if a rule were weakened or removed.
+import ./rows { Title }
 
 fn starting_state() -> State {
   var db = State {}
   db.topics.put("testing", Topic { name: "Testing", brief: "", wanted: 2 })
+  db.proposals.put("ann-1", proposal("ann"))
+  db.proposals.put("ann-2", proposal("ann"))
+  db.conference.deadline = Moment.epoch() + 1h
   db
 }
 
+fn proposal(
+  speaker: Str,
+  title: Title = "Fuzzing",
+  topic_id: Str = "testing",
+) -> Private<Proposal> {
+  Private(speaker, Proposal { topic_id, title, abstract: "…", submitted_at: Moment.epoch() })
+}
+
 // Returns the name of the rule that this edit breaks, or "". The user "chair" has that role.
-fn broken_by(user_id: Str, make_edit: fn(edit State)) -> Text {
+fn broken_by(user_id: Str, at: Duration = 0s, make_edit: fn(edit State)) -> Text {
   role = if user_id == "chair" { Role.chair } else { Role.speaker }
   before = starting_state()
-  var after = copy before, tx = saved_state.fake_tx(user_id, Moment.epoch(), role.rank())
+  var after = copy before, tx = saved_state.fake_tx(user_id, Moment.epoch() + at, role.rank())
   make_edit(edit after)
   saved_state.run_rules(before, after, edit tx)
   if tx.broken_rule is some(rule) { "{rule.text()}" } else { "" }
@@ -31,4 +43,37 @@ test "only a chair can change the topics" {
 test "only a chair can change the details" {
   expect broken_by("chair", db => { db.conference.venue = "Oslo" }) == ""
   expect broken_by("ann", db => { db.conference.venue = "Oslo" }).contains("change the details")
+}
+
+test "only its speaker can write or withdraw a proposal" {
+  expect broken_by("ann", db => db.proposals.put("ann-1", proposal("ann", title: "New"))) == ""
+  expect broken_by("ann", db => db.proposals.remove("ann-1")) == ""
+
+  (other, rule) = (each("bo", "chair"), "only its speaker")
+  expect broken_by(other, db => db.proposals.put("ann-1", proposal("ann", title: "New")))
+    .contains(rule)
+  expect broken_by(other, db => db.proposals.put("ann-1", proposal(other))).contains(rule)
+  expect broken_by(other, db => db.proposals.put("new", proposal("ann"))).contains(rule)
+  expect broken_by(other, db => db.proposals.remove("ann-1")).contains(rule)
+}
+
+test "nothing is submitted or reworded after the deadline" {
+  (id, row) = (each("ann-1", "new"), proposal("ann", title: "New"))
+  expect broken_by("ann", at: 1h - 1ms, db => db.proposals.put(id, row)) == ""
+  expect broken_by("ann", at: 1h, db => db.proposals.put(id, row)).contains("deadline")
+}
+
+test "nobody has more than three proposals" {
+  expect broken_by("ann", db => db.proposals.put("third", proposal("ann"))) == ""
+  broken = broken_by("ann", db => {
+    for id in ["third", "fourth"] { db.proposals.put(id, proposal("ann")) }
+  })
+
+  expect broken.contains("more than three")
+}
+
+test "a proposal's topic exists" {
+  stray = proposal("ann", topic_id: "gone")
+  expect broken_by("ann", db => db.proposals.put("new", stray)).contains("topic exists")
+  expect broken_by("chair", db => db.topics.remove("testing")).contains("topic exists")
 }
