@@ -1,0 +1,104 @@
+// How much of the program could really be filled. Accepted talks take their openings and their
+// speakers, and the speakers who are left are matched to the openings that are left.
+import ./matching { Matching, Pool }
+import ./rows { Status }
+
+// A proposal without its words.
+pub data Entry { speaker_id: Text, topic_id: Text, status: Status }
+
+pub data Need {
+  wanted: Int,
+  accepted: Int,
+  speakers: Int,  // those who have a proposal waiting here, and no talk yet
+  is_short: Bool,
+  room: Int,  // how many new speakers here would each fill another opening
+}
+
+// Where a proposal stands, and what accepting it would do.
+pub type Outlook =
+  | suggested  // The suggested ones together make a fullest program.
+  | fits       // It's in some other program that's just as full.
+  | wasteful   // Accepting it would leave one more opening empty.
+  | topic_full
+  | set_aside  // Its speaker already has a talk.
+  | accepted
+  | declined
+
+// The matching knows a topic or a speaker by its place in these maps.
+pub type Forecast {
+  topics: Map<Text, Size>,
+  speakers: Map<Text, Size>,
+  wanted: List<Size>,
+  pool: Pool,
+  matching: Matching,
+}
+
+// `wanted` has each topic's id and its number of talks. Earlier entries are suggested first.
+pub fn Forecast.new(wanted: [(Text, Size)], entries: [Entry]) -> Forecast {
+  var topics = Map<Text, Size>(), speakers = Map<Text, Size>(), booked = Set<Text>()
+  var pool = Pool { openings: wanted.map(it => it.1), offers: [] }
+  for number, topic in wanted { topics[topic.0] = number }
+
+  for entry in entries.filter(it => it.status is :accepted) {
+    pool.openings[number_of(topics, entry.topic_id)] -= 1
+    booked.add(entry.speaker_id)
+  }
+
+  for entry in entries.filter(it => it.status is :pending and not booked.has(it.speaker_id)) {
+    if not speakers.has(entry.speaker_id) {
+      speakers[entry.speaker_id] = pool.offers.size
+      pool.offers.push([])
+    }
+
+    pool.offers[number_of(speakers, entry.speaker_id)].push(number_of(topics, entry.topic_id))
+  }
+
+  Forecast { topics, speakers, wanted: wanted.map(it => it.1), matching: Matching(pool), pool }
+}
+
+fn number_of(numbers: Map<Text, Size>, id: Str) -> Size {
+  numbers.get(id) else panic("every topic and every waiting speaker has a number")
+}
+
+// The most talks that the program could have, including those that are accepted.
+pub fn Forecast.fillable(self) -> Int { @wanted.sum() - @pool.openings.sum() + @matching.filled() }
+
+pub fn Forecast.need(self, topic_id: Str) -> Need {
+  topic = number_of(@topics, topic_id)
+  Need {
+    wanted: @wanted[topic],
+    accepted: @wanted[topic] - @pool.openings[topic],
+    speakers: @pool.offers.count(offered => offered.has(topic)),
+    is_short: @matching.is_short(topic),
+    room: @matching.room_on(topic),
+  }
+}
+
+// Gives each entry's outlook, for the entries that the forecast was made from.
+pub fn Forecast.outlooks(self, entries: [Entry]) -> List<Outlook> {
+  var outlooks = List<Outlook>(), suggested = Set<Text>()
+  for entry in entries {
+    var outlook = @outlook(entry)
+
+    // A speaker may have several proposals on the topic that they're matched to.
+    if outlook is :suggested {
+      if suggested.has(entry.speaker_id) { outlook = :fits }
+      suggested.add(entry.speaker_id)
+    }
+
+    outlooks.push(outlook)
+  }
+
+  outlooks
+}
+
+fn Forecast.outlook(self, entry: Entry) -> Outlook {
+  if entry.status is :accepted { return :accepted }
+  if entry.status is :declined { return :declined }
+
+  speaker = @speakers.get(entry.speaker_id) else return :set_aside
+  topic = number_of(@topics, entry.topic_id)
+  if @pool.openings[topic] == 0 { return :topic_full }
+  if @matching.lineup[speaker] == topic { return :suggested }
+  if @matching.is_wasteful(speaker, topic) { :wasteful } else { :fits }
+}

@@ -1,0 +1,94 @@
+fn entry(speaker_id: Str, topic_id: Str, status: Status = :pending) -> Entry {
+  Entry { speaker_id, topic_id, status }
+}
+
+test "three ideas on one topic count as one speaker, and only one is suggested" {
+  entries = List.filled(3, entry("ann", "web"))
+  forecast = Forecast([("web", 3)], entries)
+  expect forecast.fillable() == 1
+  expect forecast.need("web")
+    == Need { wanted: 3, accepted: 0, speakers: 1, is_short: true, room: 2 }
+  expect forecast.outlooks(entries) == [:suggested, :fits, :fits]
+}
+
+test "an accepted talk takes its speaker from their other topics, and a declined one counts for nothing" {
+  entries = [
+    entry("ann", "data"), entry("ann", "web", :accepted), entry("bo", "web"),
+    entry("cy", "data", :declined),
+  ]
+  forecast = Forecast([("web", 1), ("data", 1)], entries)
+  expect forecast.fillable() == 1
+  expect forecast.need("web")
+    == Need { wanted: 1, accepted: 1, speakers: 1, is_short: false, room: 0 }
+  expect forecast.need("data")
+    == Need { wanted: 1, accepted: 0, speakers: 0, is_short: true, room: 1 }
+  expect forecast.outlooks(entries) == [:set_aside, :accepted, :topic_full, :declined]
+}
+
+// ## Against a chair who tries every set of acceptances
+
+fn can_accept(wanted: [(Text, Size)], entries: [Entry], candidate: Entry) -> Bool {
+  talks = entries.filter(it => it.status is :accepted)
+  on_topic = talks.count(it => it.topic_id == candidate.topic_id)
+  talks.all(it => it.speaker_id != candidate.speaker_id)
+    and wanted.any(topic => topic.0 == candidate.topic_id and on_topic < topic.1)
+}
+
+fn fullest(wanted: [(Text, Size)], entries: [Entry], from: Size = 0) -> Int {
+  next = entries.get(from) else return entries.count(it => it.status is :accepted)
+  without = fullest(wanted, entries, from + 1)
+  if next.status is not :pending or not can_accept(wanted, entries, next) { return without }
+  max(without, fullest(wanted, accepting(entries, from), from + 1))
+}
+
+fn accepting(entries: [Entry], at: Size) -> List<Entry> {
+  var changed: List<Entry> = entries
+  changed[at].status = :accepted
+  changed
+}
+
+type UpToTwo = Int where 0 <= it <= 2
+type OneOfFive = Int where 0 <= it < 5
+data Drawn { speaker: OneOfFive, topic: UpToTwo, decision: Status? }
+
+// An acceptance that the server would refuse is left pending.
+fn entries_from(wanted: [(Text, Size)], drawn: [Drawn]) -> List<Entry> {
+  var entries = List<Entry>()
+  for one in drawn[..min(drawn.size, 10)] {
+    var next = entry("speaker {one.speaker}", wanted[one.topic].0, one.decision else :pending)
+    if next.status is :accepted and not can_accept(wanted, entries, next) { next.status = :pending }
+    entries.push(next)
+  }
+
+  entries
+}
+
+test "every figure and outlook agrees" (talks: [UpToTwo; 3], drawn: List<Drawn>) {
+  wanted: List<(Text, Size)> = [("web", talks[0]), ("data", talks[1]), ("ops", talks[2])]
+  entries = entries_from(wanted, drawn)
+  (forecast, most) = (Forecast(wanted, entries), fullest(wanted, entries))
+  expect forecast.fillable() == most
+
+  for topic in ["web", "data", "ops"] {
+    (need, one_more) = (forecast.need(topic), entries + [entry("new", topic)])
+    expect need.is_short == (fullest(wanted, one_more) > most)
+    expect need.room == fullest(wanted, one_more + [entry("newer", topic)]) - most
+  }
+
+  outlooks = forecast.outlooks(entries)
+  var followed = copy entries
+  for at, outlook in outlooks {
+    is_acceptable = entries[at].status is :pending and can_accept(wanted, entries, entries[at])
+    expect is_acceptable == (outlook is :suggested | :fits | :wasteful)
+    if is_acceptable {
+      expect (outlook is :wasteful) == (fullest(wanted, accepting(entries, at)) < most)
+    }
+
+    if outlook is :suggested {
+      expect can_accept(wanted, followed, entries[at])
+      followed[at].status = :accepted
+    }
+  }
+
+  expect followed.count(it => it.status is :accepted) == most
+}
