@@ -3,6 +3,7 @@
 import calls
 import server/backend { User }
 import server/private_rows { Private }
+import ./forecast { Entry }
 import ./roles { Role }
 import ./rows { Proposal }
 import ./state { State }
@@ -24,4 +25,14 @@ pub fn own_proposal(db: State, user: User, id: Str) -> Proposal {
   }
 
   fail calls.not_found("You have no such proposal. It may have been withdrawn.")
+}
+
+// Every proposal, without its words. Anyone may be shown figures that are worked out from these,
+// but not the entries themselves.
+pub fn entries(db: State) -> List<Entry> {
+  db.proposals.all().map(row => {
+    stored = row.value()
+    proposal = stored.read(private_rows.read_as(stored.owner)) else never
+    Entry { speaker_id: stored.owner, topic_id: proposal.topic_id, status: proposal.status }
+  })
 }

@@ -4,7 +4,7 @@ import server/two_worlds
 import ./account { joined, signed_in }
 import ./main { play }
 import ./people { invited }
-import ./proposals { propose }
+import ./proposals { Pitch, pitch, propose }
 import ./rows { TopicName }
 import ./topics { add_topic }
 
@@ -15,6 +15,7 @@ test "each route keeps users apart" with scenarios {
   access_test.run(play, set_up_users, [
     :shared("/_calls/account/join"),
     :shared("/_calls/reset/*"),
+    :shared_reply("/_calls/board/show"),
     :shared_input("/_calls/proposals/*", "topic_id"),
   ])
 }
@@ -30,6 +31,24 @@ test "only chairs can tell what a speaker's email address is" with scenarios {
       outsiders: [bo, anonymous()],
       () => admin.post_call(Server.people.invite("Ann", "ann@example.com", :speaker)),
       () => admin.post_call(Server.people.invite("Ann", "amy@example.com", :speaker)),
+    )
+  })
+}
+
+test "other speakers and visitors can't tell what a proposal says" with scenarios {
+  set_time_limit(5m)
+  two_worlds.run(play, worlds => {
+    (ann, bo, topic) = (joined("ann"), joined("bo"), add_topic(signed_in("admin"), "Testing", 2))
+    _ = propose(bo, topic, "Mocks")
+    _ = worlds.secretly_either(
+      owner: ann,
+      outsiders: [bo, anonymous()],
+      () => ann.post_call(Server.proposals.submit(pitch(topic, "Fuzzing"))),
+      () => ann.post_call(Server.proposals.submit(Pitch {
+        topic_id: topic,
+        title: "Proofs",
+        abstract: "QED",
+      })),
     )
   })
 }

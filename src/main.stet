@@ -18,7 +18,12 @@ import ./routes
 import ./state { database }
 
 // Only these can look inside a private row, and each function in access.stet says whom it's for.
-claim never uses private_rows.read_as except [access.own, state.State.rules, state.State.invariants]
+claim never uses private_rows.read_as except [
+  access.entries,
+  access.own,
+  state.State.rules,
+  state.State.invariants,
+]
 
 fn main() {
   system.private_file_modes()  // so that this machine's other users can't read what it saves

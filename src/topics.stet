@@ -14,6 +14,11 @@ fn TopicDetails.new(topic: Topic) -> TopicDetails {
 
 fn TopicDetails.to_row(self) -> Topic { Topic { name: @name, brief: @brief, wanted: @wanted } }
 
+// Each topic's id, and how many talks it wants.
+pub fn wanted(db: State) -> List<(Text, Size)> {
+  db.topics.all().map(row => (row.key(), Size(row.value().wanted)))
+}
+
 export query list(_: Staff, db: State) -> List<ListedTopic> {
   db.topics.all().map(row => ListedTopic { id: row.key(), topic: TopicDetails(row.value()) })
 }
