@@ -20,6 +20,7 @@ main { overflow-wrap: anywhere }
 .cards > li { display: flex; flex-direction: column; gap: .6rem; margin: 0 }
 .cards :is(h2, h3) { font-size: 1.3rem; line-height: 1.25 }
 .cards footer { margin-top: auto; padding-top: .5rem }
+.cards > .free-place { min-height: 14rem; align-items: center; justify-content: center; border: 2px dashed var(--border); background: none; box-shadow: none; text-align: center }
 
 .doorway { max-width: 28rem; padding-top: 10vh }
 .doorway .brand { display: flex; justify-content: center; align-items: center; gap: .5rem; font: 600 1.4rem var(--font-heading); text-decoration: none }

@@ -1,16 +1,18 @@
 // A speaker's own proposals.
 import calls { Edit, Seen }
-import server/backend { Tx, User }
+import server/backend { Now, Tx, User }
 import server/private_rows { Private }
 import ../share/limits { max_proposals }
 import ./access
 import ./rows { Abstract, Proposal, Status, Title }
 import ./state { State }
+import ./topics
 
 // The part of a proposal that its speaker writes.
 pub data Pitch { topic_id: Text, title: Title, abstract: Abstract }
 
 pub data OwnProposal { key id: Text, pitch: Pitch, status: Status }
+pub data ListedProposal { proposal: OwnProposal, topic: Text, may_edit: Bool }
 
 pub fn Pitch.new(proposal: Proposal) -> Pitch {
   Pitch { topic_id: proposal.topic_id, title: proposal.title, abstract: proposal.abstract }
@@ -21,18 +23,27 @@ fn shown(db: State, user: User, id: Str) -> OwnProposal {
   OwnProposal { id, pitch: Pitch(proposal), status: proposal.status }
 }
 
-export query mine(user: User, db: State) -> List<OwnProposal> {
-  db.proposals.all_with_key(it => it.speaker, user.id).keys().map(id => shown(db, user, id))
+export query mine(user: User, db: State, now: Now) -> List<ListedProposal> {
+  db.proposals.all_with_key(it => it.speaker, user.id).keys().map(id => {
+    proposal = shown(db, user, id)
+    ListedProposal {
+      topic: topics.name_of(db, proposal.pitch.topic_id),
+      may_edit: db.conference.is_open(now),
+      proposal,
+    }
+  })
 }
 
 export query one(user: User, db: State, id: Text) -> OwnProposal { shown(db, user, id) }
 
-export mutation submit(user: User, edit db: State, edit tx: Tx, pitch: Pitch) -> Text {
-  check_is_open(db, tx.now)
-  if db.proposals.count_by(it => it.speaker, user.id) >= max_proposals {
-    fail calls.invalid("You already have three proposals. Withdraw one to make room for another.")
-  }
+// The form asks this, so that nobody writes an abstract only to have it refused.
+export query why_not_submit(user: User, db: State, now: Now) -> Text? {
+  check_may_submit(db, user.id, now) catch refusal { return refusal.message }
+  none
+}
 
+export mutation submit(user: User, edit db: State, edit tx: Tx, pitch: Pitch) -> Text {
+  check_may_submit(db, user.id, tx.now)
   check_is_wanted(db, pitch.topic_id)
   Pitch { topic_id, title, abstract } = pitch
   id = tx.new_id()
@@ -70,6 +81,13 @@ export mutation withdraw(user: User, edit db: State, seen: Seen<OwnProposal>) {
   db.proposals.remove(id)
 }
 
+fn check_may_submit(db: State, speaker_id: Str, now: Moment) {
+  check_is_open(db, now)
+  if db.proposals.count_by(it => it.speaker, speaker_id) >= max_proposals {
+    fail calls.invalid("You already have three proposals. Withdraw one to make room for another.")
+  }
+}
+
 fn check_is_open(db: State, now: Moment) {
   if not db.conference.is_open(now) {
     fail calls.invalid("The deadline has passed, so the call is closed.")
@@ -78,5 +96,5 @@ fn check_is_open(db: State, now: Moment) {
 
 fn check_is_wanted(db: State, topic_id: Str) {
   if db.topics.get(topic_id) is some(topic) and topic.wanted > 0 { return }
-  fail calls.invalid("That topic isn't in the call. Choose another.", field: "topic_id")
+  fail calls.invalid("Choose one of the call's topics.", field: "topic_id")
 }

@@ -1,6 +1,7 @@
 import tasks
+import test_tabs { css, open_tab }
 import server/scenarios { TestClient, anonymous, wait }
-import ./account { joined, signed_in }
+import ./account { join_by_form, joined, signed_in }
 import ./conference { set_deadline }
 import ./main { play }
 import ./topics { add_topic }
@@ -31,7 +32,7 @@ test "of five proposals sent at once three are kept, and withdrawing frees a pla
     kept = ann.send(Server.proposals.mine())
     expect kept.size == 3
 
-    take_back(ann, kept[0].id)
+    take_back(ann, kept[0].proposal.id)
     _ = propose(ann, topic, "A better idea")
   })
 }
@@ -57,9 +58,9 @@ test "a proposal needs a topic that wants talks" with scenarios {
     (ann, chair) = (joined("ann"), signed_in("admin"))
     id = propose(ann, add_topic(chair, "Testing", 1), "Fuzzing")
     for topic in [add_topic(chair, "Retired", 0), "unknown"] {
-      expect propose(ann, topic, "Fuzzing") fails e and e.message.contains("isn't in the call")
+      expect propose(ann, topic, "Fuzzing") fails e and e.message.contains("the call's topics")
       expect change_to(ann, id, pitch(topic, "Fuzzing")) fails e
-        and e.message.contains("isn't in the call")
+        and e.message.contains("the call's topics")
     }
   })
 }
@@ -75,5 +76,63 @@ test "after the deadline a speaker can only withdraw" with scenarios {
     expect change_to(ann, id, pitch(topic, "Late")) fails e
       and e.message.contains("deadline has passed")
     take_back(ann, id)
+  })
+}
+
+// ## Through the page
+
+test "a visitor follows a short topic, joins, proposes, edits and withdraws"
+    with scenarios, test_tabs {
+  play(() => {
+    chair = signed_in("admin")
+    _ = (add_topic(chair, "Web", 2), add_topic(chair, "Testing", 1))
+    tab = open_tab("/")
+    tab.click("Propose a talk on Testing")
+    join_by_form(tab, "ann")
+    expect tab.is_checked("Testing") and tab.texts(css(".badge")) == ["Room for 2", "Room for 1"]
+    tab.type("Title", "Fuzzing")
+    tab.type("Abstract", "It finds bugs.")
+    tab.click("Submit proposal")
+    expect tab.texts(css(".card h2, .card .eyebrow")) == ["Testing", "Fuzzing"]
+    expect tab.is_visible("You have room for 2 more proposals.")
+      and tab.is_visible("Web needs speakers most.")
+
+    tab.click("Edit Fuzzing")
+    tab.click("Web")
+    tab.type("Title", "Fuzzing forms")
+    tab.click("Save")
+    expect tab.texts(css(".card h2, .card .eyebrow")) == ["Web", "Fuzzing forms"]
+
+    tab.click("Withdraw Fuzzing forms")
+    tab.click("Withdraw it")
+    expect tab.count(css(".card h2")) == 0
+  })
+}
+
+test "a missing topic is explained, and a lost reply doesn't submit twice"
+    with scenarios, test_tabs {
+  play(() => {
+    _ = add_topic(signed_in("admin"), "Testing", 1)
+    tab = joined("ann").open_tab("/proposals/new")
+    tab.type("Title", "Fuzzing")
+    tab.type("Abstract", "It finds bugs.")
+    tab.click("Submit proposal")
+    expect tab.is_visible("Choose one of the call's topics.") and tab.value("Title") == "Fuzzing"
+
+    tab.click("Testing")
+    tab.set_network(:lost_reply(1))
+    tab.click("Submit proposal")
+    wait(45s)
+    expect tab.texts(css(".card h2")) == ["Fuzzing"]
+  })
+}
+
+test "a speaker with three proposals is told before they write a fourth" with scenarios, test_tabs {
+  play(() => {
+    (ann, topic) = (joined("ann"), add_topic(signed_in("admin"), "Testing", 1))
+    for title in ["One", "Two", "Three"] { _ = propose(ann, topic, title) }
+    expect not ann.open_tab("/proposals").is_visible("Propose a talk")
+    tab = ann.open_tab("/proposals/new")
+    expect tab.has_text(css(".alert"), "already have three") and tab.is_disabled("Submit proposal")
   })
 }

@@ -14,6 +14,10 @@ fn TopicDetails.new(topic: Topic) -> TopicDetails {
 
 fn TopicDetails.to_row(self) -> Topic { Topic { name: @name, brief: @brief, wanted: @wanted } }
 
+pub fn name_of(db: State, id: Str) -> Text {
+  db.topics.get(id)?.name else panic("a proposal's topic exists")
+}
+
 // Each topic's id, and how many talks it wants.
 pub fn wanted(db: State) -> List<(Text, Size)> {
   db.topics.all().map(row => (row.key(), Size(row.value().wanted)))

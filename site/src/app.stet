@@ -6,6 +6,8 @@ import ./layout { Doorway }
 import ./account_screen
 import ./call_screen
 import ./people_screen
+import ./pitch_screens
+import ./proposals_screen
 import ./reset_screens
 import ./setup_screen
 import ./sign_in { SignInForm }

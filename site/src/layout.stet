@@ -56,6 +56,7 @@ view Brand() {
 view Links(is_chair: Bool) {
   <nav>
     <Link section=""><Icon name={icons.megaphone}/>"The call"</Link>
+    <Link section="proposals"><Icon name={icons.notebook_pen}/>"My talks"</Link>
     if is_chair {
       <Link section="setup"><Icon name={icons.sliders_horizontal}/>"Setup"</Link>
       <Link section="people"><Icon name={icons.users}/>"People"</Link>

@@ -1,0 +1,98 @@
+// The screens on which a speaker writes a proposal, and edits one.
+import editing { Draft }
+import router
+import widgets/toasts
+import ../../src/board { AdvertisedTopic }
+import ../../src/proposals { Pitch }
+import ./layout { Field, LongField, Shell }
+
+view NewProposalScreen(topic: Text = "") at "/proposals/new" in Shell {
+  live obstacle = await Server.proposals.why_not_submit()
+  live board = await Server.board.show()
+  var draft = Draft<Pitch>.blank().preset((edit new) => new.topic_id.set(topic))
+
+  <title>"Propose a talk"</title>
+  <hgroup><h1>"Propose a talk"</h1><p>"Only you and the chairs can read it."</p></hgroup>
+  if @obstacle is some(reason) { <p class="alert warning">{reason}</p> }
+  <form
+    edits={edit @draft}
+    key="new-proposal"
+    on.submit={
+      _ = await Server.proposals.submit(form)
+      toasts.show("Thank you! The chairs have your proposal.", kind: :success)
+      router.push("/proposals")
+    }
+  >
+    <PitchFields pitch={edit @draft} topics={@board.topics}>
+      <button class="primary" disabled={@obstacle is not none}>"Submit proposal"</button>
+    </PitchFields>
+  </form>
+}
+
+view EditProposalScreen(id: Text) at "/proposals/{id}/edit" in Shell {
+  live proposal = await Server.proposals.one(id)
+  live board = await Server.board.show()
+  var draft = Draft.of(@proposal.pitch)
+
+  <title>"Edit your proposal"</title>
+  <h1>"Edit your proposal"</h1>
+  <form
+    edits={edit @draft}
+    key={id}
+    on.submit={
+      await Server.proposals.reword(id, form)
+      router.push("/proposals")
+    }
+  >
+    <PitchFields pitch={edit @draft} topics={@board.topics}>
+      <button class="primary">"Save"</button>
+    </PitchFields>
+  </form>
+}
+
+// `children` is the button that sends the form.
+view PitchFields(edit pitch: Draft<Pitch>, topics: List<AdvertisedTopic>, children: view()) {
+  <div class="columns">
+    <fieldset class="choices">
+      <legend>"Topic"</legend>
+      if topics.is_empty() {
+        <p class="muted">"The chairs haven't listed any topics yet."</p>
+      }
+      for topic in topics {
+        <label>
+          <input
+            type="radio"
+            value={topic.id}
+            checked={edit @pitch.topic_id}
+            aria-label={topic.name}
+            aria-description={need_label(topic)}
+          />
+          {topic.name}
+          <span class="badge" class.warning={topic.need.is_short}>{need_label(topic)}</span>
+        </label>
+      }
+    </fieldset>
+    <div class="wide stack">
+      <Field label="Title" value={edit @pitch.title} required/>
+      <LongField
+        label="Abstract"
+        hint="Say what it's about, who it's for and what they'll take home."
+        class="abstract"
+        value={edit @pitch.abstract}
+        required
+      />
+      <div class="row">
+        children()
+        <button type="button" class="ghost" on.click={router.push("/proposals")}>"Cancel"</button>
+        <small class="end muted">
+          "{@pitch.abstract.text().char_count().with_commas()} of 3,000 characters"
+        </small>
+      </div>
+    </div>
+  </div>
+}
+
+fn need_label(topic: AdvertisedTopic) -> Text {
+  if topic.need.is_short { return "Room for {topic.need.room}" }
+  if topic.need.accepted == topic.need.wanted { "All chosen" } else { "Covered" }
+}

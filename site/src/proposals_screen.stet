@@ -1,0 +1,75 @@
+// A speaker's own proposals.
+import calls
+import icons { Icon }
+import widgets/dialog
+import ../../share/limits { max_proposals }
+import ../../src/board { Board }
+import ../../src/proposals { ListedProposal }
+import ./layout { Shell }
+
+view ProposalsScreen() at "/proposals" in Shell {
+  live mine = await Server.proposals.mine()
+  live board = await Server.board.show()
+  live places_left = max_proposals - @mine.size
+
+  <title>"Your proposals"</title>
+  <hgroup>
+    <h1>"Your proposals"</h1>
+    <p>"You can have up to three, and the chairs will accept one at most."</p>
+  </hgroup>
+  if not @board.is_open {
+    <p class="alert">"The call has closed, so proposals can't be added or edited."</p>
+  }
+  <ul class="cards">
+    for listed in @mine key listed.proposal.id { <ProposalCard listed={listed}/> }
+    if @board.is_open and @places_left > 0 {
+      <FreePlace board={@board} places_left={@places_left}/>
+    }
+  </ul>
+}
+
+view ProposalCard(listed: ListedProposal) {
+  live proposal = listed.proposal
+  live title = @proposal.pitch.title
+  live decision = calls.deciding_on(@proposal)
+
+  action withdraw() {
+    skip if running
+
+    detail = "It will be deleted, and the chairs will no longer see it."
+    if await dialog.confirm(
+      "Withdraw “{@title}”?",
+      detail: detail,
+      accept: "Withdraw it",
+      is_destructive: true,
+    ) {
+      await Server.proposals.withdraw(@decision.seen)
+    }
+  }
+
+  <li class="card">
+    <p class="eyebrow">{listed.topic}</p>
+    <h2>{@title}</h2>
+    <p class="prose muted">{@proposal.pitch.abstract}</p>
+    <footer class="row">
+      if listed.may_edit {
+        <a class="button" href="/proposals/{@proposal.id}/edit" aria-label="Edit {@title}">
+          "Edit"
+        </a>
+      }
+      <button class="ghost" aria-label="Withdraw {@title}" on.click={withdraw()}>"Withdraw"</button>
+    </footer>
+  </li>
+}
+
+view FreePlace(board: Board, places_left: Int) {
+  live neediest = board.topics.filter(it => it.need.is_short).max_by(it => it.need.room)
+
+  <li class="card free-place">
+    <p>"You have room for {places_left.with_noun("more proposal", "more proposals")}."</p>
+    <a class="button primary" href="/proposals/new"><Icon name={icons.plus}/>"Propose a talk"</a>
+    if @neediest is some(topic) {
+      <small class="muted">"{topic.name} needs speakers most."</small>
+    }
+  </li>
+}
