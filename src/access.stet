@@ -1,7 +1,7 @@
 // Who may see and do what. Queries and mutations ask these functions, and don't test the user
 // themselves. An export that's only for chairs takes a `Staff`.
 import calls
-import server/backend { User }
+import server/backend { Staff, User }
 import server/private_rows { Private }
 import ./forecast { Entry }
 import ./roles { Role }
@@ -35,4 +35,15 @@ pub fn entries(db: State) -> List<Entry> {
     proposal = stored.read(private_rows.read_as(stored.owner)) else never
     Entry { speaker_id: stored.owner, topic_id: proposal.topic_id, status: proposal.status }
   })
+}
+
+// Only the server library can make a Staff, and it does so only for a chair or an admin.
+pub fn for_chair<T: Copy>(_: Staff, stored: Private<T>) -> T {
+  stored.read(private_rows.read_as(stored.owner)) else never
+}
+
+// Gives the speaker's id too.
+pub fn any_proposal(db: State, chair: Staff, id: Str) -> (Text, Proposal) {
+  stored = db.proposals.get(id) else fail calls.not_found("That proposal has been withdrawn.")
+  (stored.owner, for_chair(chair, stored))
 }

@@ -20,6 +20,7 @@ import ./state { database }
 // Only these can look inside a private row, and each function in access.stet says whom it's for.
 claim never uses private_rows.read_as except [
   access.entries,
+  access.for_chair,
   access.own,
   state.State.rules,
   state.State.invariants,

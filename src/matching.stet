@@ -230,6 +230,8 @@ fn Pool.make_room(self, edit lineup: Lineup, ways: [Way], topic: Size) {
   }
 
   :by_moving(move) = ways[topic] else return
+
+  // allow(deep-input): a chain passes through each topic at most once.
   @make_room(edit lineup, ways, move.to)
   @place(edit lineup, move.speaker, move.to)
 }

@@ -11,16 +11,21 @@ import ./topics
 // The part of a proposal that its speaker writes.
 pub data Pitch { topic_id: Text, title: Title, abstract: Abstract }
 
-pub data OwnProposal { key id: Text, pitch: Pitch, status: Status }
-pub data ListedProposal { proposal: OwnProposal, topic: Text, may_edit: Bool }
+// A proposal as someone saw it when they withdrew it or decided on it.
+pub data Submission { key id: Text, pitch: Pitch, status: Status }
+
+pub data ListedProposal { proposal: Submission, topic: Text, may_edit: Bool }
 
 pub fn Pitch.new(proposal: Proposal) -> Pitch {
   Pitch { topic_id: proposal.topic_id, title: proposal.title, abstract: proposal.abstract }
 }
 
-fn shown(db: State, user: User, id: Str) -> OwnProposal {
-  proposal = access.own_proposal(db, user, id)
-  OwnProposal { id, pitch: Pitch(proposal), status: proposal.status }
+pub fn Submission.new(id: Str, proposal: Proposal) -> Submission {
+  Submission { id, pitch: Pitch(proposal), status: proposal.status }
+}
+
+fn shown(db: State, user: User, id: Str) -> Submission {
+  Submission(id, access.own_proposal(db, user, id))
 }
 
 export query mine(user: User, db: State, now: Now) -> List<ListedProposal> {
@@ -28,13 +33,13 @@ export query mine(user: User, db: State, now: Now) -> List<ListedProposal> {
     proposal = shown(db, user, id)
     ListedProposal {
       topic: topics.name_of(db, proposal.pitch.topic_id),
-      may_edit: db.conference.is_open(now),
+      may_edit: db.conference.is_open(now) and proposal.status is :pending,
       proposal,
     }
   })
 }
 
-export query one(user: User, db: State, id: Text) -> OwnProposal { shown(db, user, id) }
+export query one(user: User, db: State, id: Text) -> Submission { shown(db, user, id) }
 
 // The form asks this, so that nobody writes an abstract only to have it refused.
 export query why_not_submit(user: User, db: State, now: Now) -> Text? {
@@ -66,6 +71,10 @@ export mutation reword(
 ) -> Pitch {
   saved = access.own_proposal(db, user, id)
   check_is_open(db, tx.now)
+  if saved.status is not :pending {
+    fail calls.invalid("The chairs have decided on this proposal, so it can't be edited.")
+  }
+
   pitch = change.over(Pitch(saved))
   if pitch.topic_id != saved.topic_id { check_is_wanted(db, pitch.topic_id) }
 
@@ -75,7 +84,7 @@ export mutation reword(
 }
 
 // This is allowed after the deadline too, since nobody can be made to speak.
-export mutation withdraw(user: User, edit db: State, seen: Seen<OwnProposal>) {
+export mutation withdraw(user: User, edit db: State, seen: Seen<Submission>) {
   id = seen.value.id
   seen.check_unchanged(shown(db, user, id))
   db.proposals.remove(id)
@@ -83,6 +92,10 @@ export mutation withdraw(user: User, edit db: State, seen: Seen<OwnProposal>) {
 
 fn check_may_submit(db: State, speaker_id: Str, now: Moment) {
   check_is_open(db, now)
+  if db.has_talk(speaker_id) {
+    fail calls.invalid("You already have an accepted talk, and can give only one.")
+  }
+
   if db.proposals.count_by(it => it.speaker, speaker_id) >= max_proposals {
     fail calls.invalid("You already have three proposals. Withdraw one to make room for another.")
   }

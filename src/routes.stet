@@ -5,6 +5,7 @@ import ./account
 import ./account_mail
 import ./board
 import ./conference
+import ./decisions
 import ./people
 import ./proposals
 import ./reset
@@ -23,6 +24,7 @@ pub fn add(edit router: backend.Router) {
   account.add_routes(edit router)
   board.add_routes(edit router)
   conference.add_routes(edit router)
+  decisions.add_routes(edit router)
   people.add_routes(edit router)
   proposals.add_routes(edit router)
   reset.add_routes(edit router)

@@ -5,7 +5,7 @@ import server/saved_state
 import server/store
 import ../share/limits { max_proposals }
 import ./roles { Role }
-import ./rows { Conference, Proposal, Topic, UserName }
+import ./rows { Conference, Proposal, Status, Topic, UserName }
 
 pub type State {
   // By user id. Show these to others, and not email addresses.
@@ -18,14 +18,31 @@ pub type State {
 
 pub State is store.Tables
 
-pub data ProposalIndexes { speaker: store.Index<Text>, topic: store.Index<Text> }
+pub data ProposalIndexes {
+  speaker: store.Index<Text>,
+  topic: store.Index<Text>,
+  accepted_speaker: store.Index<Text>,
+  accepted_topic: store.Index<Text>,
+}
 
 pub ProposalIndexes is store.Indexes<Text, Private<Proposal>> {
   fn add_keys(edit self, _id: Text, stored: Private<Proposal>) {
     proposal = stored.read_for_index(@topic)
     @speaker.add(stored.owner)
     @topic.add(proposal.topic_id)
+    if proposal.status is :accepted {
+      @accepted_speaker.add(stored.owner)
+      @accepted_topic.add(proposal.topic_id)
+    }
   }
+}
+
+pub fn State.has_talk(self, speaker_id: Str) -> Bool {
+  @proposals.count_by(it => it.accepted_speaker, speaker_id) > 0
+}
+
+pub fn State.talks_on(self, topic_id: Str) -> Int {
+  @proposals.count_by(it => it.accepted_topic, topic_id)
 }
 
 pub const database = saved_state.Database<State>.new()
@@ -74,6 +91,21 @@ pub State is saved_state.Stored {
     )
     kept_deadline = tx.keeps_rule("nothing is submitted or reworded after the deadline", is_in_time)
     proved require kept_deadline
+
+    decides_nothing = proposals.all_changes(before.proposals, (_, old_row, new_row) => {
+      new_row is none or status_of(new_row) == status_of(old_row)
+    })
+
+    kept_decisions = tx.keeps_rule("only a chair can decide", decides_nothing or is_chair)
+    proved require kept_decisions
+
+    keeps_decided_words = proposals.all_changes(before.proposals, (_, old_row, new_row) => {
+      (some(was), some(now)) = (old_row, new_row) else return true
+      inside(was).status is :pending or wording(was) == wording(now)
+    })
+
+    kept_decided_words = tx.keeps_rule("nothing is reworded once it's decided", keeps_decided_words)
+    proved require kept_decided_words
   }
 
   // How rows agree with each other. A new release also tests these on all the saved rows.
@@ -99,7 +131,44 @@ pub State is saved_state.Stored {
       )
     kept_topics = checks.keeps_rule("a proposal's topic exists", topics_exist)
     proved require kept_topics
+
+    has_one_talk = proposals.all_new_values(
+      before.proposals,
+      stored => (stored.owner, inside(stored).status),
+      ((speaker, status)) => {
+        status is not :accepted or proposals.count_by(it => it.accepted_speaker, speaker) <= 1
+      },
+    )
+    kept_one_talk = checks.keeps_rule("nobody has two accepted talks", has_one_talk)
+    proved require kept_one_talk
+
+    kept_openings =
+      checks.keeps_rule("no topic has more talks than it wants", talks_fit(before, after))
+    proved require kept_openings
   }
+}
+
+// A topic could overflow by gaining a talk, or by being edited to want fewer.
+fn talks_fit(before: State, after: State) -> Bool {
+  after.proposals.all_new_values(
+    before.proposals,
+    stored => (inside(stored).topic_id, inside(stored).status),
+    ((id, status)) => status is not :accepted or not is_overfull(after, id),
+  )
+    and after.topics.all_changes(
+      before.topics,
+      (id, was, _) => was is none or not is_overfull(after, id),
+    )
+}
+
+fn is_overfull(db: State, topic_id: Str) -> Bool {
+  db.topics.get(topic_id) is some(topic)
+    and db.proposals.count_by(it => it.accepted_topic, topic_id) > topic.wanted
+}
+
+// A proposal that's being added starts from pending.
+fn status_of(row: Private<Proposal>?) -> Status {
+  if row is some(stored) { inside(stored).status } else { :pending }
 }
 
 fn only_own_words(before: State, after: State, user_id: Str) -> Bool {

@@ -7,6 +7,10 @@ fn starting_state() -> State {
   db.topics.put("testing", Topic { name: "Testing", brief: "", wanted: 2 })
   db.proposals.put("ann-1", proposal("ann"))
   db.proposals.put("ann-2", proposal("ann"))
+  db.proposals.put("bo-1", proposal("bo"))
+  db.proposals.put("bo-2", proposal("bo"))
+  db.proposals.put("cy-1", proposal("cy"))
+  accept(edit db, "bo-1")
   db.conference.deadline = Moment.epoch() + 1h
   db
 }
@@ -17,6 +21,11 @@ fn proposal(
   topic_id: Str = "testing",
 ) -> Private<Proposal> {
   Private(speaker, Proposal { topic_id, title, abstract: "…", submitted_at: Moment.epoch() })
+}
+
+fn accept(edit db: State, id: Str) {
+  stored = db.proposals.get(id) else never
+  db.proposals.put(id, Private(stored.owner, Proposal { ..inside(stored), status: :accepted }))
 }
 
 // Returns the name of the rule that this edit breaks, or "". The user "chair" has that role.
@@ -76,4 +85,40 @@ test "a proposal's topic exists" {
   stray = proposal("ann", topic_id: "gone")
   expect broken_by("ann", db => db.proposals.put("new", stray)).contains("topic exists")
   expect broken_by("chair", db => db.topics.remove("testing")).contains("topic exists")
+}
+
+test "only a chair can decide" {
+  expect broken_by("chair", db => accept(edit db, "ann-1")) == ""
+  expect broken_by("ann", db => accept(edit db, "ann-1")).contains("only a chair can decide")
+  broken = broken_by("di", db => {
+    db.proposals.put("new", proposal("di"))
+    accept(edit db, "new")
+  })
+
+  expect broken.contains("only a chair can decide")
+}
+
+test "nothing is reworded once it's decided" {
+  broken = broken_by("bo", db => {
+    db.proposals.put("bo-1", proposal("bo", title: "Buy my book"))
+    accept(edit db, "bo-1")
+  })
+
+  expect broken.contains("once it's decided")
+}
+
+test "nobody has two accepted talks" {
+  expect broken_by("chair", db => accept(edit db, "bo-2")).contains("two accepted talks")
+}
+
+test "no topic has more talks than it wants" {
+  broken = broken_by("chair", db => {
+    for id in ["ann-1", "cy-1"] { accept(edit db, id) }
+  })
+
+  expect broken.contains("more talks than it wants")
+
+  smaller = Topic { name: "Testing", brief: "", wanted: 0 }
+  expect broken_by("chair", db => db.topics.put("testing", smaller))
+    .contains("more talks than it wants")
 }

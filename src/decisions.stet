@@ -1,0 +1,33 @@
+// Accepting and declining proposals.
+import calls { Seen }
+import server/backend { Staff }
+import server/private_rows { Private }
+import ./access
+import ./account
+import ./proposals { Submission }
+import ./rows { Proposal, Status }
+import ./state { State }
+
+// A status of `:pending` undoes a decision. Changes are made one at a time, so of two chairs who
+// act at once, the second is checked against what the first has saved.
+export mutation decide(chair: Staff, edit db: State, seen: Seen<Submission>, status: Status) {
+  id = seen.value.id
+  (speaker_id, proposal) = access.any_proposal(db, chair, id)
+  seen.check_unchanged(Submission(id, proposal))
+  if status == proposal.status { return }
+
+  if status is :accepted { check_may_accept(db, speaker_id, proposal.topic_id) }
+  db.proposals.put(id, Private(speaker_id, Proposal { ..proposal, status }))
+}
+
+fn check_may_accept(db: State, speaker_id: Str, topic_id: Str) {
+  if db.has_talk(speaker_id) {
+    name = account.name_of(db, speaker_id)
+    fail calls.invalid("{name} already has an accepted talk, and can give only one.")
+  }
+
+  topic = db.topics.get(topic_id) else panic("a proposal's topic exists")
+  if db.talks_on(topic_id) >= topic.wanted {
+    fail calls.invalid("{topic.name} is full. Undo one of its talks, or ask for more in Setup.")
+  }
+}
