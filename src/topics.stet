@@ -1,5 +1,5 @@
 // The topics that the chairs want talks on.
-import calls
+import calls { Edit, Seen }
 import unicode
 import server/backend { Staff, Tx }
 import ./rows { Brief, Topic, TopicName, Wanted }
@@ -32,6 +32,39 @@ export mutation add(_: Staff, edit db: State, edit tx: Tx, topic: TopicDetails) 
   check_name_is_free(db, id, topic.name)
   db.topics.insert(id, topic.to_row())
   id
+}
+
+export mutation update(
+  _: Staff,
+  edit db: State,
+  id: Text,
+  change: Edit<TopicDetails>,
+) -> TopicDetails {
+  topic = change.over(saved_details(db, id))
+  check_name_is_free(db, id, topic.name)
+  if topic.wanted < db.talks_on(id) {
+    accepted = db.talks_on(id).with_noun("accepted talk", "accepted talks")
+    fail calls.invalid("This topic already has {accepted}.", field: "wanted")
+  }
+
+  db.topics.put(id, topic.to_row())
+  topic
+}
+
+export mutation remove(_: Staff, edit db: State, seen: Seen<ListedTopic>) {
+  id = seen.value.id
+  seen.check_unchanged(ListedTopic { id, topic: saved_details(db, id) })
+  if db.proposals.count_by(it => it.topic, id) > 0 {
+    fail calls.invalid(
+      "This topic has proposals. To take it out of the call, set its talks wanted to 0."
+    )
+  }
+
+  db.topics.remove(id)
+}
+
+fn saved_details(db: State, id: Str) -> TopicDetails {
+  TopicDetails(db.topics.get(id) else fail calls.not_found("That topic has been removed."))
 }
 
 fn check_name_is_free(db: State, id: Str, name: Str) {

@@ -1,7 +1,9 @@
 import test_tabs { css }
 import server/scenarios { TestClient }
 import ./account { joined, signed_in }
+import ./decisions { deciding }
 import ./main { play }
+import ./proposals { propose }
 
 pub fn add_topic(chair: TestClient, name: TopicName, wanted: Wanted) -> Text {
   chair.send(Server.topics.add(TopicDetails { name, brief: "", wanted }))
@@ -35,5 +37,36 @@ test "two topics can't share a name, however it's written" with scenarios {
 test "a speaker can't add a topic" with scenarios {
   play(() => {
     expect add_topic(joined("ann"), "Ann", 1) fails e and e.kind is :forbidden
+  })
+}
+
+test "a topic can't want fewer talks than it has" with scenarios, test_tabs {
+  play(() => {
+    (chair, ann) = (signed_in("admin"), joined("ann"))
+    chair.send(deciding(ann, propose(ann, add_topic(chair, "Web", 3), "Forms"), :accepted))
+    tab = chair.open_tab("/setup")
+    tab.click("Edit Web")
+    tab.type("Talks wanted", "0")
+    tab.click("Save")
+    expect tab.is_visible("This topic already has 1 accepted talk.")
+    tab.type("Talks wanted", "1")
+    tab.click("Save")
+    expect tab.texts(css(".topics .badge")) == ["1 talk"]
+  })
+}
+
+test "a topic can be removed only if it has no proposals" with scenarios, test_tabs {
+  play(() => {
+    chair = signed_in("admin")
+    _ = propose(joined("ann"), add_topic(chair, "Web", 3), "Forms")
+    _ = add_topic(chair, "Data", 1)
+    tab = chair.open_tab("/setup")
+    for name in ["Data", "Web"] {
+      tab.click("Remove {name}")
+      tab.click("Remove it")
+    }
+
+    expect tab.texts(css(".topics strong")) == ["Web"]
+    expect tab.has_text(css("body"), "This topic has proposals.")
   })
 }

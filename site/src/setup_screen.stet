@@ -1,11 +1,13 @@
 // Where the chairs say what they're looking for.
+import calls
 import editing { Draft }
 import icons { Icon }
+import widgets/dialog
 import widgets/toasts
 import ../../src/conference { ConferenceDetails }
 import ../../src/topics { ListedTopic }
 import ./layout { Field, LongField, Shell }
-import ./topic_forms { NewTopicDialog }
+import ./topic_forms { EditTopicDialog, NewTopicDialog }
 
 view SetupScreen() at "/setup" in Shell {
   live details = await Server.conference.details()
@@ -69,9 +71,28 @@ view Topics(listed: List<ListedTopic>) {
 
 view TopicRow(listed: ListedTopic) {
   live topic = listed.topic
+  live decision = calls.deciding_on(listed)
+  var is_editing = false
+
+  action remove() {
+    skip if running
+
+    if await dialog.confirm("Remove {@topic.name}?", accept: "Remove it", is_destructive: true) {
+      await Server.topics.remove(@decision.seen)
+    }
+  }
 
   <li>
     <div><strong>{@topic.name}</strong><small>{@topic.brief}</small></div>
     <span class="badge">{@topic.wanted.with_noun("talk", "talks")}</span>
+    <button class="ghost icon" aria-label="Edit {@topic.name}" on.click={@is_editing = true}>
+      <Icon name={icons.pencil}/>
+    </button>
+    <button class="ghost icon" aria-label="Remove {@topic.name}" on.click={remove()}>
+      <Icon name={icons.trash}/>
+    </button>
+    if @is_editing {
+      <EditTopicDialog listed={listed} on.close={@is_editing = false}/>
+    }
   </li>
 }

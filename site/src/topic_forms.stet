@@ -1,7 +1,7 @@
 // The dialogs in which a chair describes a topic.
 import editing { Draft }
 import widgets/dialog
-import ../../src/topics { TopicDetails }
+import ../../src/topics { ListedTopic, TopicDetails }
 import ./layout { Field, LongField }
 
 pub view NewTopicDialog(on.close) {
@@ -21,6 +21,28 @@ pub view NewTopicDialog(on.close) {
       <footer>
         <button type="button" on.click={on.close()}>"Cancel"</button>
         <button class="primary">"Add"</button>
+      </footer>
+    </form>
+  </dialog.Dialog>
+}
+
+pub view EditTopicDialog(listed: ListedTopic, on.close) {
+  var draft = Draft.of(listed.topic)
+
+  <dialog.Dialog aria-label="Edit topic" on.close={on.close()}>
+    <form
+      edits={edit @draft}
+      key={listed.id}
+      on.submit={
+        await Server.topics.update(listed.id, form)
+        on.close()
+      }
+    >
+      <h2>"Edit topic"</h2>
+      <TopicFields topic={edit @draft}/>
+      <footer>
+        <button type="button" on.click={on.close()}>"Cancel"</button>
+        <button class="primary">"Save"</button>
       </footer>
     </form>
   </dialog.Dialog>
