@@ -42,8 +42,14 @@ pub fn for_chair<T: Copy>(_: Staff, stored: Private<T>) -> T {
   stored.read(private_rows.read_as(stored.owner)) else never
 }
 
-// Gives the speaker's id too.
-pub fn any_proposal(db: State, chair: Staff, id: Str) -> (Text, Proposal) {
+pub data Found { id: Text, speaker_id: Text, proposal: Proposal }
+
+pub fn any_proposal(db: State, chair: Staff, id: Str) -> Found {
   stored = db.proposals.get(id) else fail calls.not_found("That proposal has been withdrawn.")
-  (stored.owner, for_chair(chair, stored))
+  Found { id, speaker_id: stored.owner, proposal: for_chair(chair, stored) }
+}
+
+// Oldest first.
+pub fn all_proposals(db: State, chair: Staff) -> List<Found> {
+  db.proposals.all().keys().map(id => any_proposal(db, chair, id))
 }

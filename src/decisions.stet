@@ -12,7 +12,7 @@ import ./state { State }
 // act at once, the second is checked against what the first has saved.
 export mutation decide(chair: Staff, edit db: State, seen: Seen<Submission>, status: Status) {
   id = seen.value.id
-  (speaker_id, proposal) = access.any_proposal(db, chair, id)
+  access.Found { speaker_id, proposal, .. } = access.any_proposal(db, chair, id)
   seen.check_unchanged(Submission(id, proposal))
   if status == proposal.status { return }
 

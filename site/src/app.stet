@@ -5,10 +5,12 @@ import site
 import ./layout { Doorway }
 import ./account_screen
 import ./call_screen
+import ./dossier_screen
 import ./people_screen
 import ./pitch_screens
 import ./proposals_screen
 import ./reset_screens
+import ./review_screen
 import ./setup_screen
 import ./sign_in { SignInForm }
 

@@ -55,19 +55,20 @@ view Brand() {
 
 view Links(is_chair: Bool) {
   <nav>
-    <Link section=""><Icon name={icons.megaphone}/>"The call"</Link>
-    <Link section="proposals"><Icon name={icons.notebook_pen}/>"My talks"</Link>
+    <Link section="" href="/"><Icon name={icons.megaphone}/>"The call"</Link>
+    <Link section="proposals" href="/proposals"><Icon name={icons.notebook_pen}/>"My talks"</Link>
     if is_chair {
-      <Link section="setup"><Icon name={icons.sliders_horizontal}/>"Setup"</Link>
-      <Link section="people"><Icon name={icons.users}/>"People"</Link>
+      <Link section="review" href="/review"><Icon name={icons.inbox}/>"Review"</Link>
+      <Link section="setup" href="/setup"><Icon name={icons.sliders_horizontal}/>"Setup"</Link>
+      <Link section="people" href="/people"><Icon name={icons.users}/>"People"</Link>
     }
   </nav>
 }
 
-view Link(section: Str, children: view()) {
+view Link(section: Str, children: view(), ...a) {
   live is_current = (router.segments().first() else "") == section
 
-  <a href="/{section}" aria-current={if @is_current { "page" }}>
+  <a aria-current={if @is_current { "page" }} ...>
     children()
   </a>
 }

@@ -1,0 +1,1 @@
+.abstract { margin-bottom: 1rem; font-size: 1.1rem }

@@ -1,0 +1,60 @@
+// One proposal, as a chair reads it and decides on it.
+import avatar { Avatar }
+import locale
+import ../../src/review { Dossier }
+import ./layout { Shell }
+import ./outlooks { DecisionButtons, OutlookBadge }
+import ../../src/people
+
+view DossierScreen(id: Text) at "/review/{id}" in Shell {
+  live dossier = await Server.review.dossier(id)
+  live summary = @dossier.summary
+
+  <title>{@summary.title}</title>
+  <header>
+    <hgroup>
+      <p class="eyebrow">{@summary.topic}</p>
+      <h1>{@summary.title}</h1>
+      <p>"Proposed by {@summary.speaker} on {locale.moment_date(@dossier.submitted_at)}"</p>
+    </hgroup>
+  </header>
+  <div class="columns">
+    <div class="wide stack">
+      <p class="prose abstract">{@dossier.proposal.pitch.abstract}</p>
+    </div>
+    <div class="stack">
+      <div class="card stack decision">
+        <div class="row">
+          <h2>"Decision"</h2><span class="end"><OutlookBadge outlook={@summary.outlook}/></span>
+        </div>
+        <p>{outlooks.explanation(@summary.outlook)}</p>
+        <DecisionButtons proposal={@dossier.proposal} summary={@summary}/>
+      </div>
+      <Speaker dossier={@dossier}/>
+    </div>
+  </div>
+}
+
+view Speaker(dossier: Dossier) {
+  live email = Server.people.email_of(dossier.summary.speaker_id)
+
+  <div class="card stack speaker">
+    <div class="row">
+      <Avatar name={dossier.summary.speaker}/>
+      <div><h2>{dossier.summary.speaker}</h2><small class="muted">{@email else ""}</small></div>
+    </div>
+    if dossier.others.is_empty() {
+      <p class="muted">"This is their only proposal."</p>
+    } else {
+      <h3>"They also proposed"</h3>
+      <ul class="list">
+        for other in dossier.others {
+          <li>
+            <div><a href="/review/{other.id}">{other.title}</a><small>{other.topic}</small></div>
+            <OutlookBadge outlook={other.outlook}/>
+          </li>
+        }
+      </ul>
+    }
+  </div>
+}

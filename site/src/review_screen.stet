@@ -1,0 +1,67 @@
+// The chairs' full list of proposals.
+import extra/data_table { DataTable, Query }
+import ../../src/forecast { Outlook }
+import ../../src/review { Summary }
+import ./layout { Shell }
+import ./outlooks { OutlookBadge }
+
+// The search, the filters and the order are in the address, so Back returns to the same rows.
+view ReviewScreen(
+  edit search: Text = "",
+  edit filter: Text = "",
+  edit sort: Text = "",
+  edit page: Int = 1,
+  edit page_size: Int = 25,
+) at "/review" in Shell {
+  live proposals = await Server.review.list()
+  live speakers = Set.of(@proposals.map(it => it.speaker_id)).size
+  live query = Query {
+    search: @search,
+    filter: @filter,
+    sort: @sort,
+    page: @page,
+    page_size: @page_size,
+  }
+
+  live table = data_table.table(
+    @proposals,
+    it => it.id,
+    columns(),
+    @query,
+    on.query: (@search, @filter, @sort, @page, @page_size) = value.parts(),
+  )
+
+  <title>"Review"</title>
+  <header>
+    <hgroup>
+      <h1>"Review"</h1>
+      <p>
+        "{@proposals.size.with_noun("proposal", "proposals")} from {@speakers.with_noun("speaker", "speakers")}"
+      </p>
+    </hgroup>
+  </header>
+  if @proposals.is_empty() {
+    <p class="empty">"Proposals will be listed here as they come in."</p>
+  } else {
+    <DataTable table={@table} label="Proposals">
+      view cell(proposal, field) {
+        match field {
+          "title" => <a class="row-link" href="/review/{proposal.id}">{proposal.title}</a>
+          "outlook" => <OutlookBadge outlook={proposal.outlook}/>
+          else => "{@table.cell_text(proposal, field)}"
+        }
+      }
+    </DataTable>
+  }
+}
+
+fn columns() -> List<data_table.Column> {
+  options =
+    Outlook.all.map(it => data_table.FilterOption { value: it.name, label: outlooks.label(it) })
+  [
+    data_table.column("title", "Title"),
+    data_table.column("speaker", "Speaker"),
+    data_table.column("topic", "Topic", filter: true),
+    data_table.column("outlook", "Outlook", filter: true, options: options),
+  ]
+}

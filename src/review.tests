@@ -1,0 +1,68 @@
+import test_tabs { css }
+import server/scenarios { becomes_true }
+import ./account { joined, signed_in }
+import ./main { play }
+import ./people { invited }
+import ./proposals { propose }
+import ./topics { add_topic }
+
+// Web and Data each want one talk. Ann could give either, but Bo and Cy can only speak on Web.
+pub fn fill_small_call() {
+  (chair, ann) = (signed_in("admin"), joined("ann"))
+  (web, data) = (add_topic(chair, "Web", 1), add_topic(chair, "Data", 1))
+  _ = (propose(ann, web, "Forms"), propose(ann, data, "Joins"))
+  _ = (propose(joined("bo"), web, "Fonts"), propose(joined("cy"), web, "Frames"))
+}
+
+test "a chair sees what each acceptance would do, and what one has done" with scenarios, test_tabs {
+  play(() => {
+    tab = signed_in("admin").open_tab("/review")
+    expect tab.is_visible("Proposals will be listed here as they come in.")
+    fill_small_call()
+    expect becomes_true(15s, () => tab.is_visible("4 proposals from 3 speakers"))
+    expect tab.texts(css(".row-link")) == ["Forms", "Joins", "Fonts", "Frames"]
+    expect tab.texts(css("td .badge")) == ["Leaves a gap", "Suggested", "Suggested", "Also fits"]
+
+    tab.click("Forms")
+    expect tab.is_visible("ann@example.com") and tab.texts(css(".speaker li a")) == ["Joins"]
+    tab.click("Accept")
+    expect tab.has_text(css("dialog"), "This speaker is needed on another topic.")
+    tab.click("Accept it")
+    tab.click("Review")
+    expect tab.texts(css("td .badge")) == ["Accepted", "Set aside", "Topic full", "Topic full"]
+    tab.click("The call")
+    expect tab.texts(css(".short h3")) == ["Data"] and tab.is_visible("All chosen")
+    expect tab.texts(css(".legend li")) == ["1 accepted", "0 with a speaker waiting", "1 missing"]
+  })
+}
+
+test "a chair declines a proposal, and undoes that" with scenarios, test_tabs {
+  play(() => {
+    fill_small_call()
+    tab = signed_in("admin").open_tab("/review")
+    tab.click("Joins")
+    tab.click("Decline")
+    tab.click("Decline it")
+    expect tab.texts(css(".badge")) == ["Declined", "Suggested"]
+    tab.click("Undo this decision")
+    tab.click("Reopen it")
+    expect tab.texts(css(".badge")) == ["Suggested", "Leaves a gap"]
+  })
+}
+
+test "the slower of two chairs is told that the speaker has a talk" with scenarios, test_tabs {
+  play(() => {
+    fill_small_call()
+    (quick, slow) =
+      (signed_in("admin").open_tab("/review"), invited("di", :chair).0.open_tab("/review"))
+    quick.click("Joins")
+    quick.click("Accept")
+    slow.click("Forms")
+    slow.click("Accept")
+    slow.set_network(:late_request(2s))
+    slow.click("Accept it")
+    quick.click("Accept it")
+    expect becomes_true(10s, () => slow.is_visible("Set aside"))
+    expect slow.is_visible("ann already has an accepted talk, and can give only one.")
+  })
+}
