@@ -1,16 +1,23 @@
 // Accepting and declining proposals.
 import calls { Seen }
-import server/backend { Staff }
+import server/backend { Staff, Tx }
 import server/private_rows { Private }
 import ./access
 import ./account
+import ./notices
 import ./proposals { Submission }
 import ./rows { Proposal, Status }
 import ./state { State }
 
 // A status of `:pending` undoes a decision. Changes are made one at a time, so of two chairs who
 // act at once, the second is checked against what the first has saved.
-export mutation decide(chair: Staff, edit db: State, seen: Seen<Submission>, status: Status) {
+export mutation decide(
+  chair: Staff,
+  edit db: State,
+  edit tx: Tx,
+  seen: Seen<Submission>,
+  status: Status,
+) {
   id = seen.value.id
   access.Found { speaker_id, proposal, .. } = access.any_proposal(db, chair, id)
   seen.check_unchanged(Submission(id, proposal))
@@ -18,6 +25,7 @@ export mutation decide(chair: Staff, edit db: State, seen: Seen<Submission>, sta
 
   if status is :accepted { check_may_accept(db, speaker_id, proposal.topic_id) }
   db.proposals.put(id, Private(speaker_id, Proposal { ..proposal, status }))
+  notices.tell_speaker(edit tx, speaker_id, is_reopened: status is :pending)
 }
 
 fn check_may_accept(db: State, speaker_id: Str, topic_id: Str) {

@@ -4,6 +4,7 @@ import server/backend { Now, Tx, User }
 import server/private_rows { Private }
 import ../share/limits { max_proposals }
 import ./access
+import ./notices
 import ./rows { Abstract, Proposal, Status, Title }
 import ./state { State }
 import ./topics
@@ -84,10 +85,12 @@ export mutation reword(
 }
 
 // This is allowed after the deadline too, since nobody can be made to speak.
-export mutation withdraw(user: User, edit db: State, seen: Seen<Submission>) {
+export mutation withdraw(user: User, edit db: State, edit tx: Tx, seen: Seen<Submission>) {
   id = seen.value.id
-  seen.check_unchanged(shown(db, user, id))
+  saved = shown(db, user, id)
+  seen.check_unchanged(saved)
   db.proposals.remove(id)
+  if saved.status is :accepted { notices.tell_chairs_of_dropout(edit tx) }
 }
 
 fn check_may_submit(db: State, speaker_id: Str, now: Moment) {

@@ -43,9 +43,10 @@ pub view OutlookBadge(outlook: Outlook) {
 pub view DecisionButtons(proposal: Submission, summary: Summary) {
   live decision = calls.deciding_on(proposal)
 
-  action decide(status: Status, verb: Text, detail: Text) {
+  action decide(status: Status, verb: Text, effect: Text) {
     skip if running
 
+    detail = "{effect} We'll email {summary.speaker}."
     if await dialog.confirm("{verb} “{summary.title}”?", detail: detail, accept: "{verb} it") {
       await Server.decisions.decide(@decision.seen, status)
     }

@@ -11,24 +11,31 @@ view ProposalsScreen() at "/proposals" in Shell {
   live mine = await Server.proposals.mine()
   live board = await Server.board.show()
   live places_left = max_proposals - @mine.size
+  live talk = @mine.first_where(it => it.proposal.status is :accepted)
 
   <title>"Your proposals"</title>
   <hgroup>
     <h1>"Your proposals"</h1>
     <p>"You can have up to three, and the chairs will accept one at most."</p>
   </hgroup>
-  if not @board.is_open {
+  if @talk is some(talk) {
+    <p class="alert success">
+      "You're speaking! The chairs have accepted “{talk.proposal.pitch.title}”."
+    </p>
+  } else if not @board.is_open {
     <p class="alert">"The call has closed, so proposals can't be added or edited."</p>
   }
   <ul class="cards">
-    for listed in @mine key listed.proposal.id { <ProposalCard listed={listed}/> }
-    if @board.is_open and @places_left > 0 {
+    for listed in @mine key listed.proposal.id {
+      <ProposalCard listed={listed} has_talk={@talk is not none}/>
+    }
+    if @board.is_open and @talk is none and @places_left > 0 {
       <FreePlace board={@board} places_left={@places_left}/>
     }
   </ul>
 }
 
-view ProposalCard(listed: ListedProposal) {
+view ProposalCard(listed: ListedProposal, has_talk: Bool) {
   live proposal = listed.proposal
   live title = @proposal.pitch.title
   live decision = calls.deciding_on(@proposal)
@@ -36,7 +43,12 @@ view ProposalCard(listed: ListedProposal) {
   action withdraw() {
     skip if running
 
-    detail = "It will be deleted, and the chairs will no longer see it."
+    detail = if @proposal.status is :accepted {
+      "You'll give up your place in the program, and we'll tell the chairs."
+    } else {
+      "It will be deleted, and the chairs will no longer see it."
+    }
+
     if await dialog.confirm(
       "Withdraw “{@title}”?",
       detail: detail,
@@ -48,7 +60,15 @@ view ProposalCard(listed: ListedProposal) {
   }
 
   <li class="card">
-    <p class="eyebrow">{listed.topic}</p>
+    <div class="row">
+      <p class="eyebrow">{listed.topic}</p>
+      match @proposal.status {
+        :accepted => <span class="badge end success">"Accepted"</span>
+        :declined => <span class="badge end danger">"Declined"</span>
+        :pending if has_talk => <span class="badge end">"Set aside"</span>
+        :pending => <span class="badge end">"Waiting"</span>
+      }
+    </div>
     <h2>{@title}</h2>
     <p class="prose muted">{@proposal.pitch.abstract}</p>
     <footer class="row">

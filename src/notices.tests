@@ -1,0 +1,50 @@
+import test_tabs { css }
+import server/scenarios { Checkpoint, becomes_true, checkpoint, last_as_reply, wait }
+import ./account { joined, signed_in }
+import ./decisions { deciding }
+import ./main { play }
+import ./people { invited }
+import ./proposals { propose, take_back }
+import ./topics { add_topic }
+import ./board
+
+fn mails_to(names: [Str], since: Checkpoint) -> List<Int> {
+  wait(1m)
+  names.map(name => Int(since.outgoing_calls("MAIL {name}@example.com").size))
+}
+
+test "a speaker is mailed each decision, and sees where their proposals stand"
+    with scenarios, test_tabs {
+  play(() => {
+    (chair, ann, _) = (signed_in("admin"), joined("ann"), joined("bo"))
+    web = add_topic(chair, "Web", 2)
+    ids = ["Forms", "Fonts", "Frames"].map(title => propose(ann, web, title))
+    (tab, since) = (ann.open_tab("/proposals"), checkpoint())
+    expect tab.texts(css(".badge")) == ["Waiting", "Waiting", "Waiting"]
+
+    chair.send(deciding(ann, ids[0], :declined))
+    chair.send(deciding(ann, ids[1], :accepted))
+    expect mails_to(["ann", "bo", "admin"], since) == [2, 0, 0]
+    expect last_as_reply(since.outgoing_calls("MAIL ann@example.com"))
+      .contains("https://app.example/proposals")
+    expect tab.texts(css(".badge")) == ["Declined", "Accepted", "Set aside"]
+    expect tab.has_text(css(".alert"), "accepted “Fonts”") and not tab.is_visible("Edit Fonts")
+  })
+}
+
+test "the chairs are mailed when a talk is withdrawn, but only if it was accepted" with scenarios {
+  play(() => {
+    (chair, ann, _) = (signed_in("admin"), joined("ann"), invited("cy", :chair))
+    web = add_topic(chair, "Web", 1)
+    (talk, spare) = (propose(ann, web, "Forms"), propose(ann, web, "Fonts"))
+    chair.send(deciding(ann, talk, :accepted))
+    wait(1m)
+
+    since = checkpoint()
+    take_back(ann, spare)
+    expect mails_to(["admin", "cy", "ann"], since) == [0, 0, 0]
+    take_back(ann, talk)
+    expect mails_to(["admin", "cy", "ann"], since) == [1, 1, 0]
+    expect chair.send(Server.board.show()).topics[0].need.is_short
+  })
+}
