@@ -15,6 +15,8 @@ main { overflow-wrap: anywhere }
 .eyebrow { font-size: .8rem; font-weight: 600; letter-spacing: .08em; text-transform: uppercase; color: var(--primary-text) }
 .prose { max-width: 68ch; line-height: 1.6; white-space: pre-line }
 .hint { display: block; margin-top: .3rem }
+.choice { display: flex; align-items: center; gap: .6rem; width: auto; padding: .6rem .8rem; border: 1px solid var(--border); border-radius: var(--radius); cursor: pointer }
+.choice:has(:checked) { border-color: var(--primary); background: var(--accent) }
 
 .cards { display: grid; grid-template-columns: repeat(auto-fill, minmax(min(19rem, 100%), 1fr)); gap: 1rem; padding: 0 }
 .cards > li { display: flex; flex-direction: column; gap: .6rem; margin: 0 }

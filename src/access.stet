@@ -53,3 +53,5 @@ pub fn any_proposal(db: State, chair: Staff, id: Str) -> Found {
 pub fn all_proposals(db: State, chair: Staff) -> List<Found> {
   db.proposals.all().keys().map(id => any_proposal(db, chair, id))
 }
+
+pub fn may_rate(chair: Staff, speaker_id: Str) -> Bool { chair.id != speaker_id }

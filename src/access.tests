@@ -5,6 +5,7 @@ import ./account { joined, signed_in }
 import ./main { play }
 import ./people { invited }
 import ./proposals { Pitch, pitch, propose }
+import ./ratings { rating }
 import ./rows { TopicName }
 import ./topics { add_topic }
 
@@ -53,6 +54,21 @@ test "other speakers and visitors can't tell what a proposal says" with scenario
   })
 }
 
+test "a speaker can't tell how they were rated" with scenarios {
+  set_time_limit(5m)
+  two_worlds.run(play, worlds => {
+    (chair, ann, bo) = (signed_in("admin"), joined("ann"), joined("bo"))
+    topic = add_topic(chair, "Testing", 1)
+    (id, _) = (propose(ann, topic, "Fuzzing"), propose(bo, topic, "Mocks"))
+    _ = worlds.secretly_either(
+      owner: chair,
+      outsiders: [ann, bo, anonymous()],
+      () => chair.post_call(rating(id, 5, "Superb")),
+      () => chair.post_call(rating(id, 1, "Dull")),
+    )
+  })
+}
+
 // List what a lower role may use after `except`, so that a route that's added later is refused too.
 const only_for_admins = """
   /_calls/people/* except /_calls/people/list /_calls/people/invite /_calls/people/withdraw
@@ -76,8 +92,8 @@ fn set_up_users(name: Str) -> Customer {
     people: [user],
     staff: [copy admin, copy clerk],  // They may see every user's data.
     staff_only: [
-      "/_calls/people/*", "/_calls/conference/*", "/_calls/decisions/*", "/_calls/review/*",
-      "/_calls/topics/*",
+      "/_calls/people/*", "/_calls/conference/*", "/_calls/decisions/*", "/_calls/ratings/*",
+      "/_calls/review/*", "/_calls/topics/*",
     ],
     refused: [(signed_out, "/_calls/account/my_name"), (clerk, only_for_admins)],
     leavers: [(leaver, admin.new_call(Server.people.set_disabled(leaver_id, true)))],

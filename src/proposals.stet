@@ -77,10 +77,12 @@ export mutation reword(
   }
 
   pitch = change.over(Pitch(saved))
+  if pitch == Pitch(saved) { return pitch }
   if pitch.topic_id != saved.topic_id { check_is_wanted(db, pitch.topic_id) }
 
   Pitch { topic_id, title, abstract } = pitch
-  db.proposals.put(id, Private(user.id, Proposal { ..saved, topic_id, title, abstract }))
+  reworded = Proposal { ..saved, topic_id, title, abstract, revision: saved.revision + 1 }
+  db.proposals.put(id, Private(user.id, reworded))
   pitch
 }
 
@@ -90,6 +92,7 @@ export mutation withdraw(user: User, edit db: State, edit tx: Tx, seen: Seen<Sub
   saved = shown(db, user, id)
   seen.check_unchanged(saved)
   db.proposals.remove(id)
+  for key in db.ratings.all().under(id).keys() { db.ratings.remove(key) }
   if saved.status is :accepted { notices.tell_chairs_of_dropout(edit tx) }
 }
 

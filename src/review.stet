@@ -5,6 +5,7 @@ import ./access
 import ./account
 import ./forecast { Entry, Forecast, Outlook }
 import ./proposals { Submission }
+import ./ratings
 import ./state { State }
 import ./topics
 
@@ -15,6 +16,8 @@ pub data Summary {
   speaker: Text,
   topic_id: Text,
   topic: Text,
+  rating: F64?,  // the chairs' average
+  my_score: Int?,
   outlook: Outlook,
 }
 
@@ -26,10 +29,16 @@ pub data Dossier {
   summary: Summary,
   submitted_at: Moment,
   others: List<Summary>,  // by the same speaker
+  next_to_rate: Text?,
 }
 
+// Where an unrated proposal is ranked.
+const middle_score = 3.0
+
+// The best rated come first, and then the oldest. That's the order in which they're suggested.
 pub fn summaries(db: State, chair: Staff) -> List<Summary> {
   found = access.all_proposals(db, chair)
+    .sorted_by(it => -(ratings.average(db, chair, it.id) else middle_score))
   entries = found.map(it => Entry {
     speaker_id: it.speaker_id,
     topic_id: it.proposal.topic_id,
@@ -37,10 +46,10 @@ pub fn summaries(db: State, chair: Staff) -> List<Summary> {
   })
 
   outlooks = Forecast(topics.wanted(db), entries).outlooks(entries)
-  List.filled_by(found.size, i => summarize(db, found[i], outlooks[i]))
+  List.filled_by(found.size, i => summarize(db, chair, found[i], outlooks[i]))
 }
 
-fn summarize(db: State, found: access.Found, outlook: Outlook) -> Summary {
+fn summarize(db: State, chair: Staff, found: access.Found, outlook: Outlook) -> Summary {
   Summary {
     id: found.id,
     title: found.proposal.title,
@@ -48,6 +57,8 @@ fn summarize(db: State, found: access.Found, outlook: Outlook) -> Summary {
     speaker: account.name_of(db, found.speaker_id),
     topic_id: found.proposal.topic_id,
     topic: topics.name_of(db, found.proposal.topic_id),
+    rating: ratings.average(db, chair, found.id),
+    my_score: ratings.own_opinion(db, chair, found.id)?.score,
     outlook,
   }
 }
@@ -62,5 +73,14 @@ export query dossier(chair: Staff, db: State, id: Text) -> Dossier {
     summary: all.first_where(it => it.id == id) else panic("every proposal has a summary"),
     submitted_at: proposal.submitted_at,
     others: all.filter(it => it.speaker_id == speaker_id and it.id != id),
+    next_to_rate: next_to_rate(chair, all, id),
   }
+}
+
+// This goes round in the order that they were submitted, so that a chair can skip one.
+fn next_to_rate(chair: Staff, all: [Summary], current_id: Str) -> Text? {
+  all
+    .filter(it => it.id != current_id and it.outlook is :suggested | :fits | :wasteful)
+    .filter(it => it.my_score is none and access.may_rate(chair, it.speaker_id))
+    .min_by(it => (it.id < current_id, it.id[..]))?.id
 }

@@ -9,6 +9,7 @@ import ./decisions
 import ./notices
 import ./people
 import ./proposals
+import ./ratings
 import ./reset
 import ./review
 import ./state { database }
@@ -29,6 +30,7 @@ pub fn add(edit router: backend.Router) {
   decisions.add_routes(edit router)
   people.add_routes(edit router)
   proposals.add_routes(edit router)
+  ratings.add_routes(edit router)
   reset.add_routes(edit router)
   review.add_routes(edit router)
   topics.add_routes(edit router)

@@ -52,5 +52,11 @@ pub data Proposal {
   title: Title,
   abstract: Abstract,
   submitted_at: Moment,
+  revision: Int = 1,  // It goes up with each edit.
   status: Status = :pending,
 }
+
+pub type Score = Int where 1 <= it <= 5, "Choose a rating from 1 to 5."
+
+// It's saved as a `Private`, whose owner is the chair. `revision` is the proposal's at the time.
+pub data Rating { score: Score, note: Paragraph, revision: Int }

@@ -5,7 +5,7 @@ import server/saved_state
 import server/store
 import ../share/limits { max_proposals }
 import ./roles { Role }
-import ./rows { Conference, Proposal, Status, Topic, UserName }
+import ./rows { Conference, Proposal, Rating, Status, Topic, UserName }
 
 pub type State {
   // By user id. Show these to others, and not email addresses.
@@ -14,6 +14,8 @@ pub type State {
   pub topics: store.Table<Text, Topic> = store.Table(),  // by id, oldest first
   pub proposals: store.Table<Text, Private<Proposal>, store.InMemory, ProposalIndexes> =
     store.Table(),
+  // By the proposal's id and the chair's.
+  pub ratings: store.Table<(Text, Text), Private<Rating>> = store.Table(),
 }
 
 pub State is store.Tables
@@ -64,7 +66,7 @@ pub State is saved_state.Stored {
   // How rows may change. This runs after every change, and nothing is saved if a rule is broken.
   // `stet prove` shows that no mutation breaks one that has a `proved require`.
   fn rules(before: State, after: State, edit tx: saved_state.Tx) {
-    State { names, conference, topics, proposals } = after
+    State { names, conference, topics, proposals, ratings } = after
     is_chair = tx.role >= Role.chair.rank()
 
     only_own_name = names.all_changes(before.names, (user_id, _, _) => user_id == tx.user_id)
@@ -106,6 +108,14 @@ pub State is saved_state.Stored {
 
     kept_decided_words = tx.keeps_rule("nothing is reworded once it's decided", keeps_decided_words)
     proved require kept_decided_words
+
+    // A proposal's ratings go when it does.
+    only_own_ratings = ratings.all_changes(before.ratings, ((proposal_id, chair_id), _, rating) => {
+      rated = proposals.get(proposal_id) else return rating is none
+      is_chair and chair_id == tx.user_id and rated.owner != chair_id
+    })
+
+    tx.guard_rule("chairs rate only as themselves, and never their own proposals", only_own_ratings)
   }
 
   // How rows agree with each other. A new release also tests these on all the saved rows.

@@ -122,3 +122,16 @@ test "no topic has more talks than it wants" {
   expect broken_by("chair", db => db.topics.put("testing", smaller))
     .contains("more talks than it wants")
 }
+
+test "chairs rate only as themselves, and never their own proposals" {
+  rating = Private("chair", Rating { score: 5, note: "", revision: 1 })
+  expect broken_by("chair", db => db.ratings.put(("ann-1", "chair"), rating)) == ""
+  expect broken_by("chair", db => db.ratings.put(("ann-1", "di"), rating)).contains("chairs rate")
+  expect broken_by("bo", db => db.ratings.put(("ann-1", "bo"), rating)).contains("chairs rate")
+  broken = broken_by("chair", db => {
+    db.proposals.put("own", proposal("chair"))
+    db.ratings.put(("own", "chair"), rating)
+  })
+
+  expect broken.contains("chairs rate")
+}

@@ -1,13 +1,17 @@
 // One proposal, as a chair reads it and decides on it.
 import avatar { Avatar }
+import icons { Icon }
 import locale
 import ../../src/review { Dossier }
 import ./layout { Shell }
 import ./outlooks { DecisionButtons, OutlookBadge }
+import ./ratings_panel { RatingsPanel }
 import ../../src/people
+import ../../src/ratings
 
 view DossierScreen(id: Text) at "/review/{id}" in Shell {
   live dossier = await Server.review.dossier(id)
+  live given = await Server.ratings.of_proposal(id)
   live summary = @dossier.summary
 
   <title>{@summary.title}</title>
@@ -17,10 +21,14 @@ view DossierScreen(id: Text) at "/review/{id}" in Shell {
       <h1>{@summary.title}</h1>
       <p>"Proposed by {@summary.speaker} on {locale.moment_date(@dossier.submitted_at)}"</p>
     </hgroup>
+    if @dossier.next_to_rate is some(next) {
+      <a class="button" href="/review/{next}">"Next to rate"<Icon name={icons.arrow_right}/></a>
+    }
   </header>
   <div class="columns">
     <div class="wide stack">
       <p class="prose abstract">{@dossier.proposal.pitch.abstract}</p>
+      <RatingsPanel id={id} given={@given}/>
     </div>
     <div class="stack">
       <div class="card stack decision">

@@ -59,7 +59,7 @@ view PitchFields(edit pitch: Draft<Pitch>, topics: List<AdvertisedTopic>, childr
         <p class="muted">"The chairs haven't listed any topics yet."</p>
       }
       for topic in topics {
-        <label>
+        <label class="choice">
           <input
             type="radio"
             value={topic.id}

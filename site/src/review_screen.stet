@@ -47,6 +47,7 @@ view ReviewScreen(
       view cell(proposal, field) {
         match field {
           "title" => <a class="row-link" href="/review/{proposal.id}">{proposal.title}</a>
+          "rating" => "{proposal.rating?.to_fixed(1) else "–"}"
           "outlook" => <OutlookBadge outlook={proposal.outlook}/>
           else => "{@table.cell_text(proposal, field)}"
         }
@@ -62,6 +63,8 @@ fn columns() -> List<data_table.Column> {
     data_table.column("title", "Title"),
     data_table.column("speaker", "Speaker"),
     data_table.column("topic", "Topic", filter: true),
+    data_table.column("rating", "Rating", numeric: true),
+    data_table.column("my_score", "Yours", numeric: true),
     data_table.column("outlook", "Outlook", filter: true, options: options),
   ]
 }

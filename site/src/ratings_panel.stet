@@ -1,0 +1,64 @@
+// The chairs' ratings of one proposal, and the form for one's own.
+import editing { Draft }
+import widgets/toasts
+import ../../src/ratings { Opinion, Ratings }
+import ./layout { LongField }
+
+table score_label(score: Int) -> Str {
+  1    => "No"
+  2    => "Weak"
+  3    => "Maybe"
+  4    => "Good"
+  else => "Must have"
+}
+
+pub view RatingsPanel(id: Text, given: Ratings) {
+  <section class="stack ratings">
+    <h2>"What the chairs think"</h2>
+    if given.all.is_empty() { <p class="muted">"Nobody has rated this yet."</p> }
+    <ul class="list">
+      for rating in given.all {
+        <li>
+          <div>
+            <strong>{rating.chair}</strong>
+            <p class="prose">{rating.opinion.note}</p>
+            if rating.is_outdated { <small>"The proposal has been edited since."</small> }
+          </div>
+          <span class="badge">"{rating.opinion.score} · {score_label(rating.opinion.score)}"</span>
+        </li>
+      }
+    </ul>
+    if given.may_rate {
+      <RatingForm id={id} mine={given.mine}/>
+    } else {
+      <p class="muted">"You can't rate your own proposal."</p>
+    }
+  </section>
+}
+
+view RatingForm(id: Text, mine: Opinion?) {
+  var draft = Draft.of(mine).preset((edit new) => new.switch(true))
+
+  <form
+    edits={edit @draft}
+    key={id}
+    on.submit={
+      await Server.ratings.rate(id, form)
+      toasts.show("Your rating is saved.", kind: :success)
+    }
+  >
+    <fieldset>
+      <legend>"Your rating"</legend>
+      <div class="row">
+        for score in 1..=5 {
+          <label class="choice">
+            <input type="radio" value={score} checked={edit @draft.score}/>
+            "{score} · {score_label(score)}"
+          </label>
+        }
+      </div>
+    </fieldset>
+    <LongField label="A note for all the chairs" value={edit @draft.note}/>
+    <div><button>"Save rating"</button></div>
+  </form>
+}

@@ -1,0 +1,58 @@
+// What each chair thinks of a proposal. Speakers never see this.
+import calls { Edit }
+import server/backend { Staff, Tx }
+import server/private_rows { Private }
+import ./access
+import ./account
+import ./rows { Paragraph, Rating, Score }
+import ./state { State }
+
+pub data Opinion { score: Score, note: Paragraph }
+
+// A rating is outdated if the speaker has edited their proposal since.
+pub data ShownRating { key chair_id: Text, chair: Text, opinion: Opinion, is_outdated: Bool }
+pub data Ratings { all: List<ShownRating>, mine: Opinion?, may_rate: Bool }
+
+fn Opinion.new(rating: Rating) -> Opinion { Opinion { score: rating.score, note: rating.note } }
+
+pub fn own_opinion(db: State, chair: Staff, proposal_id: Str) -> Opinion? {
+  Opinion(access.for_chair(chair, try db.ratings.get((proposal_id, chair.id))))
+}
+
+pub fn average(db: State, chair: Staff, proposal_id: Str) -> F64? {
+  scores =
+    db.ratings.all().under(proposal_id).map(row => Int(access.for_chair(chair, row.value()).score))
+  if scores.is_empty() { none } else { F64(scores.sum()) / F64(scores.size) }
+}
+
+export query of_proposal(chair: Staff, db: State, id: Text) -> Ratings {
+  found = access.any_proposal(db, chair, id)
+  all = db.ratings.all().under(id).map(row => {
+    (chair_id, rating) = (row.key().1, access.for_chair(chair, row.value()))
+    ShownRating {
+      chair_id,
+      chair: account.name_of(db, chair_id),
+      opinion: Opinion(rating),
+      is_outdated: rating.revision != found.proposal.revision,
+    }
+  })
+
+  Ratings {
+    all,
+    mine: own_opinion(db, chair, id),
+    may_rate: access.may_rate(chair, found.speaker_id),
+  }
+}
+
+// The Edit begins from none if this is the chair's first rating of the proposal.
+export mutation rate(chair: Staff, edit db: State, id: Text, change: Edit<Opinion?>) -> Opinion? {
+  found = access.any_proposal(db, chair, id)
+  if not access.may_rate(chair, found.speaker_id) {
+    fail calls.forbidden("You can't rate your own proposal.")
+  }
+
+  opinion = change.over(own_opinion(db, chair, id)) else fail calls.invalid("Choose a rating.")
+  rating = Rating { score: opinion.score, note: opinion.note, revision: found.proposal.revision }
+  db.ratings.put((id, chair.id), Private(chair.id, rating))
+  opinion
+}

@@ -1,0 +1,64 @@
+import calls { ExportCall }
+import test_tabs { css }
+import server/scenarios
+import ./account { joined, signed_in }
+import ./main { play }
+import ./people { invited }
+import ./proposals { change_to, pitch, propose, take_back }
+import ./review { fill_small_call }
+import ./topics { add_topic }
+
+// The call that gives a chair's first rating of a proposal.
+pub fn rating(id: Str, score: Score, note: Paragraph = "") -> ExportCall<Opinion?> {
+  Server.ratings.rate(id, Edit.of(none, some(Opinion { score, note })))
+}
+
+test "ratings are averaged, and the better rated speaker is suggested" with scenarios, test_tabs {
+  play(() => {
+    fill_small_call()
+    (di, _) = invited("di", :chair)
+    _ = di.send(rating(di.send(Server.review.list())[3].id, 5))
+    tab = signed_in("admin").open_tab("/review")
+    tab.click("Frames")
+    tab.click("Save rating")
+    expect not tab.is_visible("Your rating is saved.")
+    for choice in ["2 · Weak", "4 · Good"] {
+      tab.click(choice)
+      tab.click("Save rating")
+    }
+
+    expect tab.texts(css(".ratings .badge")) == ["4 · Good", "5 · Must have"]
+    for title in ["Forms", "Joins", "Fonts", "Forms"] {
+      tab.click("Next to rate")
+      expect tab.texts(css("h1")) == [title]
+    }
+
+    tab.click("Review")
+    expect tab.texts(css("tbody td"))[..6] == ["Frames", "cy", "Web", "4.5", "4", "Suggested"]
+    expect tab.texts(css("td .badge")) == ["Suggested", "Leaves a gap", "Suggested", "Also fits"]
+  })
+}
+
+test "a rating is marked when its proposal is edited, and doesn't stop a withdrawal"
+    with scenarios {
+  play(() => {
+    (chair, ann) = (signed_in("admin"), joined("ann"))
+    web = add_topic(chair, "Web", 1)
+    id = propose(ann, web, "Forms")
+    _ = chair.send(rating(id, 4))
+    change_to(ann, id, pitch(web, "Forms"))
+    expect not chair.send(Server.ratings.of_proposal(id)).all[0].is_outdated
+    change_to(ann, id, pitch(web, "Fonts"))
+    expect chair.send(Server.ratings.of_proposal(id)).all[0].is_outdated
+    take_back(ann, id)
+  })
+}
+
+test "a chair can't rate their own proposal" with scenarios {
+  play(() => {
+    chair = signed_in("admin")
+    id = propose(chair, add_topic(chair, "Web", 1), "Forms")
+    expect not chair.send(Server.ratings.of_proposal(id)).may_rate
+    expect chair.send(rating(id, 5)) fails e and e.message == "You can't rate your own proposal."
+  })
+}
