@@ -173,7 +173,7 @@ fn Pool.unblock(self, lineup: Lineup, edit ways: List<Way>) -> Bool {
 
     if place is some(topic)
         and ways[topic] is :blocked
-        and first_open(@offers[speaker], ways) is some(to) {
+        and nearest_open(@offers[speaker], ways) is some(to) {
       ways[topic] = :by_moving(Move { speaker, to, chain: ways[to].chain() + 1 })
       has_changed = true
     }
@@ -199,7 +199,7 @@ fn Pool.next_to_place(self, lineup: Lineup, ways: [Way]) -> (Size, Size)? {
       if lineup[earlier] is none { is_stuck(@offers[earlier], ways) }
     }
 
-    if place is none and first_open(@offers[speaker], ways) is some(topic) {
+    if place is none and nearest_open(@offers[speaker], ways) is some(topic) {
       return (speaker, topic)
     }
   }
@@ -207,14 +207,15 @@ fn Pool.next_to_place(self, lineup: Lineup, ways: [Way]) -> (Size, Size)? {
   none
 }
 
-fn first_open(topics: [Size], ways: [Way]) -> Size? {
+// The first of these topics that takes the fewest moves.
+fn nearest_open(topics: [Size], ways: [Way]) -> Size? {
   claim if result is some(topic) {
     topics.has(topic) and is_open(topic, ways)
   } else {
     is_stuck(topics, ways)
   }
 
-  topics.first_where(topic => ways[topic] is not :blocked)
+  topics.filter(topic => ways[topic] is not :blocked).min_by(topic => ways[topic].chain())
 }
 
 fn Pool.make_room(self, edit lineup: Lineup, ways: [Way], topic: Size) {

@@ -26,6 +26,10 @@ test "a chain of speakers moves along to let the last one in" {
   expect matching.lineup == [some(1), some(2), some(3), some(0)]
 }
 
+test "nobody is moved from their first choice for someone who has a vacancy elsewhere" {
+  expect Matching(Pool { openings: [1, 1], offers: [[0, 1], [0, 1]] }).lineup == [some(0), some(1)]
+}
+
 test "a topic isn't short if its speakers have nowhere else to go" {
   matching = Matching(Pool { openings: [1, 2, 0], offers: [[0], [0, 1], [2]] })
   expect matching.filled() == 2 and short_topics(matching) == [false, true, false]
