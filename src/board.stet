@@ -18,7 +18,9 @@ pub data Board {
   topics: List<AdvertisedTopic>,
 }
 
-export query show(db: State, now: Now) -> Board by anyone {
+export query show(db: State, now: Now) -> Board by anyone { Board(db, now) }
+
+pub fn Board.new(db: State, now: Moment) -> Board {
   forecast = Forecast(topics.wanted(db), access.entries(db))
   listed = db.topics.all().map(row => {
     (id, topic) = (row.key(), row.value())

@@ -62,7 +62,7 @@ table subject(news: News) -> Str {
 
 fn body(news: News, conference: Str, site_url: Href) -> Text {
   if news is :dropped_out {
-    link: Href = "{site_url}/review"
+    link: Href = "{site_url}/program"
     return "A speaker has left the program of {conference}. To fill their opening, go to:\n\n{link}\n"
   }
 

@@ -49,7 +49,9 @@ export query list(staff: Staff) -> List<Person> {
   })
 }
 
-export query email_of(_: Staff, id: Text) -> Text { database.members().get(id)?.name else "" }
+pub fn address_of(_: Staff, id: Str) -> Text { database.members().get(id)?.name else "" }
+
+export query email_of(chair: Staff, id: Text) -> Text { address_of(chair, id) }
 
 // Adds a member, and mails them a link. Until they've used it, inviting them again sends a new one.
 // Checking the mail settings needs a port, which a transaction can't use. So this returns `After`,

@@ -8,6 +8,7 @@ import ./conference
 import ./decisions
 import ./notices
 import ./people
+import ./program
 import ./proposals
 import ./ratings
 import ./reset
@@ -29,6 +30,7 @@ pub fn add(edit router: backend.Router) {
   conference.add_routes(edit router)
   decisions.add_routes(edit router)
   people.add_routes(edit router)
+  program.add_routes(edit router)
   proposals.add_routes(edit router)
   ratings.add_routes(edit router)
   reset.add_routes(edit router)

@@ -8,6 +8,7 @@ import ./call_screen
 import ./dossier_screen
 import ./people_screen
 import ./pitch_screens
+import ./program_screen
 import ./proposals_screen
 import ./reset_screens
 import ./review_screen
@@ -24,7 +25,9 @@ view ErrorPage(error: CallError) at else in Doorway {
   if error.kind is :signed_out and not Server.session_ended {
     <SignInForm/>
   } else {
-    <h1>{error.message}</h1>
+    <h1>
+      if error.kind is :forbidden { "That page is only for chairs." } else { {error.message} }
+    </h1>
     <a href="/">"Go to the call for talks"</a>
   }
 }

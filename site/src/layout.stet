@@ -59,6 +59,7 @@ view Links(is_chair: Bool) {
     <Link section="proposals" href="/proposals"><Icon name={icons.notebook_pen}/>"My talks"</Link>
     if is_chair {
       <Link section="review" href="/review"><Icon name={icons.inbox}/>"Review"</Link>
+      <Link section="program" href="/program"><Icon name={icons.armchair}/>"Program"</Link>
       <Link section="setup" href="/setup"><Icon name={icons.sliders_horizontal}/>"Setup"</Link>
       <Link section="people" href="/people"><Icon name={icons.users}/>"People"</Link>
     }

@@ -1,0 +1,36 @@
+// The program as the chairs see it, and as a spreadsheet for whoever makes the schedule.
+import csv
+import server/backend { Now, Staff }
+import ./access
+import ./account
+import ./board { Board }
+import ./people
+import ./review { Summary }
+import ./state { database, State }
+import ./topics
+
+pub data Program { board: Board, proposals: List<Summary> }
+
+// This is one query, so that the counts and the lists on the screen always agree.
+export query show(chair: Staff, db: State, now: Now) -> Program {
+  Program { board: Board(db, now), proposals: review.summaries(db, chair) }
+}
+
+// The addresses are with the accounts, which a query that takes `db` can't read.
+export query as_csv(chair: Staff) -> Text {
+  db = database.state()
+  var sheet = csv.Writer.for_people(',', List.filled(5, :words))
+  sheet.write_row(["Topic", "Title", "Speaker", "Email", "Abstract"])
+  talks = access.all_proposals(db, chair).filter(it => it.proposal.status is :accepted)
+  for talk in talks.sorted_by(it => it.proposal.topic_id[..]) {
+    sheet.write_row([
+      topics.name_of(db, talk.proposal.topic_id),
+      talk.proposal.title,
+      account.name_of(db, talk.speaker_id),
+      people.address_of(chair, talk.speaker_id),
+      talk.proposal.abstract,
+    ])
+  }
+
+  "\u{feff}{sheet.take_text()}"  // Excel needs that mark to read accents.
+}

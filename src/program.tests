@@ -1,0 +1,42 @@
+import test_tabs { css }
+import server/scenarios { becomes_true }
+import ./account { joined, signed_in }
+import ./decisions { deciding }
+import ./main { play }
+import ./proposals { propose }
+import ./topics { add_topic }
+
+test "the program shows talks, suggestions and gaps, and downloads just the talks"
+    with scenarios, test_tabs {
+  play(() => {
+    (chair, ann, bo, cy) = (signed_in("admin"), joined("ann"), joined("bo"), joined("cy"))
+    (web, data) = (add_topic(chair, "Web", 1), add_topic(chair, "Data", 4))
+    _ = (propose(bo, web, "Fonts"), propose(bo, data, "Graphs"), propose(cy, web, "Frames"))
+    _ = propose(ann, web, "Forms")
+    tab = chair.open_tab("/program")
+    expect tab.is_disabled("Download accepted talks")
+
+    chair.send(deciding(ann, propose(ann, data, "Joins"), :accepted))
+    expect becomes_true(15s, () => tab.is_visible("1 of 4 accepted"))
+    expect tab.texts(css(".talks a")) == ["Frames", "Joins", "Graphs"]
+    expect tab.texts(css(".talks .badge")) == ["Suggested", "Accepted", "Suggested"]
+    expect tab.texts(css("h2, h2 + .badge")) == ["Web", "Data", "Short"]
+    expect tab.texts(css("summary, .gap")) == ["1 other proposal", "2 openings have no speaker"]
+    expect tab.texts(css(".legend li")) == ["1 accepted", "2 with a speaker waiting", "2 missing"]
+
+    tab.click("Download accepted talks")
+    lines = tab.downloads()[0].text().replace(`"`, "").lines().map(line => Text(line))
+    expect lines[1..] == ["Data,Joins,ann,ann@example.com,What I learned the hard way."]
+  })
+}
+
+test "a speaker is turned away from each of the chairs' screens" with scenarios, test_tabs {
+  play(() => {
+    ann = joined("ann")
+    id = propose(ann, add_topic(signed_in("admin"), "Web", 1), "Forms")
+    expect ann.open_tab("/").texts(css("nav a")) == ["The call", "My talks"]
+    for address in ["/program", "/review", "/review/{id}", "/setup", "/people"] {
+      expect ann.open_tab(address).texts(css("h1")) == ["That page is only for chairs."]
+    }
+  })
+}
