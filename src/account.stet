@@ -12,8 +12,6 @@ pub type UserName = rows.UserName
 
 pub fn name_of(db: State, user_id: Str) -> Text { db.names.get(user_id) else "" }
 
-export query my_name(user: User, db: State) -> Text { name_of(db, user.id) }
-
 pub data Me { name: Text, is_chair: Bool }
 
 // Who is looking at the page, or none for a visitor.

@@ -28,6 +28,7 @@ pub data Dossier {
   proposal: Submission,
   summary: Summary,
   submitted_at: Moment,
+  biography: Text,
   others: List<Summary>,  // by the same speaker
   next_to_rate: Text?,
 }
@@ -72,6 +73,7 @@ export query dossier(chair: Staff, db: State, id: Text) -> Dossier {
     proposal: Submission(id, proposal),
     summary: all.first_where(it => it.id == id) else panic("every proposal has a summary"),
     submitted_at: proposal.submitted_at,
+    biography: db.biographies.get(speaker_id).map(it => access.for_chair(chair, it).text) else "",
     others: all.filter(it => it.speaker_id == speaker_id and it.id != id),
     next_to_rate: next_to_rate(chair, all, id),
   }

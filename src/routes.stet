@@ -8,6 +8,7 @@ import ./conference
 import ./decisions
 import ./notices
 import ./people
+import ./profiles
 import ./program
 import ./proposals
 import ./ratings
@@ -30,6 +31,7 @@ pub fn add(edit router: backend.Router) {
   conference.add_routes(edit router)
   decisions.add_routes(edit router)
   people.add_routes(edit router)
+  profiles.add_routes(edit router)
   program.add_routes(edit router)
   proposals.add_routes(edit router)
   ratings.add_routes(edit router)

@@ -3,6 +3,9 @@
 pub type UserName = Text
   where not it.is_blank() and it.char_count() <= 100, "Enter a name of up to 100 characters."
 
+// It's saved as a `Private`, since it's only for the chairs.
+pub data Biography { text: Paragraph }
+
 // ## The conference
 
 pub type ConferenceName = Text

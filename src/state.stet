@@ -5,11 +5,12 @@ import server/saved_state
 import server/store
 import ../share/limits { max_proposals }
 import ./roles { Role }
-import ./rows { Conference, Proposal, Rating, Status, Topic, UserName }
+import ./rows { Biography, Conference, Proposal, Rating, Status, Topic, UserName }
 
 pub type State {
   // By user id. Show these to others, and not email addresses.
   pub names: store.Table<Text, UserName> = store.Table(),
+  pub biographies: store.Table<Text, Private<Biography>> = store.Table(),  // by user id
   pub conference: Conference = Conference {},
   pub topics: store.Table<Text, Topic> = store.Table(),  // by id, oldest first
   pub proposals: store.Table<Text, Private<Proposal>, store.InMemory, ProposalIndexes> =
@@ -66,11 +67,14 @@ pub State is saved_state.Stored {
   // How rows may change. This runs after every change, and nothing is saved if a rule is broken.
   // `stet prove` shows that no mutation breaks one that has a `proved require`.
   fn rules(before: State, after: State, edit tx: saved_state.Tx) {
-    State { names, conference, topics, proposals, ratings } = after
+    State { names, biographies, conference, topics, proposals, ratings } = after
     is_chair = tx.role >= Role.chair.rank()
 
     only_own_name = names.all_changes(before.names, (user_id, _, _) => user_id == tx.user_id)
     tx.guard_rule("only a chair can set someone else's name", only_own_name or is_chair)
+
+    only_own_biography = biographies.all_changes(before.biographies, (id, _, _) => id == tx.user_id)
+    tx.guard_rule("nobody can write someone else's biography", only_own_biography)
 
     same_details = conference == before.conference
     kept_details = tx.keeps_rule("only a chair can change the details", same_details or is_chair)

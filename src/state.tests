@@ -43,6 +43,12 @@ test "only a chair can set someone else's name" {
   expect broken_by("bo", db => db.names.put("ann", "Ann")).contains("someone else's name")
 }
 
+test "nobody can write someone else's biography" {
+  biography = Private("ann", Biography { text: "I test things." })
+  expect broken_by("ann", db => db.biographies.put("ann", biography)) == ""
+  expect broken_by("chair", db => db.biographies.put("ann", biography)).contains("biography")
+}
+
 test "only a chair can change the topics" {
   design = Topic { name: "Design", brief: "", wanted: 1 }
   expect broken_by("chair", db => db.topics.put("new", design)) == ""

@@ -1,13 +1,44 @@
 // A user's own account.
+import editing { Draft }
+import widgets/toasts
 import ../../src/account
-import ./layout { Field, Shell }
+import ../../src/profiles { Profile }
+import ./layout { Field, LongField, Shell }
 
 view AccountScreen() at "/account" in Shell {
-  live name = await Server.account.my_name()
-  var is_changed = false
+  live profile = await Server.profiles.mine()
 
   <title>"Your account"</title>
-  <hgroup><h1>"Your account"</h1><p>{@name}</p></hgroup>
+  <h1>"Your account"</h1>
+  <div class="columns"><ProfileForm profile={@profile}/><PasswordForm/></div>
+}
+
+view ProfileForm(profile: Profile) {
+  var draft = Draft.of(profile)
+
+  <form
+    class="card wide"
+    edits={edit @draft}
+    key="profile"
+    on.submit={
+      await Server.profiles.update(form)
+      toasts.show("Your profile is saved.", kind: :success)
+    }
+  >
+    <h2>"Profile"</h2>
+    <Field label="Your name" value={edit @draft.name} required autocomplete="name"/>
+    <LongField
+      label="About you"
+      hint="The chairs see this beside your proposals."
+      value={edit @draft.biography}
+    />
+    <div><button class="primary">"Save profile"</button></div>
+  </form>
+}
+
+view PasswordForm() {
+  var is_changed = false
+
   <form
     class="card"
     on.submit={
@@ -17,6 +48,7 @@ view AccountScreen() at "/account" in Shell {
       @is_changed = true
     }
   >
+    <h2>"Password"</h2>
     <Field
       label="Current password"
       name="old_password"
@@ -31,7 +63,7 @@ view AccountScreen() at "/account" in Shell {
       required
       autocomplete="new-password"
     />
-    <button class="primary">"Change password"</button>
+    <div><button>"Change password"</button></div>
     <p role="status">
       if @is_changed { "Your password has been changed." }
     </p>

@@ -51,6 +51,7 @@ view Speaker(dossier: Dossier) {
       <Avatar name={dossier.summary.speaker}/>
       <div><h2>{dossier.summary.speaker}</h2><small class="muted">{@email else ""}</small></div>
     </div>
+    if not dossier.biography.is_blank() { <p class="prose">{dossier.biography}</p> }
     if dossier.others.is_empty() {
       <p class="muted">"This is their only proposal."</p>
     } else {

@@ -42,7 +42,7 @@ pub view Shell(children: view()) in Layout {
           <button class="ghost small" on.click={Server.sign_out("/")}>"Sign out"</button>
         </div>
       } else {
-        <a class="button end" href="/account">"Sign in or join"</a>
+        <a class="button end" href="/proposals">"Sign in or join"</a>
       }
     </header>
     <main class="flow">children()</main>

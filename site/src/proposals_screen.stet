@@ -6,10 +6,12 @@ import ../../share/limits { max_proposals }
 import ../../src/board { Board }
 import ../../src/proposals { ListedProposal }
 import ./layout { Shell }
+import ../../src/profiles
 
 view ProposalsScreen() at "/proposals" in Shell {
   live mine = await Server.proposals.mine()
   live board = await Server.board.show()
+  live profile = await Server.profiles.mine()
   live places_left = max_proposals - @mine.size
   live talk = @mine.first_where(it => it.proposal.status is :accepted)
 
@@ -33,6 +35,12 @@ view ProposalsScreen() at "/proposals" in Shell {
       <FreePlace board={@board} places_left={@places_left}/>
     }
   </ul>
+  if @profile.biography.is_blank() {
+    <p class="muted">
+      "It helps the chairs to know who you are. "
+      <a href="/account">"Add a few lines about yourself"</a>
+    </p>
+  }
 }
 
 view ProposalCard(listed: ListedProposal, has_talk: Bool) {
