@@ -11,22 +11,26 @@
   --missing-fill: light-dark(#fffaf0, #241d12);
 }
 
-main { overflow-wrap: anywhere }
+main :is(h1, h2, h3, p, li, .choice) { overflow-wrap: anywhere }
+.columns { --column-width: 19rem; column-gap: 3rem }
+.columns > .wide { flex-grow: 3 }
 .eyebrow { font-size: .8rem; font-weight: 600; letter-spacing: .08em; text-transform: uppercase; color: var(--primary-text) }
 .prose { max-width: 68ch; line-height: 1.6; white-space: pre-line }
 .hint { display: block; margin-top: .3rem }
 .choice { display: flex; align-items: center; gap: .6rem; width: auto; padding: .6rem .8rem; border: 1px solid var(--border); border-radius: var(--radius); cursor: pointer }
 .choice:has(:checked) { border-color: var(--primary); background: var(--accent) }
 
-.cards { display: grid; grid-template-columns: repeat(auto-fill, minmax(min(19rem, 100%), 1fr)); gap: 1rem; padding: 0 }
+.cards { display: grid; grid-template-columns: repeat(auto-fill, minmax(min(19rem, 100%), 1fr)); gap: 1rem; margin-top: 1.25rem; padding: 0 }
 .cards > li { display: flex; flex-direction: column; gap: .6rem; margin: 0 }
+.cards > li > * { margin-block: 0 }
 .cards :is(h2, h3) { font-size: 1.3rem; line-height: 1.25 }
-.cards footer { margin-top: auto; padding-top: .5rem }
+.cards > li > footer { justify-content: start; margin-top: auto; padding-top: .5rem }
 .cards > .free-place { min-height: 14rem; align-items: center; justify-content: center; border: 2px dashed var(--border); background: none; box-shadow: none; text-align: center }
 
 .doorway { max-width: 28rem; padding-top: 10vh }
 .doorway .brand { display: flex; justify-content: center; align-items: center; gap: .5rem; font: 600 1.4rem var(--font-heading); text-decoration: none }
 .sign-in { width: 100%; max-width: 24rem; margin-inline: auto }
+.sign-in button { width: 100% }
 .signed-out { visibility: hidden }
 .sign-in-again { width: 26rem; border: 0; background: none; box-shadow: none }
 .sign-in-again[open] { display: grid; gap: 1rem }

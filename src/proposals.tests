@@ -95,7 +95,7 @@ test "a visitor follows a short topic, joins, proposes, edits and withdraws"
     tab.click("Submit proposal")
     expect tab.texts(css(".card h2, .card .eyebrow")) == ["Testing", "Fuzzing"]
     expect tab.is_visible("You have room for 2 more proposals.")
-      and tab.is_visible("Web needs speakers most.")
+      and tab.is_visible("Most needed: Web")
 
     tab.click("Edit Fuzzing")
     tab.click("Web")

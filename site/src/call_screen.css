@@ -4,7 +4,7 @@ h1 { font-size: clamp(2.25rem, 5vw, 3.5rem); line-height: 1.05 }
 h2 { font-size: 1.6rem }
 .lead { font-size: 1.1rem }
 .facts { display: grid; gap: .35rem; color: var(--muted-foreground) }
-.facts p { display: flex; align-items: center; gap: .5rem }
+.facts p { display: flex; align-items: center; gap: .5rem; margin: 0 }
 
 .card { border: 2px dashed var(--missing-edge); background: var(--missing-fill); box-shadow: none }
 .room { font-weight: 600; color: var(--missing-text) }

@@ -21,7 +21,7 @@ pub view Layout(children: view()) {
   if Server.session_ended { <title>"Sign in again"</title> }
 }
 
-// Goes around the screens for signing in, and the error page.
+// Goes around the screens for choosing a password, and the error page.
 pub view Doorway(children: view()) in Layout {
   <main class="flow narrow doorway"><Brand/> children()</main>
 }

@@ -52,6 +52,8 @@ view EditProposalScreen(id: Text) at "/proposals/{id}/edit" in Shell {
 
 // `children` is the button that sends the form.
 view PitchFields(edit pitch: Draft<Pitch>, topics: List<AdvertisedTopic>, children: view()) {
+  live chosen = topics.first_where(it => it.id == @pitch.topic_id.text())
+
   <div class="columns">
     <fieldset class="choices">
       <legend>"Topic"</legend>
@@ -73,6 +75,9 @@ view PitchFields(edit pitch: Draft<Pitch>, topics: List<AdvertisedTopic>, childr
       }
     </fieldset>
     <div class="wide stack">
+      if @chosen is some(chosen) and not chosen.brief.is_blank() {
+        <p class="alert">"From the chairs: {chosen.brief}"</p>
+      }
       <Field label="Title" value={edit @pitch.title} required/>
       <LongField
         label="Abstract"

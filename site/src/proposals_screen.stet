@@ -97,7 +97,7 @@ view FreePlace(board: Board, places_left: Int) {
     <p>"You have room for {places_left.with_noun("more proposal", "more proposals")}."</p>
     <a class="button primary" href="/proposals/new"><Icon name={icons.plus}/>"Propose a talk"</a>
     if @neediest is some(topic) {
-      <small class="muted">"{topic.name} needs speakers most."</small>
+      <small class="muted">"Most needed: {topic.name}"</small>
     }
   </li>
 }

@@ -4,6 +4,8 @@ figcaption b { margin-inline-end: .25rem; font: 600 2.5rem/1 var(--font-heading)
 
 .seats { display: flex; flex-wrap: wrap; gap: .55rem .45rem }
 .seat { flex: none; width: 2rem; height: 2rem; border: 2px solid transparent; border-radius: 40% 40% 15% 15% }
+.crowded { gap: .25rem }
+.crowded .seat { width: .9rem; height: .9rem }
 .seat-accepted { background: #fff }
 .seat-matched { background: #8b6fd0 }
 .seat-missing { border: 2px dashed #ffc24b }

@@ -20,7 +20,7 @@ pub view ProgramSeats(totals: Totals) {
     <figcaption>
       <b>"{totals.fillable} of {totals.wanted}"</b> " openings could be filled"
     </figcaption>
-    <div class="seats" aria-hidden="true">
+    <div class="seats" class.crowded={totals.wanted > 40} aria-hidden="true">
       for seat in Seat.all {
         for _ in 0..seat.count_in(totals) { <span class="seat seat-{seat.name}"></span> }
       }
