@@ -33,7 +33,7 @@ pub fn entries(db: State) -> List<Entry> {
   db.proposals.all().map(row => {
     stored = row.value()
     proposal = stored.read(private_rows.read_as(stored.owner)) else never
-    Entry { speaker_id: stored.owner, topic_id: proposal.topic_id, status: proposal.status }
+    Entry(stored.owner, proposal)
   })
 }
 

@@ -4,10 +4,12 @@ import server/backend { Staff, Tx }
 import server/private_rows { Private }
 import ./access
 import ./account
+import ./forecast { Entry, Forecast }
 import ./notices
 import ./proposals { Submission }
 import ./rows { Proposal, Status }
 import ./state { State }
+import ./topics
 
 // A status of `:pending` undoes a decision. Changes are made one at a time, so of two chairs who
 // act at once, the second is checked against what the first has saved.
@@ -17,13 +19,18 @@ export mutation decide(
   edit tx: Tx,
   seen: Seen<Submission>,
   status: Status,
+  was_warned_of_gap: Bool,
 ) {
   id = seen.value.id
   access.Found { speaker_id, proposal, .. } = access.any_proposal(db, chair, id)
   seen.check_unchanged(Submission(id, proposal))
   if status == proposal.status { return }
 
-  if status is :accepted { check_may_accept(db, speaker_id, proposal.topic_id) }
+  if status is :accepted {
+    check_may_accept(db, speaker_id, proposal.topic_id)
+    if not was_warned_of_gap { check_leaves_no_gap(db, Entry(speaker_id, proposal)) }
+  }
+
   db.proposals.put(id, Private(speaker_id, Proposal { ..proposal, status }))
   notices.tell_speaker(edit tx, speaker_id, is_reopened: status is :pending)
 }
@@ -37,5 +44,15 @@ fn check_may_accept(db: State, speaker_id: Str, topic_id: Str) {
   topic = db.topics.get(topic_id) else panic("a proposal's topic exists")
   if db.talks_on(topic_id) >= topic.wanted {
     fail calls.invalid("{topic.name} is full. Undo one of its talks, or ask for more in Setup.")
+  }
+}
+
+// A chair may choose to leave a gap, but not by accident, as when another chair has just accepted
+// the only other speaker who could have filled it.
+fn check_leaves_no_gap(db: State, entry: Entry) {
+  if Forecast(topics.wanted(db), access.entries(db)).is_wasteful(entry) {
+    fail calls.invalid(
+      "The program has changed, and this talk would now leave a gap. Accept it again if you still want it."
+    )
   }
 }

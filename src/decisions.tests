@@ -10,7 +10,7 @@ import ./board
 
 // The call with which a chair would decide on one of this speaker's proposals, as it is now.
 pub fn deciding(speaker: TestClient, id: Str, status: Status) -> ExportCall<()> {
-  Server.decisions.decide(Seen.of(speaker.send(Server.proposals.one(id))), status)
+  Server.decisions.decide(Seen.of(speaker.send(Server.proposals.one(id))), status, false)
 }
 
 test "two chairs acting at once can't accept two talks from one speaker" with scenarios {

@@ -1,10 +1,14 @@
 // How much of the program could really be filled. Accepted talks take their openings and their
 // speakers, and the speakers who are left are matched to the openings that are left.
 import ./matching { Matching, Pool }
-import ./rows { Status }
+import ./rows { Proposal, Status }
 
 // A proposal without its words.
 pub data Entry { speaker_id: Text, topic_id: Text, status: Status }
+
+pub fn Entry.new(speaker_id: Str, proposal: Proposal) -> Entry {
+  Entry { speaker_id, topic_id: proposal.topic_id, status: proposal.status }
+}
 
 pub data Need {
   wanted: Int,
@@ -91,6 +95,8 @@ pub fn Forecast.outlooks(self, entries: [Entry]) -> List<Outlook> {
 
   outlooks
 }
+
+pub fn Forecast.is_wasteful(self, entry: Entry) -> Bool { @outlook(entry) is :wasteful }
 
 fn Forecast.outlook(self, entry: Entry) -> Outlook {
   if entry.status is :accepted { return :accepted }

@@ -40,12 +40,7 @@ const middle_score = 3.0
 pub fn summaries(db: State, chair: Staff) -> List<Summary> {
   found = access.all_proposals(db, chair)
     .sorted_by(it => -(ratings.average(db, chair, it.id) else middle_score))
-  entries = found.map(it => Entry {
-    speaker_id: it.speaker_id,
-    topic_id: it.proposal.topic_id,
-    status: it.proposal.status,
-  })
-
+  entries = found.map(it => Entry(it.speaker_id, it.proposal))
   outlooks = Forecast(topics.wanted(db), entries).outlooks(entries)
   List.filled_by(found.size, i => summarize(db, chair, found[i], outlooks[i]))
 }

@@ -1,5 +1,5 @@
 import test_tabs { css }
-import server/scenarios { becomes_true }
+import server/scenarios { becomes_true, wait }
 import ./account { joined, signed_in }
 import ./main { play }
 import ./people { invited }
@@ -64,5 +64,27 @@ test "the slower of two chairs is told that the speaker has a talk" with scenari
     quick.click("Accept it")
     expect becomes_true(10s, () => slow.is_visible("Set aside"))
     expect slow.is_visible("ann already has an accepted talk, and can give only one.")
+  })
+}
+
+test "a chair isn't led into leaving a gap by a suggestion that's out of date"
+    with scenarios, test_tabs {
+  play(() => {
+    (chair, ann, bo) = (signed_in("admin"), joined("ann"), joined("bo"))
+    (web, data) = (add_topic(chair, "Web", 1), add_topic(chair, "Data", 1))
+    _ = (propose(ann, web, "Forms"), propose(ann, data, "Joins"))
+    tab = chair.open_tab("/review")
+    tab.click("Forms")
+    tab.click("Accept")
+    expect tab.has_text(css("dialog"), "This is in the suggested program")
+
+    _ = propose(bo, web, "Fonts")
+    wait(5s)
+    tab.click("Accept it")
+    expect tab.has_text(css("body"), "this talk would now leave a gap")
+    expect tab.texts(css(".decision .badge")) == ["Leaves a gap"]
+    tab.click("Accept")
+    tab.click("Accept it")
+    expect tab.texts(css(".decision .badge")) == ["Accepted"]
   })
 }

@@ -46,9 +46,10 @@ pub view DecisionButtons(proposal: Submission, summary: Summary) {
   action decide(status: Status, verb: Text, effect: Text) {
     skip if running
 
+    warns_of_gap = summary.outlook is :wasteful
     detail = "{effect} We'll email {summary.speaker}."
     if await dialog.confirm("{verb} “{summary.title}”?", detail: detail, accept: "{verb} it") {
-      await Server.decisions.decide(@decision.seen, status)
+      await Server.decisions.decide(@decision.seen, status, warns_of_gap)
     }
   }
 
