@@ -12,7 +12,7 @@
 }
 
 main :is(h1, h2, h3, p, li, .choice) { overflow-wrap: anywhere }
-.columns { --column-width: 19rem; column-gap: 3rem }
+.columns { --column-width: 19rem; column-gap: 3rem; align-items: start }
 .columns > .wide { flex-grow: 3 }
 .eyebrow { font-size: .8rem; font-weight: 600; letter-spacing: .08em; text-transform: uppercase; color: var(--primary-text) }
 .prose { max-width: 68ch; line-height: 1.6; white-space: pre-line }
