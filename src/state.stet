@@ -1,4 +1,6 @@
 // What the server saves, and the rules that every change has to follow.
+part rules
+
 import server/members
 import server/private_rows { Private }
 import server/saved_state
@@ -98,108 +100,34 @@ pub State is saved_state.Stored {
     kept_deadline = tx.keeps_rule("nothing is submitted or reworded after the deadline", is_in_time)
     proved require kept_deadline
 
-    decides_nothing = proposals.all_changes(before.proposals, (_, old_row, new_row) => {
-      new_row is none or status_of(new_row) == status_of(old_row)
-    })
-
-    kept_decisions = tx.keeps_rule("only a chair can decide", decides_nothing or is_chair)
+    kept_decisions =
+      tx.keeps_rule("only a chair can decide", decides_nothing(before, after) or is_chair)
     proved require kept_decisions
 
-    keeps_decided_words = proposals.all_changes(before.proposals, (_, old_row, new_row) => {
-      (some(was), some(now)) = (old_row, new_row) else return true
-      inside(was).status is :pending or wording(was) == wording(now)
-    })
-
-    kept_decided_words = tx.keeps_rule("nothing is reworded once it's decided", keeps_decided_words)
+    kept_decided_words =
+      tx.keeps_rule("nothing is reworded once it's decided", keeps_decided_words(before, after))
     proved require kept_decided_words
 
-    // A proposal's ratings go when it does.
-    only_own_ratings = ratings.all_changes(before.ratings, ((proposal_id, chair_id), _, rating) => {
-      rated = proposals.get(proposal_id) else return rating is none
-      is_chair and chair_id == tx.user_id and rated.owner != chair_id
-    })
-
-    tx.guard_rule("chairs rate only as themselves, and never their own proposals", only_own_ratings)
+    tx.guard_rule(
+      "chairs rate only as themselves, and never their own proposals",
+      only_own_ratings(before, after, tx.user_id, is_chair),
+    )
   }
 
   // How rows agree with each other. A new release also tests these on all the saved rows.
   fn invariants(before: State, after: State, edit checks: saved_state.Checks) {
-    State { topics, proposals, .. } = after
-
-    is_within_limit = proposals.all_new_values(
-      before.proposals,
-      stored => stored.owner,
-      speaker => proposals.count_by(it => it.speaker, speaker) <= max_proposals,
-    )
-    kept_limit = checks.keeps_rule("nobody has more than three proposals", is_within_limit)
+    kept_limit =
+      checks.keeps_rule("nobody has more than three proposals", is_within_limit(before, after))
     proved require kept_limit
 
-    topics_exist = proposals.all_new_values(
-      before.proposals,
-      stored => inside(stored).topic_id,
-      id => topics.has(id),
-    )
-      and topics.all_changes(
-        before.topics,
-        (id, _, _) => topics.has(id) or proposals.count_by(it => it.topic, id) == 0,
-      )
-    kept_topics = checks.keeps_rule("a proposal's topic exists", topics_exist)
+    kept_topics = checks.keeps_rule("a proposal's topic exists", topics_exist(before, after))
     proved require kept_topics
 
-    has_one_talk = proposals.all_new_values(
-      before.proposals,
-      stored => (stored.owner, inside(stored).status),
-      ((speaker, status)) => {
-        status is not :accepted or proposals.count_by(it => it.accepted_speaker, speaker) <= 1
-      },
-    )
-    kept_one_talk = checks.keeps_rule("nobody has two accepted talks", has_one_talk)
+    kept_one_talk = checks.keeps_rule("nobody has two accepted talks", one_talk_each(before, after))
     proved require kept_one_talk
 
     kept_openings =
       checks.keeps_rule("no topic has more talks than it wants", talks_fit(before, after))
     proved require kept_openings
   }
-}
-
-// A topic could overflow by gaining a talk, or by being edited to want fewer.
-fn talks_fit(before: State, after: State) -> Bool {
-  after.proposals.all_new_values(
-    before.proposals,
-    stored => (inside(stored).topic_id, inside(stored).status),
-    ((id, status)) => status is not :accepted or not is_overfull(after, id),
-  )
-    and after.topics.all_changes(
-      before.topics,
-      (id, was, _) => was is none or not is_overfull(after, id),
-    )
-}
-
-fn is_overfull(db: State, topic_id: Str) -> Bool {
-  db.topics.get(topic_id) is some(topic)
-    and db.proposals.count_by(it => it.accepted_topic, topic_id) > topic.wanted
-}
-
-// A proposal that's being added starts from pending.
-fn status_of(row: Private<Proposal>?) -> Status {
-  if row is some(stored) { inside(stored).status } else { :pending }
-}
-
-fn only_own_words(before: State, after: State, user_id: Str) -> Bool {
-  after.proposals.all_changes(before.proposals, (_, old_row, new_row) => match (old_row, new_row) {
-    (some(was), some(now)) =>
-      was.owner == now.owner and (now.owner == user_id or wording(was) == wording(now))
-    (some(withdrawn), none) => withdrawn.owner == user_id
-    (none, added) => added?.owner == user_id
-  })
-}
-
-fn wording(stored: Private<Proposal>) -> (Text, Text, Text) {
-  Proposal { topic_id, title, abstract, .. } = inside(stored)
-  (topic_id, title, abstract)
-}
-
-// The rules look inside everyone's rows. The claim in main.stet keeps other code from calling this.
-fn inside(stored: Private<Proposal>) -> Proposal {
-  stored.read(private_rows.read_as(stored.owner)) else never
 }

@@ -1,0 +1,102 @@
+// The tests behind the rules that state.stet lists. Each looks only at the rows that have changed.
+part of state
+
+// ## How rows may change
+
+fn only_own_words(before: State, after: State, user_id: Str) -> Bool {
+  after.proposals.all_changes(before.proposals, (_, old_row, new_row) => match (old_row, new_row) {
+    (some(was), some(now)) =>
+      was.owner == now.owner and (now.owner == user_id or wording(was) == wording(now))
+    (some(withdrawn), none) => withdrawn.owner == user_id
+    (none, added) => added?.owner == user_id
+  })
+}
+
+fn keeps_decided_words(before: State, after: State) -> Bool {
+  after.proposals.all_changes(before.proposals, (_, old_row, new_row) => {
+    (some(was), some(now)) = (old_row, new_row) else return true
+    inside(was).status is :pending or wording(was) == wording(now)
+  })
+}
+
+fn decides_nothing(before: State, after: State) -> Bool {
+  after.proposals.all_changes(before.proposals, (_, old_row, new_row) => {
+    new_row is none or status_of(new_row) == status_of(old_row)
+  })
+}
+
+// A proposal's ratings go when it does.
+fn only_own_ratings(before: State, after: State, user_id: Str, is_chair: Bool) -> Bool {
+  after.ratings.all_changes(before.ratings, ((proposal_id, chair_id), _, rating) => {
+    rated = after.proposals.get(proposal_id) else return rating is none
+    is_chair and chair_id == user_id and rated.owner != chair_id
+  })
+}
+
+// ## How rows agree
+
+fn is_within_limit(before: State, after: State) -> Bool {
+  after.proposals.all_new_values(
+    before.proposals,
+    stored => stored.owner,
+    speaker => {
+      after.proposals.count_by(it => it.speaker, speaker) <= max_proposals
+    },
+  )
+}
+
+fn topics_exist(before: State, after: State) -> Bool {
+  State { topics, proposals, .. } = after
+  has_topic =
+    proposals.all_new_values(before.proposals, it => inside(it).topic_id, id => topics.has(id))
+  leaves_no_orphans = topics.all_changes(before.topics, (id, _, _) => {
+    topics.has(id) or proposals.count_by(it => it.topic, id) == 0
+  })
+
+  has_topic and leaves_no_orphans
+}
+
+fn one_talk_each(before: State, after: State) -> Bool {
+  after.proposals.all_new_values(
+    before.proposals,
+    stored => (stored.owner, inside(stored).status),
+    ((speaker, status)) => {
+      status is not :accepted or after.proposals.count_by(it => it.accepted_speaker, speaker) <= 1
+    },
+  )
+}
+
+// A topic could overflow by gaining a talk, or by being edited to want fewer.
+fn talks_fit(before: State, after: State) -> Bool {
+  after.proposals.all_new_values(
+    before.proposals,
+    stored => (inside(stored).topic_id, inside(stored).status),
+    ((id, status)) => status is not :accepted or not is_overfull(after, id),
+  )
+    and after.topics.all_changes(
+      before.topics,
+      (id, was, _) => was is none or not is_overfull(after, id),
+    )
+}
+
+fn is_overfull(db: State, topic_id: Str) -> Bool {
+  db.topics.get(topic_id) is some(topic)
+    and db.proposals.count_by(it => it.accepted_topic, topic_id) > topic.wanted
+}
+
+// ## Reading a proposal
+
+// A proposal that's being added starts from pending.
+fn status_of(row: Private<Proposal>?) -> Status {
+  if row is some(stored) { inside(stored).status } else { :pending }
+}
+
+fn wording(stored: Private<Proposal>) -> (Text, Text, Text) {
+  Proposal { topic_id, title, abstract, .. } = inside(stored)
+  (topic_id, title, abstract)
+}
+
+// The rules look inside everyone's rows. The claim in main.stet keeps other code from calling this.
+fn inside(stored: Private<Proposal>) -> Proposal {
+  stored.read(private_rows.read_as(stored.owner)) else never
+}
