@@ -70,3 +70,23 @@ test "a topic can be removed only if it has no proposals" with scenarios, test_t
     expect tab.has_text(css("body"), "This topic has proposals.")
   })
 }
+
+test "a topic that wants no talks leaves the call, but its proposals can still be edited"
+    with scenarios, test_tabs {
+  play(() => {
+    (chair, ann) = (signed_in("admin"), joined("ann"))
+    (web, _) = (add_topic(chair, "Web", 1), add_topic(chair, "Data", 1))
+    _ = propose(ann, web, "Forms")
+    saved = TopicDetails { name: "Web", brief: "", wanted: 1 }
+    _ = chair.send(Server.topics.update(web, Edit.of(saved, TopicDetails { ..saved, wanted: 0 })))
+
+    tab = ann.open_tab("/")
+    expect not tab.is_visible("Web") and tab.is_visible("0 of 1 openings could be filled")
+    tab.click("My talks")
+    tab.click("Edit Forms")
+    tab.type("Title", "Better forms")
+    tab.click("Save")
+    expect tab.texts(css(".card h2, .card .eyebrow")) == ["Web", "Better forms"]
+    expect tab.has_text(css(".card .alert"), "The chairs no longer want talks on this topic.")
+  })
+}

@@ -29,7 +29,11 @@ view ProposalsScreen() at "/proposals" in Shell {
   }
   <ul class="cards">
     for listed in @mine key listed.proposal.id {
-      <ProposalCard listed={listed} has_talk={@talk is not none}/>
+      <ProposalCard
+        listed={listed}
+        has_talk={@talk is not none}
+        is_wanted={@board.topics.any(it => it.id == listed.proposal.pitch.topic_id)}
+      />
     }
     if @board.is_open and @talk is none and @places_left > 0 {
       <FreePlace board={@board} places_left={@places_left}/>
@@ -43,7 +47,7 @@ view ProposalsScreen() at "/proposals" in Shell {
   }
 }
 
-view ProposalCard(listed: ListedProposal, has_talk: Bool) {
+view ProposalCard(listed: ListedProposal, has_talk: Bool, is_wanted: Bool) {
   live proposal = listed.proposal
   live title = @proposal.pitch.title
   live decision = calls.deciding_on(@proposal)
@@ -78,6 +82,9 @@ view ProposalCard(listed: ListedProposal, has_talk: Bool) {
       }
     </div>
     <h2>{@title}</h2>
+    if not is_wanted {
+      <p class="alert warning">"The chairs no longer want talks on this topic."</p>
+    }
     <p class="prose muted">{@proposal.pitch.abstract}</p>
     <footer class="row">
       if listed.may_edit {
