@@ -1,4 +1,5 @@
 import server/access_test { Customer }
+import server/request_search
 import server/scenarios { anonymous }
 import server/two_worlds
 import ./account { joined, signed_in }
@@ -67,6 +68,12 @@ test "a speaker can't tell how they were rated" with scenarios {
       () => chair.post_call(rating(id, 1, "Dull")),
     )
   })
+}
+
+// This sends generated requests, and fails if one breaks a rule, panics or gets a 500.
+test "no request breaks a rule" (seed: request_search.Seed) with scenarios {
+  set_time_limit(5m)
+  request_search.run(play, seed, set_up_users)
 }
 
 // List what a lower role may use after `except`, so that a route that's added later is refused too.

@@ -3,7 +3,7 @@ import server/scenarios { becomes_true, wait }
 import ./account { joined, signed_in }
 import ./main { play }
 import ./people { invited }
-import ./proposals { propose }
+import ./proposals { change_to, pitch, propose }
 import ./topics { add_topic }
 
 // Web and Data each want one talk. Ann could give either, but Bo and Cy can only speak on Web.
@@ -86,5 +86,32 @@ test "a chair isn't led into leaving a gap by a suggestion that's out of date"
     tab.click("Accept")
     tab.click("Accept it")
     expect tab.texts(css(".decision .badge")) == ["Accepted"]
+  })
+}
+
+test "an acceptance is stopped if the speaker edits while the chair is confirming"
+    with scenarios, test_tabs {
+  play(() => {
+    (chair, ann) = (signed_in("admin"), joined("ann"))
+    web = add_topic(chair, "Web", 1)
+    id = propose(ann, web, "Forms")
+    tab = chair.open_tab("/review/{id}")
+    tab.click("Accept")
+    change_to(ann, id, pitch(web, "Buy my book"))
+    wait(5s)
+    tab.click("Accept it")
+    expect tab.has_text(css("body"), "has changed since")
+    expect ann.send(Server.proposals.one(id)).status is :pending
+  })
+}
+
+test "a chair who is demoted loses the list that they have open" with scenarios, test_tabs {
+  play(() => {
+    fill_small_call()
+    (di, di_id) = invited("di", :chair)
+    tab = di.open_tab("/review")
+    expect tab.is_visible("Forms")
+    signed_in("admin").send(Server.people.set_role(di_id, :speaker))
+    expect becomes_true(1m, () => not tab.is_visible("Forms"))
   })
 }
