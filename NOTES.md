@@ -3,7 +3,7 @@
 ## Open questions
 - **Should accepted talks be published?** The brief says that speakers read only their own proposals, so the public page has counts and no titles or names, even for accepted talks. Chairs can download the program and publish it elsewhere.
 - **Is "up to three proposals" at a time, or ever?** It's at a time here. Withdrawing one frees its place, and a declined one keeps its place until it's withdrawn.
-- **May a chair accept their own talk?** They may, since a small conference can have only one chair. They can't rate it.
+- **May a chair accept their own talk?** They may, since a small conference can have only one chair. They can't rate it, but they do see the other chairs' ratings of it.
 - **Is a speaker an account?** We assume so. Someone who joins with two email addresses is counted twice, and only a chair could notice.
 
 ## Rules that must always hold
@@ -19,7 +19,7 @@
 - Nobody has two accepted talks, even if two chairs act at once.
 - No topic has more accepted talks than it wants.
 - Only a chair decides on a proposal, and what they accept is what they read.
-- Nothing is submitted or reworded after the deadline, or reworded once it's decided.
+- Nothing is submitted or reworded after the deadline, or reworded while it's accepted or declined.
 
 ### What's advertised
 - The number of talks that "could be filled" is the most that any program could have, with each speaker giving one talk.
@@ -27,3 +27,13 @@
 
 ## Other rules
 - An accepted talk is fixed. It takes its opening and its speaker, whose other proposals are set aside until the acceptance is undone. Declined proposals don't count.
+- One server runs one conference. Its call is open until the deadline, if there is one. After that the public page still shows what's short, but invites no proposals.
+- A topic's "room for" number is how many new speakers on that topic alone would each fill another opening. Topics can share a gap, so those numbers may add up to more than are missing.
+- Speakers may propose on a topic that's covered or full, but not once they have an accepted talk.
+- A speaker sees a decision at once, and is mailed a link to it. A chair can undo any decision, and the speaker is mailed again.
+- A speaker can withdraw at any time, which deletes the proposal and its ratings. If it was accepted, its opening is free again and the chairs are mailed.
+- A chair may accept a talk that leaves a gap elsewhere, but only after being warned.
+- The suggested program is always a fullest one. Within that, it prefers the speakers whose best proposal is rated higher, though it may use another of theirs. An unrated proposal ranks as a 3, and ties go to the oldest. Ratings never change the public page.
+- A rating can be changed but not removed. It still counts after the proposal is edited, and is marked as older.
+- Topics have different names, and want up to 200 talks each. One that has proposals can't be removed, but setting it to want 0 takes it out of the call.
+- Disabling an account doesn't remove its proposals, which count until a chair declines them.
