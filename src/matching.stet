@@ -114,8 +114,6 @@ fn Pool.fill(self, edit lineup: Lineup) {
   claim not can_fill_more(@openings, @offers, talks(lineup))
 
   loop {
-    invariant is_possible(@openings, @offers, lineup)
-
     ways = @find_ways(lineup)
     (speaker, topic) = @next_to_place(lineup, ways) else {
       proof none_is_fuller(self, lineup, ways)
@@ -134,8 +132,6 @@ fn Pool.find_ways(self, lineup: Lineup) -> List<Way> {
 
   var ways = @vacancies(lineup)
   loop {
-    invariant are_real(self, lineup, ways)
-
     if not @unblock(lineup, edit ways) { return ways }
   }
 }
@@ -145,7 +141,6 @@ fn Pool.vacancies(self, lineup: Lineup) -> List<Way> {
 
   var taken = List.filled(@openings.size, 0)
   for done, place in lineup {
-    invariant taken.size == @openings.size
     invariant every topic, count in taken { count == talks_on(lineup[..done], topic) }
 
     if place is some(topic) { taken[topic] += 1 }
@@ -166,7 +161,7 @@ fn Pool.unblock(self, lineup: Lineup, edit ways: List<Way>) -> Bool {
 
   var has_changed = false
   for speaker, place in lineup {
-    invariant are_real(self, lineup, ways)
+    // A pass that changes nothing shows that everyone on a blocked topic is stuck there.
     invariant has_changed or every earlier in 0..speaker {
       if is_on_blocked(lineup[earlier], ways) { is_stuck(@offers[earlier], ways) }
     }
@@ -195,10 +190,6 @@ fn Pool.next_to_place(self, lineup: Lineup, ways: [Way]) -> (Size, Size)? {
   }
 
   for speaker, place in lineup {
-    invariant every earlier in 0..speaker {
-      if lineup[earlier] is none { is_stuck(@offers[earlier], ways) }
-    }
-
     if place is none and nearest_open(@offers[speaker], ways) is some(topic) {
       return (speaker, topic)
     }

@@ -69,7 +69,7 @@ pub State is saved_state.Stored {
   // How rows may change. This runs after every change, and nothing is saved if a rule is broken.
   // `stet prove` shows that no mutation breaks one that has a `proved require`.
   fn rules(before: State, after: State, edit tx: saved_state.Tx) {
-    State { names, biographies, conference, topics, proposals, ratings } = after
+    State { names, biographies, conference, topics, proposals, ratings: _ } = after
     is_chair = tx.role >= Role.chair.rank()
 
     only_own_name = names.all_changes(before.names, (user_id, _, _) => user_id == tx.user_id)

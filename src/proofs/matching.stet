@@ -70,7 +70,7 @@ proof fn no_more_on_blocked(lineup: [Size?], other: [Size?], ways: [Way]) {
   if ways.size > 0 {
     no_more_on_blocked(lineup, other, ways[..ways.size - 1])
     split_off_last_topic(lineup, ways)
-    split_off_last_topic(other, ways)
+    split_off_last_topic(other, ways)  // Both sides of the comparison split in the same way.
   }
 }
 
