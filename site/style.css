@@ -16,6 +16,7 @@ main :is(h1, h2, h3, p, li, .choice) { overflow-wrap: anywhere }
 .columns > .wide { flex-grow: 3 }
 .eyebrow { font-size: .8rem; font-weight: 600; letter-spacing: .08em; text-transform: uppercase; color: var(--primary-text) }
 .prose { max-width: 68ch; line-height: 1.6; white-space: pre-line }
+.alert { max-width: none }
 .hint { display: block; margin-top: .3rem }
 .choice { display: flex; align-items: center; gap: .6rem; width: auto; padding: .6rem .8rem; border: 1px solid var(--border); border-radius: var(--radius); cursor: pointer }
 .choice:has(:checked) { border-color: var(--primary); background: var(--accent) }
@@ -26,6 +27,12 @@ main :is(h1, h2, h3, p, li, .choice) { overflow-wrap: anywhere }
 .cards :is(h2, h3) { font-size: 1.3rem; line-height: 1.25 }
 .cards > li > footer { justify-content: start; margin-top: auto; padding-top: .5rem }
 .cards > .free-place { min-height: 14rem; align-items: center; justify-content: center; border: 2px dashed var(--border); background: none; box-shadow: none; text-align: center }
+
+/* On a tablet, a chair's six links fit only without their icons. */
+@media (40rem < width < 62rem) {
+  .shell > header { column-gap: .75rem; padding-inline: 1rem }
+  .shell > header nav svg { display: none }
+}
 
 .doorway { max-width: 28rem; padding-top: 10vh }
 .doorway .brand { display: flex; justify-content: center; align-items: center; gap: .5rem; font: 600 1.4rem var(--font-heading); text-decoration: none }

@@ -1,5 +1,4 @@
 form { max-width: none; margin-top: 1.5rem }
-.alert { max-width: none }
 .choices { display: grid; gap: .4rem; align-content: start }
 .choices .badge { flex: none; margin-inline-start: auto }
 .abstract { min-height: 14rem }
