@@ -26,6 +26,9 @@ test "the public and the chairs see the same lifelike call" with scenarios, test
     expect public.texts(css(".room b")) == ["5", "3", "1"]
     expect public.texts(css(".covered h3")) == ["Machine learning", "Opening keynote"]
     expect public.is_visible("3 wanted · 1 accepted · 2 speakers waiting")
-    expect program.count(css(".talks li")) == 7
+    expect program.texts(css(".talks small")) == [
+      "Hana Sato", "Chen Wei · rated 5.0", "Amara Okafor · rated 4.0", "Bruno Silva · rated 4.0",
+      "Farah Khan · rated 4.0", "Erik Lund · rated 3.0", "Dalia Haddad · rated 5.0",
+    ]
   })
 }
