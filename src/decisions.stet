@@ -28,7 +28,7 @@ export mutation decide(
 
   if status is :accepted {
     check_may_accept(db, speaker_id, proposal.topic_id)
-    if not was_warned_of_gap { check_leaves_no_gap(db, Entry(speaker_id, proposal)) }
+    if not was_warned_of_gap { check_leaves_no_gap(db, speaker_id, proposal.topic_id) }
   }
 
   db.proposals.put(id, Private(speaker_id, Proposal { ..proposal, status }))
@@ -49,8 +49,10 @@ fn check_may_accept(db: State, speaker_id: Str, topic_id: Str) {
 
 // A chair may choose to leave a gap, but not by accident, as when another chair has just accepted
 // the only other speaker who could have filled it.
-fn check_leaves_no_gap(db: State, entry: Entry) {
-  if Forecast(topics.wanted(db), access.entries(db)).is_wasteful(entry) {
+fn check_leaves_no_gap(db: State, speaker_id: Str, topic_id: Str) {
+  // The forecast ignores a declined proposal, so it's given a waiting copy to judge.
+  talk = Entry { speaker_id, topic_id, status: :pending }
+  if Forecast(topics.wanted(db), access.entries(db) + [talk]).is_wasteful(talk) {
     fail calls.invalid(
       "The program has changed, and this talk would now leave a gap. Accept it again if you still want it."
     )

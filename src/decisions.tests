@@ -79,3 +79,19 @@ test "a speaker can't decide, or edit what's been decided" with scenarios {
     expect change_to(ann, id, pitch(web, "Fonts")) fails e and e.message.contains("have decided")
   })
 }
+
+test "accepting a declined proposal needs a warning too, if it leaves a gap" with scenarios {
+  play(() => {
+    (chair, ann, bo) = (signed_in("admin"), joined("ann"), joined("bo"))
+    (web, data) = (add_topic(chair, "Web", 1), add_topic(chair, "Data", 1))
+    (forms, _) = (propose(ann, web, "Forms"), propose(ann, data, "Joins"))
+    _ = propose(bo, web, "Fonts")
+    chair.send(deciding(ann, forms, :declined))
+    expect chair.send(deciding(ann, forms, :accepted)) fails e and e.message.contains("leave a gap")
+    expect chair.send(Server.board.show()).totals.fillable == 2
+
+    seen = Seen.of(ann.send(Server.proposals.one(forms)))
+    chair.send(Server.decisions.decide(seen, :accepted, true))
+    expect chair.send(Server.board.show()).totals.fillable == 1
+  })
+}
