@@ -1,0 +1,251 @@
+// Takes the same steps on the server and on paper, and compares every refusal and every figure.
+import calls { Edit, Seen }
+import server/scenarios { Reply, TestClient, anonymous, kill, start }
+import ./account { joined, signed_in }
+import ./board { Totals }
+import ./conference { set_deadline }
+import ./decisions
+import ./forecast { Need }
+import ./main { play }
+import ./paper_call { Idea, PaperCall, Refusal }
+import ./program
+import ./proposals { Pitch, Submission }
+import ./ratings { Opinion }
+import ./review
+import ./rows { Abstract, Score, Status, Title, Wanted }
+import ./topics { TopicDetails, add_topic }
+
+type Speaker = Int where 0 <= it < 5
+type Topic = Int where 0 <= it < 3
+type Talks = Int where 0 <= it <= 3
+
+// Which proposal a step is about, counting round from the oldest.
+type Pick = Int where 0 <= it < 15
+
+data Decision { status: Status, was_warned: Bool = false }
+
+type Change = move(Topic) | retitle | rewrite | withdraw | decide(Decision) | rate(Score)
+
+type Step =
+  | submit(Speaker, Topic)
+  | accept(Pick, was_warned: Bool)
+  | change(Pick, Change)
+  | decide_slowly(Pick, meanwhile: Change, decision: Decision)
+  | want(Topic, Talks)
+  | after_deadline(Step)
+  | restart
+
+// The server's clients, and the paper that's kept beside it.
+type Both { chair: TestClient, speakers: List<TestClient>, topic_ids: List<Text>, paper: PaperCall }
+
+fn Both.new(wanted: [Wanted; 3]) -> Both {
+  chair = signed_in("admin")
+  Both {
+    speakers: ["ann", "bo", "cy", "di", "ed"].map(name => joined(name)),
+    topic_ids: [
+      add_topic(chair, "Web", wanted[0]),
+      add_topic(chair, "Data", wanted[1]),
+      add_topic(chair, "Ops", wanted[2]),
+    ],
+    paper: PaperCall { wanted: wanted.map(it => Int(it)) },
+    chair,
+  }
+}
+
+test "the server agrees with a call on paper, whatever is done to it" (
+  first_proposals: [(Speaker, Topic); 6],
+  steps: [Step; 20],
+) with scenarios {
+  set_time_limit(5m)
+  play(() => {
+    var both = Both([1, 1, 2])
+    for (speaker, topic) in first_proposals { both.submit(speaker, topic) }
+    for step in steps {
+      both.take_step(step)
+      both.compare()
+    }
+  })
+}
+
+// ## Steps
+
+fn Both.take_step(edit self, step: Step) {
+  match step {
+    :submit(speaker, topic) => @submit(speaker, topic)
+    :accept(pick, was_warned) =>
+      @take_step(:change(pick, :decide(Decision { status: :accepted, was_warned })))
+    :change(pick, change) => if @picked(pick) is some(idea) { @change(idea, change) }
+    :decide_slowly(pick, meanwhile, decision) => if @picked(pick) is some(seen) {
+      @change(seen, meanwhile)
+      @decide(seen, decision)
+    }
+    :want(topic, talks) => @want(topic, talks)
+    :after_deadline(late_step) => {
+      @set_open(false)
+      @take_step(late_step)
+      @compare()
+      @set_open(true)
+    }
+    :restart => {
+      kill()
+      start([])
+    }
+  }
+}
+
+fn Both.picked(self, pick: Pick) -> Idea? {
+  if @paper.ideas.is_empty() { none } else { @paper.ideas[pick % @paper.ideas.size] }
+}
+
+fn Both.change(edit self, idea: Idea, change: Change) {
+  match change {
+    :move(topic) => @reword(idea, Idea { ..idea, topic })
+    :retitle => @reword(idea, Idea { ..idea, title: "{idea.title}!" })
+    :rewrite => @reword(idea, Idea { ..idea, abstract: "{idea.abstract}!" })
+    :withdraw => {
+      @speakers[idea.speaker].send(Server.proposals.withdraw(Seen.of(@submission(idea))))
+      @paper.ideas.retain(it => it.id != idea.id)
+    }
+    :decide(decision) => @decide(idea, decision)
+    :rate(score) => {  // The paper has no ratings, since no figure may depend on them.
+      earlier = @chair.send(Server.ratings.of_proposal(idea.id)).mine
+      _ = @chair.send(Server.ratings.rate(idea.id, Edit.of(earlier, some(Opinion {
+        score,
+        note: "",
+      }))))
+    }
+  }
+}
+
+fn Both.submit(edit self, speaker: Speaker, topic: Topic) {
+  idea = Idea { speaker, topic }
+  call = Server.proposals.submit(@pitch(idea))
+  if @paper.why_not_submit(idea) is some(refusal) {
+    expect @speakers[speaker].send(call) fails e and e.message.contains(refusal.words)
+  } else {
+    @paper.ideas.push(Idea { ..idea, id: @speakers[speaker].send(call) })
+  }
+}
+
+fn Both.reword(edit self, idea: Idea, reworded: Idea) {
+  call = Server.proposals.reword(idea.id, Edit.of(@pitch(idea), @pitch(reworded)))
+  if both_allow(
+    @speakers[idea.speaker].post_call(call),
+    @paper.why_not_reword(idea, reworded.topic),
+  ) {
+    @write_down(reworded)
+  }
+}
+
+fn Both.decide(edit self, seen: Idea, decision: Decision) {
+  Decision { status, was_warned } = decision
+  call = Server.decisions.decide(Seen.of(@submission(seen)), status, was_warned)
+  if both_allow(@chair.post_call(call), @paper.why_not_decide(seen, status, was_warned)) {
+    @write_down(Idea { ..seen, status })
+  }
+}
+
+fn Both.want(edit self, topic: Topic, talks: Talks) {
+  saved = @chair.send(Server.topics.list())[topic].topic
+  call =
+    Server.topics.update(@topic_ids[topic], Edit.of(saved, TopicDetails { ..saved, wanted: talks }))
+  if both_allow(@chair.post_call(call), @paper.why_not_want(topic, talks)) {
+    @paper.wanted[topic] = talks
+  }
+}
+
+fn Both.set_open(edit self, is_open: Bool) {
+  set_deadline(@chair, if is_open { Clock.now() + 24h } else { Clock.now() })
+  @paper.is_open = is_open
+}
+
+// Expects the server to refuse just what the paper does, and for the same reason.
+fn both_allow(reply: Reply, on_paper: Refusal?) -> Bool {
+  if on_paper is some(refusal) {
+    expect 400 <= reply.status() < 500 and reply.contains(refusal.words)
+  } else {
+    expect reply.status() < 300
+  }
+
+  on_paper is none
+}
+
+fn Both.write_down(edit self, changed: Idea) {
+  for edit idea in @paper.ideas {
+    if idea.id == changed.id { idea = changed }
+  }
+}
+
+fn Both.pitch(self, idea: Idea) -> Pitch {
+  Pitch {
+    topic_id: @topic_ids[idea.topic],
+    title: Title.of(idea.title) else never,
+    abstract: Abstract.of(idea.abstract) else never,
+  }
+}
+
+fn Both.submission(self, idea: Idea) -> Submission {
+  Submission { id: idea.id, pitch: @pitch(idea), status: idea.status }
+}
+
+// ## What each person is sent
+
+fn Both.compare(self) {
+  @compare_public_page()
+  @compare_outlooks()
+  for speaker, client in @speakers {
+    expect client.send(Server.proposals.mine()).map(it => it.proposal)
+      == @paper.ideas.filter(it => it.speaker == speaker).map(it => @submission(it))
+  }
+}
+
+fn Both.compare_public_page(self) {
+  board = anonymous().send(Server.board.show())
+  expect board.is_open == @paper.is_open
+  expect board.totals == Totals {
+    wanted: @paper.wanted.sum(),
+    accepted: @paper.ideas.count(it => it.status is :accepted),
+    fillable: @paper.fullest(),
+  }
+
+  var needs = List<(Text, Need)>()
+  for topic, wanted in @paper.wanted {
+    if wanted == 0 { continue }
+    (accepted, speakers) = (@paper.talks_on(topic), @paper.speakers_waiting(topic))
+    room = @paper.room(topic)
+    needs.push((@topic_ids[topic], Need { wanted, accepted, speakers, is_short: room > 0, room }))
+  }
+
+  expect board.topics.map(it => (it.id, it.need)) == needs
+}
+
+fn Both.compare_outlooks(self) {
+  listed = @chair.send(Server.review.list())
+  expect listed.size == @paper.ideas.size
+  var followed = copy @paper
+  for at, idea in @paper.ideas {
+    outlook = listed.first_where(it => it.id == idea.id)?.outlook else panic("it isn't listed")
+    refusal = @paper.why_not_decide(idea, :accepted, false)
+    expect match (idea.status, refusal) {
+      (:accepted, _) => outlook is :accepted
+      (:declined, _) => outlook is :declined
+      (_, some(:has_talk)) => outlook is :set_aside
+      (_, some(:topic_full)) => outlook is :topic_full
+      (_, some(_)) => outlook is :wasteful
+      (_, none) => outlook is :suggested | :fits
+    }
+
+    // A refusal changes nothing, so each acceptance that should get one can be tried now.
+    if refusal is not none {
+      call = Server.decisions.decide(Seen.of(@submission(idea)), :accepted, false)
+      _ = both_allow(@chair.post_call(call), refusal)
+    }
+
+    if outlook is :suggested {
+      expect followed.why_no_place(idea) is none
+      followed.ideas[at].status = :accepted
+    }
+  }
+
+  expect followed.ideas.count(it => it.status is :accepted) == @paper.fullest()
+}
