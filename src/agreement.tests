@@ -8,7 +8,6 @@ import ./decisions
 import ./forecast { Need }
 import ./main { play }
 import ./paper_call { Idea, PaperCall, Refusal }
-import ./program
 import ./proposals { Pitch, Submission }
 import ./ratings { Opinion }
 import ./review
@@ -64,6 +63,23 @@ test "the server agrees with a call on paper, whatever is done to it" (
       both.take_step(step)
       both.compare()
     }
+  })
+}
+
+test "whatever changes while a chair is reading, only a rating lets their decision stand"
+    with scenarios {
+  declining = Decision { status: :declined }
+  meanwhile: Change = each(:move(1), :retitle, :rewrite, :withdraw, :decide(declining), :rate(5))
+  decision = Decision { status: each(:accepted, :declined), was_warned: each(false, true) }
+  play(() => {
+    var both = Both([1, 1, 1])
+    both.submit(0, 0)
+    seen = copy both.paper.ideas[0]
+    both.change(seen, meanwhile)
+    expect (both.paper.why_not_decide(seen, decision.status, true) is none)
+      == (meanwhile is :rate(_))
+    both.decide(seen, decision)
+    both.compare()
   })
 }
 

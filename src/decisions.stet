@@ -6,7 +6,7 @@ import ./access
 import ./account
 import ./forecast { Entry, Forecast }
 import ./notices
-import ./proposals { Submission }
+import ./proposals { Submission, is_saved_as }
 import ./rows { Proposal, Status }
 import ./state { State }
 import ./topics
@@ -21,6 +21,13 @@ export mutation decide(
   status: Status,
   was_warned_of_gap: Bool,
 ) {
+  // What a chair decides on is what they read, and no other proposal changes.
+  claim if succeeds {
+    is_saved_as(old db, seen.value, seen.value.status) and is_saved_as(db, seen.value, status)
+  }
+
+  claim db.proposals.differs_only_at(old db.proposals, seen.value.id)
+
   id = seen.value.id
   access.Found { speaker_id, proposal, .. } = access.any_proposal(db, chair, id)
   seen.check_unchanged(Submission(id, proposal))

@@ -29,7 +29,8 @@ pub fn PaperCall.speakers_waiting(self, topic: Size) -> Int {
   Set.of(waiting.filter(it => it.topic == topic).map(it => it.speaker)).size
 }
 
-// The most talks that the chairs could end up with, by accepting more of the ideas at or past `from`.
+// The most talks that the chairs could end up with, by accepting more of the ideas at or past
+// `from`.
 pub fn PaperCall.fullest(self, from: Size = 0) -> Int {
   idea = @ideas.get(from) else return @ideas.count(it => it.status is :accepted)
   without = @fullest(from: from + 1)

@@ -4,7 +4,7 @@ import server/backend { Staff }
 import ./access
 import ./account
 import ./forecast { Entry, Forecast, Outlook }
-import ./proposals { Submission }
+import ./proposals { Submission, is_saved_as }
 import ./ratings
 import ./state { State }
 import ./topics
@@ -62,6 +62,11 @@ fn summarize(db: State, chair: Staff, found: access.Found, outlook: Outlook) -> 
 export query list(chair: Staff, db: State) -> List<Summary> { summaries(db, chair) }
 
 export query dossier(chair: Staff, db: State, id: Text) -> Dossier {
+  // The words that a chair reads are those that are saved.
+  claim if succeeds {
+    result.proposal.id == id and is_saved_as(db, result.proposal, result.proposal.status)
+  }
+
   access.Found { speaker_id, proposal, .. } = access.any_proposal(db, chair, id)
   all = summaries(db, chair)
   Dossier {

@@ -15,7 +15,8 @@ fn only_own_words(before: State, after: State, user_id: Str) -> Bool {
 fn keeps_decided_words(before: State, after: State) -> Bool {
   after.proposals.all_changes(before.proposals, (_, old_row, new_row) => {
     (some(was), some(now)) = (old_row, new_row) else return true
-    inside(was).status is :pending or wording(was) == wording(now)
+    is_waiting = inside(was).status is :pending and inside(now).status is :pending
+    is_waiting or wording(was) == wording(now)
   })
 }
 

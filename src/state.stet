@@ -50,6 +50,9 @@ pub fn State.talks_on(self, topic_id: Str) -> Int {
   @proposals.count_by(it => it.accepted_topic, topic_id)
 }
 
+// What's in a private row. Only claims can call this.
+pub spec fn opened(stored: Private<Proposal>) -> Proposal { inside(stored) }
+
 pub const database = saved_state.Database<State>.new()
 
 // Users sign in with an email address that they've shown is theirs. Their session is in a cookie.

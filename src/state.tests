@@ -113,6 +113,15 @@ test "nothing is reworded once it's decided" {
   expect broken.contains("once it's decided")
 }
 
+test "nothing is reworded by the change that decides it" {
+  before = starting_state()
+  var after = copy before, tx = saved_state.fake_tx("ann", Moment.epoch(), Role.chair.rank())
+  after.proposals.put("ann-1", proposal("ann", title: "Buy my book"))
+  accept(edit after, "ann-1")
+  saved_state.run_rules(before, after, edit tx)
+  expect tx.broken_rule is some(rule) and "{rule.text()}".contains("once it's decided")
+}
+
 test "nobody has two accepted talks" {
   expect broken_by("chair", db => accept(edit db, "bo-2")).contains("two accepted talks")
 }

@@ -2,6 +2,8 @@
 // import that file here.
 import calls { CallError }
 import site
+import widgets/dialog
+import ../../src/decisions
 import ./layout { Doorway }
 import ./account_screen
 import ./call_screen
@@ -14,6 +16,10 @@ import ./reset_screens
 import ./review_screen
 import ./setup_screen
 import ./sign_in { SignInForm }
+
+// No screen sends a decision until the chair has confirmed it, which is where they're warned of a
+// gap.
+claim before Server.decisions.decide(_, _, _) { dialog.confirm returned true }
 
 // The page's settings, which an ordinary app leaves as they are.
 const config = site.Config {}
