@@ -54,4 +54,4 @@ pub fn all_proposals(db: State, chair: Staff) -> List<Found> {
   db.proposals.all().keys().map(id => any_proposal(db, chair, id))
 }
 
-pub fn may_rate(chair: Staff, speaker_id: Str) -> Bool { chair.id != speaker_id }
+pub fn may_rate(chair_id: Str, speaker_id: Str) -> Bool { chair_id != speaker_id }

@@ -102,7 +102,7 @@ export mutation withdraw(user: User, edit db: State, edit tx: Tx, seen: Seen<Sub
   saved = shown(db, user, id)
   seen.check_unchanged(saved)
   db.proposals.remove(id)
-  for key in db.ratings.all().under(id).keys() { db.ratings.remove(key) }
+  _ = db.ratings.remove_range(:under(id))
   if saved.status is :accepted { notices.tell_chairs_of_dropout(edit tx) }
 }
 

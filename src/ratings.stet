@@ -40,19 +40,25 @@ export query of_proposal(chair: Staff, db: State, id: Text) -> Ratings {
   Ratings {
     all,
     mine: own_opinion(db, chair, id),
-    may_rate: access.may_rate(chair, found.speaker_id),
+    may_rate: access.may_rate(chair.id, found.speaker_id),
   }
 }
 
 // The Edit begins from none if this is the chair's first rating of the proposal.
-export mutation rate(chair: Staff, edit db: State, id: Text, change: Edit<Opinion?>) -> Opinion? {
+export mutation rate(
+  chair: Staff,
+  edit db: State,
+  edit tx: Tx,
+  id: Text,
+  change: Edit<Opinion?>,
+) -> Opinion? {
   found = access.any_proposal(db, chair, id)
-  if not access.may_rate(chair, found.speaker_id) {
+  if not access.may_rate(tx.user_id, found.speaker_id) {
     fail calls.forbidden("You can't rate your own proposal.")
   }
 
   opinion = change.over(own_opinion(db, chair, id)) else fail calls.invalid("Choose a rating.")
   rating = Rating { score: opinion.score, note: opinion.note, revision: found.proposal.revision }
-  db.ratings.put((id, chair.id), Private(chair.id, rating))
+  db.ratings.put((id, tx.user_id), Private(tx.user_id, rating))
   opinion
 }

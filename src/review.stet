@@ -83,6 +83,6 @@ export query dossier(chair: Staff, db: State, id: Text) -> Dossier {
 fn next_to_rate(chair: Staff, all: [Summary], current_id: Str) -> Text? {
   all
     .filter(it => it.id != current_id and it.outlook is :suggested | :fits | :wasteful)
-    .filter(it => it.my_score is none and access.may_rate(chair, it.speaker_id))
+    .filter(it => it.my_score is none and access.may_rate(chair.id, it.speaker_id))
     .min_by(it => (it.id < current_id, it.id[..]))?.id
 }

@@ -34,6 +34,15 @@ fn only_own_ratings(before: State, after: State, user_id: Str, is_chair: Bool) -
   })
 }
 
+fn ratings_last(before: State, after: State) -> Bool {
+  after.ratings.all_changes(before.ratings, ((proposal_id, _), _, rating) => {
+    rating is not none or not after.proposals.has(proposal_id)
+  })
+    and after.proposals.all_changes(before.proposals, (id, _, proposal) => {
+      proposal is not none or after.ratings.count_under(id) == 0
+    })
+}
+
 // ## How rows agree
 
 fn is_within_limit(before: State, after: State) -> Bool {

@@ -76,10 +76,14 @@ pub State is saved_state.Stored {
     is_chair = tx.role >= Role.chair.rank()
 
     only_own_name = names.all_changes(before.names, (user_id, _, _) => user_id == tx.user_id)
-    tx.guard_rule("only a chair can set someone else's name", only_own_name or is_chair)
+    kept_names =
+      tx.keeps_rule("only a chair can set someone else's name", only_own_name or is_chair)
+    proved require kept_names
 
     only_own_biography = biographies.all_changes(before.biographies, (id, _, _) => id == tx.user_id)
-    tx.guard_rule("nobody can write someone else's biography", only_own_biography)
+    kept_biographies =
+      tx.keeps_rule("nobody can write someone else's biography", only_own_biography)
+    proved require kept_biographies
 
     same_details = conference == before.conference
     kept_details = tx.keeps_rule("only a chair can change the details", same_details or is_chair)
@@ -111,10 +115,15 @@ pub State is saved_state.Stored {
       tx.keeps_rule("nothing is reworded once it's decided", keeps_decided_words(before, after))
     proved require kept_decided_words
 
-    tx.guard_rule(
+    kept_ratings = tx.keeps_rule(
       "chairs rate only as themselves, and never their own proposals",
       only_own_ratings(before, after, tx.user_id, is_chair),
     )
+    proved require kept_ratings
+
+    kept_rated =
+      tx.keeps_rule("a rating is removed exactly when its proposal is", ratings_last(before, after))
+    proved require kept_rated
   }
 
   // How rows agree with each other. A new release also tests these on all the saved rows.

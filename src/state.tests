@@ -11,6 +11,7 @@ fn starting_state() -> State {
   db.proposals.put("bo-2", proposal("bo"))
   db.proposals.put("cy-1", proposal("cy"))
   accept(edit db, "bo-1")
+  db.ratings.put(("cy-1", "chair"), Private("chair", Rating { score: 3, note: "", revision: 1 }))
   db.conference.deadline = Moment.epoch() + 1h
   db
 }
@@ -149,4 +150,16 @@ test "chairs rate only as themselves, and never their own proposals" {
   })
 
   expect broken.contains("chairs rate")
+}
+
+test "a rating is removed exactly when its proposal is" {
+  rule = "a rating is removed"
+  expect broken_by("chair", db => db.ratings.remove(("cy-1", "chair"))).contains(rule)
+  expect broken_by("cy", db => db.proposals.remove("cy-1")).contains(rule)
+  broken = broken_by("cy", db => {
+    db.proposals.remove("cy-1")
+    db.ratings.remove(("cy-1", "chair"))
+  })
+
+  expect broken == ""
 }
