@@ -1,13 +1,16 @@
+import calls { Edit, Seen }
 import server/access_test { Customer }
 import server/request_search
 import server/scenarios { anonymous }
 import server/two_worlds
 import ./account { joined, signed_in }
+import ./decisions { deciding }
 import ./main { play }
 import ./people { invited }
-import ./proposals { Pitch, pitch, propose }
+import ./profiles { Profile }
+import ./proposals { Pitch, Submission, pitch, propose }
 import ./ratings { rating }
-import ./rows { TopicName }
+import ./rows { Status, TopicName }
 import ./topics { add_topic }
 
 // This fails if a user can see or change what's another's, or use what's only for chairs. It finds
@@ -51,6 +54,52 @@ test "other speakers and visitors can't tell what a proposal says" with scenario
         title: "Proofs",
         abstract: "QED",
       })),
+    )
+  })
+}
+
+test "other speakers and visitors can't tell what an accepted or declined proposal says"
+    with scenarios {
+  set_time_limit(5m)
+  status: Status = each(:accepted, :declined)
+  two_worlds.run(play, worlds => {
+    (chair, ann, bo) = (signed_in("admin"), joined("ann"), joined("bo"))
+    topic = add_topic(chair, "Testing", 1)
+    _ = propose(bo, topic, "Mocks")
+    other_words = Pitch { topic_id: topic, title: "Proofs", abstract: "QED" }
+    _ = worlds.secretly_either(
+      owner: ann,
+      outsiders: [bo, anonymous()],
+      () => ann.post_call(Server.proposals.submit(pitch(topic, "Fuzzing"))),
+      () => ann.post_call(Server.proposals.submit(other_words)),
+    )
+    id = copy ann.send(Server.proposals.mine())[0].proposal.id
+    chair.send(deciding(ann, id, status))
+
+    // These guesses are right in just one world, which their refusals mustn't show.
+    guess = Submission { id, pitch: pitch(topic, "Fuzzing"), status }
+    _ = bo.post_call(Server.proposals.withdraw(Seen.of(guess)))
+    _ = bo.post_call(Server.proposals.reword(id, Edit.of(guess.pitch, other_words)))
+    _ = bo.post_call(Server.decisions.decide(Seen.of(guess), status, false))
+  })
+}
+
+test "other speakers and visitors can't tell a speaker's name or biography" with scenarios {
+  set_time_limit(5m)
+  status: Status = each(:pending, :accepted)
+  two_worlds.run(play, worlds => {
+    (chair, ann, bo) = (signed_in("admin"), joined("ann"), joined("bo"))
+    topic = add_topic(chair, "Testing", 1)
+    (id, _) = (propose(ann, topic, "Fuzzing"), propose(bo, topic, "Mocks"))
+    chair.send(deciding(ann, id, status))
+    blank = ann.send(Server.profiles.mine())
+    one = Profile { name: "Ann Lee", biography: "I build forms." }
+    other = Profile { name: "Annie", biography: "" }
+    _ = worlds.secretly_either(
+      owner: ann,
+      outsiders: [bo, anonymous()],
+      () => ann.post_call(Server.profiles.update(Edit.of(blank, one))),
+      () => ann.post_call(Server.profiles.update(Edit.of(blank, other))),
     )
   })
 }
