@@ -21,6 +21,8 @@ pub data Board {
 export query show(db: State, now: Now) -> Board by anyone { Board(db, now) }
 
 pub fn Board.new(db: State, now: Moment) -> Board {
+  claim terminates
+
   forecast = Forecast(topics.wanted(db), access.entries(db))
   listed = db.topics.all().map(row => {
     (id, topic) = (row.key(), row.value())

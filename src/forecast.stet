@@ -80,6 +80,8 @@ pub fn Forecast.need(self, topic_id: Str) -> Need {
 
 // Gives each entry's outlook, for the entries that the forecast was made from.
 pub fn Forecast.outlooks(self, entries: [Entry]) -> List<Outlook> {
+  claim terminates
+
   var outlooks = List<Outlook>(), suggested = Set<Text>()
   for entry in entries {
     var outlook = @outlook(entry)

@@ -46,6 +46,8 @@ pub type Matching { pool: Pool, pub readonly lineup: Lineup }
 
 // Where there's a choice of whom to leave out, earlier speakers are kept.
 pub fn Matching.new(take pool: Pool) -> Matching {
+  claim terminates
+
   var lineup: Lineup = List.filled(pool.offers.size, none)
   pool.fill(edit lineup)
   Matching { pool, lineup }
@@ -60,12 +62,15 @@ pub fn Matching.filled(self) -> Int {
 pub fn Matching.is_short(self, topic: Size) -> Bool {
   // A topic is short exactly when one more speaker on it would fill another opening.
   claim result == can_fill_more(@pool.openings, @pool.offers + [[topic]], talks(@lineup))
+  claim terminates
 
   @gain_from([[topic]]) > 0
 }
 
 // How many new speakers on this topic would each fill another opening.
 pub fn Matching.room_on(self, topic: Size) -> Int {
+  claim terminates
+
   @gain_from(List.filled(@pool.openings[topic], [topic]))
 }
 
@@ -85,6 +90,8 @@ fn Matching.gain_from(self, newcomers: [List<Size>]) -> Int {
 // Whether fewer openings could be filled if this speaker had to speak on this topic, which has to
 // have an opening.
 pub fn Matching.is_wasteful(self, speaker: Size, topic: Size) -> Bool {
+  claim terminates
+
   if @lineup[speaker] is none or @lineup[speaker] == topic { return false }
 
   var pool = copy @pool, lineup = copy @lineup
@@ -114,6 +121,8 @@ fn Pool.fill(self, edit lineup: Lineup) {
   claim not can_fill_more(@openings, @offers, talks(lineup))
 
   loop {
+    decreases lineup.size - talks(lineup)
+
     ways = @find_ways(lineup)
     (speaker, topic) = @next_to_place(lineup, ways) else {
       proof none_is_fuller(self, lineup, ways)
@@ -132,6 +141,8 @@ fn Pool.find_ways(self, lineup: Lineup) -> List<Way> {
 
   var ways = @vacancies(lineup)
   loop {
+    decreases blocked_topics(ways)
+
     if not @unblock(lineup, edit ways) { return ways }
   }
 }
@@ -158,9 +169,12 @@ fn Pool.unblock(self, lineup: Lineup, edit ways: List<Way>) -> Bool {
   proved require is_possible(@openings, @offers, lineup) and are_real(self, lineup, ways)
   claim are_real(self, lineup, ways)
   claim result or are_complete(self, lineup, ways)
+  claim if result { blocked_topics(ways) < blocked_topics(old ways) }
 
   var has_changed = false
   for speaker, place in lineup {
+    invariant blocked_topics(ways) + Int(has_changed) <= blocked_topics(old ways)
+
     // A pass that changes nothing shows that everyone on a blocked topic is stuck there.
     invariant has_changed or every earlier in 0..speaker {
       if is_on_blocked(lineup[earlier], ways) { is_stuck(@offers[earlier], ways) }
@@ -215,6 +229,10 @@ fn Pool.make_room(self, edit lineup: Lineup, ways: [Way], topic: Size) {
   decreases ways[topic].chain()
   claim terminates
   claim is_possible(@openings, @offers, lineup) and talks_on(lineup, topic) < @openings[topic]
+
+  // Speakers only move, so nobody gains or loses a talk.
+  claim talks(lineup) == talks(old lineup)
+  claim every speaker, place in old lineup { (lineup[speaker] is none) == (place is none) }
 
   // Those who are further along the chain haven't moved yet.
   claim every speaker, place in old lineup {

@@ -39,6 +39,8 @@ spec fn are_complete(pool: Pool, lineup: [Size?], ways: [Way]) -> Bool {
   }
 }
 
+spec fn blocked_topics(ways: [Way]) -> Int { ways.count(way => way is :blocked) }
+
 spec fn blocked_talks(lineup: [Size?], ways: [Way]) -> Int {
   lineup.count(place => is_on_blocked(place, ways))
 }
