@@ -37,6 +37,33 @@ spec fn can_fill_more(openings: [Size], offers: [List<Size>], than: Int) -> Bool
   }
 }
 
+// Some lineup fills this many openings, and still leaves `spare` of the topic's free.
+pub spec fn can_spare(pool: Pool, filled: Int, topic: Size, spare: Int) -> Bool {
+  topic < pool.openings.size and any lineup: Lineup {
+    is_possible(pool.openings, pool.offers, lineup)
+      and talks(lineup) >= filled
+      and talks_on(lineup, topic) + spare <= pool.openings[topic]
+  }
+}
+
+// The speaker has proposed this topic, and it has an opening.
+spec fn is_choice(pool: Pool, speaker: Size, topic: Size) -> Bool {
+  speaker < pool.offers.size
+    and pool.offers[speaker].has(topic)
+    and topic < pool.openings.size
+    and pool.openings[topic] > 0
+}
+
+// Some lineup fills this many openings, and has this speaker on this topic.
+pub spec fn can_include(pool: Pool, filled: Int, speaker: Size, topic: Size) -> Bool {
+  any lineup: Lineup {
+    is_possible(pool.openings, pool.offers, lineup)
+      and talks(lineup) >= filled
+      and speaker < lineup.size
+      and lineup[speaker] == topic
+  }
+}
+
 // ## The answers
 
 pub type Matching { pool: Pool, pub readonly lineup: Lineup }
@@ -62,42 +89,65 @@ pub fn Matching.filled(self) -> Int {
 pub fn Matching.is_short(self, topic: Size) -> Bool {
   // A topic is short exactly when one more speaker on it would fill another opening.
   claim result == can_fill_more(@pool.openings, @pool.offers + [[topic]], talks(@lineup))
+  claim result == can_spare(@pool, talks(@lineup), topic, 1)
   claim terminates
 
-  @gain_from([[topic]]) > 0
+  @gain_from(1, topic) > 0
 }
 
 // How many new speakers on this topic would each fill another opening.
 pub fn Matching.room_on(self, topic: Size) -> Int {
+  // That's the most of its openings that a fullest lineup can leave for them.
+  claim result >= 0 and can_spare(@pool, talks(@lineup), topic, result)
+  claim not can_spare(@pool, talks(@lineup), topic, result + 1)
   claim terminates
 
-  @gain_from(List.filled(@pool.openings[topic], [topic]))
+  @gain_from(@pool.openings[topic], topic)
 }
 
-// How many more openings would be filled if new speakers made these offers.
-fn Matching.gain_from(self, newcomers: [List<Size>]) -> Int {
-  spec offers = @pool.offers + newcomers
+// How many more openings would be filled if this many new speakers proposed the topic.
+fn Matching.gain_from(self, newcomers: Size, topic: Size) -> Int {
+  require topic < @pool.openings.size
+
+  spec offers = @pool.offers + only_on(topic, newcomers)
+  claim result >= 0 and can_spare(@pool, talks(@lineup), topic, result)
+  claim result >= newcomers or not can_spare(@pool, talks(@lineup), topic, result + 1)
   claim can_fill_more(@pool.openings, offers, talks(@lineup) + result - 1)
   claim not can_fill_more(@pool.openings, offers, talks(@lineup) + result)
 
   var pool = copy @pool, lineup = copy @lineup
-  pool.offers.extend(newcomers)
-  lineup.grow_by(newcomers.size, none)
+  pool.offers.grow_by(newcomers, [topic])
+  lineup.grow_by(newcomers, none)
+  prove pool.offers == offers
   pool.fill(edit lineup)
+  proof newcomers_take_spare_openings(@pool, pool.offers, topic, @lineup, lineup)
+  proof spare_openings_take_newcomers(
+    @pool,
+    pool.offers,
+    topic,
+    talks(@lineup),
+    talks(lineup) - talks(@lineup) + 1,
+  )
   placed(lineup) - @filled()
 }
 
 // Whether fewer openings could be filled if this speaker had to speak on this topic, which has to
 // have an opening.
 pub fn Matching.is_wasteful(self, speaker: Size, topic: Size) -> Bool {
+  claim if is_choice(@pool, speaker, topic) {
+    result != can_include(@pool, talks(@lineup), speaker, topic)
+  }
+
   claim terminates
 
+  proof anyone_left_out_can_step_in(@pool, @lineup, speaker, topic)
   if @lineup[speaker] is none or @lineup[speaker] == topic { return false }
 
   var pool = copy @pool, lineup = copy @lineup
   pool.offers[speaker] = [topic]
   lineup[speaker] = none
   pool.fill(edit lineup)
+  proof narrowing_decides(@pool, pool, lineup, speaker, topic, talks(@lineup))
   placed(lineup) < @filled()
 }
 
@@ -119,6 +169,7 @@ fn Pool.fill(self, edit lineup: Lineup) {
   proved require is_possible(@openings, @offers, lineup)
   claim is_possible(@openings, @offers, lineup)
   claim not can_fill_more(@openings, @offers, talks(lineup))
+  claim every speaker, place in old lineup { place is none or lineup[speaker] is not none }
 
   loop {
     decreases lineup.size - talks(lineup)

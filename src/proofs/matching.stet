@@ -101,3 +101,138 @@ proof fn no_more_on_open(lineup: [Size?], other: [Size?], ways: [Way]) {
     no_more_on_open(lineup[..lineup.size - 1], other[..other.size - 1], ways)
   }
 }
+
+// ## Why the room on a topic is the openings that it can spare
+
+spec fn only_on(topic: Size, speakers: Size) -> [List<Size>] {
+  range_list(0, speakers).map(_ => [topic])
+}
+
+// `offers` has the pool's speakers, and then others who propose just this topic.
+spec fn adds_newcomers(pool: Pool, offers: [List<Size>], topic: Size) -> Bool {
+  topic < pool.openings.size
+    and pool.offers.size <= offers.size
+    and every speaker, offered in offers {
+      if speaker < pool.offers.size { offered == pool.offers[speaker] } else { offered == [topic] }
+    }
+}
+
+// If everyone has kept a talk, sending the newcomers home leaves a lineup that's as full as before.
+proof fn newcomers_take_spare_openings(
+  pool: Pool,
+  offers: List<List<Size>>,
+  topic: Size,
+  before: Lineup,
+  after: Lineup,
+) {
+  require adds_newcomers(pool, offers, topic) and is_possible(pool.openings, offers, after)
+  require before.size == pool.offers.size
+    and not can_fill_more(pool.openings, pool.offers, talks(before))
+  require every speaker, place in before { place is none or after[speaker] is not none }
+
+  claim talks(after) >= talks(before)
+  claim can_spare(pool, talks(before), topic, talks(after) - talks(before))
+
+  kept: Lineup = after[..before.size]
+  added = after[before.size..]
+  prove talks(kept) >= talks(before)
+  prove talks_on(added, topic) == talks(added)
+  prove is_possible(pool.openings, pool.offers, kept)
+}
+
+proof fn spare_openings_take_newcomers(
+  pool: Pool,
+  offers: List<List<Size>>,
+  topic: Size,
+  filled: Int,
+  spare: Int,
+) {
+  require adds_newcomers(pool, offers, topic)
+
+  claim if 0 <= spare <= offers.size - pool.offers.size and can_spare(pool, filled, topic, spare) {
+    can_fill_more(pool.openings, offers, filled + spare - 1)
+  }
+
+  prove every lineup: Lineup {
+    if 0 <= spare <= offers.size - pool.offers.size
+        and is_possible(pool.openings, pool.offers, lineup)
+        and talks_on(lineup, topic) + spare <= pool.openings[topic] {
+      can_fill_more(pool.openings, offers, talks(lineup) + spare - 1)
+    }
+  } by {
+    seat_newcomers(pool, offers, topic, lineup, spare)
+  }
+}
+
+// Extends the lineup by one newcomer at a time.
+proof fn seat_newcomers(
+  pool: Pool,
+  offers: List<List<Size>>,
+  topic: Size,
+  lineup: Lineup,
+  spare: Int,
+) {
+  require adds_newcomers(pool, offers, topic)
+  require pool.offers.size <= lineup.size and 0 <= spare <= offers.size - lineup.size
+  require is_possible(pool.openings, offers[..lineup.size], lineup)
+  require talks_on(lineup, topic) + spare <= pool.openings[topic]
+  decreases offers.size - lineup.size
+
+  claim can_fill_more(pool.openings, offers, talks(lineup) + spare - 1)
+
+  if spare > 0 {
+    seat_newcomers(pool, offers, topic, lineup + [some(topic)], spare - 1)
+  } else if lineup.size < offers.size {
+    seat_newcomers(pool, offers, topic, lineup + [none], 0)
+  }
+}
+
+// ## Why a choice is wasteful just when no fullest lineup has it
+
+// They take a vacancy, or else the place of someone who is speaking on that topic.
+proof fn anyone_left_out_can_step_in(pool: Pool, lineup: Lineup, speaker: Size, topic: Size) {
+  require is_possible(pool.openings, pool.offers, lineup)
+
+  spec applies = is_choice(pool, speaker, topic) and lineup[speaker] is none
+  claim if applies { can_include(pool, talks(lineup), speaker, topic) }
+
+  if applies {
+    if lineup.find_where(place => place == topic) is some(other) {
+      swapped: Lineup = lineup.with_item_at(other, none).with_item_at(speaker, some(topic))
+      prove is_possible(pool.openings, pool.offers, swapped) and talks(swapped) == talks(lineup)
+    } else {
+      added: Lineup = lineup.with_item_at(speaker, some(topic))
+      prove talks_on(lineup, topic) == 0
+      prove is_possible(pool.openings, pool.offers, added) and talks(added) > talks(lineup)
+    }
+  }
+}
+
+// `narrowed` gives the speaker no other topic, and `lineup` is its fullest.
+proof fn narrowing_decides(
+  pool: Pool,
+  narrowed: Pool,
+  lineup: Lineup,
+  speaker: Size,
+  topic: Size,
+  filled: Int,
+) {
+  require speaker < pool.offers.size and narrowed.openings == pool.openings
+  require narrowed.offers == pool.offers.with_item_at(speaker, [topic])
+  require is_possible(narrowed.openings, narrowed.offers, lineup)
+  require not can_fill_more(narrowed.openings, narrowed.offers, talks(lineup))
+
+  claim if is_choice(pool, speaker, topic) {
+    can_include(pool, filled, speaker, topic) == (talks(lineup) >= filled)
+  }
+
+  if is_choice(pool, speaker, topic) {
+    prove is_possible(pool.openings, pool.offers, lineup)
+    anyone_left_out_can_step_in(pool, lineup, speaker, topic)
+    prove every other: Lineup {
+      if is_possible(pool.openings, pool.offers, other) and other[speaker] == topic {
+        is_possible(narrowed.openings, narrowed.offers, other)
+      }
+    }
+  }
+}
