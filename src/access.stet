@@ -4,6 +4,7 @@ import calls
 import server/backend { Staff, User }
 import server/private_rows { Private }
 import ./forecast { Entry }
+import ./meaning { saved_call }
 import ./roles { Role }
 import ./rows { Proposal }
 import ./state { State }
@@ -30,8 +31,10 @@ pub fn own_proposal(db: State, user: User, id: Str) -> Proposal {
 // Every proposal, without its words. Anyone may be shown figures that are worked out from these,
 // but not the entries themselves.
 pub fn entries(db: State) -> List<Entry> {
-  db.proposals.all().map(row => {
-    stored = row.value()
+  claim result == saved_call(db).entries
+
+  db.proposals.all().keys().map(id => {
+    stored = db.proposals.get(id) else never
     proposal = stored.read(private_rows.read_as(stored.owner)) else never
     Entry(stored.owner, proposal)
   })

@@ -3,6 +3,7 @@ import server/backend { Now, User }
 import ./access
 import ./conference { ConferenceDetails }
 import ./forecast { Forecast, Need }
+import ./meaning { saved_call }
 import ./state { State }
 import ./topics
 
@@ -21,6 +22,7 @@ pub data Board {
 export query show(db: State, now: Now) -> Board by anyone { Board(db, now) }
 
 pub fn Board.new(db: State, now: Moment) -> Board {
+  claim saved_call(db).is_most_fillable(result.totals.fillable)
   claim terminates
 
   forecast = Forecast(topics.wanted(db), access.entries(db))

@@ -1,6 +1,9 @@
 // How much of the program could really be filled. Accepted talks take their openings and their
 // speakers, and the speakers who are left are matched to the openings that are left.
-import ./matching { Matching, Pool }
+part proofs/forecast
+
+import ./matching { Lineup, Matching, Pool, can_fill_more, is_possible, talks, talks_on }
+import ./meaning { Call, Choice, have_different_ids, have_different_speakers, on_topic }
 import ./rows { Proposal, Status }
 
 // A proposal without its words.
@@ -35,29 +38,90 @@ pub type Forecast {
   wanted: List<Size>,
   pool: Pool,
   matching: Matching,
+  pub readonly call: ProofOnly<Call>,  // what it was made from
 }
+  claim Translation { call: @call, topics: @topics, speakers: @speakers, pool: @pool }.is_faithful()
+  claim @matching.pool == @pool and @wanted == @call.wanted.map(it => it.1)
+  claim @wanted.sum() - @pool.openings.sum() == @call.accepted()
 
 // `wanted` has each topic's id and its number of talks. Earlier entries are suggested first.
 pub fn Forecast.new(wanted: [(Text, Size)], entries: [Entry]) -> Forecast {
-  var topics = Map<Text, Size>(), speakers = Map<Text, Size>(), booked = Set<Text>()
-  var pool = Pool { openings: wanted.map(it => it.1), offers: [] }
-  for number, topic in wanted { topics[topic.0] = number }
+  proved require have_different_ids(wanted)
+  claim result.call == Call { wanted, entries }
 
-  for entry in entries.filter(it => it.status is :accepted) {
-    pool.openings[number_of(topics, entry.topic_id)] -= 1
-    booked.add(entry.speaker_id)
+  topics = number_topics(wanted)
+  (speakers, offers) = gather_offers(topics, waiting(entries))
+  pool = Pool { openings: openings_left(wanted, topics, entries), offers }
+  Forecast {
+    topics,
+    speakers,
+    wanted: wanted.map(it => it.1),
+    matching: Matching(pool),
+    pool,
+    call: proof_only(Call { wanted, entries }),
+  }
+}
+
+fn number_topics(wanted: [(Text, Size)]) -> Map<Text, Size> {
+  proved require have_different_ids(wanted)
+  claim numbers_topics(result, wanted)
+
+  var topics = Map<Text, Size>()
+  for number, topic in wanted {
+    invariant numbers_topics(topics, wanted[..number])
+
+    topics[topic.0] = number
   }
 
-  for entry in entries.filter(it => it.status is :pending and not booked.has(it.speaker_id)) {
+  topics
+}
+
+fn openings_left(wanted: [(Text, Size)], topics: Map<Text, Size>, entries: [Entry]) -> List<Size> {
+  proved require numbers_topics(topics, wanted)
+  spec call = Call { wanted, entries }
+  claim are_left(call, result)
+  claim wanted.map(it => it.1).sum() - result.sum() == call.accepted()
+
+  var openings = wanted.map(it => it.1)
+  for done, entry in entries {
+    invariant are_left(Call { wanted, entries: entries[..done] }, openings)
+    invariant wanted.map(it => it.1).sum() - openings.sum()
+      == Call { wanted, entries: entries[..done] }.accepted()
+
+    if entry.status is :accepted { openings[number_of(topics, entry.topic_id)] -= 1 }
+  }
+
+  openings
+}
+
+fn waiting(entries: [Entry]) -> List<Entry> {
+  spec call = Call { wanted: [], entries }
+  claim every entry in result { call.is_waiting(entry) }
+  claim every entry in entries {
+    if call.is_waiting(entry) { result.has(entry) }
+  }
+
+  booked = Set.of(entries.filter(it => it.status is :accepted).map(it => it.speaker_id))
+  entries.filter(it => it.status is :pending and not booked.has(it.speaker_id))
+}
+
+// Gives each speaker one number, however many proposals they have, and lists their topics under it.
+fn gather_offers(topics: Map<Text, Size>, entries: [Entry]) -> (Map<Text, Size>, List<List<Size>>) {
+  claim are_gathered(topics, result.0, result.1, entries)
+
+  var speakers = Map<Text, Size>(), offers = List<List<Size>>()
+  for done, entry in entries {
+    invariant are_gathered(topics, speakers, offers, entries[..done])
+
     if not speakers.has(entry.speaker_id) {
-      speakers[entry.speaker_id] = pool.offers.size
-      pool.offers.push([])
+      speakers[entry.speaker_id] = offers.size
+      offers.push([])
     }
 
-    pool.offers[number_of(speakers, entry.speaker_id)].push(number_of(topics, entry.topic_id))
+    offers[number_of(speakers, entry.speaker_id)].push(number_of(topics, entry.topic_id))
   }
 
-  Forecast { topics, speakers, wanted: wanted.map(it => it.1), matching: Matching(pool), pool }
+  (speakers, offers)
 }
 
 fn number_of(numbers: Map<Text, Size>, id: Str) -> Size {
@@ -65,7 +129,13 @@ fn number_of(numbers: Map<Text, Size>, id: Str) -> Size {
 }
 
 // The most talks that the program could have, including those that are accepted.
-pub fn Forecast.fillable(self) -> Int { @wanted.sum() - @pool.openings.sum() + @matching.filled() }
+pub fn Forecast.fillable(self) -> Int {
+  claim @call.is_most_fillable(result)
+
+  proof same_filling(@translation(), talks(@matching.lineup))
+  proof same_filling(@translation(), talks(@matching.lineup) + 1)
+  @wanted.sum() - @pool.openings.sum() + @matching.filled()
+}
 
 pub fn Forecast.need(self, topic_id: Str) -> Need {
   topic = number_of(@topics, topic_id)

@@ -17,7 +17,7 @@ pub data Pool {
 // ## What the answers mean
 
 // Everyone who is placed has proposed their topic, and no topic has more talks than openings.
-spec fn is_possible(openings: [Size], offers: [List<Size>], lineup: [Size?]) -> Bool {
+pub spec fn is_possible(openings: [Size], offers: [List<Size>], lineup: [Size?]) -> Bool {
   lineup.size == offers.size
     and every speaker, place in lineup {
       if place is some(topic) { topic < openings.size and offers[speaker].has(topic) }
@@ -25,13 +25,13 @@ spec fn is_possible(openings: [Size], offers: [List<Size>], lineup: [Size?]) -> 
     and every topic in 0..openings.size { talks_on(lineup, topic) <= openings[topic] }
 }
 
-spec fn talks_on(lineup: [Size?], topic: Int) -> Int {
+pub spec fn talks_on(lineup: [Size?], topic: Int) -> Int {
   lineup.count(place => place is some(it) and it == topic)
 }
 
-spec fn talks(lineup: [Size?]) -> Int { lineup.count(place => place is not none) }
+pub spec fn talks(lineup: [Size?]) -> Int { lineup.count(place => place is not none) }
 
-spec fn can_fill_more(openings: [Size], offers: [List<Size>], than: Int) -> Bool {
+pub spec fn can_fill_more(openings: [Size], offers: [List<Size>], than: Int) -> Bool {
   any lineup: Lineup {
     is_possible(openings, offers, lineup) and talks(lineup) > than
   }
@@ -66,7 +66,7 @@ pub spec fn can_include(pool: Pool, filled: Int, speaker: Size, topic: Size) -> 
 
 // ## The answers
 
-pub type Matching { pool: Pool, pub readonly lineup: Lineup }
+pub type Matching { pub readonly pool: Pool, pub readonly lineup: Lineup }
   // The lineup could really be used, and no other fills more openings.
   claim is_possible(@pool.openings, @pool.offers, @lineup)
   claim not can_fill_more(@pool.openings, @pool.offers, talks(@lineup))

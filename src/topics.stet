@@ -2,6 +2,7 @@
 import calls { Edit, Seen }
 import unicode
 import server/backend { Staff, Tx }
+import ./meaning { have_different_ids, saved_call }
 import ./rows { Brief, Topic, TopicName, Wanted }
 import ./state { State }
 
@@ -20,7 +21,9 @@ pub fn name_of(db: State, id: Str) -> Text {
 
 // Each topic's id, and how many talks it wants.
 pub fn wanted(db: State) -> List<(Text, Size)> {
-  db.topics.all().map(row => (row.key(), Size(row.value().wanted)))
+  claim result == saved_call(db).wanted and have_different_ids(result)
+
+  db.topics.all().to_list().map(((id, topic)) => (id, Size(topic.wanted)))
 }
 
 export query list(_: Staff, db: State) -> List<ListedTopic> {
