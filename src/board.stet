@@ -19,15 +19,31 @@ pub data Board {
   topics: List<AdvertisedTopic>,
 }
 
-export query show(db: State, now: Now) -> Board by anyone { Board(db, now) }
+// Its figures are true of what's saved, and it lists just the topics that want talks.
+pub spec fn Board.is_right(self, db: State) -> Bool {
+  call = saved_call(db)
+  call.is_most_fillable(@totals.fillable)
+    and @totals.wanted == call.wanted.sum(topic => Int(topic.1))
+    and @totals.accepted == call.wanted.sum(topic => call.accepted_on(topic.0))
+    and every topic in @topics { call.is_need_right(@totals.fillable, topic.id, topic.need) }
+    and every topic in @topics {
+      topic.need.wanted > 0 and db.topics.row(topic.id) is some(saved) and saved.name == topic.name
+    }
+    and every (id, wanted) in call.wanted { wanted == 0 or @topics.any(it => it.id == id) }
+}
+
+export query show(db: State, now: Now) -> Board by anyone {
+  claim succeeds and result.is_right(db)
+
+  Board(db, now)
+}
 
 pub fn Board.new(db: State, now: Moment) -> Board {
-  claim saved_call(db).is_most_fillable(result.totals.fillable)
+  claim result.is_right(db)
   claim terminates
 
   forecast = Forecast(topics.wanted(db), access.entries(db))
-  listed = db.topics.all().map(row => {
-    (id, topic) = (row.key(), row.value())
+  listed = db.topics.all().to_list().map(((id, topic)) => {
     AdvertisedTopic { id, name: topic.name, brief: topic.brief, need: forecast.need(id) }
   })
 

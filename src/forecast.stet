@@ -1,8 +1,9 @@
 // How much of the program could really be filled. Accepted talks take their openings and their
 // speakers, and the speakers who are left are matched to the openings that are left.
 part proofs/forecast
+part proofs/newcomers
 
-import ./matching { Lineup, Matching, Pool, can_fill_more, is_possible, talks, talks_on }
+import ./matching { Lineup, Matching, Pool, can_fill_more, can_spare, is_possible, talks, talks_on }
 import ./meaning { Call, Choice, have_different_ids, have_different_speakers, on_topic }
 import ./rows { Proposal, Status }
 
@@ -128,9 +129,12 @@ fn number_of(numbers: Map<Text, Size>, id: Str) -> Size {
   numbers.get(id) else panic("every topic and every waiting speaker has a number")
 }
 
+// What `fillable` returns, for other claims to name.
+pub spec fn Forecast.most(self) -> Int { @call.accepted() + talks(@matching.lineup) }
+
 // The most talks that the program could have, including those that are accepted.
 pub fn Forecast.fillable(self) -> Int {
-  claim @call.is_most_fillable(result)
+  claim result == @most() and @call.is_most_fillable(result)
 
   proof same_filling(@translation(), talks(@matching.lineup))
   proof same_filling(@translation(), talks(@matching.lineup) + 1)
@@ -138,14 +142,19 @@ pub fn Forecast.fillable(self) -> Int {
 }
 
 pub fn Forecast.need(self, topic_id: Str) -> Need {
+  claim @call.is_need_right(@most(), topic_id, result)
+
   topic = number_of(@topics, topic_id)
-  Need {
+  need = Need {
     wanted: @wanted[topic],
     accepted: @wanted[topic] - @pool.openings[topic],
     speakers: @pool.offers.count(offered => offered.has(topic)),
     is_short: @matching.is_short(topic),
     room: @matching.room_on(topic),
   }
+
+  proof need_is_right(@translation(), talks(@matching.lineup), topic, need)
+  need
 }
 
 // Gives each entry's outlook, for the entries that the forecast was made from.

@@ -1,5 +1,5 @@
 // What the figures mean, in terms of proposals alone. Only claims use this, and it never runs.
-import ./forecast { Entry }
+import ./forecast { Entry, Need }
 import ./state { State, opened }
 
 // Each topic's id and how many talks it wants, and every proposal.
@@ -39,16 +39,10 @@ pub spec fn on_topic(talks: [Entry], topic_id: Str) -> Int {
 }
 
 pub spec fn have_different_speakers(talks: [Entry]) -> Bool {
-  every later in 0..talks.size {
-    every earlier in 0..later { talks[earlier].speaker_id != talks[later].speaker_id }
-  }
+  talks.all_distinct(it => it.speaker_id)
 }
 
-pub spec fn have_different_ids(wanted: [(Text, Size)]) -> Bool {
-  every later in 0..wanted.size {
-    every earlier in 0..later { wanted[earlier].0 != wanted[later].0 }
-  }
-}
+pub spec fn have_different_ids(wanted: [(Text, Size)]) -> Bool { wanted.all_distinct(it => it.0) }
 
 // Accepting all of these would give nobody two talks, and no topic more than it wants.
 pub spec fn Call.can_accept(self, talks: [Entry]) -> Bool {
@@ -66,4 +60,45 @@ pub spec fn Call.can_fill(self, openings: Int) -> Bool {
 
 pub spec fn Call.is_most_fillable(self, openings: Int) -> Bool {
   @can_fill(openings) and not @can_fill(openings + 1)
+}
+
+// ## What new speakers would add
+
+pub spec fn Call.with_more(self, entries: [Entry]) -> Call {
+  Call { wanted: @wanted, entries: @entries + entries }
+}
+
+// These are proposals on the topic, each from someone who has no other.
+pub spec fn Call.are_newcomers(self, newcomers: [Entry], topic_id: Str) -> Bool {
+  have_different_speakers(newcomers) and every newcomer in newcomers {
+    newcomer.topic_id == topic_id
+      and newcomer.status is :pending
+      and every entry in @entries { entry.speaker_id != newcomer.speaker_id }
+  }
+}
+
+// A topic is short exactly when one more speaker on it would fill another opening.
+pub spec fn Call.is_shortage_right(self, fillable: Int, topic_id: Str, is_short: Bool) -> Bool {
+  every newcomer: Entry {
+    if @are_newcomers([newcomer], topic_id) {
+      is_short == @with_more([newcomer]).can_fill(fillable + 1)
+    }
+  }
+}
+
+// New speakers on a topic would each fill another opening, exactly when it has room for them all.
+pub spec fn Call.is_room_right(self, fillable: Int, topic_id: Str, room: Int) -> Bool {
+  every newcomers: List<Entry> {
+    if @are_newcomers(newcomers, topic_id) {
+      (newcomers.size <= room) == @with_more(newcomers).can_fill(fillable + newcomers.size)
+    }
+  }
+}
+
+// `fillable` is the most talks that the program could have now.
+pub spec fn Call.is_need_right(self, fillable: Int, topic_id: Text, need: Need) -> Bool {
+  @wanted.any(it => it.0 == topic_id and it.1 == need.wanted)
+    and need.accepted == @accepted_on(topic_id)
+    and @is_shortage_right(fillable, topic_id, need.is_short)
+    and @is_room_right(fillable, topic_id, need.room)
 }
