@@ -4,7 +4,7 @@ import calls
 import server/backend { Staff, User }
 import server/private_rows { Private }
 import ./forecast { Entry }
-import ./meaning { saved_call }
+import ./meaning { saved_call, saved_entry }
 import ./roles { Role }
 import ./rows { Proposal }
 import ./state { State }
@@ -54,6 +54,17 @@ pub fn any_proposal(db: State, chair: Staff, id: Str) -> Found {
 
 // Oldest first.
 pub fn all_proposals(db: State, chair: Staff) -> List<Found> {
+  claim if succeeds {
+    result.map(it => Entry(it.speaker_id, it.proposal)) == saved_call(db).entries
+  }
+
+  claim if succeeds {
+    every found in result {
+      db.proposals.row(found.id) is some(stored)
+        and saved_entry(stored) == Entry(found.speaker_id, found.proposal)
+    }
+  }
+
   db.proposals.all().keys().map(id => any_proposal(db, chair, id))
 }
 

@@ -59,7 +59,8 @@ fn check_may_accept(db: State, speaker_id: Str, topic_id: Str) {
 fn check_leaves_no_gap(db: State, speaker_id: Str, topic_id: Str) {
   // The forecast ignores a declined proposal, so it's given a waiting copy to judge.
   talk = Entry { speaker_id, topic_id, status: :pending }
-  if Forecast(topics.wanted(db), access.entries(db) + [talk]).is_wasteful(talk) {
+  forecast = Forecast(topics.wanted(db), access.entries(db) + [talk])
+  if forecast.outlook(talk) is not :suggested | :fits {
     fail calls.invalid(
       "The program has changed, and this talk would now leave a gap. Accept it again if you still want it."
     )

@@ -3,7 +3,9 @@
 part proofs/forecast
 part proofs/newcomers
 
-import ./matching { Lineup, Matching, Pool, can_fill_more, can_spare, is_possible, talks, talks_on }
+import ./matching {
+  Lineup, Matching, Pool, can_fill_more, can_include, can_spare, is_possible, talks, talks_on,
+}
 import ./meaning { Call, Choice, have_different_ids, have_different_speakers, on_topic }
 import ./rows { Proposal, Status }
 
@@ -159,6 +161,9 @@ pub fn Forecast.need(self, topic_id: Str) -> Need {
 
 // Gives each entry's outlook, for the entries that the forecast was made from.
 pub fn Forecast.outlooks(self, entries: [Entry]) -> List<Outlook> {
+  proved require entries == @call.entries
+  claim result.size == entries.size
+  claim every at, outlook in result { @call.is_outlook_right(entries[at], outlook) }
   claim terminates
 
   var outlooks = List<Outlook>(), suggested = Set<Text>()
@@ -177,14 +182,16 @@ pub fn Forecast.outlooks(self, entries: [Entry]) -> List<Outlook> {
   outlooks
 }
 
-pub fn Forecast.is_wasteful(self, entry: Entry) -> Bool { @outlook(entry) is :wasteful }
+pub fn Forecast.outlook(self, entry: Entry) -> Outlook {
+  proved require @call.entries.has(entry)
+  claim @call.is_outlook_right(entry, result)
 
-fn Forecast.outlook(self, entry: Entry) -> Outlook {
   if entry.status is :accepted { return :accepted }
   if entry.status is :declined { return :declined }
 
   speaker = @speakers.get(entry.speaker_id) else return :set_aside
   topic = number_of(@topics, entry.topic_id)
+  proof same_gap(@translation(), talks(@matching.lineup), entry, speaker, topic)
   if @pool.openings[topic] == 0 { return :topic_full }
   if @matching.lineup[speaker] == topic { return :suggested }
   if @matching.is_wasteful(speaker, topic) { :wasteful } else { :fits }

@@ -1,5 +1,9 @@
 // What the figures mean, in terms of proposals alone. Only claims use this, and it never runs.
-import ./forecast { Entry, Need }
+part proofs/meaning
+
+import server/private_rows { Private }
+import ./forecast { Entry, Need, Outlook }
+import ./rows { Proposal }
 import ./state { State, opened }
 
 // Each topic's id and how many talks it wants, and every proposal.
@@ -9,11 +13,15 @@ pub spec data Call { wanted: List<(Text, Size)>, entries: List<Entry> }
 pub spec fn saved_call(db: State) -> Call {
   Call {
     wanted: db.topics.entries().map(((id, topic)) => (id, Size(topic.wanted))),
-    entries: db.proposals.entries().map(((_, stored)) => Entry {
-      speaker_id: stored.owner,
-      topic_id: opened(stored).topic_id,
-      status: opened(stored).status,
-    }),
+    entries: db.proposals.entries().map(((_, stored)) => saved_entry(stored)),
+  }
+}
+
+pub spec fn saved_entry(stored: Private<Proposal>) -> Entry {
+  Entry {
+    speaker_id: stored.owner,
+    topic_id: opened(stored).topic_id,
+    status: opened(stored).status,
   }
 }
 
@@ -101,4 +109,38 @@ pub spec fn Call.is_need_right(self, fillable: Int, topic_id: Text, need: Need) 
     and need.accepted == @accepted_on(topic_id)
     and @is_shortage_right(fillable, topic_id, need.is_short)
     and @is_room_right(fillable, topic_id, need.room)
+}
+
+// ## What an acceptance would do
+
+pub spec fn Call.can_fill_with(self, openings: Int, talk: Entry) -> Bool {
+  any choice: Choice {
+    @can_accept(choice.talks)
+      and choice.talks.has(talk)
+      and @accepted() + choice.talks.size >= openings
+  }
+}
+
+// Some program is fuller than any that has this talk.
+pub spec fn Call.leaves_gap(self, talk: Entry) -> Bool {
+  any choice: Choice {
+    @can_accept(choice.talks) and not @can_fill_with(@accepted() + choice.talks.size, talk)
+  }
+}
+
+pub spec fn Call.is_full(self, topic_id: Str) -> Bool {
+  any topic in @wanted { topic.0 == topic_id and @accepted_on(topic_id) >= topic.1 }
+}
+
+// This doesn't say which of the proposals that fit are the suggested ones.
+pub spec fn Call.is_outlook_right(self, entry: Entry, outlook: Outlook) -> Bool {
+  has_place = @is_waiting(entry) and not @is_full(entry.topic_id)
+  match outlook {
+    :suggested | :fits => has_place and not @leaves_gap(entry)
+    :wasteful => has_place and @leaves_gap(entry)
+    :topic_full => @is_waiting(entry) and @is_full(entry.topic_id)
+    :set_aside => entry.status is :pending and @has_talk(entry.speaker_id)
+    :accepted => entry.status is :accepted
+    :declined => entry.status is :declined
+  }
 }

@@ -4,6 +4,7 @@ import server/backend { Staff }
 import ./access
 import ./account
 import ./forecast { Entry, Forecast, Outlook }
+import ./meaning { Call, saved_call, saved_entry }
 import ./proposals { Submission, is_saved_as }
 import ./ratings
 import ./state { State }
@@ -23,6 +24,11 @@ pub data Summary {
 
 pub Summary is fields.Fields
 
+spec fn Summary.has_right_outlook(self, db: State) -> Bool {
+  db.proposals.row(@id) is some(stored)
+    and saved_call(db).is_outlook_right(saved_entry(stored), @outlook)
+}
+
 // All that a chair needs to decide on one proposal.
 pub data Dossier {
   proposal: Submission,
@@ -38,10 +44,15 @@ const middle_score = 3.0
 
 // The best rated come first, and then the oldest. That's the order in which they're suggested.
 pub fn summaries(db: State, chair: Staff) -> List<Summary> {
+  claim if succeeds {
+    result.size == db.proposals.size() and every summary in result { summary.has_right_outlook(db) }
+  }
+
   found = access.all_proposals(db, chair)
     .sorted_by(it => -(ratings.average(db, chair, it.id) else middle_score))
   entries = found.map(it => Entry(it.speaker_id, it.proposal))
   outlooks = Forecast(topics.wanted(db), entries).outlooks(entries)
+  proof meaning.order_is_ignored(Call { wanted: saved_call(db).wanted, entries }, saved_call(db))
   List.filled_by(found.size, i => summarize(db, chair, found[i], outlooks[i]))
 }
 
@@ -59,12 +70,22 @@ fn summarize(db: State, chair: Staff, found: access.Found, outlook: Outlook) -> 
   }
 }
 
-export query list(chair: Staff, db: State) -> List<Summary> { summaries(db, chair) }
+export query list(chair: Staff, db: State) -> List<Summary> {
+  claim if succeeds {
+    result.size == db.proposals.size() and every summary in result { summary.has_right_outlook(db) }
+  }
+
+  summaries(db, chair)
+}
 
 export query dossier(chair: Staff, db: State, id: Text) -> Dossier {
   // The words that a chair reads are those that are saved.
   claim if succeeds {
     result.proposal.id == id and is_saved_as(db, result.proposal, result.proposal.status)
+  }
+
+  claim if succeeds {
+    result.summary.id == id and result.summary.has_right_outlook(db)
   }
 
   access.Found { speaker_id, proposal, .. } = access.any_proposal(db, chair, id)

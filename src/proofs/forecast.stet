@@ -19,7 +19,7 @@ spec fn Translation.is_faithful(self) -> Bool {
       if @call.is_waiting(entry) { is_offered(@topics, @speakers, @pool.offers, entry) }
     }
     and every speaker, offered in @pool.offers {
-      every topic in offered {
+      offered.size > 0 and every topic in offered {
         any entry in @call.entries { @is_behind(entry, speaker, topic) }
       }
     }
@@ -64,7 +64,7 @@ spec fn are_gathered(
   numbers_speakers(speakers, offers.size)
     and every entry in entries { is_offered(topics, speakers, offers, entry) }
     and every speaker, offered in offers {
-      every topic in offered {
+      offered.size > 0 and every topic in offered {
         any entry in entries { has_numbers(topics, speakers, entry, speaker, topic) }
       }
     }
@@ -194,6 +194,27 @@ proof fn same_filling(both: Translation, filled: Int) {
 
   claim both.call.can_fill(both.call.accepted() + filled)
     == can_fill_more(both.pool.openings, both.pool.offers, filled - 1)
+
+  both_ways(both)
+}
+
+proof fn same_gap(both: Translation, filled: Int, talk: Entry, speaker: Size, topic: Size) {
+  require both.is_faithful() and both.is_behind(talk, speaker, topic)
+  require can_fill_more(both.pool.openings, both.pool.offers, filled - 1)
+  require not can_fill_more(both.pool.openings, both.pool.offers, filled)
+
+  claim both.call.leaves_gap(talk) != can_include(both.pool, filled, speaker, topic)
+
+  same_filling(both, filled)
+  same_filling(both, filled + 1)
+  same_including(both, filled, talk, speaker, topic)
+}
+
+proof fn same_including(both: Translation, filled: Int, talk: Entry, speaker: Size, topic: Size) {
+  require both.is_faithful() and both.is_behind(talk, speaker, topic)
+
+  claim both.call.can_fill_with(both.call.accepted() + filled, talk)
+    == can_include(both.pool, filled, speaker, topic)
 
   both_ways(both)
 }
