@@ -5,6 +5,7 @@ import server/private_rows { Private }
 import ./access
 import ./account
 import ./forecast { Entry, Forecast }
+import ./meaning { saved_call }
 import ./notices
 import ./proposals { Submission, is_saved_as }
 import ./rows { Proposal, Status }
@@ -28,6 +29,11 @@ export mutation decide(
 
   claim db.proposals.differs_only_at(old db.proposals, seen.value.id)
 
+  // Unless the chair was warned, an acceptance never lowers how much could be filled.
+  claim if succeeds and status is :accepted and not was_warned_of_gap {
+    saved_call(db).can_fill_as_much_as(saved_call(old db))
+  }
+
   id = seen.value.id
   access.Found { speaker_id, proposal, .. } = access.any_proposal(db, chair, id)
   seen.check_unchanged(Submission(id, proposal))
@@ -39,6 +45,7 @@ export mutation decide(
   }
 
   db.proposals.put(id, Private(speaker_id, Proposal { ..proposal, status }))
+  proof meaning.saved_acceptance_loses_nothing(old db, db, id)
   notices.tell_speaker(edit tx, speaker_id, is_reopened: status is :pending)
 }
 
@@ -57,6 +64,8 @@ fn check_may_accept(db: State, speaker_id: Str, topic_id: Str) {
 // A chair may choose to leave a gap, but not by accident, as when another chair has just accepted
 // the only other speaker who could have filled it.
 fn check_leaves_no_gap(db: State, speaker_id: Str, topic_id: Str) {
+  claim succeeds == saved_call(db).would_fit(speaker_id, topic_id)
+
   // The forecast ignores a declined proposal, so it's given a waiting copy to judge.
   talk = Entry { speaker_id, topic_id, status: :pending }
   forecast = Forecast(topics.wanted(db), access.entries(db) + [talk])

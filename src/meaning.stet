@@ -144,3 +144,15 @@ pub spec fn Call.is_outlook_right(self, entry: Entry, outlook: Outlook) -> Bool 
     :declined => entry.status is :declined
   }
 }
+
+// If this speaker had a proposal waiting on this topic, it could be accepted without leaving a gap.
+pub spec fn Call.would_fit(self, speaker_id: Str, topic_id: Str) -> Bool {
+  talk = Entry { speaker_id, topic_id, status: :pending }
+  @with_more([talk]).is_outlook_right(talk, :fits)
+}
+
+pub spec fn Call.can_fill_as_much_as(self, other: Call) -> Bool {
+  every openings: Int {
+    if other.can_fill(openings) { @can_fill(openings) }
+  }
+}

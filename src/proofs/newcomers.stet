@@ -62,7 +62,7 @@ proof fn newcomers_fill_what_is_left(call: Call, most: Int, topic: Size, newcome
   spec larger = call.with_more(newcomers)
   claim larger.can_fill(most + newcomers.size) == can_leave_free(call, most, topic, newcomers.size)
 
-  waiting_entries_take_nothing(call, newcomers)
+  meaning.waiting_entries_take_nothing(call, newcomers)
   prove every choice: Choice {
     if leaves_free(call, choice.talks, topic, newcomers.size) {
       larger.can_fill(call.accepted() + choice.talks.size + newcomers.size)
@@ -81,22 +81,13 @@ proof fn newcomers_fill_what_is_left(call: Call, most: Int, topic: Size, newcome
   }
 }
 
-proof fn waiting_entries_take_nothing(call: Call, added: [Entry]) {
-  require every entry in added { entry.status is :pending }
-
-  spec larger = call.with_more(added)
-  claim larger.accepted() == call.accepted()
-  claim every id: Text { larger.accepted_on(id) == call.accepted_on(id) }
-  claim every id: Text { larger.has_talk(id) == call.has_talk(id) }
-}
-
 proof fn add_newcomers(call: Call, topic: Size, newcomers: [Entry], chosen: [Entry]) {
   require are_new_on(call, topic, newcomers) and leaves_free(call, chosen, topic, newcomers.size)
 
   spec larger = call.with_more(newcomers)
   claim larger.can_fill(call.accepted() + chosen.size + newcomers.size)
 
-  waiting_entries_take_nothing(call, newcomers)
+  meaning.waiting_entries_take_nothing(call, newcomers)
   choice = Choice { talks: chosen + newcomers }
   prove have_different_speakers(choice.talks)
   prove every talk in choice.talks { larger.is_waiting(talk) }
@@ -115,7 +106,7 @@ proof fn remove_newcomers(call: Call, most: Int, topic: Size, newcomers: [Entry]
 
   claim can_leave_free(call, most, topic, newcomers.size)
 
-  waiting_entries_take_nothing(call, newcomers)
+  meaning.waiting_entries_take_nothing(call, newcomers)
   kept = Choice { talks: chosen.filter(it => not newcomers.has(it)) }
   removed = chosen.filter(it => newcomers.has(it))
   topic_id = call.wanted[topic].0
