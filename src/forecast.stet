@@ -6,7 +6,9 @@ part proofs/newcomers
 import ./matching {
   Lineup, Matching, Pool, can_fill_more, can_include, can_spare, is_possible, talks, talks_on,
 }
-import ./meaning { Call, Choice, have_different_ids, have_different_speakers, on_topic }
+import ./meaning {
+  Call, Choice, have_different_ids, have_different_speakers, on_topic, speakers_on,
+}
 import ./rows { Proposal, Status }
 
 // A proposal without its words.
@@ -44,6 +46,7 @@ pub type Forecast {
   pub readonly call: ProofOnly<Call>,  // what it was made from
 }
   claim Translation { call: @call, topics: @topics, speakers: @speakers, pool: @pool }.is_faithful()
+  claim are_counted(@topics, @pool.offers, @call.waiting())
   claim @matching.pool == @pool and @wanted == @call.wanted.map(it => it.1)
   claim @wanted.sum() - @pool.openings.sum() == @call.accepted()
 
@@ -99,22 +102,26 @@ fn openings_left(wanted: [(Text, Size)], topics: Map<Text, Size>, entries: [Entr
 
 fn waiting(entries: [Entry]) -> List<Entry> {
   spec call = Call { wanted: [], entries }
-  claim every entry in result { call.is_waiting(entry) }
-  claim every entry in entries {
-    if call.is_waiting(entry) { result.has(entry) }
-  }
+  claim result == call.waiting()
 
   booked = Set.of(entries.filter(it => it.status is :accepted).map(it => it.speaker_id))
+  prove every entry in entries {
+    booked.has(entry.speaker_id) == call.has_talk(entry.speaker_id)
+  }
+
   entries.filter(it => it.status is :pending and not booked.has(it.speaker_id))
 }
 
 // Gives each speaker one number, however many proposals they have, and lists their topics under it.
 fn gather_offers(topics: Map<Text, Size>, entries: [Entry]) -> (Map<Text, Size>, List<List<Size>>) {
+  proved require is_one_to_one(topics)
   claim are_gathered(topics, result.0, result.1, entries)
+  claim are_counted(topics, result.1, entries)
 
   var speakers = Map<Text, Size>(), offers = List<List<Size>>()
   for done, entry in entries {
     invariant are_gathered(topics, speakers, offers, entries[..done])
+    invariant are_counted(topics, offers, entries[..done])
 
     if not speakers.has(entry.speaker_id) {
       speakers[entry.speaker_id] = offers.size

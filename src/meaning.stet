@@ -42,6 +42,16 @@ pub spec fn Call.is_waiting(self, entry: Entry) -> Bool {
   @entries.has(entry) and entry.status is :pending and not @has_talk(entry.speaker_id)
 }
 
+pub spec fn Call.waiting(self) -> [Entry] { @entries.filter(it => @is_waiting(it)) }
+
+// How many different speakers have one of these entries on the topic.
+pub spec fn speakers_on(entries: [Entry], topic_id: Str) -> Int {
+  last = entries.last() else return 0
+  earlier = entries[..entries.size - 1]
+  is_counted = earlier.any(it => it.speaker_id == last.speaker_id and it.topic_id == topic_id)
+  speakers_on(earlier, topic_id) + Int(last.topic_id == topic_id and not is_counted)
+}
+
 pub spec fn on_topic(talks: [Entry], topic_id: Str) -> Int {
   talks.count(it => it.topic_id == topic_id)
 }
@@ -107,6 +117,7 @@ pub spec fn Call.is_room_right(self, fillable: Int, topic_id: Str, room: Int) ->
 pub spec fn Call.is_need_right(self, fillable: Int, topic_id: Text, need: Need) -> Bool {
   @wanted.any(it => it.0 == topic_id and it.1 == need.wanted)
     and need.accepted == @accepted_on(topic_id)
+    and need.speakers == speakers_on(@waiting(), topic_id)
     and @is_shortage_right(fillable, topic_id, need.is_short)
     and @is_room_right(fillable, topic_id, need.room)
 }

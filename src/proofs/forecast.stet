@@ -37,8 +37,18 @@ spec fn are_left(call: Call, openings: [Size]) -> Bool {
 }
 
 spec fn numbers_speakers(speakers: Map<Text, Size>, count: Int) -> Bool {
-  every id, number in speakers {
-    number < count and every other_id, other in speakers { other != number or other_id == id }
+  is_one_to_one(speakers) and every _, number in speakers { number < count }
+}
+
+spec fn is_one_to_one(numbers: Map<Text, Size>) -> Bool {
+  every id, number in numbers {
+    every other_id, other in numbers { other != number or other_id == id }
+  }
+}
+
+spec fn are_counted(topics: Map<Text, Size>, offers: [List<Size>], entries: [Entry]) -> Bool {
+  every id, topic in topics {
+    offers.count(offered => offered.has(topic)) == speakers_on(entries, id)
   }
 }
 
