@@ -40,6 +40,14 @@ fn shown(db: State, user: User, id: Str) -> Submission {
 }
 
 export query mine(user: User, db: State, now: Now) -> List<ListedProposal> {
+  // A speaker is sent only their own proposals.
+  claim if succeeds {
+    every listed in result {
+      db.proposals.row(listed.proposal.id)?.owner == user.id
+        and is_saved_as(db, listed.proposal, listed.proposal.status)
+    }
+  }
+
   db.proposals.all_with_key(it => it.speaker, user.id).keys().map(id => {
     proposal = shown(db, user, id)
     ListedProposal {

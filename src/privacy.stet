@@ -1,0 +1,119 @@
+// Proves that what a speaker or a visitor reads doesn't depend on what's hidden from them. Nothing
+// calls this code.
+import calls { CallError }
+import error
+import server/backend { Now, User }
+import server/private_rows { Private }
+import ./account { Me }
+import ./board { Board }
+import ./meaning { saved_call, saved_entry }
+import ./profiles { Profile }
+import ./proposals { ListedProposal, Submission }
+import ./rows { Biography, Proposal, Rating, UserName }
+import ./state { State }
+
+// Every query that reads the saved rows and doesn't take `Staff`. Add a case for each new one.
+pub type Query = board | me | profile | proposals | proposal(id: Text) | why_not_submit
+
+type Answer =
+  | board(Board)
+  | me(Me?)
+  | profile(Profile)
+  | proposals(List<ListedProposal>)
+  | proposal(Submission)
+  | why_not_submit(Text?)
+  | refused(CallError)
+  | failed(error.Error)
+
+fn answer(db: State, user: User, now: Now, query: Query) -> Answer {
+  ask(db, user, now, query) catch failure {
+    match failure {
+      CallError(refusal) => :refused(refusal)
+      error.Error(fault) => :failed(fault)
+    }
+  }
+}
+
+fn ask(db: State, user: User, now: Now, query: Query) -> Answer {
+  match query {
+    :board => :board(board.show(db, now))
+    :me => :me(account.me(user, db))
+    :profile => :profile(profiles.mine(user, db))
+    :proposals => :proposals(proposals.mine(user, db, now))
+    :proposal(id) => :proposal(proposals.one(user, db, id))
+    :why_not_submit => :why_not_submit(proposals.why_not_submit(user, db, now))
+  }
+}
+
+pub fn ratings_change_no_answer(
+  edit db: State,
+  user: User,
+  now: Now,
+  query: Query,
+  key: (Text, Text),
+  rating: Private<Rating>,
+) -> ProofOnly<Bool> fails nothing {
+  claim result
+
+  before = answer(db, user, now, query)
+  db.ratings.put(key, rating)
+  after = answer(db, user, now, query)
+  proof_only(identical(before, after))
+}
+
+pub fn others_profiles_change_no_answer(
+  edit db: State,
+  user: User,
+  now: Now,
+  query: Query,
+  other_id: Text,
+  name: UserName,
+  biography: Private<Biography>,
+) -> ProofOnly<Bool> fails nothing {
+  claim result
+
+  if other_id == user.id { return proof_only(true) }
+  before = answer(db, user, now, query)
+  db.names.put(other_id, name)
+  db.biographies.put(other_id, biography)
+  after = answer(db, user, now, query)
+  proof_only(identical(before, after))
+}
+
+// Asking for a proposal doesn't even show whether someone else has one with that id.
+pub fn others_proposals_stay_unknown(
+  edit db: State,
+  user: User,
+  now: Now,
+  asked_id: Text,
+  id: Text,
+) -> ProofOnly<Bool> fails nothing {
+  claim result
+
+  if db.proposals.get(id)?.owner == user.id { return proof_only(true) }
+  before = answer(db, user, now, :proposal(asked_id))
+  db.proposals.remove(id)
+  after = answer(db, user, now, :proposal(asked_id))
+  proof_only(identical(before, after))
+}
+
+// The public page depends on nothing in a proposal but its speaker, its topic and its status.
+pub fn words_change_no_figure(
+  edit db: State,
+  user: User,
+  now: Now,
+  id: Text,
+  reworded: Private<Proposal>,
+) -> ProofOnly<Bool> fails nothing {
+  claim result
+
+  saved = db.proposals.get(id) else return proof_only(true)
+  before = answer(db, user, now, :board)
+  db.proposals.put(id, reworded)
+  prove if saved_entry(saved) == saved_entry(reworded) {
+    saved_call(db).entries == saved_call(old db).entries
+  }
+
+  after = answer(db, user, now, :board)
+  proof_only(saved_entry(saved) != saved_entry(reworded) or identical(before, after))
+}
