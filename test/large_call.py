@@ -75,7 +75,7 @@ def join_and_propose(number, topic_ids):
         speaker.call("proposals/submit", pitch=pitch)
 
 
-def most_filled(offers):
+def most_filled(openings, offers):
     placed = [[] for _ in range(TOPICS)]
 
     def place(speaker, seen):
@@ -83,7 +83,7 @@ def most_filled(offers):
             if topic in seen:
                 continue
             seen.add(topic)
-            if len(placed[topic]) < WANTED:
+            if len(placed[topic]) < openings[topic]:
                 placed[topic].append(speaker)
                 return True
             for seat, other in enumerate(placed[topic]):
@@ -102,6 +102,19 @@ def timed(client, name):
     return answer
 
 
+def check_figures(chair, ids, openings, offers):
+    board, most = timed(Client(0), "board/show"), most_filled(openings, offers)
+    accepted = WANTED * TOPICS - sum(openings)
+    rooms = [most_filled(openings, offers + [[topic]] * WANTED) - most for topic in range(TOPICS)]
+    short = [most_filled(openings, offers + [[topic]]) > most for topic in range(TOPICS)]
+    assert any(short) and not all(short)
+    assert board["totals"] == dict(wanted=WANTED * TOPICS, accepted=accepted, fillable=accepted + most)
+    assert [topic["id"] for topic in board["topics"]] == ids
+    assert [topic["need"]["is_short"] for topic in board["topics"]] == short
+    assert [topic["need"]["room"] for topic in board["topics"]] == rooms
+    assert sum(row["outlook"] == "suggested" for row in timed(chair, "review/list")) == most
+
+
 def check_large_call():
     chair = Client(0)
     chair.call("account/sign_in", email="admin@example.com", password=PASSWORD)
@@ -114,12 +127,26 @@ def check_large_call():
     with ThreadPoolExecutor(8) as pool:
         list(pool.map(lambda n: join_and_propose(n, [ids[t] for t in offers[n]]), range(SPEAKERS)))
 
-    board, most = timed(Client(0), "board/show"), most_filled(offers)
-    short = [most_filled(offers + [[topic]]) > most for topic in range(TOPICS)]
-    assert any(short) and not all(short)
-    assert board["totals"]["fillable"] == most
-    assert [topic["need"]["is_short"] for topic in board["topics"]] == short
-    assert sum(row["outlook"] == "suggested" for row in timed(chair, "review/list")) == most
+    check_figures(chair, ids, [WANTED] * TOPICS, offers)
+
+    # The chair then accepts or declines one proposal in ten.
+    openings, booked = [WANTED] * TOPICS, set()
+    rows = sorted(chair.call("review/list"), key=lambda row: (row["speaker"], row["topic"]))
+    for row in dice.sample(rows, len(rows) // 10):
+        speaker, topic = int(row["speaker"].split()[1]), ids.index(row["topic_id"])
+        if speaker in booked:
+            continue
+        if openings[topic] > 0 and dice.random() < 0.5:
+            status, offers[speaker] = "accepted", []
+            openings[topic] -= 1
+            booked.add(speaker)
+        else:
+            status = "declined"
+            offers[speaker].remove(topic)
+        seen = chair.call("review/dossier", id=row["id"])["proposal"]
+        chair.call("decisions/decide", seen=seen, status=status, was_warned_of_gap=True)
+
+    check_figures(chair, ids, openings, offers)
 
 
 relay = socketserver.ThreadingTCPServer(("127.0.0.1", 0), MailRelay)
