@@ -1,9 +1,11 @@
 // What the public page shows. It has counts, and nothing about any one proposal or speaker.
+part proofs/board
+
 import server/backend { Now, User }
 import ./access
 import ./conference { ConferenceDetails }
 import ./forecast { Forecast, Need }
-import ./meaning { saved_call }
+import ./meaning { Call, have_different_ids, saved_call }
 import ./state { State }
 import ./topics
 
@@ -19,7 +21,7 @@ pub data Board {
   topics: List<AdvertisedTopic>,
 }
 
-// Its figures are true of what's saved, and it lists just the topics that want talks.
+// Its figures are true of what's saved, and it lists just the topics that want talks, once each.
 pub spec fn Board.is_right(self, db: State) -> Bool {
   call = saved_call(db)
   call.is_most_fillable(@totals.fillable)
@@ -29,6 +31,7 @@ pub spec fn Board.is_right(self, db: State) -> Bool {
     and every topic in @topics {
       topic.need.wanted > 0 and db.topics.row(topic.id) is some(saved) and saved.name == topic.name
     }
+    and @topics.all_distinct(topic => topic.id)
     and every (id, wanted) in call.wanted { wanted == 0 or @topics.any(it => it.id == id) }
 }
 
@@ -47,6 +50,7 @@ pub fn Board.new(db: State, now: Moment) -> Board {
     AdvertisedTopic { id, name: topic.name, brief: topic.brief, need: forecast.need(id) }
   })
 
+  proof listing_follows_call(forecast.call, listed)
   Board {
     conference: conference.details_of(db),
     is_open: db.conference.is_open(now),
