@@ -3,7 +3,8 @@ import server/scenarios { becomes_true, wait }
 import ./account { joined, signed_in }
 import ./main { play }
 import ./people { invited }
-import ./proposals { change_to, pitch, propose }
+import ./proposals { Pitch, change_to, pitch, propose }
+import ./rows { Status }
 import ./topics { add_topic }
 
 // Web and Data each want one talk. Ann could give either, but Bo and Cy can only speak on Web.
@@ -102,6 +103,25 @@ test "an acceptance is stopped if the speaker edits while the chair is confirmin
     tab.click("Accept it")
     expect tab.has_text(css("body"), "has changed since")
     expect ann.send(Server.proposals.one(id)).status is :pending
+  })
+}
+
+test "a chair is stopped once if the abstract changes on their screen, and then accepts the new one"
+    with scenarios, test_tabs {
+  play(() => {
+    (chair, ann) = (signed_in("admin"), joined("ann"))
+    web = add_topic(chair, "Web", 1)
+    id = propose(ann, web, "Forms")
+    tab = chair.open_tab("/review/{id}")
+    expect tab.texts(css(".abstract")) == ["What I learned the hard way."]
+
+    change_to(ann, id, Pitch { topic_id: web, title: "Forms", abstract: "Buy my book." })
+    expect becomes_true(15s, () => tab.texts(css(".abstract")) == ["Buy my book."])
+    for expected in [Status.pending, :accepted] {
+      tab.click("Accept")
+      tab.click("Accept it")
+      expect ann.send(Server.proposals.one(id)).status == expected
+    }
   })
 }
 
