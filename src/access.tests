@@ -122,7 +122,16 @@ test "a speaker can't tell how they were rated" with scenarios {
 // This sends generated requests, and fails if one breaks a rule, panics or gets a 500.
 test "no request breaks a rule" (seed: request_search.Seed) with scenarios {
   set_time_limit(5m)
-  request_search.run(play, seed, set_up_users)
+  request_search.run(play, seed, set_up_search)
+}
+
+// The search only learns to remove a topic by seeing it done.
+fn set_up_search(name: Str) -> Customer {
+  admin = signed_in("admin")
+  spare = add_topic(admin, "Spare", 1)
+  listed = admin.send(Server.topics.list())
+  admin.send(Server.topics.remove(Seen.of(listed.first_where(it => it.id == spare) else never)))
+  set_up_users(name)
 }
 
 // List what a lower role may use after `except`, so that a route that's added later is refused too.

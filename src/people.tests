@@ -62,3 +62,14 @@ test "an admin can disable another, even the first, but not themselves" with sce
     expect ann.send(Server.people.set_disabled(ann_id, true)) fails e and e.kind is :forbidden
   })
 }
+
+test "a chair can withdraw an invitation, but can't remove someone who has joined" with scenarios {
+  play(() => {
+    (admin, (ann, ann_id)) = (signed_in("admin"), invited("ann"))
+    admin.send(Server.people.invite("bo", "bo@example.com", :speaker))
+    admin.send(Server.people.withdraw(id_of(admin, "bo")))
+    expect admin.post_call(Server.people.withdraw(ann_id)).status() == 409
+    expect admin.send(Server.people.list()).map(it => it.name).sorted() == ["Admin", "ann"]
+    expect ann.send(Server.account.me())?.name == "ann"
+  })
+}
