@@ -13,30 +13,50 @@ Open http://127.0.0.1:8081, sign in, and list your topics under Setup. Speakers 
     stet test --thorough --scripts    # the scripts need Python and Chromium
 
 ## What's proved
-For any speakers and openings, whenever the matching returns an answer (src/matching.stet):
-- It gives each speaker one talk at most, on a topic that they offered, and overfills no topic.
-- No other lineup fills more openings.
-- It calls a topic short exactly when one more speaker on that topic would fill another opening.
+The proofs take the word of Stet's store and its sign-in. One about a query stops at the value that it returns, and says nothing of a call that panics.
 
-For every change that the server can save (src/state.stet), taking the word of Stet's store:
+**The public page's figures,** for any saved topics and proposals (src/board.stet). Each speaker counts once, an accepted talk takes its opening and its speaker, and a declined proposal counts for nothing.
+- The number that "could be filled" is the most talks that the chairs could end up with.
+- A topic is called short exactly when one more speaker on it would fill another opening.
+- Its "room for" number is exactly how many new speakers on it would each fill another.
+- The numbers wanted, accepted and waiting are right, and it lists just the topics that want talks, once each.
+- The search for these always ends. How soon is only measured.
+
+**The chairs' decisions** (src/review.stet, src/decisions.stet).
+- A waiting proposal that has a place is marked "Leaves a gap" exactly when no fullest program has it. "Topic full", "Set aside", "Accepted" and "Declined" are right too.
+- An acceptance never lowers the number that could be filled, unless its request says that the chair was warned.
+- A chair is sent the topic, title and abstract that are saved. A decision is saved only if those and the status still match the ones that it was sent with, and it changes no other proposal.
+- No screen sends a decision until the chair has confirmed it (site/src/app.stet).
+
+The second and third are about `decide`, which is the only mutation that decides. Another would need its own claims.
+
+**Every change that the server can save** (src/state.stet). Each of these is also checked at run time, and no rule there is only checked.
 - Nobody has two accepted talks, and no topic has more talks than it wants.
 - Nobody has more than three proposals, and each one's topic exists.
-- Only its speaker writes or withdraws a proposal. None is submitted or reworded after the deadline, or reworded while it's accepted or declined.
+- Only its speaker writes or withdraws a proposal. None is submitted or reworded after the deadline, or reworded while it's accepted or declined, or by the change that decides it.
 - Only a chair decides on a proposal, or changes the topics or the conference's details.
+- Only a chair sets someone else's name, and nobody writes someone else's biography.
+- Chairs rate only as themselves, and never their own proposals. A rating is removed exactly when its proposal is.
+
+**What speakers and visitors can learn** (src/privacy.stet). This covers the six queries listed there, so a new one has to be added by hand. It says nothing of timing or mail.
+- No answer or refusal depends on a rating, or on someone else's name or biography.
+- The public page doesn't depend on any title or abstract.
+- Asking for someone else's proposal gets the same refusal as if it didn't exist, and a speaker's list has only their own (src/proposals.stet).
 
 Proposals, ratings and biographies are private rows. The compiler checks that only the rules and three functions in src/access.stet look inside them, and the one for speakers is proved to open just their own.
 
 ## What's only tested
-- Turning the saved proposals into the matching's input, and its answers into what the pages show. That includes each topic's "room for" number, the suggestions and the warning of a gap. They're compared with trying every possible program on small calls, and test/large_call.py checks the short topics and the total for 900 proposals on the built server.
-- That the matching always finishes.
-- That no reply shows a speaker or a visitor someone else's words, or a rating.
-- That a chair accepts only the words that they were shown, and that the calls which should succeed do.
-- Ratings, mail, accounts, the download and all the screens.
+- That the calls which should succeed do, that the others are refused for the right reason, and that none panics. src/agreement.tests takes drawn steps on both the server and a model that tries every program: submissions, edits, withdrawals, decisions, ratings, changes to the talks wanted, the deadline and restarts. It compares every figure and refusal. test/large_call.py checks the figures for 900 proposals on the built server, before and after decisions.
+- That the suggested proposals together make a fullest program, and that it prefers the better rated speakers.
+- That the screens draw what they're sent, and that the page says a chair was warned only when it has shown the warning.
+- That no other reply, such as a mutation's refusal, gives away someone's words, name, biography, email address or rating, and that speakers can't use the chairs' queries (src/access.tests).
+- That topics have different names, and that a speaker with an accepted talk can't submit.
+- Ratings' averages, mail, accounts and the download.
 
 The figures are worked out afresh for each request. With 6,000 proposals for 300 openings, that took about 55 ms for the public page and 110 ms for the chairs' list.
 
 ## Reading it
-Start with src/rows.stet and src/state.stet, for what's saved and its rules. src/forecast.stet puts the proposals to src/matching.stet, and src/board.stet makes the public page's figures from that. The screens are in site/src/. `fill_harbor_conf()` gives a test or `stet eval src/main.stet` a lifelike call to look at.
+Start with src/rows.stet and src/state.stet, for what's saved and its rules. src/forecast.stet puts the proposals to src/matching.stet, and src/board.stet makes the public page's figures from that. src/meaning.stet defines what the claims say of those figures, and src/proofs/ has the reasons. The screens are in site/src/. `fill_harbor_conf()` gives a test or `stet eval src/main.stet` a lifelike call to look at.
 
 The page uses Stet's look, data_table, dialog, menus, toasts, relative_time, avatar and icons. It leaves out sortable, since the public page orders topics by need, and tabs, since each screen has an address of its own. The seats are drawn by hand, as there's no part for charts.
 
