@@ -16,7 +16,7 @@ Open http://127.0.0.1:8081, sign in, and list your topics under Setup. Speakers 
 The proofs take the word of Stet's store and its sign-in. One about a query stops at the value that it returns, and says nothing of a call that panics.
 
 **The public page's figures,** for any saved topics and proposals (src/board.stet). Each speaker counts once, an accepted talk takes its opening and its speaker, and a declined proposal counts for nothing.
-- The number that "could be filled" is the most talks that the chairs could end up with.
+- The number that "could be filled" is the most talks that the chairs could end up with, by accepting more of those that are waiting.
 - A topic is called short exactly when one more speaker on it would fill another opening.
 - Its "room for" number is exactly how many new speakers on it would each fill another.
 - The numbers wanted, accepted and waiting are right, and it lists just the topics that want talks, once each.
@@ -30,7 +30,7 @@ The proofs take the word of Stet's store and its sign-in. One about a query stop
 
 The second and third are about `decide`, which is the only mutation that decides. Another would need its own claims.
 
-**Every change that the server can save** (src/state.stet). Each of these is also checked at run time, and no rule there is only checked.
+**Every change that the server can save** (src/state.stet). Each of these is also checked at run time. Rows that an earlier release saved are only checked, against the first two, when a new one starts.
 - Nobody has two accepted talks, and no topic has more talks than it wants.
 - Nobody has more than three proposals, and each one's topic exists.
 - Only its speaker writes or withdraws a proposal. None is submitted or reworded after the deadline, or reworded while it's accepted or declined, or by the change that decides it.

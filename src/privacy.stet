@@ -13,7 +13,13 @@ import ./rows { Biography, Proposal, Rating, UserName }
 import ./state { State }
 
 // Every query that reads the saved rows and doesn't take `Staff`. Add a case for each new one.
-pub type Query = board | me | profile | proposals | proposal(id: Text) | why_not_submit
+pub type Query =
+  | board
+  | me(is_signed_in: Bool)
+  | profile
+  | proposals
+  | proposal(id: Text)
+  | why_not_submit
 
 type Answer =
   | board(Board)
@@ -37,7 +43,7 @@ fn answer(db: State, user: User, now: Now, query: Query) -> Answer {
 fn ask(db: State, user: User, now: Now, query: Query) -> Answer {
   match query {
     :board => :board(board.show(db, now))
-    :me => :me(account.me(user, db))
+    :me(is_signed_in) => :me(account.me(if is_signed_in { user } else { none }, db))
     :profile => :profile(profiles.mine(user, db))
     :proposals => :proposals(proposals.mine(user, db, now))
     :proposal(id) => :proposal(proposals.one(user, db, id))
