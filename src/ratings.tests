@@ -1,6 +1,6 @@
 import calls { ExportCall }
 import test_tabs { css }
-import server/scenarios
+import server/scenarios { wait }
 import ./account { joined, signed_in }
 import ./main { play }
 import ./people { invited }
@@ -51,6 +51,27 @@ test "a rating is marked when its proposal is edited, and doesn't stop a withdra
     change_to(ann, id, pitch(web, "Fonts"))
     expect chair.send(Server.ratings.of_proposal(id)).all[0].is_outdated
     take_back(ann, id)
+  })
+}
+
+test "a rating is stopped once if the speaker edits while the chair is writing it"
+    with scenarios, test_tabs {
+  play(() => {
+    (chair, ann) = (signed_in("admin"), joined("ann"))
+    web = add_topic(chair, "Web", 1)
+    id = propose(ann, web, "Forms")
+    tab = chair.open_tab("/review/{id}")
+    tab.click("5 · Must have")
+    tab.type("A note for all the chairs", "Just what we need.")
+    change_to(ann, id, pitch(web, "Buy my book"))
+    wait(5s)
+    tab.click("Save rating")
+    expect chair.send(Server.ratings.of_proposal(id)).all.is_empty()
+    expect tab.has_text(css("body"), "has changed since")
+
+    tab.click("Save rating")
+    expect tab.texts(css(".ratings li p, .ratings .badge"))
+      == ["Just what we need.", "5 · Must have"]
   })
 }
 
