@@ -113,8 +113,8 @@ test "a speaker can't tell how they were rated" with scenarios {
     _ = worlds.secretly_either(
       owner: chair,
       outsiders: [ann, bo, anonymous()],
-      () => chair.post_call(rating(id, 5, "Superb")),
-      () => chair.post_call(rating(id, 1, "Dull")),
+      () => chair.post_call(rating(chair, id, 5, "Superb")),
+      () => chair.post_call(rating(chair, id, 1, "Dull")),
     )
   })
 }

@@ -9,7 +9,7 @@ import ./forecast { Need }
 import ./main { play }
 import ./paper_call { Idea, PaperCall, Refusal }
 import ./proposals { Pitch, Submission }
-import ./ratings { Opinion }
+import ./ratings { Opinion, Reading }
 import ./review
 import ./rows { Abstract, Score, Status, Title, Wanted }
 import ./topics { TopicDetails, add_topic }
@@ -30,6 +30,7 @@ type Step =
   | accept(Pick, was_warned: Bool)
   | change(Pick, Change)
   | decide_slowly(Pick, meanwhile: Change, decision: Decision)
+  | rate_slowly(Pick, meanwhile: Change, score: Score)
   | want(Topic, Talks)
   | after_deadline(Step)
   | restart
@@ -83,6 +84,19 @@ test "whatever changes while a chair is reading, only a rating lets their decisi
   })
 }
 
+test "whatever changes while a chair is reading, their rating stands just if the words do"
+    with scenarios {
+  declining = Decision { status: :declined }
+  meanwhile: Change = each(:move(1), :retitle, :rewrite, :withdraw, :decide(declining), :rate(1))
+  play(() => {
+    var both = Both([1, 1, 1])
+    both.submit(0, 0)
+    both.take_step(:rate_slowly(0, meanwhile: meanwhile, score: 5))
+    expect both.chair.send(Server.review.list()).any(it => it.my_score == 5)
+      == (meanwhile is :decide(_) | :rate(_))
+  })
+}
+
 // ## Steps
 
 fn Both.take_step(edit self, step: Step) {
@@ -94,6 +108,10 @@ fn Both.take_step(edit self, step: Step) {
     :decide_slowly(pick, meanwhile, decision) => if @picked(pick) is some(seen) {
       @change(seen, meanwhile)
       @decide(seen, decision)
+    }
+    :rate_slowly(pick, meanwhile, score) => if @picked(pick) is some(seen) {
+      @change(seen, meanwhile)
+      @rate(seen, score)
     }
     :want(topic, talks) => @want(topic, talks)
     :after_deadline(late_step) => {
@@ -123,13 +141,7 @@ fn Both.change(edit self, idea: Idea, change: Change) {
       @paper.ideas.retain(it => it.id != idea.id)
     }
     :decide(decision) => @decide(idea, decision)
-    :rate(score) => {  // The paper has no ratings, since no figure may depend on them.
-      earlier = @chair.send(Server.ratings.of_proposal(idea.id)).mine
-      _ = @chair.send(Server.ratings.rate(idea.id, Edit.of(earlier, some(Opinion {
-        score,
-        note: "",
-      }))))
-    }
+    :rate(score) => @rate(idea, score)
   }
 }
 
@@ -160,6 +172,17 @@ fn Both.decide(edit self, seen: Idea, decision: Decision) {
     @write_down(Idea { ..seen, status })
   }
 }
+
+// The paper keeps no ratings, since no figure may depend on them.
+fn Both.rate(self, seen: Idea, score: Score) {
+  listed = @chair.send(Server.review.list())
+  earlier = listed.first_where(it => it.id == seen.id)?.my_score
+  change = Edit.of(earlier.map(it => opinion(it)), some(opinion(score)))
+  call = Server.ratings.rate(Seen.of(Reading { id: seen.id, pitch: @pitch(seen) }), change)
+  _ = both_allow(@chair.post_call(call), @paper.why_not_rate(seen))
+}
+
+fn opinion(score: Int) -> Opinion { Opinion { score: Score(score), note: "" } }
 
 fn Both.want(edit self, topic: Topic, talks: Talks) {
   saved = @chair.send(Server.topics.list())[topic].topic

@@ -102,7 +102,7 @@ pub fn fill_harbor_conf() {
       }))
 
       if idea.score is some(score) {
-        _ = chair.send(rating(id, score, "I'd ask for more numbers."))
+        _ = chair.send(rating(chair, id, score, "I'd ask for more numbers."))
       }
 
       chair.send(deciding(speaker, id, idea.status))

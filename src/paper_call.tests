@@ -88,6 +88,11 @@ pub fn PaperCall.why_not_decide(self, seen: Idea, status: Status, was_warned: Bo
   if not was_warned and @accepting(at).fullest() < @fullest() { :leaves_gap } else { none }
 }
 
+pub fn PaperCall.why_not_rate(self, seen: Idea) -> Refusal? {
+  now = @ideas.first_where(it => it.id == seen.id) else return :withdrawn
+  if now == (Idea { ..seen, status: now.status }) { none } else { :changed }
+}
+
 pub fn PaperCall.why_no_place(self, idea: Idea) -> Refusal? {
   if @has_talk(idea.speaker) { return :has_talk }
   if @talks_on(idea.topic) == @wanted[idea.topic] { :topic_full } else { none }

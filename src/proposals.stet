@@ -25,14 +25,18 @@ pub fn Submission.new(id: Str, proposal: Proposal) -> Submission {
   Submission { id, pitch: Pitch(proposal), status: proposal.status }
 }
 
-// This doesn't use `Submission.new`, since the code would share a mistake in that.
+// This doesn't use `Pitch.new`, since the code would share a mistake in that.
+pub spec fn has_words(db: State, id: Text, pitch: Pitch) -> Bool {
+  stored = db.proposals.row(id) else return false
+  saved = state.opened(stored)
+  saved.topic_id == pitch.topic_id
+    and saved.title == pitch.title
+    and saved.abstract == pitch.abstract
+}
+
 pub spec fn is_saved_as(db: State, shown: Submission, status: Status) -> Bool {
   stored = db.proposals.row(shown.id) else return false
-  saved = state.opened(stored)
-  saved.topic_id == shown.pitch.topic_id
-    and saved.title == shown.pitch.title
-    and saved.abstract == shown.pitch.abstract
-    and saved.status == status
+  has_words(db, shown.id, shown.pitch) and state.opened(stored).status == status
 }
 
 fn shown(db: State, user: User, id: Str) -> Submission {

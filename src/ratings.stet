@@ -1,13 +1,17 @@
 // What each chair thinks of a proposal. Speakers never see this.
-import calls { Edit }
+import calls { Edit, Seen }
 import server/backend { Staff, Tx }
 import server/private_rows { Private }
 import ./access
 import ./account
+import ./proposals { Pitch, has_words }
 import ./rows { Paragraph, Rating, Score }
 import ./state { State }
 
 pub data Opinion { score: Score, note: Paragraph }
+
+// What a chair read before rating. It has no status, since a decision doesn't spoil a rating.
+pub data Reading { id: Text, pitch: Pitch }
 
 // A rating is outdated if the speaker has edited their proposal since.
 pub data ShownRating { key chair_id: Text, chair: Text, opinion: Opinion, is_outdated: Bool }
@@ -49,9 +53,13 @@ export mutation rate(
   chair: Staff,
   edit db: State,
   edit tx: Tx,
-  id: Text,
+  seen: Seen<Reading>,
   change: Edit<Opinion?>,
 ) -> Opinion? {
+  // What a chair rates is what they read.
+  claim if succeeds { has_words(db, seen.value.id, seen.value.pitch) }
+
+  id = seen.value.id
   found = access.any_proposal(db, chair, id)
   if not access.may_rate(tx.user_id, found.speaker_id) {
     fail calls.forbidden("You can't rate your own proposal.")

@@ -1,6 +1,6 @@
 import calls { ExportCall }
 import test_tabs { css }
-import server/scenarios { wait }
+import server/scenarios { TestClient, wait }
 import ./account { joined, signed_in }
 import ./main { play }
 import ./people { invited }
@@ -8,16 +8,22 @@ import ./proposals { change_to, pitch, propose, take_back }
 import ./review { fill_small_call }
 import ./topics { add_topic }
 
-// The call that gives a chair's first rating of a proposal.
-pub fn rating(id: Str, score: Score, note: Paragraph = "") -> ExportCall<Opinion?> {
-  Server.ratings.rate(id, Edit.of(none, some(Opinion { score, note })))
+// The call that gives a chair's first rating of a proposal, as it is now.
+pub fn rating(
+  chair: TestClient,
+  id: Str,
+  score: Score,
+  note: Paragraph = "",
+) -> ExportCall<Opinion?> {
+  reading = Reading { id, pitch: chair.send(Server.review.dossier(id)).proposal.pitch }
+  Server.ratings.rate(Seen.of(reading), Edit.of(none, some(Opinion { score, note })))
 }
 
 test "ratings are averaged, and the better rated speaker is suggested" with scenarios, test_tabs {
   play(() => {
     fill_small_call()
     (di, _) = invited("di", :chair)
-    _ = di.send(rating(di.send(Server.review.list())[3].id, 5))
+    _ = di.send(rating(di, di.send(Server.review.list())[3].id, 5))
     tab = signed_in("admin").open_tab("/review")
     tab.click("Frames")
     tab.click("Save rating")
@@ -45,7 +51,7 @@ test "a rating is marked when its proposal is edited, and doesn't stop a withdra
     (chair, ann) = (signed_in("admin"), joined("ann"))
     web = add_topic(chair, "Web", 1)
     id = propose(ann, web, "Forms")
-    _ = chair.send(rating(id, 4))
+    _ = chair.send(rating(chair, id, 4))
     change_to(ann, id, pitch(web, "Forms"))
     expect not chair.send(Server.ratings.of_proposal(id)).all[0].is_outdated
     change_to(ann, id, pitch(web, "Fonts"))
@@ -80,6 +86,7 @@ test "a chair can't rate their own proposal" with scenarios {
     chair = signed_in("admin")
     id = propose(chair, add_topic(chair, "Web", 1), "Forms")
     expect not chair.send(Server.ratings.of_proposal(id)).may_rate
-    expect chair.send(rating(id, 5)) fails e and e.message == "You can't rate your own proposal."
+    expect chair.send(rating(chair, id, 5)) fails e
+      and e.message == "You can't rate your own proposal."
   })
 }

@@ -7,7 +7,7 @@ import ./layout { Shell }
 import ./outlooks { DecisionButtons, OutlookBadge }
 import ./ratings_panel { RatingsPanel }
 import ../../src/people
-import ../../src/ratings
+import ../../src/ratings { Reading }
 
 view DossierScreen(id: Text) at "/review/{id}" in Shell {
   live dossier = await Server.review.dossier(id)
@@ -28,7 +28,7 @@ view DossierScreen(id: Text) at "/review/{id}" in Shell {
   <div class="columns">
     <div class="wide stack">
       <p class="prose abstract">{@dossier.proposal.pitch.abstract}</p>
-      <RatingsPanel id={id} given={@given}/>
+      <RatingsPanel reading={Reading { id, pitch: @dossier.proposal.pitch }} given={@given}/>
     </div>
     <div class="stack">
       <div class="card stack decision">

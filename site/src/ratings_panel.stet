@@ -1,7 +1,8 @@
 // The chairs' ratings of one proposal, and the form for one's own.
+import calls
 import editing { Draft }
 import widgets/toasts
-import ../../src/ratings { Opinion, Ratings }
+import ../../src/ratings { Opinion, Ratings, Reading }
 import ./layout { LongField }
 
 table score_label(score: Int) -> Str {
@@ -12,7 +13,7 @@ table score_label(score: Int) -> Str {
   else => "Must have"
 }
 
-pub view RatingsPanel(id: Text, given: Ratings) {
+pub view RatingsPanel(reading: Reading, given: Ratings) {
   <section class="stack ratings">
     <h2>"What the chairs think"</h2>
     if given.all.is_empty() { <p class="muted">"Nobody has rated this yet."</p> }
@@ -29,21 +30,21 @@ pub view RatingsPanel(id: Text, given: Ratings) {
       }
     </ul>
     if given.may_rate {
-      <RatingForm id={id} mine={given.mine}/>
+      <RatingForm reading={reading} mine={given.mine}/>
     } else {
       <p class="muted">"You can't rate your own proposal."</p>
     }
   </section>
 }
 
-view RatingForm(id: Text, mine: Opinion?) {
+view RatingForm(reading: Reading, mine: Opinion?) {
   var draft = Draft.of(mine).preset((edit new) => new.switch(true))
 
   <form
     edits={edit @draft}
-    key={id}
+    key={reading.id}
     on.submit={
-      await Server.ratings.rate(id, form)
+      await Server.ratings.rate(calls.Seen.of(reading), form)
       toasts.show("Your rating is saved.", kind: :success)
     }
   >
