@@ -18,7 +18,7 @@
 - Each proposal is under exactly one topic, which exists.
 - Nobody has two accepted talks, even if two chairs act at once.
 - No topic has more accepted talks than it wants.
-- Only a chair decides on a proposal, and what they accept is what they read.
+- Only a chair decides on a proposal, and what they accept or rate is what they read.
 - Nothing is submitted or reworded after the deadline, or reworded while it's accepted or declined.
 
 ### What's advertised
@@ -34,6 +34,6 @@
 - A speaker can withdraw at any time, which deletes the proposal and its ratings. If it was accepted, its opening is free again and the chairs are mailed.
 - A chair may accept a talk that leaves a gap elsewhere, but only after being warned. That goes for a declined one too.
 - The suggested program is always a fullest one. Within that, it prefers the speakers whose best proposal is rated higher, though it may use another of theirs. An unrated proposal ranks as a 3, and ties go to the oldest. Ratings never change the public page.
-- A rating can be changed but not removed. It still counts after the proposal is edited, and is marked as older. That goes by when it was saved, and not by which words the chair had on screen.
+- A rating can be changed but not removed. It still counts after the proposal is edited, and is marked as older.
 - Topics have different names, and want up to 200 talks each. One that has proposals can't be removed, but setting it to want 0 takes it out of the call.
 - Disabling an account doesn't remove its proposals, which count until a chair declines them.

@@ -65,6 +65,7 @@ export mutation rate(
     fail calls.forbidden("You can't rate your own proposal.")
   }
 
+  seen.check_unchanged(Reading { id, pitch: Pitch(found.proposal) })
   opinion = change.over(own_opinion(db, chair, id)) else fail calls.invalid("Choose a rating.")
   rating = Rating { score: opinion.score, note: opinion.note, revision: found.proposal.revision }
   db.ratings.put((id, tx.user_id), Private(tx.user_id, rating))

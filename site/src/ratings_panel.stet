@@ -38,13 +38,14 @@ pub view RatingsPanel(reading: Reading, given: Ratings) {
 }
 
 view RatingForm(reading: Reading, mine: Opinion?) {
+  live decision = calls.deciding_on(reading)
   var draft = Draft.of(mine).preset((edit new) => new.switch(true))
 
   <form
     edits={edit @draft}
     key={reading.id}
     on.submit={
-      await Server.ratings.rate(calls.Seen.of(reading), form)
+      await Server.ratings.rate(@decision.seen, form)
       toasts.show("Your rating is saved.", kind: :success)
     }
   >
