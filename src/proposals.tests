@@ -127,6 +127,21 @@ test "a missing topic is explained, and a lost reply doesn't submit twice"
   })
 }
 
+test "a half-written proposal is kept while its speaker looks at the call, whichever link they return by"
+    with scenarios, test_tabs {
+  play(() => {
+    chair = signed_in("admin")
+    (web, _) = (add_topic(chair, "Web", 1), add_topic(chair, "Testing", 1))
+    tab = joined("ann").open_tab("/proposals/new?topic={each("", web)}")
+    tab.type("Title", "Fuzzing")
+    tab.type("Abstract", "It finds bugs.")
+    tab.click("The call")
+    tab.click(each("Propose a talk on Web", "Propose a talk on Testing"))
+    if tab.is_visible("Continue here") { tab.click("Continue here") }
+    expect tab.value("Title") == "Fuzzing" and tab.value("Abstract") == "It finds bugs."
+  })
+}
+
 test "a speaker with three proposals is told before they write a fourth" with scenarios, test_tabs {
   play(() => {
     (ann, topic) = (joined("ann"), add_topic(signed_in("admin"), "Testing", 1))
