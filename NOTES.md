@@ -30,6 +30,7 @@
 - One server runs one conference. Its call is open until the deadline, if there is one. After that the public page still shows what's short, but invites no proposals.
 - A topic's "room for" number is how many new speakers on that topic alone would each fill another opening. Topics can share a gap, so those numbers may add up to more than are missing.
 - Speakers may propose on a topic that's covered or full, but not once they have an accepted talk.
+- A new proposal that's half written stays on the speaker's device until they submit it, cancel or sign out. It may also go once their session has expired.
 - A speaker sees a decision at once, and is mailed a link to it. A chair can undo any decision, and the speaker is mailed again.
 - A speaker can withdraw at any time, which deletes the proposal and its ratings. If it was accepted, its opening is free again and the chairs are mailed.
 - A chair may accept a talk that leaves a gap elsewhere, but only after being warned. That goes for a declined one too.

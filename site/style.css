@@ -21,6 +21,9 @@ main :is(h1, h2, h3, p, li, .choice) { overflow-wrap: anywhere }
 .choice { display: flex; align-items: center; gap: .6rem; width: auto; padding: .6rem .8rem; border: 1px solid var(--border); border-radius: var(--radius); cursor: pointer }
 .choice:has(:checked) { border-color: var(--primary); background: var(--accent) }
 
+/* The buttons under a draft that's offered back. */
+dl ~ button { margin-inline-end: .5rem }
+
 .cards { display: grid; grid-template-columns: repeat(auto-fill, minmax(min(19rem, 100%), 1fr)); gap: 1rem; margin-top: 1.25rem; padding: 0 }
 .cards > li { display: flex; flex-direction: column; gap: .6rem; margin: 0 }
 .cards > li > * { margin-block: 0 }

@@ -1,7 +1,7 @@
 import tasks
 import test_tabs { css, open_tab }
 import server/scenarios { TestClient, anonymous, wait }
-import ./account { join_by_form, joined, signed_in }
+import ./account { join_by_form, joined, sign_in_by_form, signed_in }
 import ./conference { set_deadline }
 import ./main { play }
 import ./topics { add_topic }
@@ -139,6 +139,22 @@ test "a half-written proposal is kept while its speaker looks at the call, which
     tab.click(each("Propose a talk on Web", "Propose a talk on Testing"))
     if tab.is_visible("Continue here") { tab.click("Continue here") }
     expect tab.value("Title") == "Fuzzing" and tab.value("Abstract") == "It finds bugs."
+  })
+}
+
+test "a draft is gone once it's submitted or canceled, or its speaker signs out"
+    with scenarios, test_tabs {
+  ending = each("Submit proposal", "Cancel", "Sign out")
+  play(() => {
+    address: Text = "/proposals/new?topic={add_topic(signed_in("admin"), "Web", 1)}"
+    tab = joined("ann").open_tab(address)
+    tab.type("Title", "Fuzzing")
+    tab.type("Abstract", "It finds bugs.")
+    wait(5s)
+    tab.click(ending)
+    tab.visit(address)
+    if ending == "Sign out" { sign_in_by_form(tab, "ann", "a-password") }
+    expect tab.value("Abstract") == "" and not tab.screen().contains("It finds bugs.")
   })
 }
 

@@ -21,8 +21,8 @@ import ./sign_in { SignInForm }
 // gap.
 claim before Server.decisions.decide(_, _, _) { dialog.confirm returned true }
 
-// The page's settings, which an ordinary app leaves as they are.
-const config = site.Config {}
+// A draft is as private as a proposal, so it isn't left for the next person at the device.
+const config = site.Config { erase_unsent_at_sign_out: true }
 
 // This takes a screen's place if there's no such address, or if a query that the screen awaits is
 // refused.

@@ -1,5 +1,6 @@
 // What the screens share.
 import avatar { Avatar }
+import drafts
 import icons { Icon }
 import router
 import widgets/dialog
@@ -45,7 +46,7 @@ pub view Shell(children: view()) in Layout {
         <a class="button end" href="/proposals">"Sign in or join"</a>
       }
     </header>
-    <main class="flow">children()</main>
+    <main class="flow"><drafts.UnsavedDrafts/> children()</main>
   </div>
 }
 

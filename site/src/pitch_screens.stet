@@ -1,4 +1,5 @@
 // The screens on which a speaker writes a proposal, and edits one.
+import drafts
 import editing { Draft }
 import router
 import widgets/toasts
@@ -23,8 +24,20 @@ view NewProposalScreen(topic: Text = "") at "/proposals/new" in Shell {
       router.push("/proposals")
     }
   >
+    // The page's own keeping of typing goes by the whole address, which differs for each topic.
+    <drafts.Autosave name="new proposal"/>
     <PitchFields pitch={edit @draft} topics={@board.topics}>
       <button class="primary" disabled={@obstacle is not none}>"Submit proposal"</button>
+      <button
+        type="button"
+        class="ghost"
+        on.click={
+          form.reset()
+          router.push("/proposals")
+        }
+      >
+        "Cancel"
+      </button>
     </PitchFields>
   </form>
 }
@@ -46,11 +59,12 @@ view EditProposalScreen(id: Text) at "/proposals/{id}/edit" in Shell {
   >
     <PitchFields pitch={edit @draft} topics={@board.topics}>
       <button class="primary">"Save"</button>
+      <button type="button" class="ghost" on.click={router.push("/proposals")}>"Cancel"</button>
     </PitchFields>
   </form>
 }
 
-// `children` is the button that sends the form.
+// `children` has the form's buttons.
 view PitchFields(edit pitch: Draft<Pitch>, topics: List<AdvertisedTopic>, children: view()) {
   live chosen = topics.first_where(it => it.id == @pitch.topic_id.text())
 
@@ -88,7 +102,6 @@ view PitchFields(edit pitch: Draft<Pitch>, topics: List<AdvertisedTopic>, childr
       />
       <div class="row">
         children()
-        <button type="button" class="ghost" on.click={router.push("/proposals")}>"Cancel"</button>
         <small class="end muted">
           "{@pitch.abstract.text().char_count().with_commas()} of 3,000 characters"
         </small>
