@@ -135,3 +135,15 @@ test "a chair who is demoted loses the list that they have open" with scenarios,
     expect becomes_true(1m, () => not tab.is_visible("Forms"))
   })
 }
+
+test "a long title doesn't push the outlooks off the chairs' screen" with scenarios, test_tabs {
+  play(() => {
+    chair = signed_in("admin")
+    title = "How we migrated a billion rows while everyone slept, what went wrong on the way, and what we would do differently now"
+    _ = propose(joined("ann"), add_topic(chair, "Web", 1), title)
+    tab = chair.open_tab("/review")
+    tab.resize(1280, 800)
+    outlook = tab.bounding_box(css("td .badge"))
+    expect outlook.x + outlook.width <= 1280.0
+  })
+}
