@@ -1,8 +1,13 @@
 // Scenes run the real main on a simulated network, disk and clock.
+import calls { Edit }
 import test_tabs { css, open_tab }
-import server/scenarios
-import ./account { signed_in }
+import server/scenarios { TestClient }
+import ./account { joined, signed_in }
 import ./harbor_conf { fill_harbor_conf }
+import ./profiles { Profile }
+import ./proposals { Pitch }
+import ./rows { Abstract, Paragraph, Title, TopicName, UserName }
+import ./topics { add_topic }
 
 // Starts the server and runs a scene. Put any settings that the server needs here, as in "LIMIT=5".
 pub fn play(scene: fn()) {
@@ -31,4 +36,39 @@ test "the public and the chairs see the same lifelike call" with scenarios, test
       "Farah Khan · rated 4.0", "Erik Lund · rated 3.0", "Dalia Haddad · rated 5.0",
     ]
   })
+}
+
+test "no screen has to be scrolled sideways, whatever people have written"
+    with scenarios, test_tabs {
+  set_time_limit(3m)
+  word = each("WWWW ", "WWWWW")
+  play(() => {
+    (chair, ann) = (signed_in("admin"), joined("w".repeat(60)))
+    profile = Profile { name: UserName(word.repeat(20)), biography: Paragraph(word.repeat(200)) }
+    _ = ann.send(Server.profiles.update(Edit.of(ann.send(Server.profiles.mine()), profile)))
+    pitch = Pitch {
+      topic_id: add_topic(chair, TopicName(word.repeat(12)), 3),
+      title: Title(word.repeat(24)),
+      abstract: Abstract(word.repeat(600)),
+    }
+
+    ids = List.filled_by(2, _ => ann.send(Server.proposals.submit(pitch)))
+    expect_to_fit(ann, ["/", "/proposals", "/proposals/new", "/account"])
+    expect_to_fit(chair, ["/review", "/review/{ids[0]}", "/program", "/setup", "/people"])
+  })
+}
+
+fn expect_to_fit(person: TestClient, addresses: [Text]) {
+  tab = person.open_tab("/")
+  var too_wide = List<(Text, Int)>()
+  for address in addresses {
+    tab.visit(address)
+    for width in [390, 1024, 1280] {
+      tab.resize(width, 800)
+      sticks_out = tab.bounding_boxes(css("main, td")).any(it => it.x + it.width > F64(width))
+      if sticks_out or tab.overflows_horizontally(css("html")) { too_wide.push((address, width)) }
+    }
+  }
+
+  expect too_wide == []
 }
