@@ -10,7 +10,7 @@ It's written in Stet, and its tests and `stet run --watch` need Node 22.15 or la
 Open http://127.0.0.1:8081, sign in, and list your topics under Setup. Speakers join by themselves, with a mailed code, which `stet run` prints. Admins appoint chairs under People, and can demote or disable each other. With no settings the server still starts, but has no chair.
 
     stet prove --thorough
-    stet test --thorough --scripts    # the scripts need Python and Chromium
+    stet test --thorough --scripts    # this needs Python and Chromium
 
 ## What's proved
 The proofs take the word of Stet's store and its sign-in. One about a query stops at the value that it returns, and says nothing of a call that panics.

@@ -11,7 +11,8 @@
   --missing-fill: light-dark(#fffaf0, #241d12);
 }
 
-main :is(h1, h2, h3, p, li, .choice) { overflow-wrap: anywhere }
+main :is(h1, h2, h3, p, li, small, .choice) { overflow-wrap: anywhere }
+td.words { white-space: normal; overflow-wrap: anywhere; min-width: 8rem }
 .columns { --column-width: 19rem; column-gap: 3rem; align-items: start }
 .columns > .wide { flex-grow: 3 }
 .eyebrow { font-size: .8rem; font-weight: 600; letter-spacing: .08em; text-transform: uppercase; color: var(--primary-text) }

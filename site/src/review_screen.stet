@@ -60,9 +60,9 @@ fn columns() -> List<data_table.Column> {
   options =
     Outlook.all.map(it => data_table.FilterOption { value: it.name, label: outlooks.label(it) })
   [
-    data_table.column("title", "Title"),
-    data_table.column("speaker", "Speaker"),
-    data_table.column("topic", "Topic", filter: true),
+    data_table.column("title", "Title", cell_class: "words"),
+    data_table.column("speaker", "Speaker", cell_class: "words"),
+    data_table.column("topic", "Topic", filter: true, cell_class: "words"),
     data_table.column("rating", "Rating", numeric: true),
     data_table.column("my_score", "Yours", numeric: true),
     data_table.column("outlook", "Outlook", filter: true, options: options),
