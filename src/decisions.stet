@@ -9,7 +9,7 @@ import ./meaning { saved_call }
 import ./notices
 import ./proposals { Submission, is_saved_as }
 import ./rows { Proposal, Status }
-import ./state { State }
+import ./state { State, opened }
 import ./topics
 
 // A status of `:pending` undoes a decision. Changes are made one at a time, so of two chairs who
@@ -28,6 +28,15 @@ export mutation decide(
   }
 
   claim db.proposals.differs_only_at(old db.proposals, seen.value.id)
+
+  // A speaker who has a talk is never given another.
+  claim if succeeds and status is :accepted and seen.value.status is not :accepted {
+    every other_id: Text {
+      if (old db).proposals.row(other_id) is some(other) and opened(other).status is :accepted {
+        db.proposals.row(seen.value.id)?.owner != other.owner
+      }
+    }
+  }
 
   // Unless the chair was warned, an acceptance never lowers how much could be filled.
   claim if succeeds and status is :accepted and not was_warned_of_gap {

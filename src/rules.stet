@@ -45,13 +45,12 @@ fn ratings_last(before: State, after: State) -> Bool {
 
 // ## How rows agree
 
+// This doesn't use `max_proposals`, since the code would share a mistake in that.
 fn is_within_limit(before: State, after: State) -> Bool {
   after.proposals.all_new_values(
     before.proposals,
     stored => stored.owner,
-    speaker => {
-      after.proposals.count_by(it => it.speaker, speaker) <= max_proposals
-    },
+    speaker => { after.proposals.count_by(it => it.speaker, speaker) <= 3 },
   )
 }
 

@@ -5,7 +5,6 @@ import server/members
 import server/private_rows { Private }
 import server/saved_state
 import server/store
-import ../share/limits { max_proposals }
 import ./roles { Role }
 import ./rows { Biography, Conference, Proposal, Rating, Status, Topic, UserName }
 
@@ -32,6 +31,18 @@ pub data ProposalIndexes {
 
 pub ProposalIndexes is store.Indexes<Text, Private<Proposal>> {
   fn add_keys(edit self, _id: Text, stored: Private<Proposal>) {
+    // The rules and the mutations both count by these keys, so they'd share a mistake in them.
+    spec is_talk = opened(stored).status is :accepted
+    spec topic_id = opened(stored).topic_id
+    claim every id: Text {
+      @speaker.has(id) == ((old @speaker).has(id) or id == stored.owner)
+        and @topic.has(id) == ((old @topic).has(id) or id == topic_id)
+        and @accepted_speaker.has(id)
+          == ((old @accepted_speaker).has(id) or (is_talk and id == stored.owner))
+        and @accepted_topic.has(id)
+          == ((old @accepted_topic).has(id) or (is_talk and id == topic_id))
+    }
+
     proposal = stored.read_for_index(@topic)
     @speaker.add(stored.owner)
     @topic.add(proposal.topic_id)
