@@ -4,10 +4,10 @@ import calls
 import server/backend { Staff, User }
 import server/private_rows { Private }
 import ./forecast { Entry }
-import ./meaning { saved_call, saved_entry }
+import ./meaning { saved_call }
 import ./roles { Role }
 import ./rows { Proposal }
-import ./state { State }
+import ./state { State, opened }
 
 pub fn is_chair(user: User) -> Bool { user.role >= Role.chair.rank() }
 
@@ -56,12 +56,14 @@ pub fn any_proposal(db: State, chair: Staff, id: Str) -> Found {
 pub fn all_proposals(db: State, chair: Staff) -> List<Found> {
   claim if succeeds {
     result.map(it => Entry(it.speaker_id, it.proposal)) == saved_call(db).entries
+      and result.all_distinct(it => it.id)
   }
 
   claim if succeeds {
     every found in result {
       db.proposals.row(found.id) is some(stored)
-        and saved_entry(stored) == Entry(found.speaker_id, found.proposal)
+        and stored.owner == found.speaker_id
+        and opened(stored) == found.proposal
     }
   }
 

@@ -7,7 +7,7 @@ import ./forecast { Entry, Forecast, Outlook }
 import ./meaning { Call, saved_call, saved_entry }
 import ./proposals { Submission, is_saved_as }
 import ./ratings
-import ./state { State }
+import ./state { State, opened }
 import ./topics
 
 pub data Summary {
@@ -24,8 +24,14 @@ pub data Summary {
 
 pub Summary is fields.Fields
 
-spec fn Summary.has_right_outlook(self, db: State) -> Bool {
+// The screens take a proposal's title and topic from here, even when they have its `Submission`.
+spec fn Summary.is_right(self, db: State) -> Bool {
   db.proposals.row(@id) is some(stored)
+    and @title == opened(stored).title
+    and @speaker_id == stored.owner
+    and @topic_id == opened(stored).topic_id
+    and db.topics.row(@topic_id) is some(topic)
+    and @topic == topic.name
     and saved_call(db).is_outlook_right(saved_entry(stored), @outlook)
 }
 
@@ -45,7 +51,9 @@ const middle_score = 3.0
 // The best rated come first, and then the oldest. That's the order in which they're suggested.
 pub fn summaries(db: State, chair: Staff) -> List<Summary> {
   claim if succeeds {
-    result.size == db.proposals.size() and every summary in result { summary.has_right_outlook(db) }
+    result.size == db.proposals.size()
+      and result.all_distinct(it => it.id)
+      and every summary in result { summary.is_right(db) }
   }
 
   found = access.all_proposals(db, chair)
@@ -72,7 +80,9 @@ fn summarize(db: State, chair: Staff, found: access.Found, outlook: Outlook) -> 
 
 export query list(chair: Staff, db: State) -> List<Summary> {
   claim if succeeds {
-    result.size == db.proposals.size() and every summary in result { summary.has_right_outlook(db) }
+    result.size == db.proposals.size()
+      and result.all_distinct(it => it.id)
+      and every summary in result { summary.is_right(db) }
   }
 
   summaries(db, chair)
@@ -84,9 +94,7 @@ export query dossier(chair: Staff, db: State, id: Text) -> Dossier {
     result.proposal.id == id and is_saved_as(db, result.proposal, result.proposal.status)
   }
 
-  claim if succeeds {
-    result.summary.id == id and result.summary.has_right_outlook(db)
-  }
+  claim if succeeds { result.summary.id == id and result.summary.is_right(db) }
 
   access.Found { speaker_id, proposal, .. } = access.any_proposal(db, chair, id)
   all = summaries(db, chair)
