@@ -52,6 +52,13 @@ export query mine(user: User, db: State, now: Now) -> List<ListedProposal> {
     }
   }
 
+  // They're sent all of those.
+  claim if succeeds {
+    every id: Text {
+      if db.proposals.row(id)?.owner == user.id { result.any(it => it.proposal.id == id) }
+    }
+  }
+
   db.proposals.all_with_key(it => it.speaker, user.id).keys().map(id => {
     proposal = shown(db, user, id)
     ListedProposal {
@@ -71,6 +78,8 @@ export query why_not_submit(user: User, db: State, now: Now) -> Text? {
 }
 
 export mutation submit(user: User, edit db: State, edit tx: Tx, pitch: Pitch) -> Text {
+  claim if succeeds { has_words(db, result, pitch) }
+
   check_may_submit(db, user.id, tx.now)
   check_is_wanted(db, pitch.topic_id)
   Pitch { topic_id, title, abstract } = pitch
@@ -92,6 +101,9 @@ export mutation reword(
   id: Text,
   change: Edit<Pitch>,
 ) -> Pitch {
+  // What the form is told was saved is what was saved.
+  claim if succeeds { has_words(db, id, result) }
+
   saved = access.own_proposal(db, user, id)
   check_is_open(db, tx.now)
   if saved.status is not :pending {

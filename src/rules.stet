@@ -20,6 +20,18 @@ fn keeps_decided_words(before: State, after: State) -> Bool {
   })
 }
 
+// That's how a rating is known to be older than the words.
+fn counts_revisions(before: State, after: State) -> Bool {
+  after.proposals.all_changes(before.proposals, (_, old_row, new_row) => {
+    (some(was), some(now)) = (old_row, new_row) else return true
+    if wording(was) == wording(now) {
+      inside(now).revision == inside(was).revision
+    } else {
+      inside(now).revision > inside(was).revision
+    }
+  })
+}
+
 fn decides_nothing(before: State, after: State) -> Bool {
   after.proposals.all_changes(before.proposals, (_, old_row, new_row) => {
     new_row is none or status_of(new_row) == status_of(old_row)

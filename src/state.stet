@@ -126,6 +126,12 @@ pub State is saved_state.Stored {
       tx.keeps_rule("nothing is reworded once it's decided", keeps_decided_words(before, after))
     proved require kept_decided_words
 
+    kept_revisions = tx.keeps_rule(
+      "a revision goes up exactly when the words change",
+      counts_revisions(before, after),
+    )
+    proved require kept_revisions
+
     kept_ratings = tx.keeps_rule(
       "chairs rate only as themselves, and never their own proposals",
       only_own_ratings(before, after, tx.user_id, is_chair),

@@ -20,8 +20,15 @@ fn proposal(
   speaker: Str,
   title: Title = "Fuzzing",
   topic_id: Str = "testing",
+  revision: Int = 1,
 ) -> Private<Proposal> {
-  Private(speaker, Proposal { topic_id, title, abstract: "…", submitted_at: Moment.epoch() })
+  Private(speaker, Proposal {
+    topic_id,
+    title,
+    abstract: "…",
+    submitted_at: Moment.epoch(),
+    revision,
+  })
 }
 
 fn accept(edit db: State, id: Str) {
@@ -62,7 +69,10 @@ test "only a chair can change the details" {
 }
 
 test "only its speaker can write or withdraw a proposal" {
-  expect broken_by("ann", db => db.proposals.put("ann-1", proposal("ann", title: "New"))) == ""
+  expect broken_by(
+    "ann",
+    db => db.proposals.put("ann-1", proposal("ann", title: "New", revision: 2)),
+  ) == ""
   expect broken_by("ann", db => db.proposals.remove("ann-1")) == ""
 
   (other, rule) = (each("bo", "chair"), "only its speaker")
@@ -74,7 +84,7 @@ test "only its speaker can write or withdraw a proposal" {
 }
 
 test "nothing is submitted or reworded after the deadline" {
-  (id, row) = (each("ann-1", "new"), proposal("ann", title: "New"))
+  (id, row) = (each("ann-1", "new"), proposal("ann", title: "New", revision: 2))
   expect broken_by("ann", at: 1h - 1ms, db => db.proposals.put(id, row)) == ""
   expect broken_by("ann", at: 1h, db => db.proposals.put(id, row)).contains("deadline")
 }
@@ -121,6 +131,11 @@ test "nothing is reworded by the change that decides it" {
   accept(edit after, "ann-1")
   saved_state.run_rules(before, after, edit tx)
   expect tx.broken_rule is some(rule) and "{rule.text()}".contains("once it's decided")
+}
+
+test "a revision goes up exactly when the words change" {
+  row = each(proposal("ann", title: "New"), proposal("ann", revision: 2))
+  expect broken_by("ann", db => db.proposals.put("ann-1", row)).contains("a revision goes up")
 }
 
 test "nobody has two accepted talks" {
