@@ -11,6 +11,9 @@ pub table Role.rank(self) -> Int {
   :admin   => 5
 }
 
+// Whoever joins has rank 0. The rules test these ranks too, so they wouldn't notice a wrong one.
+claim Role.speaker.rank() == 0 and 0 < Role.chair.rank() < Role.admin.rank()
+
 pub fn with_rank(rank: Int) -> Role {
   Role.all.filter(role => role.rank() <= rank).max_by(role => role.rank()) else :speaker
 }
