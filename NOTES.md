@@ -2,9 +2,10 @@
 
 ## Open questions
 - **Should accepted talks be published?** The brief says that speakers read only their own proposals, so the public page has counts and no titles or names, even for accepted talks. Chairs can download the program and publish it elsewhere.
-- **Is "up to three proposals" at a time, or ever?** It's at a time here. Withdrawing one frees its place, and a declined one keeps its place until it's withdrawn.
-- **May a chair accept their own talk?** They may, since a small conference can have only one chair. They can't rate it, but they do see the other chairs' ratings of it.
-- **Is a speaker an account?** We assume so. Someone who joins with two email addresses is counted twice, and only a chair could notice.
+- **Is "up to three proposals" at a time, or ever?** It's at a time here. Withdrawing one frees its place, and a declined one keeps its place until it's withdrawn. So until the deadline, a speaker can shed a decline or a poor rating by withdrawing and sending the same words again. The alternative is that a declined proposal can't be withdrawn.
+- **May a chair accept their own talk?** They may, since a small conference can have only one chair. They can't rate it, but they do see the other chairs' ratings of it, with their names and notes, and can decline its rivals. The alternative is to hide those ratings, and have another chair decide.
+- **Is a speaker an account?** We assume so. Someone who joins with two email addresses is counted twice and can have two talks accepted, and only a chair could notice. That includes ann@ and ann+2@ at one domain, which could be refused.
+- **Should a disabled account's proposals count?** They do until a chair declines them, so they can make a topic look covered and be suggested, with no sign on the proposal that its speaker is disabled. The alternative is that disabling an account declines its waiting proposals.
 
 ## Rules that must always hold
 ### Who may see and do what
@@ -37,4 +38,3 @@
 - The suggested program is always a fullest one. Within that, it prefers the speakers whose best proposal is rated higher, though it may use another of theirs. An unrated proposal ranks as a 3, and ties go to the oldest. Ratings never change the public page.
 - A rating can be changed but not removed. It still counts after the proposal is edited, and is marked as older.
 - Topics have different names, and want up to 200 talks each. One that has proposals can't be removed, but setting it to want 0 takes it out of the call.
-- Disabling an account doesn't remove its proposals, which count until a chair declines them.

@@ -22,19 +22,22 @@ The proofs take the word of Stet's store and its sign-in. One about a query stop
 - The numbers wanted, accepted and waiting are right, and it lists just the topics that want talks, once each.
 - The search for these always ends. How soon is only measured.
 
-**The chairs' decisions** (src/review.stet, src/decisions.stet).
+**The chairs' decisions** (src/review.stet, src/decisions.stet, src/ratings.stet).
 - A waiting proposal that has a place is marked "Leaves a gap" exactly when no fullest program has it. "Topic full", "Set aside", "Accepted" and "Declined" are right too.
 - An acceptance never lowers the number that could be filled, unless its request says that the chair was warned.
-- A chair is sent the topic, title and abstract that are saved. A decision is saved only if those and the status still match the ones that it was sent with, and it changes no other proposal.
+- The chairs' list has each proposal once, and a chair is sent the topic, title and abstract that are saved. A decision is saved only if those and the status still match the ones that it was sent with, and it changes no other proposal.
+- A rating is saved only if the topic, title and abstract still match the ones that it was sent with.
 - No screen sends a decision until the chair has confirmed it (site/src/app.stet).
 
-The second and third are about `decide`, which is the only mutation that decides. Another would need its own claims.
+Those about saving cover `decide` and `rate`, the only mutations that decide or rate. Another would need its own claims.
+
+**A speaker's words** (src/proposals.stet). A proposal is saved as it was submitted, and an edit as its form is told that it was. A speaker's list has all of their proposals, as they're saved.
 
 **Every change that the server can save** (src/state.stet). Each of these is also checked at run time. Rows that an earlier release saved are only checked, against the first two, when a new one starts.
 - Nobody has two accepted talks, and no topic has more talks than it wants.
 - Nobody has more than three proposals, and each one's topic exists.
-- Only its speaker writes or withdraws a proposal. None is submitted or reworded after the deadline, or reworded while it's accepted or declined, or by the change that decides it.
-- Only a chair decides on a proposal, or changes the topics or the conference's details.
+- Only its speaker writes or withdraws a proposal. None is submitted or reworded after the deadline, or reworded while it's accepted or declined, or by the change that decides it. Its revision goes up exactly when it's reworded.
+- Only a chair decides on a proposal, or changes the topics or the conference's details. A speaker's rank is below a chair's.
 - Only a chair sets someone else's name, and nobody writes someone else's biography.
 - Chairs rate only as themselves, and never their own proposals. A rating is removed exactly when its proposal is.
 
@@ -48,17 +51,18 @@ Proposals, ratings and biographies are private rows. The compiler checks that on
 ## What's only tested
 - That the calls which should succeed do, that the others are refused for the right reason, and that none panics. src/agreement.tests takes drawn steps on both the server and a model that tries every program: submissions, edits, withdrawals, decisions, ratings, changes to the talks wanted, the deadline and restarts. It compares every figure and refusal. test/large_call.py checks the figures for 900 proposals on the built server, before and after decisions.
 - That the suggested proposals together make a fullest program, and that it prefers the better rated speakers.
-- That the screens draw what they're sent, and that the page says a chair was warned only when it has shown the warning.
+- That the screens draw what they're sent and fit the window, and that a half-written proposal is kept.
+- That the page sends a decision or a rating with the words that it showed, and says a chair was warned only when it has shown the warning.
 - That no other reply, such as a mutation's refusal, gives away someone's words, name, biography, email address or rating, and that speakers can't use the chairs' queries (src/access.tests).
 - That topics have different names, and that a speaker with an accepted talk can't submit.
-- Ratings' averages, mail, accounts and the download.
+- Ratings' averages, which ratings are marked as older, mail, accounts and the download.
 
 The figures are worked out afresh for each request. With 6,000 proposals for 300 openings, that took about 55 ms for the public page and 110 ms for the chairs' list.
 
 ## Reading it
 Start with src/rows.stet and src/state.stet, for what's saved and its rules. src/forecast.stet puts the proposals to src/matching.stet, and src/board.stet makes the public page's figures from that. src/meaning.stet defines what the claims say of those figures, and src/proofs/ has the reasons. The screens are in site/src/. `fill_harbor_conf()` gives a test or `stet eval src/main.stet` a lifelike call to look at.
 
-The page uses Stet's look, data_table, dialog, menus, toasts, relative_time, avatar and icons. It leaves out sortable, since the public page orders topics by need, and tabs, since each screen has an address of its own. The seats are drawn by hand, as there's no part for charts.
+The page uses Stet's look, data_table, dialog, drafts, menus, toasts, relative_time, avatar and icons. It leaves out sortable, since the public page orders topics by need, and tabs, since each screen has an address of its own. The seats are drawn by hand, as there's no part for charts.
 
 ## Putting it online
 Stet's pages are experimental, and `stet doc KNOWN.pages` lists their known bugs.
