@@ -6,7 +6,7 @@ import server/two_worlds
 import ./account { joined, signed_in }
 import ./decisions { deciding }
 import ./main { play }
-import ./people { invited }
+import ./people { id_of, invited }
 import ./profiles { Profile }
 import ./proposals { Pitch, Submission, pitch, propose }
 import ./ratings { rating }
@@ -152,7 +152,9 @@ fn set_up_users(name: Str) -> Customer {
   topic_name = TopicName.of("Topic {admin.send(Server.topics.list()).size}") else never
   topic = add_topic(admin, topic_name, 2)
   _ = propose(leaver, topic, "A talk by left-{name}")
-  _ = propose(user, topic, "A talk by {name}")
+  _ = clerk.send(rating(clerk, propose(user, topic, "A talk by {name}"), 4))
+  admin.send(Server.people.invite("Guest", "guest-{name}@example.com", :speaker))
+  admin.send(Server.people.withdraw(id_of(admin, "guest-{name}")))
   Customer {
     people: [user],
     staff: [copy admin, copy clerk],  // They may see every user's data.
