@@ -10,7 +10,9 @@ import ./rows { Abstract, Paragraph, Title, TopicName, UserName }
 import ./topics { add_topic }
 
 // Starts the server and runs a scene. Put any settings that the server needs here, as in "LIMIT=5".
-pub fn play(scene: fn()) {
+pub fn play(scene: fn()) { play_on([], scene) }
+
+pub fn play_on(files: [(Str, [u8])], scene: fn()) {
   settings: [Str] = [
     "ADMIN_EMAIL=admin@example.com",
     "ADMIN_PASSWORD=a-password",
@@ -19,8 +21,15 @@ pub fn play(scene: fn()) {
     "SITE_URL=https://app.example",
   ]
 
-  scenarios.run(main, settings: settings, scene)
+  scenarios.run(main, settings: settings, files: files, scene)
 }
+
+// What the first release saved of a call in which topic A wants two talks. Ann waits on it with
+// "Forms" and is disabled, and Bo waits on it with a title of just U+200E.
+pub const old_data: [(Str, [u8])] = [("data/state.1", old_journal), ("data/state.end", old_end)]
+
+const old_journal: [u8] = embed "../test/first_release/state.1"
+const old_end: [u8] = embed "../test/first_release/state.end"
 
 test "the public and the chairs see the same lifelike call" with scenarios, test_tabs {
   play(() => {

@@ -1,0 +1,140 @@
+// What disabling an account does to its proposals.
+import calls { Seen }
+import test_tabs { css, open_tab }
+import server/scenarios { TestClient, anonymous, becomes_true, checkpoint, kill, start, wait }
+import ./account { joined, signed_in }
+import ./board
+import ./decisions { deciding }
+import ./main { old_data, play, play_on }
+import ./people { disable, enable, invited }
+import ./proposals { propose }
+import ./ratings { rating }
+import ./review
+import ./topics { add_topic }
+
+// Topics A and B each want one talk, and Ann waits on A with "Forms".
+data SmallCall { admin: TestClient, ann: TestClient, a: Text, b: Text, forms: Text }
+
+fn SmallCall.new() -> SmallCall {
+  (admin, ann) = (signed_in("admin"), joined("ann"))
+  (a, b) = (add_topic(admin, "A", 1), add_topic(admin, "B", 1))
+  SmallCall { forms: propose(ann, a, "Forms"), admin, ann, a, b }
+}
+
+// How many openings the public page says could be filled, and which topics it calls short.
+fn advertised() -> (Int, List<Text>) {
+  shown = anonymous().send(Server.board.show())
+  (shown.totals.fillable, shown.topics.filter(it => it.need.is_short).map(it => it.name))
+}
+
+test "a disabled speaker stops covering a topic, on screens that are already open"
+    with scenarios, test_tabs {
+  play(() => {
+    (SmallCall { admin, a, b, .. }, bo) = (SmallCall(), joined("bo"))
+    (fonts, _) = (propose(bo, a, "Fonts"), propose(bo, b, "Joins"))
+    (public, list) = (open_tab("/"), admin.open_tab("/review"))
+    expect advertised() == (2, [])
+    expect list.texts(css("td .badge")) == ["Suggested", "Leaves a gap", "Suggested"]
+
+    disable(admin, "ann")
+    wait(15s)
+    expect public.is_visible("1 of 2 openings could be filled")
+    expect public.texts(css(".short h3")) == ["A", "B"]
+    expect public.texts(css(".room")) == List.filled(2, "Room for 1 more speaker")
+    expect public.texts(css(".short small")) == List.filled(2, "1 wanted · 1 speaker waiting")
+    expect list.texts(css("td .badge")) == ["Speaker disabled", "Suggested", "Also fits"]
+    admin.send(deciding(bo, fonts, :accepted))
+  })
+}
+
+test "disabling lasts through a restart, and enabling brings back the proposal and its rating"
+    with scenarios, test_tabs {
+  play(() => {
+    (SmallCall { admin, a, b, forms, .. }, bo) = (SmallCall(), joined("bo"))
+    _ = (propose(bo, a, "Fonts"), propose(bo, b, "Joins"), admin.send(rating(admin, forms, 4)))
+    since = checkpoint()
+    disable(admin, "ann")
+    kill()
+    start([])
+    expect advertised() == (1, ["A", "B"])
+
+    enable(admin, "ann")
+    expect advertised() == (2, [])
+    expect admin.open_tab("/review").texts(css("tbody td"))[..6]
+      == ["Forms", "ann", "A", "4.0", "4", "Suggested"]
+    wait(1m)
+    expect since.outgoing_calls("MAIL ann@example.com").is_empty()
+  })
+}
+
+test "no proposal of a disabled speaker can be accepted, with or without a warning" with scenarios {
+  play(() => {
+    (SmallCall { admin, ann, b, .. }, (chair, _)) = (SmallCall(), invited("cy", :chair))
+    chair.send(deciding(ann, propose(ann, b, "Joins"), :declined))
+    opened = ann.send(Server.proposals.mine()).map(it => it.proposal)
+    disable(admin, "ann")
+    for seen in opened {
+      for was_warned in [false, true] {
+        expect chair.send(Server.decisions.decide(Seen.of(seen), :accepted, was_warned)) fails e
+          and e.message == "ann's account is disabled, so their talk can't be accepted."
+      }
+
+      expect chair.send(Server.review.dossier(seen.id)).proposal == seen
+    }
+  })
+}
+
+test "a chair who was about to accept is told why they can't, and may still rate and decline"
+    with scenarios, test_tabs {
+  play(() => {
+    SmallCall { admin, forms, .. } = SmallCall()
+    tab = invited("cy", :chair).0.open_tab("/review/{forms}")
+    tab.click("Accept")
+    disable(admin, "ann")
+    wait(5s)
+    tab.click("Accept it")
+    expect tab.has_text(css("body"), "ann's account is disabled")
+    expect tab.texts(css(".decision .badge, .decision button")) == ["Speaker disabled", "Decline"]
+
+    tab.click("4 · Good")
+    tab.click("Save rating")
+    tab.click("Decline")
+    tab.click("Decline it")
+    expect tab.texts(css(".badge")) == ["4 · Good", "Declined", "Speaker disabled"]
+  })
+}
+
+test "a disabled speaker's accepted talk keeps its opening, marked, until that's undone"
+    with scenarios, test_tabs {
+  play(() => {
+    SmallCall { admin, ann, b, forms, .. } = SmallCall()
+    _ = propose(ann, b, "Joins")
+    admin.send(deciding(ann, forms, :accepted))
+    disable(admin, "ann")
+    expect advertised() == (1, ["B"])
+    tab = admin.open_tab("/program")
+    expect tab.is_visible("1 of 1 accepted")
+    expect tab.texts(css(".list .badge")) == ["Accepted", "Speaker disabled"]
+    tab.click("Download accepted talks")
+    expect tab.downloads()[0].text().replace(`"`, "").lines()[1]
+      == "A,Forms,ann (Speaker disabled),ann@example.com,What I learned the hard way."
+
+    tab.click("Review")
+    expect tab.texts(css("td .badge")) == ["Accepted", "Speaker disabled", "Speaker disabled"]
+    tab.click("Forms")
+    tab.click("Undo this decision")
+    tab.click("Reopen it")
+    expect advertised() == (0, ["A", "B"])
+    expect tab.texts(css(".badge")) == ["Speaker disabled", "Speaker disabled"]
+  })
+}
+
+test "a speaker whom the first release disabled counts for nothing until they're enabled"
+    with scenarios {
+  play_on(old_data, () => {
+    expect advertised() == (1, ["A"])
+    expect anonymous().send(Server.board.show()).topics[0].need.room == 1
+    enable(signed_in("admin"), "ann")
+    expect advertised() == (2, [])
+  })
+}

@@ -1,0 +1,2 @@
+
+902369956 11074 19 2 4821
