@@ -8,11 +8,14 @@ import ./decisions
 import ./forecast { Need }
 import ./main { play }
 import ./paper_call { Idea, PaperCall, Refusal }
+import ./people { disable, enable }
 import ./proposals { Pitch, Submission }
 import ./ratings { Opinion, Reading }
 import ./review
 import ./rows { Abstract, Score, Status, Title, Wanted }
 import ./topics { TopicDetails, add_topic }
+
+const names: List<Text> = ["ann", "bo", "cy", "di", "ed"]
 
 type Speaker = Int where 0 <= it < 5
 type Topic = Int where 0 <= it < 3
@@ -23,7 +26,7 @@ type Pick = Int where 0 <= it < 15
 
 data Decision { status: Status, was_warned: Bool = false }
 
-type Change = move(Topic) | retitle | rewrite | withdraw | decide(Decision) | rate(Score)
+type Change = move(Topic) | retitle | rewrite | withdraw | decide(Decision) | rate(Score) | disable
 
 type Step =
   | submit(Speaker, Topic)
@@ -31,6 +34,7 @@ type Step =
   | change(Pick, Change)
   | decide_slowly(Pick, meanwhile: Change, decision: Decision)
   | rate_slowly(Pick, meanwhile: Change, score: Score)
+  | enable(Speaker)
   | want(Topic, Talks)
   | after_deadline(Step)
   | restart
@@ -41,7 +45,7 @@ type Both { chair: TestClient, speakers: List<TestClient>, topic_ids: List<Text>
 fn Both.new(wanted: [Wanted; 3]) -> Both {
   chair = signed_in("admin")
   Both {
-    speakers: ["ann", "bo", "cy", "di", "ed"].map(name => joined(name)),
+    speakers: names.map(name => joined(name)),
     topic_ids: [
       add_topic(chair, "Web", wanted[0]),
       add_topic(chair, "Data", wanted[1]),
@@ -113,6 +117,11 @@ fn Both.take_step(edit self, step: Step) {
       @change(seen, meanwhile)
       @rate(seen, score)
     }
+    :enable(speaker) => {
+      enable(@chair, names[speaker])
+      if @paper.disabled.has(speaker) { @speakers[speaker] = signed_in(names[speaker]) }
+      _ = @paper.disabled.swap_remove(speaker)
+    }
     :want(topic, talks) => @want(topic, talks)
     :after_deadline(late_step) => {
       @set_open(false)
@@ -137,11 +146,17 @@ fn Both.change(edit self, idea: Idea, change: Change) {
     :retitle => @reword(idea, Idea { ..idea, title: "{idea.title}!" })
     :rewrite => @reword(idea, Idea { ..idea, abstract: "{idea.abstract}!" })
     :withdraw => {
-      @speakers[idea.speaker].send(Server.proposals.withdraw(Seen.of(@submission(idea))))
-      @paper.ideas.retain(it => it.id != idea.id)
+      call = Server.proposals.withdraw(Seen.of(@submission(idea)))
+      if both_allow(@speakers[idea.speaker].post_call(call), @paper.why_not_withdraw(idea)) {
+        @paper.ideas.retain(it => it.id != idea.id)
+      }
     }
     :decide(decision) => @decide(idea, decision)
     :rate(score) => @rate(idea, score)
+    :disable => {
+      disable(@chair, names[idea.speaker])
+      @paper.disabled.add(idea.speaker)
+    }
   }
 }
 
@@ -149,7 +164,7 @@ fn Both.submit(edit self, speaker: Speaker, topic: Topic) {
   idea = Idea { speaker, topic }
   call = Server.proposals.submit(@pitch(idea))
   if @paper.why_not_submit(idea) is some(refusal) {
-    expect @speakers[speaker].send(call) fails e and e.message.contains(refusal.words)
+    _ = both_allow(@speakers[speaker].post_call(call), refusal)
   } else {
     @paper.ideas.push(Idea { ..idea, id: @speakers[speaker].send(call) })
   }
@@ -233,6 +248,7 @@ fn Both.compare(self) {
   @compare_public_page()
   @compare_outlooks()
   for speaker, client in @speakers {
+    if @paper.disabled.has(speaker) { continue }  // They're signed out.
     expect client.send(Server.proposals.mine()).map(it => it.proposal)
       == @paper.ideas.filter(it => it.speaker == speaker).map(it => @submission(it))
   }
@@ -268,6 +284,7 @@ fn Both.compare_outlooks(self) {
     expect match (idea.status, refusal) {
       (:accepted, _) => outlook is :accepted
       (:declined, _) => outlook is :declined
+      (_, some(:disabled)) => outlook.name == "speaker_disabled"
       (_, some(:has_talk)) => outlook is :set_aside
       (_, some(:topic_full)) => outlook is :topic_full
       (_, some(_)) => outlook is :wasteful

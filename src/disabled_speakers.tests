@@ -1,12 +1,13 @@
 // What disabling an account does to its proposals.
 import calls { Seen }
+import tasks
 import test_tabs { css, open_tab }
 import server/scenarios { TestClient, anonymous, becomes_true, checkpoint, kill, start, wait }
 import ./account { joined, signed_in }
 import ./board
 import ./decisions { deciding }
 import ./main { old_data, play, play_on }
-import ./people { disable, enable, invited }
+import ./people { disable, enable, id_of, invited }
 import ./proposals { propose }
 import ./ratings { rating }
 import ./review
@@ -81,6 +82,30 @@ test "no proposal of a disabled speaker can be accepted, with or without a warni
 
       expect chair.send(Server.review.dossier(seen.id)).proposal == seen
     }
+  })
+}
+
+test "of an acceptance and a disabling at once, the acceptance only stands if it came first"
+    with scenarios {
+  delay = each(0ms, 1ms, 100ms)
+  play(() => {
+    simulate(only: [], () => {
+      (SmallCall { admin, ann, forms, .. }, (chair, _)) = (SmallCall(), invited("cy", :chair))
+      (accepting, ann_id) = (deciding(ann, forms, :accepted), id_of(admin, "ann"))
+      (reply, once_disabled) = tasks.all(
+        () => {
+          wait(delay)
+          chair.post_call(accepting)
+        },
+        () => {
+          admin.send(Server.people.set_disabled(ann_id, true))
+          admin.send(Server.review.dossier(forms)).proposal
+        },
+      )
+
+      expect admin.send(Server.review.dossier(forms)).proposal == once_disabled
+      expect reply.contains("account is disabled") == (once_disabled.status is :pending)
+    })
   })
 }
 

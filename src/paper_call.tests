@@ -12,7 +12,7 @@ pub data Idea {
 }
 
 // `wanted` has each topic's number of talks. The oldest idea is first.
-pub data PaperCall { wanted: List<Int>, ideas: List<Idea> = [], is_open: Bool = true }
+pub data PaperCall { wanted: List<Int>, ideas: List<Idea> = [], disabled: Set<Size> = Set(), is_open: Bool = true }
 
 // ## Figures
 
@@ -26,7 +26,8 @@ pub fn PaperCall.has_talk(self, speaker: Size) -> Bool {
 
 pub fn PaperCall.speakers_waiting(self, topic: Size) -> Int {
   waiting = @ideas.filter(it => it.status is :pending and not @has_talk(it.speaker))
-  Set.of(waiting.filter(it => it.topic == topic).map(it => it.speaker)).size
+  speakers = waiting.filter(it => it.topic == topic).map(it => it.speaker)
+  Set.of(speakers.filter(it => not @disabled.has(it))).size
 }
 
 // The most talks that the chairs could end up with, by accepting more of the ideas at or past
@@ -55,6 +56,8 @@ pub fn PaperCall.room(self, topic: Size) -> Int {
 
 pub table Refusal | words: Str {
   closed          | "deadline has passed"
+  signed_out      | "sign in"
+  disabled        | "account is disabled"
   has_talk        | "can give only one"
   has_three       | "already have three"
   unwanted        | "one of the call's topics"
@@ -67,6 +70,7 @@ pub table Refusal | words: Str {
 }
 
 pub fn PaperCall.why_not_submit(self, idea: Idea) -> Refusal? {
+  if @disabled.has(idea.speaker) { return :signed_out }
   if not @is_open { return :closed }
   if @has_talk(idea.speaker) { return :has_talk }
   if @ideas.count(it => it.speaker == idea.speaker) == 3 { return :has_three }
@@ -74,9 +78,14 @@ pub fn PaperCall.why_not_submit(self, idea: Idea) -> Refusal? {
 }
 
 pub fn PaperCall.why_not_reword(self, idea: Idea, topic: Size) -> Refusal? {
+  if @disabled.has(idea.speaker) { return :signed_out }
   if not @is_open { return :closed }
   if idea.status is not :pending { return :decided }
   if topic != idea.topic and @wanted[topic] == 0 { :unwanted } else { none }
+}
+
+pub fn PaperCall.why_not_withdraw(self, idea: Idea) -> Refusal? {
+  if @disabled.has(idea.speaker) { :signed_out } else { none }
 }
 
 // `seen` is the idea as the chair read it.
@@ -94,6 +103,7 @@ pub fn PaperCall.why_not_rate(self, seen: Idea) -> Refusal? {
 }
 
 pub fn PaperCall.why_no_place(self, idea: Idea) -> Refusal? {
+  if @disabled.has(idea.speaker) { return :disabled }
   if @has_talk(idea.speaker) { return :has_talk }
   if @talks_on(idea.topic) == @wanted[idea.topic] { :topic_full } else { none }
 }
