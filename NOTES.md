@@ -5,7 +5,6 @@
 - **Is "up to three proposals" at a time, or ever?** It's at a time here. Withdrawing one frees its place, and a declined one keeps its place until it's withdrawn. So until the deadline, a speaker can shed a decline or a poor rating by withdrawing and sending the same words again. The alternative is that a declined proposal can't be withdrawn.
 - **May a chair accept their own talk?** They may, since a small conference can have only one chair. They can't rate it, but they do see the other chairs' ratings of it, with their names and notes, and can decline its rivals. The alternative is to hide those ratings, and have another chair decide.
 - **Is a speaker an account?** We assume so. Someone who joins with two email addresses is counted twice and can have two talks accepted, and only a chair could notice. That includes ann@ and ann+2@ at one domain, which could be refused.
-- **Should a disabled account's proposals count?** They do until a chair declines them, so they can make a topic look covered and be suggested, with no sign on the proposal that its speaker is disabled. The alternative is that disabling an account declines its waiting proposals.
 
 ## Rules that must always hold
 ### Who may see and do what
@@ -18,6 +17,7 @@
 - Nobody has more than three proposals.
 - Each proposal is under exactly one topic, which exists.
 - Nobody has two accepted talks, even if two chairs act at once.
+- No talk becomes accepted while its speaker is disabled, even if the two steps are taken at once.
 - No topic has more accepted talks than it wants.
 - Only a chair decides on a proposal, and what they accept or rate is what they read.
 - Nothing is submitted or reworded after the deadline, or reworded while it's accepted or declined.
@@ -25,9 +25,12 @@
 ### What's advertised
 - The number of talks that "could be filled" is the most that any program could have, with each speaker giving one talk.
 - A topic is advertised as short exactly when one more speaker on that topic would fill another opening.
+- Neither of those counts a waiting proposal of a disabled account.
 
 ## Other rules
 - An accepted talk is fixed. It takes its opening and its speaker, whose other proposals are set aside until the acceptance is undone. Declined proposals don't count.
+- While an account is disabled, its waiting proposals count for nothing, as declined ones do, so Program and "Next to rate" leave them out. Its accepted talk keeps its opening. Chairs may still rate its proposals, decline them and undo decisions. Disabling or enabling an account changes no decision or rating, and sends no mail.
+- Chairs see "Speaker disabled" in place of such a waiting proposal's outlook, and beside "Accepted" or "Declined". In the download it follows the speaker's name, in parentheses.
 - One server runs one conference. Its call is open until the deadline, if there is one. After that the public page still shows what's short, but invites no proposals.
 - A topic's "room for" number is how many new speakers on that topic alone would each fill another opening. Topics can share a gap, so those numbers may add up to more than are missing.
 - Speakers may propose on a topic that's covered or full, but not once they have an accepted talk.

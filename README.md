@@ -15,7 +15,7 @@ Open http://127.0.0.1:8081, sign in, and list your topics under Setup. Speakers 
 ## What's proved
 The proofs take the word of Stet's store and its sign-in. One about a query stops at the value that it returns, and says nothing of a call that panics.
 
-**The public page's figures,** for any saved topics and proposals (src/board.stet). Each speaker counts once, an accepted talk takes its opening and its speaker, and a declined proposal counts for nothing.
+**The public page's figures,** for any saved topics and proposals (src/board.stet). Each speaker counts once, an accepted talk takes its opening and its speaker, and a proposal counts for nothing if it's declined, or is waiting and its speaker is disabled.
 - The number that "could be filled" is the most talks that the chairs could end up with, by accepting more of those that are waiting.
 - A topic is called short exactly when one more speaker on it would fill another opening.
 - Its "room for" number is exactly how many new speakers on it would each fill another.
@@ -23,7 +23,7 @@ The proofs take the word of Stet's store and its sign-in. One about a query stop
 - The search for these always ends. How soon is only measured.
 
 **The chairs' decisions** (src/review.stet, src/decisions.stet, src/ratings.stet).
-- A waiting proposal that has a place is marked "Leaves a gap" exactly when no fullest program has it. "Topic full", "Set aside", "Accepted" and "Declined" are right too.
+- A waiting proposal that has a place is marked "Leaves a gap" exactly when no fullest program has it. "Topic full", "Set aside", "Speaker disabled", "Accepted" and "Declined" are right too.
 - An acceptance never lowers the number that could be filled, unless its request says that the chair was warned.
 - The chairs' list has each proposal once, and a chair is sent the topic, title and abstract that are saved. A decision is saved only if those and the status still match the ones that it was sent with, and it changes no other proposal.
 - A rating is saved only if the topic, title and abstract still match the ones that it was sent with.
@@ -33,9 +33,12 @@ Those about saving cover `decide` and `rate`, the only mutations that decide or 
 
 **A speaker's words** (src/proposals.stet). A proposal is saved as it was submitted, and an edit as its form is told that it was. A speaker's list has all of their proposals, as they're saved.
 
+**Disabling or enabling an account** (src/people.stet) marks just that speaker, and changes no decision or rating. The other proofs go by those marks, which are a copy of what the accounts say. That a changed mark agrees with its account is checked on every change, and the compiler checks that no other code disables or enables one. Marking those whom an earlier release disabled, which each start does, is only tested.
+
 **Every change that the server can save** (src/state.stet). Each of these is also checked at run time. Rows that an earlier release saved are only checked, against the first two, when a new one starts.
 - Nobody has two accepted talks, and no topic has more talks than it wants.
 - Nobody has more than three proposals, and each one's topic exists.
+- No talk becomes accepted while its speaker is disabled.
 - Only its speaker writes or withdraws a proposal. None is submitted or reworded after the deadline, or reworded while it's accepted or declined, or by the change that decides it. Its revision goes up exactly when it's reworded.
 - Only a chair decides on a proposal, or changes the topics or the conference's details. A speaker's rank is below a chair's.
 - Only a chair sets someone else's name, and nobody writes someone else's biography.
@@ -49,11 +52,12 @@ Those about saving cover `decide` and `rate`, the only mutations that decide or 
 Proposals, ratings and biographies are private rows. The compiler checks that only the rules and three functions in src/access.stet look inside them, and the one for speakers is proved to open just their own.
 
 ## What's only tested
-- That the calls which should succeed do, that the others are refused for the right reason, and that none panics. src/agreement.tests takes drawn steps on both the server and a model that tries every program: submissions, edits, withdrawals, decisions, ratings, changes to the talks wanted, the deadline and restarts. It compares every figure and refusal. test/large_call.py checks the figures for 900 proposals on the built server, before and after decisions.
+- That the calls which should succeed do, that the others are refused for the right reason, and that none panics. src/agreement.tests takes drawn steps on both the server and a model that tries every program: submissions, edits, withdrawals, decisions, ratings, disabling and enabling speakers, changes to the talks wanted, the deadline and restarts. It compares every figure and refusal. test/large_call.py checks the figures for 900 proposals on the built server, before and after decisions.
 - That the suggested proposals together make a fullest program, and that it prefers the better rated speakers.
 - That the screens draw what they're sent and fit the window, and that a half-written proposal is kept.
 - That the page sends a decision or a rating with the words that it showed, and says a chair was warned only when it has shown the warning.
 - That no other reply, such as a mutation's refusal, gives away someone's words, name, biography, email address or rating, and that speakers can't use the chairs' queries (src/access.tests).
+- That the first release's data still opens. test/first_release has a small call that it saved.
 - That topics have different names, and that a speaker with an accepted talk can't submit.
 - Ratings' averages, which ratings are marked as older, mail, accounts and the download.
 

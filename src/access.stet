@@ -36,7 +36,7 @@ pub fn entries(db: State) -> List<Entry> {
   db.proposals.all().keys().map(id => {
     stored = db.proposals.get(id) else never
     proposal = stored.read(private_rows.read_as(stored.owner)) else never
-    Entry(stored.owner, proposal)
+    Entry(stored.owner, proposal, db.disabled.has(stored.owner))
   })
 }
 
@@ -45,18 +45,24 @@ pub fn for_chair<T: Copy>(_: Staff, stored: Private<T>) -> T {
   stored.read(private_rows.read_as(stored.owner)) else never
 }
 
-pub data Found { id: Text, speaker_id: Text, proposal: Proposal }
+pub data Found { id: Text, speaker_id: Text, proposal: Proposal, is_speaker_disabled: Bool }
+
+pub fn Found.entry(self) -> Entry { Entry(@speaker_id, @proposal, @is_speaker_disabled) }
 
 pub fn any_proposal(db: State, chair: Staff, id: Str) -> Found {
   stored = db.proposals.get(id) else fail calls.not_found("That proposal has been withdrawn.")
-  Found { id, speaker_id: stored.owner, proposal: for_chair(chair, stored) }
+  Found {
+    id,
+    speaker_id: stored.owner,
+    proposal: for_chair(chair, stored),
+    is_speaker_disabled: db.disabled.has(stored.owner),
+  }
 }
 
 // Oldest first.
 pub fn all_proposals(db: State, chair: Staff) -> List<Found> {
   claim if succeeds {
-    result.map(it => Entry(it.speaker_id, it.proposal)) == saved_call(db).entries
-      and result.all_distinct(it => it.id)
+    result.map(it => it.entry()) == saved_call(db).entries and result.all_distinct(it => it.id)
   }
 
   claim if succeeds {
@@ -64,6 +70,7 @@ pub fn all_proposals(db: State, chair: Staff) -> List<Found> {
       db.proposals.row(found.id) is some(stored)
         and stored.owner == found.speaker_id
         and opened(stored) == found.proposal
+        and db.disabled.has(stored.owner) == found.is_speaker_disabled
     }
   }
 

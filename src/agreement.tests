@@ -279,12 +279,15 @@ fn Both.compare_outlooks(self) {
   expect listed.size == @paper.ideas.size
   var followed = copy @paper
   for at, idea in @paper.ideas {
-    outlook = listed.first_where(it => it.id == idea.id)?.outlook else panic("it isn't listed")
+    summary = listed.first_where(it => it.id == idea.id) else panic("it isn't listed")
+    expect summary.is_speaker_disabled == @paper.disabled.has(idea.speaker)
+
+    outlook = summary.outlook
     refusal = @paper.why_not_decide(idea, :accepted, false)
     expect match (idea.status, refusal) {
       (:accepted, _) => outlook is :accepted
       (:declined, _) => outlook is :declined
-      (_, some(:disabled)) => outlook.name == "speaker_disabled"
+      (_, some(:disabled)) => outlook is :speaker_disabled
       (_, some(:has_talk)) => outlook is :set_aside
       (_, some(:topic_full)) => outlook is :topic_full
       (_, some(_)) => outlook is :wasteful

@@ -59,8 +59,12 @@ export mutation decide(
 }
 
 fn check_may_accept(db: State, speaker_id: Str, topic_id: Str) {
+  name = account.name_of(db, speaker_id)
+  if db.disabled.has(speaker_id) {
+    fail calls.invalid("{name}'s account is disabled, so their talk can't be accepted.")
+  }
+
   if db.has_talk(speaker_id) {
-    name = account.name_of(db, speaker_id)
     fail calls.invalid("{name} already has an accepted talk, and can give only one.")
   }
 
@@ -76,7 +80,7 @@ fn check_leaves_no_gap(db: State, speaker_id: Str, topic_id: Str) {
   claim succeeds == saved_call(db).would_fit(speaker_id, topic_id)
 
   // The forecast ignores a declined proposal, so it's given a waiting copy to judge.
-  talk = Entry { speaker_id, topic_id, status: :pending }
+  talk = Entry { speaker_id, topic_id, status: :pending, is_speaker_disabled: false }
   forecast = Forecast(topics.wanted(db), access.entries(db) + [talk])
   if forecast.outlook(talk) is not :suggested | :fits {
     fail calls.invalid(

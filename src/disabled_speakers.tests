@@ -2,7 +2,7 @@
 import calls { Seen }
 import tasks
 import test_tabs { css, open_tab }
-import server/scenarios { TestClient, anonymous, becomes_true, checkpoint, kill, start, wait }
+import server/scenarios { TestClient, anonymous, checkpoint, kill, start, wait }
 import ./account { joined, signed_in }
 import ./board
 import ./decisions { deciding }
@@ -115,10 +115,12 @@ test "a chair who was about to accept is told why they can't, and may still rate
     SmallCall { admin, forms, .. } = SmallCall()
     tab = invited("cy", :chair).0.open_tab("/review/{forms}")
     tab.click("Accept")
-    disable(admin, "ann")
-    wait(5s)
+    tab.set_network(:late_request(2s))
     tab.click("Accept it")
-    expect tab.has_text(css("body"), "ann's account is disabled")
+    disable(admin, "ann")
+    tab.set_network(:ok)
+    wait(4s)
+    expect tab.is_visible("ann's account is disabled, so their talk can't be accepted.")
     expect tab.texts(css(".decision .badge, .decision button")) == ["Speaker disabled", "Decline"]
 
     tab.click("4 · Good")

@@ -12,10 +12,10 @@ import ./meaning {
 import ./rows { Proposal, Status }
 
 // A proposal without its words.
-pub data Entry { speaker_id: Text, topic_id: Text, status: Status }
+pub data Entry { speaker_id: Text, topic_id: Text, status: Status, is_speaker_disabled: Bool }
 
-pub fn Entry.new(speaker_id: Str, proposal: Proposal) -> Entry {
-  Entry { speaker_id, topic_id: proposal.topic_id, status: proposal.status }
+pub fn Entry.new(speaker_id: Str, proposal: Proposal, is_speaker_disabled: Bool) -> Entry {
+  Entry { speaker_id, topic_id: proposal.topic_id, status: proposal.status, is_speaker_disabled }
 }
 
 pub data Need {
@@ -32,7 +32,8 @@ pub type Outlook =
   | fits       // It's in some other program that's just as full.
   | wasteful   // Accepting it would leave one more opening empty.
   | topic_full
-  | set_aside  // Its speaker already has a talk.
+  | set_aside         // Its speaker already has a talk.
+  | speaker_disabled  // It's undecided, and counts for nothing until they're enabled.
   | accepted
   | declined
 
@@ -109,7 +110,9 @@ fn waiting(entries: [Entry]) -> List<Entry> {
     booked.has(entry.speaker_id) == call.has_talk(entry.speaker_id)
   }
 
-  entries.filter(it => it.status is :pending and not booked.has(it.speaker_id))
+  entries.filter(it => {
+    it.status is :pending and not it.is_speaker_disabled and not booked.has(it.speaker_id)
+  })
 }
 
 // Gives each speaker one number, however many proposals they have, and lists their topics under it.
@@ -195,6 +198,7 @@ pub fn Forecast.outlook(self, entry: Entry) -> Outlook {
 
   if entry.status is :accepted { return :accepted }
   if entry.status is :declined { return :declined }
+  if entry.is_speaker_disabled { return :speaker_disabled }
 
   speaker = @speakers.get(entry.speaker_id) else return :set_aside
   topic = number_of(@topics, entry.topic_id)

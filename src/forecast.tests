@@ -1,5 +1,5 @@
 fn entry(speaker_id: Str, topic_id: Str, status: Status = :pending) -> Entry {
-  Entry { speaker_id, topic_id, status }
+  Entry { speaker_id, topic_id, status, is_speaker_disabled: false }
 }
 
 test "three ideas on one topic count as one speaker, and only one is suggested" {

@@ -3,7 +3,9 @@ import calls { Edit }
 import test_tabs { css, open_tab }
 import server/scenarios { TestClient }
 import ./account { joined, signed_in }
+import ./decisions { deciding }
 import ./harbor_conf { fill_harbor_conf }
+import ./people { disable }
 import ./profiles { Profile }
 import ./proposals { Pitch }
 import ./rows { Abstract, Paragraph, Title, TopicName, UserName }
@@ -64,6 +66,11 @@ test "no screen has to be scrolled sideways, whatever people have written"
     ids = List.filled_by(2, _ => ann.send(Server.proposals.submit(pitch)))
     expect_to_fit(ann, ["/", "/proposals", "/proposals/new", "/account"])
     expect_to_fit(chair, ["/review", "/review/{ids[0]}", "/program", "/setup", "/people"])
+
+    // A talk whose speaker is disabled has two badges.
+    chair.send(deciding(ann, ids[0], :accepted))
+    disable(chair, "w".repeat(60))
+    expect_to_fit(chair, ["/review", "/review/{ids[0]}", "/review/{ids[1]}", "/program"])
   })
 }
 

@@ -13,15 +13,16 @@ pub spec data Call { wanted: List<(Text, Size)>, entries: List<Entry> }
 pub spec fn saved_call(db: State) -> Call {
   Call {
     wanted: db.topics.entries().map(((id, topic)) => (id, Size(topic.wanted))),
-    entries: db.proposals.entries().map(((_, stored)) => saved_entry(stored)),
+    entries: db.proposals.entries().map(((_, stored)) => saved_entry(db, stored)),
   }
 }
 
-pub spec fn saved_entry(stored: Private<Proposal>) -> Entry {
+pub spec fn saved_entry(db: State, stored: Private<Proposal>) -> Entry {
   Entry {
     speaker_id: stored.owner,
     topic_id: opened(stored).topic_id,
     status: opened(stored).status,
+    is_speaker_disabled: db.disabled.has(stored.owner),
   }
 }
 
@@ -39,7 +40,10 @@ pub spec fn Call.has_talk(self, speaker_id: Str) -> Bool {
 }
 
 pub spec fn Call.is_waiting(self, entry: Entry) -> Bool {
-  @entries.has(entry) and entry.status is :pending and not @has_talk(entry.speaker_id)
+  @entries.has(entry)
+    and entry.status is :pending
+    and not entry.is_speaker_disabled
+    and not @has_talk(entry.speaker_id)
 }
 
 pub spec fn Call.waiting(self) -> [Entry] { @entries.filter(it => @is_waiting(it)) }
@@ -91,6 +95,7 @@ pub spec fn Call.are_newcomers(self, newcomers: [Entry], topic_id: Str) -> Bool 
   have_different_speakers(newcomers) and every newcomer in newcomers {
     newcomer.topic_id == topic_id
       and newcomer.status is :pending
+      and not newcomer.is_speaker_disabled
       and every entry in @entries { entry.speaker_id != newcomer.speaker_id }
   }
 }
@@ -150,7 +155,9 @@ pub spec fn Call.is_outlook_right(self, entry: Entry, outlook: Outlook) -> Bool 
     :suggested | :fits => has_place and not @leaves_gap(entry)
     :wasteful => has_place and @leaves_gap(entry)
     :topic_full => @is_waiting(entry) and @is_full(entry.topic_id)
-    :set_aside => entry.status is :pending and @has_talk(entry.speaker_id)
+    :set_aside =>
+      entry.status is :pending and not entry.is_speaker_disabled and @has_talk(entry.speaker_id)
+    :speaker_disabled => entry.status is :pending and entry.is_speaker_disabled
     :accepted => entry.status is :accepted
     :declined => entry.status is :declined
   }
@@ -158,7 +165,7 @@ pub spec fn Call.is_outlook_right(self, entry: Entry, outlook: Outlook) -> Bool 
 
 // If this speaker had a proposal waiting on this topic, it could be accepted without leaving a gap.
 pub spec fn Call.would_fit(self, speaker_id: Str, topic_id: Str) -> Bool {
-  talk = Entry { speaker_id, topic_id, status: :pending }
+  talk = Entry { speaker_id, topic_id, status: :pending, is_speaker_disabled: false }
   @with_more([talk]).is_outlook_right(talk, :fits)
 }
 

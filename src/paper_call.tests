@@ -12,7 +12,12 @@ pub data Idea {
 }
 
 // `wanted` has each topic's number of talks. The oldest idea is first.
-pub data PaperCall { wanted: List<Int>, ideas: List<Idea> = [], disabled: Set<Size> = Set(), is_open: Bool = true }
+pub data PaperCall {
+  wanted: List<Int>,
+  ideas: List<Idea> = [],
+  disabled: Set<Size> = Set(),
+  is_open: Bool = true,
+}
 
 // ## Figures
 

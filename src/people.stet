@@ -8,6 +8,7 @@ import fields
 import server/backend { After, Staff, Tx }
 import server/members
 import server/password_reset
+import server/rules
 import ./account
 import ./account { UserName }
 import ./account_mail
@@ -25,6 +26,19 @@ pub fn add_first_admin() {
     Role.admin.rank(),
     (draft, admin) => { draft.state.names.insert(admin.id, "Admin") },
   )
+}
+
+// An earlier release disabled accounts without marking them in the State.
+pub fn mark_disabled_accounts() {
+  database.change(rules.no_caller(), (db, tx) => {
+    for member in tx.members.list().items { mark_disabled(edit db, member.id, member.disabled) }
+  })
+}
+
+// This writes nothing if the mark is already right, so an ordinary start saves nothing.
+fn mark_disabled(edit db: State, id: Str, is_disabled: Bool) {
+  if db.disabled.has(id) == is_disabled { return }
+  if is_disabled { db.disabled.put(id, ()) } else { db.disabled.remove(id) }
 }
 
 pub data Person {
@@ -79,6 +93,7 @@ Invitation is backend.Change {
 export mutation withdraw(staff: Staff, edit db: State, edit tx: Tx, id: Text) {
   members.withdraw_invitation(edit tx, id, members.as_staff(staff), database)
   db.names.remove(id)
+  db.disabled.remove(id)
 }
 
 export mutation set_role(staff: Staff, edit _db: State, edit tx: Tx, id: Text, role: Role) {
@@ -86,17 +101,26 @@ export mutation set_role(staff: Staff, edit _db: State, edit tx: Tx, id: Text, r
   members.set_role(edit tx, id, role.rank(), members.as_staff(staff), database)
 }
 
-// For someone who has left. They're signed out and can't sign in, and their rows stay.
+// For someone who has left. They're signed out and can't sign in, and their rows stay. Their
+// waiting proposals count for nothing until they're enabled.
 export mutation set_disabled(
   staff: Staff,
-  edit _db: State,
+  edit db: State,
   edit tx: Tx,
   id: Text,
   is_disabled: Bool,
 ) {
+  claim if succeeds { db.disabled.has(id) == is_disabled }
+  claim db.disabled.differs_only_at(old db.disabled, id)
+
+  // No decision or rating changes.
+  claim identical(db.proposals, old db.proposals) and identical(db.ratings, old db.ratings)
+
   if is_disabled {
     members.disable(edit tx, id, members.as_staff(staff), database)
   } else {
     members.enable(edit tx, id, members.as_staff(staff), database)
   }
+
+  mark_disabled(edit db, id, is_disabled)
 }

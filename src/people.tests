@@ -1,5 +1,5 @@
 import test_tabs { open_tab }
-import server/scenarios { TestClient, anonymous, checkpoint }
+import server/scenarios { TestClient, anonymous, checkpoint, stored_rows }
 import ./account { mailed_code, signed_in }
 import ./main { play }
 import ./people
@@ -79,5 +79,16 @@ test "a chair can withdraw an invitation, but can't remove someone who has joine
     expect admin.post_call(Server.people.withdraw(ann_id)).status() == 409
     expect admin.send(Server.people.list()).map(it => it.name).sorted() == ["Admin", "ann"]
     expect ann.send(Server.account.me())?.name == "ann"
+  })
+}
+
+test "withdrawing a disabled invitation leaves no mark behind" with scenarios {
+  play(() => {
+    admin = signed_in("admin")
+    admin.send(Server.people.invite("bo", "bo@example.com", :speaker))
+    disable(admin, "bo")
+    expect stored_rows("disabled").size == 1
+    admin.send(Server.people.withdraw(id_of(admin, "bo")))
+    expect stored_rows("disabled").is_empty()
   })
 }

@@ -116,10 +116,10 @@ pub fn words_change_no_figure(
   saved = db.proposals.get(id) else return proof_only(true)
   before = answer(db, user, now, :board)
   db.proposals.put(id, reworded)
-  prove if saved_entry(saved) == saved_entry(reworded) {
+  prove if saved_entry(db, saved) == saved_entry(db, reworded) {
     saved_call(db).entries == saved_call(old db).entries
   }
 
   after = answer(db, user, now, :board)
-  proof_only(saved_entry(saved) != saved_entry(reworded) or identical(before, after))
+  proof_only(saved_entry(db, saved) != saved_entry(db, reworded) or identical(before, after))
 }

@@ -23,10 +23,11 @@ export query as_csv(chair: Staff) -> Text {
   sheet.write_row(["Topic", "Title", "Speaker", "Email", "Abstract"])
   talks = access.all_proposals(db, chair).filter(it => it.proposal.status is :accepted)
   for talk in talks.sorted_by(it => it.proposal.topic_id[..]) {
+    name = account.name_of(db, talk.speaker_id)
     sheet.write_row([
       topics.name_of(db, talk.proposal.topic_id),
       talk.proposal.title,
-      account.name_of(db, talk.speaker_id),
+      if talk.is_speaker_disabled { "{name} (Speaker disabled)" } else { name },
       people.address_of(chair, talk.speaker_id),
       talk.proposal.abstract,
     ])

@@ -3,7 +3,7 @@ import fields
 import server/backend { Staff }
 import ./access
 import ./account
-import ./forecast { Entry, Forecast, Outlook }
+import ./forecast { Forecast, Outlook }
 import ./meaning { Call, saved_call, saved_entry }
 import ./proposals { Submission, is_saved_as }
 import ./ratings
@@ -15,6 +15,7 @@ pub data Summary {
   title: Text,
   speaker_id: Text,
   speaker: Text,
+  is_speaker_disabled: Bool,
   topic_id: Text,
   topic: Text,
   rating: F64?,  // the chairs' average
@@ -29,10 +30,11 @@ spec fn Summary.is_right(self, db: State) -> Bool {
   db.proposals.row(@id) is some(stored)
     and @title == opened(stored).title
     and @speaker_id == stored.owner
+    and @is_speaker_disabled == db.disabled.has(stored.owner)
     and @topic_id == opened(stored).topic_id
     and db.topics.row(@topic_id) is some(topic)
     and @topic == topic.name
-    and saved_call(db).is_outlook_right(saved_entry(stored), @outlook)
+    and saved_call(db).is_outlook_right(saved_entry(db, stored), @outlook)
 }
 
 // All that a chair needs to decide on one proposal.
@@ -58,7 +60,7 @@ pub fn summaries(db: State, chair: Staff) -> List<Summary> {
 
   found = access.all_proposals(db, chair)
     .sorted_by(it => -(ratings.average(db, chair, it.id) else middle_score))
-  entries = found.map(it => Entry(it.speaker_id, it.proposal))
+  entries = found.map(it => it.entry())
   outlooks = Forecast(topics.wanted(db), entries).outlooks(entries)
   proof meaning.order_is_ignored(Call { wanted: saved_call(db).wanted, entries }, saved_call(db))
   List.filled_by(found.size, i => summarize(db, chair, found[i], outlooks[i]))
@@ -70,6 +72,7 @@ fn summarize(db: State, chair: Staff, found: access.Found, outlook: Outlook) -> 
     title: found.proposal.title,
     speaker_id: found.speaker_id,
     speaker: account.name_of(db, found.speaker_id),
+    is_speaker_disabled: found.is_speaker_disabled,
     topic_id: found.proposal.topic_id,
     topic: topics.name_of(db, found.proposal.topic_id),
     rating: ratings.average(db, chair, found.id),

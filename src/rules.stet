@@ -38,6 +38,14 @@ fn decides_nothing(before: State, after: State) -> Bool {
   })
 }
 
+fn accepts_nobody_disabled(before: State, after: State) -> Bool {
+  after.proposals.all_new_values(
+    before.proposals,
+    stored => (stored.owner, inside(stored).status),
+    ((speaker, status)) => status is not :accepted or not after.disabled.has(speaker),
+  )
+}
+
 // A proposal's ratings go when it does.
 fn only_own_ratings(before: State, after: State, user_id: Str, is_chair: Bool) -> Bool {
   after.ratings.all_changes(before.ratings, ((proposal_id, chair_id), _, rating) => {

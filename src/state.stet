@@ -12,6 +12,9 @@ pub type State {
   // By user id. Show these to others, and not email addresses.
   pub names: store.Table<Text, UserName> = store.Table(),
   pub biographies: store.Table<Text, Private<Biography>> = store.Table(),  // by user id
+  // The ids of the disabled accounts. It's a copy, since a query that takes `db` can't read the
+  // accounts themselves, and people.stet keeps it up to date.
+  pub disabled: store.Table<Text, ()> = store.Table(),
   pub conference: Conference = Conference {},
   pub topics: store.Table<Text, Topic> = store.Table(),  // by id, oldest first
   pub proposals: store.Table<Text, Private<Proposal>, store.InMemory, ProposalIndexes> =
@@ -83,7 +86,7 @@ pub State is saved_state.Stored {
   // How rows may change. This runs after every change, and nothing is saved if a rule is broken.
   // `stet prove` shows that no mutation breaks one that has a `proved require`.
   fn rules(before: State, after: State, edit tx: saved_state.Tx) {
-    State { names, biographies, conference, topics, proposals, ratings: _ } = after
+    State { names, biographies, disabled, conference, topics, proposals, ratings: _ } = after
     is_chair = tx.role >= Role.chair.rank()
 
     only_own_name = names.all_changes(before.names, (user_id, _, _) => user_id == tx.user_id)
@@ -95,6 +98,12 @@ pub State is saved_state.Stored {
     kept_biographies =
       tx.keeps_rule("nobody can write someone else's biography", only_own_biography)
     proved require kept_biographies
+
+    follows_accounts = disabled.all_changes(before.disabled, (id, _, row) => {
+      (row is not none) == (tx.members.get(id)?.disabled == true)
+    })
+
+    tx.guard_rule("who is marked as disabled follows their account", follows_accounts)
 
     same_details = conference == before.conference
     kept_details = tx.keeps_rule("only a chair can change the details", same_details or is_chair)
@@ -121,6 +130,12 @@ pub State is saved_state.Stored {
     kept_decisions =
       tx.keeps_rule("only a chair can decide", decides_nothing(before, after) or is_chair)
     proved require kept_decisions
+
+    kept_disabled_out = tx.keeps_rule(
+      "no talk becomes accepted while its speaker is disabled",
+      accepts_nobody_disabled(before, after),
+    )
+    proved require kept_disabled_out
 
     kept_decided_words =
       tx.keeps_rule("nothing is reworded once it's decided", keeps_decided_words(before, after))

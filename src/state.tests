@@ -10,6 +10,8 @@ fn starting_state() -> State {
   db.proposals.put("bo-1", proposal("bo"))
   db.proposals.put("bo-2", proposal("bo"))
   db.proposals.put("cy-1", proposal("cy"))
+  db.proposals.put("ed-1", proposal("ed"))
+  db.disabled.put("ed", ())
   accept(edit db, "bo-1")
   db.ratings.put(("cy-1", "chair"), Private("chair", Rating { score: 3, note: "", revision: 1 }))
   db.conference.deadline = Moment.epoch() + 1h
@@ -113,6 +115,14 @@ test "only a chair can decide" {
   })
 
   expect broken.contains("only a chair can decide")
+}
+
+test "no talk becomes accepted while its speaker is disabled" {
+  expect broken_by("chair", db => accept(edit db, "ed-1")).contains("its speaker is disabled")
+}
+
+test "who is marked as disabled follows their account" {
+  expect broken_by("chair", db => db.disabled.put("ann", ())).contains("follows their account")
 }
 
 test "nothing is reworded once it's decided" {

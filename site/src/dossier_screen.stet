@@ -4,7 +4,7 @@ import icons { Icon }
 import locale
 import ../../src/review { Dossier }
 import ./layout { Shell }
-import ./outlooks { DecisionButtons, OutlookBadge }
+import ./outlooks { DecisionButtons, OutlookBadges }
 import ./ratings_panel { RatingsPanel }
 import ../../src/people
 import ../../src/ratings { Reading }
@@ -33,7 +33,7 @@ view DossierScreen(id: Text) at "/review/{id}" in Shell {
     <div class="stack">
       <div class="card stack decision">
         <div class="row">
-          <h2>"Decision"</h2><span class="end"><OutlookBadge outlook={@summary.outlook}/></span>
+          <h2>"Decision"</h2><span class="end"><OutlookBadges summary={@summary}/></span>
         </div>
         <p>{outlooks.explanation(@summary.outlook)}</p>
         <DecisionButtons proposal={@dossier.proposal} summary={@summary}/>
@@ -60,7 +60,7 @@ view Speaker(dossier: Dossier) {
         for other in dossier.others {
           <li>
             <div><a href="/review/{other.id}">{other.title}</a><small>{other.topic}</small></div>
-            <OutlookBadge outlook={other.outlook}/>
+            <OutlookBadges summary={other}/>
           </li>
         }
       </ul>

@@ -8,35 +8,47 @@ import ../../src/review { Summary }
 import ../../src/rows { Status }
 
 pub table label(outlook: Outlook) -> Str {
-  :suggested  => "Suggested"
-  :fits       => "Also fits"
-  :wasteful   => "Leaves a gap"
-  :topic_full => "Topic full"
-  :set_aside  => "Set aside"
-  :accepted   => "Accepted"
-  :declined   => "Declined"
+  :suggested        => "Suggested"
+  :fits             => "Also fits"
+  :wasteful         => "Leaves a gap"
+  :topic_full       => "Topic full"
+  :set_aside        => "Set aside"
+  :speaker_disabled => "Speaker disabled"
+  :accepted         => "Accepted"
+  :declined         => "Declined"
 }
 
 pub table explanation(outlook: Outlook) -> Str {
-  :suggested  => "This is in the suggested program, which fills as many openings as any could."
-  :fits       => "This isn't in the suggested program, but one that has it can be just as full."
-  :wasteful   => "This speaker is needed on another topic. Accepting this leaves one more opening that nobody can fill."
-  :topic_full => "This topic already has all the talks that it wants."
-  :set_aside  => "This speaker already has an accepted talk, and can give only one."
-  :accepted   => "This talk is in the program."
-  :declined   => "This no longer counts toward its topic."
+  :suggested        => "This is in the suggested program, which fills as many openings as any could."
+  :fits             => "This isn't in the suggested program, but one that has it can be just as full."
+  :wasteful         => "This speaker is needed on another topic. Accepting this leaves one more opening that nobody can fill."
+  :topic_full       => "This topic already has all the talks that it wants."
+  :set_aside        => "This speaker already has an accepted talk, and can give only one."
+  :speaker_disabled => "This speaker's account is disabled. Until it's enabled, this doesn't count toward its topic and can't be accepted."
+  :accepted         => "This talk is in the program."
+  :declined         => "This no longer counts toward its topic."
 }
 
 table tone(outlook: Outlook) -> Literal {
-  :suggested => "primary"
-  :wasteful  => "warning"
-  :accepted  => "success"
-  :declined  => "danger"
-  :fits      => ""
-  else       => "muted"
+  :suggested                     => "primary"
+  :wasteful                      => "warning"
+  :accepted                      => "success"
+  :declined or :speaker_disabled => "danger"
+  :fits                          => ""
+  else                           => "muted"
 }
 
-pub view OutlookBadge(outlook: Outlook) {
+// A decided proposal's outlook is its decision, so a disabled speaker takes a second badge.
+pub view OutlookBadges(summary: Summary) {
+  <span class="badges">
+    <Badge outlook={summary.outlook}/>
+    if summary.is_speaker_disabled and summary.outlook is not :speaker_disabled {
+      <Badge outlook={:speaker_disabled}/>
+    }
+  </span>
+}
+
+view Badge(outlook: Outlook) {
   <span class="badge {tone(outlook)}">{label(outlook)}</span>
 }
 

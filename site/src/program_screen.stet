@@ -5,7 +5,7 @@ import ../../src/board { AdvertisedTopic }
 import ../../src/program
 import ../../src/review { Summary }
 import ./layout { Shell }
-import ./outlooks { OutlookBadge }
+import ./outlooks { OutlookBadges }
 import ./seats { ProgramSeats }
 
 view ProgramScreen() at "/program" in Shell {
@@ -79,6 +79,6 @@ view TalkRow(talk: Summary) {
         if talk.rating is some(rating) { " · rated {rating.to_fixed(1)}" }
       </small>
     </div>
-    <OutlookBadge outlook={talk.outlook}/>
+    <OutlookBadges summary={talk}/>
   </li>
 }

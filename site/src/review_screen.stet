@@ -3,7 +3,7 @@ import extra/data_table { DataTable, Query }
 import ../../src/forecast { Outlook }
 import ../../src/review { Summary }
 import ./layout { Shell }
-import ./outlooks { OutlookBadge }
+import ./outlooks { OutlookBadges }
 
 // The search, the filters and the order are in the address, so Back returns to the same rows.
 view ReviewScreen(
@@ -48,7 +48,7 @@ view ReviewScreen(
         match field {
           "title" => <a class="row-link" href="/review/{proposal.id}">{proposal.title}</a>
           "rating" => "{proposal.rating?.to_fixed(1) else "–"}"
-          "outlook" => <OutlookBadge outlook={proposal.outlook}/>
+          "outlook" => <OutlookBadges summary={proposal}/>
           else => "{@table.cell_text(proposal, field)}"
         }
       }

@@ -36,9 +36,9 @@ pub proof fn waiting_entries_take_nothing(call: Call, added: [Entry]) {
 pub proof fn saved_acceptance_loses_nothing(before: State, after: State, id: Text) {
   spec applies = before.proposals.row(id) is some(was)
     and after.proposals.row(id) is some(now)
-    and is_fitting_acceptance(saved_call(before), saved_entry(was), saved_entry(now))
+    and is_fitting_acceptance(saved_call(before), saved_entry(before, was), saved_entry(after, now))
 
-  require identical(before.topics, after.topics)
+  require identical(before.topics, after.topics) and identical(before.disabled, after.disabled)
   require any at, row in before.proposals.entries() {
     row.0 == id
       and after.proposals.row(id) is some(now)
@@ -50,12 +50,13 @@ pub proof fn saved_acceptance_loses_nothing(before: State, after: State, id: Tex
   if applies
       and before.proposals.entries().find_where(row => row.0 == id) is some(at)
       and after.proposals.row(id) is some(now) {
-    acceptance_loses_nothing(saved_call(before), saved_call(after), at, saved_entry(now))
+    acceptance_loses_nothing(saved_call(before), saved_call(after), at, saved_entry(after, now))
   }
 }
 
 spec fn is_fitting_acceptance(call: Call, was: Entry, now: Entry) -> Bool {
   was.status is not :accepted
+    and not was.is_speaker_disabled
     and now == Entry { ..was, status: :accepted }
     and call.would_fit(was.speaker_id, was.topic_id)
 }

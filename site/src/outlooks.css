@@ -1,0 +1,1 @@
+.badges { display: inline-flex; flex-wrap: wrap; gap: .25rem }
