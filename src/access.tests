@@ -10,7 +10,7 @@ import ./people { id_of, invited }
 import ./profiles { Profile }
 import ./proposals { Pitch, Submission, pitch, propose }
 import ./ratings { rating }
-import ./rows { Status, TopicName }
+import ./rows { Score, Status, TopicName }
 import ./topics { add_topic }
 
 // This fails if a user can see or change what's another's, or use what's only for chairs. It finds
@@ -116,6 +116,21 @@ test "a speaker can't tell how they were rated" with scenarios {
       () => chair.post_call(rating(chair, id, 5, "Superb")),
       () => chair.post_call(rating(chair, id, 1, "Dull")),
     )
+  })
+}
+
+// The topic has room for every speaker, so a rating can't change which talks are suggested.
+test "a chair can't tell whether their own proposal was rated" with scenarios {
+  set_time_limit(5m)
+  score: Score = each(1, 5)
+  two_worlds.run(play, worlds => {
+    (admin, (cy, _)) = (signed_in("admin"), invited("cy", :chair))
+    topic = add_topic(admin, "Testing", 3)
+    _ = propose(joined("ann"), topic, "Mocks")
+    (own, _) = (propose(cy, topic, "Fuzzing"), propose(joined("bo"), topic, "Proofs"))
+    call = rating(admin, own, score, "Frankly")
+    _ = worlds.secretly(owner: admin, outsiders: [copy cy], () => admin.post_call(call))
+    _ = cy.post_call(call)
   })
 }
 

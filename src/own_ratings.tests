@@ -1,14 +1,15 @@
 // A chair who has proposed a talk learns nothing of its ratings.
 import test_tabs { css }
-import server/scenarios
+import server/scenarios { TestClient }
 import ./account { joined, signed_in }
 import ./decisions { deciding }
 import ./main { play }
 import ./people { invited }
-import ./program
+import ./program { Program }
 import ./proposals { propose }
-import ./ratings { rating }
-import ./review
+import ./ratings { Ratings, rating }
+import ./review { Dossier, Summary }
+import ./roles { Role }
 import ./rows { Score, Status }
 import ./topics { add_topic }
 
@@ -70,4 +71,71 @@ test "the suggested program still uses the ratings that a chair can't see" with 
     expect cy.send(Server.review.list()).map(it => (it.title, it.outlook))
       == [("Forms", :fits), ("Fonts", :suggested)]
   })
+}
+
+// ## Drawn calls
+
+type OneOfThree = Int where 0 <= it < 3
+data Drawn { speaker: OneOfThree, topic: OneOfThree, score: Score?, decision: Status? }
+
+test "a rating of a chair's proposal changes nothing that they're sent, but for what's suggested" (
+  drawn: [Drawn; 7],
+  is_admin: Bool,
+) with scenarios {
+  set_time_limit(5m)
+  play(() => {
+    (rater, (cy, _)) =
+      (signed_in("admin"), invited("cy", if is_admin { Role.admin } else { :chair }))
+    speakers = [copy cy, joined("dee"), joined("eve")]
+    topics = [add_topic(rater, "Web", 1), add_topic(rater, "Data", 1), add_topic(rater, "Ops", 2)]
+    var secrets = List<(Text, Score)>()
+    for one in drawn {
+      speaker = speakers[one.speaker]
+      if speaker.send(Server.proposals.why_not_submit()) is not none { continue }
+      id = propose(speaker, topics[one.topic], "An idea")
+
+      // An acceptance that's refused leaves the proposal waiting.
+      _ = rater.post_call(deciding(speaker, id, one.decision else :pending))
+      score = one.score else continue
+      if one.speaker == 0 {
+        secrets.push((id, score))
+      } else {
+        _ = rater.send(rating(rater, id, score))
+      }
+    }
+
+    unrated = Sent(cy)
+    for (id, score) in secrets {
+      _ = rater.send(rating(rater, id, score, "Frankly"))
+      expect Sent(cy) == unrated
+      expect suggested_to(cy) == suggested_to(rater)
+    }
+  })
+}
+
+// What a chair's screens are sent, with "Suggested" read as "Also fits".
+data Sent { listed: List<Summary>, program: Program, screens: List<(Dossier, Ratings)> }
+
+fn Sent.new(chair: TestClient) -> Sent {
+  (listed, shown) = (chair.send(Server.review.list()), chair.send(Server.program.show()))
+  screens = listed.map(it => {
+    var dossier = chair.send(Server.review.dossier(it.id))
+    dossier.summary = unsuggested(dossier.summary)
+    dossier.others = dossier.others.map(unsuggested)
+    (dossier, chair.send(Server.ratings.of_proposal(it.id)))
+  })
+
+  Sent {
+    listed: listed.map(unsuggested),
+    program: Program { ..shown, proposals: shown.proposals.map(unsuggested) },
+    screens,
+  }
+}
+
+fn unsuggested(summary: Summary) -> Summary {
+  if summary.outlook is :suggested { Summary { ..summary, outlook: :fits } } else { summary }
+}
+
+fn suggested_to(chair: TestClient) -> List<Text> {
+  chair.send(Server.review.list()).filter(it => it.outlook is :suggested).map(it => it.id).sorted()
 }

@@ -13,6 +13,8 @@ pub data Program { board: Board, proposals: List<Summary> }
 
 // This is one query, so that the counts and the lists on the screen always agree.
 export query show(chair: Staff, db: State, now: Now) -> Program {
+  claim if succeeds { review.hides_own_ratings(result.proposals, chair.id) }
+
   Program { board: Board(db, now), proposals: review.summaries(db, chair) }
 }
 

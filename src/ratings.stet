@@ -30,6 +30,11 @@ pub fn average(db: State, chair: Staff, proposal_id: Str) -> F64? {
 }
 
 export query of_proposal(chair: Staff, db: State, id: Text) -> Ratings {
+  // A chair gets the same answer for their own proposal, however it's been rated.
+  claim if db.proposals.row(id)?.owner == chair.id {
+    succeeds and result == Ratings { all: [], mine: none, may_rate: false }
+  }
+
   found = access.any_proposal(db, chair, id)
   all = db.ratings.all().under(id).map(row => {
     (chair_id, rating) = (row.key().1, access.for_chair(chair, row.value()))

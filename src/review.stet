@@ -37,6 +37,17 @@ spec fn Summary.is_right(self, db: State) -> Bool {
     and saved_call(db).is_outlook_right(saved_entry(db, stored), @outlook)
 }
 
+// The list has no rating of this chair's own proposals. Its order follows from what it shows, so
+// that gives none away either.
+pub spec fn hides_own_ratings(listed: [Summary], chair_id: Str) -> Bool {
+  (every it in listed { it.speaker_id != chair_id or (it.rating is none and it.my_score is none) })
+    and every later in 0..listed.size {
+      every earlier in 0..later { not (listed[later].place() < listed[earlier].place()) }
+    }
+}
+
+spec fn Summary.place(self) -> (F64, Text) { (-(@rating else 3.0), @id) }
+
 // All that a chair needs to decide on one proposal.
 pub data Dossier {
   proposal: Submission,
@@ -57,6 +68,8 @@ pub fn summaries(db: State, chair: Staff) -> List<Summary> {
       and result.all_distinct(it => it.id)
       and every summary in result { summary.is_right(db) }
   }
+
+  claim if succeeds { hides_own_ratings(result, chair.id) }
 
   found = access.all_proposals(db, chair)
     .sorted_by(it => -(ratings.average(db, chair, it.id) else middle_score))
@@ -88,6 +101,8 @@ export query list(chair: Staff, db: State) -> List<Summary> {
       and every summary in result { summary.is_right(db) }
   }
 
+  claim if succeeds { hides_own_ratings(result, chair.id) }
+
   summaries(db, chair)
 }
 
@@ -98,6 +113,9 @@ export query dossier(chair: Staff, db: State, id: Text) -> Dossier {
   }
 
   claim if succeeds { result.summary.id == id and result.summary.is_right(db) }
+  claim if succeeds {
+    hides_own_ratings([result.summary], chair.id) and hides_own_ratings(result.others, chair.id)
+  }
 
   access.Found { speaker_id, proposal, .. } = access.any_proposal(db, chair, id)
   all = summaries(db, chair)
