@@ -3,15 +3,16 @@
 ## Open questions
 - **Should accepted talks be published?** The brief says that speakers read only their own proposals, so the public page has counts and no titles or names, even for accepted talks. Chairs can download the program and publish it elsewhere.
 - **Is "up to three proposals" at a time, or ever?** It's at a time here. Withdrawing one frees its place, and a declined one keeps its place until it's withdrawn. So until the deadline, a speaker can shed a decline or a poor rating by withdrawing and sending the same words again. The alternative is that a declined proposal can't be withdrawn.
-- **May a chair accept their own talk?** They may, since a small conference can have only one chair. They can't rate it, but they do see the other chairs' ratings of it, with their names and notes, and can decline its rivals. The alternative is to hide those ratings, and have another chair decide.
+- **May a chair accept their own talk?** They may, since a small conference can have only one chair. They can't rate it, but can decline its rivals. The alternative is to have another chair decide.
 - **Is a speaker an account?** We assume so. Someone who joins with two email addresses is counted twice and can have two talks accepted, and only a chair could notice. That includes ann@ and ann+2@ at one domain, which could be refused.
 
 ## Rules that must always hold
 ### Who may see and do what
 - A **visitor** sees the conference's details, its topics, and how much each topic needs. They see no proposal and no name.
 - A **speaker** is anyone who has joined. They submit, read, edit and withdraw their own proposals, and nobody else's. They never see a rating.
-- A **chair** also sets the details and the topics, reads and rates every proposal, and accepts or declines them. A chair never changes a speaker's words.
+- A **chair** also sets the details and the topics, reads every proposal, rates other people's, and accepts or declines any. A chair never changes a speaker's words.
 - An **admin** is a chair who can also appoint chairs.
+- Apart from which talks are suggested, nothing that a chair is sent depends on the ratings of their own proposals.
 
 ### Proposals and talks
 - Nobody has more than three proposals.
@@ -39,5 +40,6 @@
 - A speaker can withdraw at any time, which deletes the proposal and its ratings. If it was accepted, its opening is free again and the chairs are mailed.
 - A chair may accept a talk that leaves a gap elsewhere, but only after being warned. That goes for a declined one too.
 - The suggested program is always a fullest one. Within that, it prefers the speakers whose best proposal is rated higher, though it may use another of theirs. An unrated proposal ranks as a 3, and ties go to the oldest. Ratings never change the public page.
+- There's one suggested program for all chairs, made from all the ratings. But a chair's lists show and place their own proposals as unrated, and such a proposal's screen says that they can't rate it or see its ratings.
 - A rating can be changed but not removed. It still counts after the proposal is edited, and is marked as older.
 - Topics have different names, and want up to 200 talks each. One that has proposals can't be removed, but setting it to want 0 takes it out of the call.

@@ -49,6 +49,10 @@ Those about saving cover `decide` and `rate`, the only mutations that decide or 
 - The public page doesn't depend on any title or abstract.
 - Asking for someone else's proposal gets the same refusal as if it didn't exist, and a speaker's list has only their own (src/proposals.stet).
 
+**A chair's own proposals** (src/review.stet, src/ratings.stet, src/program.stet). The four queries behind Review, Program and a proposal's screen send them as unrated, with no score, average, note or rater. Each list's order follows from the ratings that it shows. A new query would need its own claim.
+
+That has a limit: **the suggested program can hint at a rating.** It's made from all the ratings, so a chair can see their own talk, or a rival's, move between "Suggested" and "Also fits". By changing their ratings of its rivals, or the talks wanted, they could narrow down its average. A proposal that they send from a second account isn't known to be theirs.
+
 Proposals, ratings and biographies are private rows. The compiler checks that only the rules and three functions in src/access.stet look inside them, and the one for speakers is proved to open just their own.
 
 ## What's only tested
@@ -57,6 +61,7 @@ Proposals, ratings and biographies are private rows. The compiler checks that on
 - That the screens draw what they're sent and fit the window, and that a half-written proposal is kept.
 - That the page sends a decision or a rating with the words that it showed, and says a chair was warned only when it has shown the warning.
 - That no other reply, such as a mutation's refusal, gives away someone's words, name, biography, email address or rating, and that speakers can't use the chairs' queries (src/access.tests).
+- That nothing else that a chair is sent depends on the ratings of their own proposals, and that all chairs get the same suggestions (src/own_ratings.tests, src/access.tests).
 - That the first release's data still opens. test/first_release has a small call that it saved.
 - That topics have different names, and that a speaker with an accepted talk can't submit.
 - Ratings' averages, which ratings are marked as older, mail, accounts and the download.

@@ -77,4 +77,5 @@ pub fn all_proposals(db: State, chair: Staff) -> List<Found> {
   db.proposals.all().keys().map(id => any_proposal(db, chair, id))
 }
 
+// Only a chair who may rate a proposal may see its ratings.
 pub fn may_rate(chair_id: Str, speaker_id: Str) -> Bool { chair_id != speaker_id }

@@ -119,11 +119,19 @@ test "a speaker can't tell how they were rated" with scenarios {
   })
 }
 
-// The topic has room for every speaker, so a rating can't change which talks are suggested.
+// A rating may show in which talks are suggested, so each speaker has one proposal and room for it.
+// Trying some of the writes gives Cy's a rival, so those are only tried with a 3, which ranks as no
+// rating does.
 test "a chair can't tell whether their own proposal was rated" with scenarios {
   set_time_limit(5m)
-  score: Score = each(1, 5)
-  two_worlds.run(play, worlds => {
+  score: Score = each(1, 3, 5)
+  untried: List<Str> = if score == 3 {
+    []
+  } else {
+    ["POST /_calls/decisions/decide", "POST /_calls/proposals/submit"]
+  }
+
+  two_worlds.run(play, except: untried, worlds => {
     (admin, (cy, _)) = (signed_in("admin"), invited("cy", :chair))
     topic = add_topic(admin, "Testing", 3)
     _ = propose(joined("ann"), topic, "Mocks")

@@ -1,8 +1,8 @@
-// What each chair thinks of a proposal. Speakers never see this.
+// What each chair thinks of a proposal. Its speaker never sees this, even if they're a chair.
 import calls { Edit, Seen }
 import server/backend { Staff, Tx }
 import server/private_rows { Private }
-import ./access
+import ./access { Found }
 import ./account
 import ./proposals { Pitch, has_words }
 import ./rows { Paragraph, Rating, Score }
@@ -19,14 +19,31 @@ pub data Ratings { all: List<ShownRating>, mine: Opinion?, may_rate: Bool }
 
 fn Opinion.new(rating: Rating) -> Opinion { Opinion { score: rating.score, note: rating.note } }
 
-pub fn own_opinion(db: State, chair: Staff, proposal_id: Str) -> Opinion? {
-  Opinion(access.for_chair(chair, try db.ratings.get((proposal_id, chair.id))))
+pub fn own_opinion(db: State, chair: Staff, found: Found) -> Opinion? {
+  if not access.may_rate(chair.id, found.speaker_id) { return none }
+  Opinion(access.for_chair(chair, try db.ratings.get((found.id, chair.id))))
 }
 
-pub fn average(db: State, chair: Staff, proposal_id: Str) -> F64? {
+// To its own speaker, a proposal looks unrated.
+pub fn shown_average(db: State, chair: Staff, found: Found) -> F64? {
+  if access.may_rate(chair.id, found.speaker_id) { average(db, chair, found.id) } else { none }
+}
+
+fn average(db: State, chair: Staff, proposal_id: Str) -> F64? {
   scores =
     db.ratings.all().under(proposal_id).map(row => Int(access.for_chair(chair, row.value()).score))
   if scores.is_empty() { none } else { F64(scores.sum()) / F64(scores.size) }
+}
+
+// Where an unrated proposal is ranked.
+const middle_score = 3.0
+
+// A key that sorts the best rated first.
+pub fn rank(rating: F64?) -> F64 { -(rating else middle_score) }
+
+// This goes by every rating, even of the chair's own proposals, so they mustn't be sent its order.
+pub fn best_first(db: State, chair: Staff, proposals: [Found]) -> List<Found> {
+  proposals.sorted_by(it => rank(average(db, chair, it.id)))
 }
 
 export query of_proposal(chair: Staff, db: State, id: Text) -> Ratings {
@@ -36,6 +53,10 @@ export query of_proposal(chair: Staff, db: State, id: Text) -> Ratings {
   }
 
   found = access.any_proposal(db, chair, id)
+  if not access.may_rate(chair.id, found.speaker_id) {
+    return Ratings { all: [], mine: none, may_rate: false }
+  }
+
   all = db.ratings.all().under(id).map(row => {
     (chair_id, rating) = (row.key().1, access.for_chair(chair, row.value()))
     ShownRating {
@@ -46,11 +67,7 @@ export query of_proposal(chair: Staff, db: State, id: Text) -> Ratings {
     }
   })
 
-  Ratings {
-    all,
-    mine: own_opinion(db, chair, id),
-    may_rate: access.may_rate(chair.id, found.speaker_id),
-  }
+  Ratings { all, mine: own_opinion(db, chair, found), may_rate: true }
 }
 
 // The Edit begins from none if this is the chair's first rating of the proposal.
@@ -71,7 +88,7 @@ export mutation rate(
   }
 
   seen.check_unchanged(Reading { id, pitch: Pitch(found.proposal) })
-  opinion = change.over(own_opinion(db, chair, id)) else fail calls.invalid("Choose a rating.")
+  opinion = change.over(own_opinion(db, chair, found)) else fail calls.invalid("Choose a rating.")
   rating = Rating { score: opinion.score, note: opinion.note, revision: found.proposal.revision }
   db.ratings.put((id, tx.user_id), Private(tx.user_id, rating))
   opinion

@@ -40,10 +40,15 @@ spec fn Summary.is_right(self, db: State) -> Bool {
 // The list has no rating of this chair's own proposals. Its order follows from what it shows, so
 // that gives none away either.
 pub spec fn hides_own_ratings(listed: [Summary], chair_id: Str) -> Bool {
-  (every it in listed { it.speaker_id != chair_id or (it.rating is none and it.my_score is none) })
-    and every later in 0..listed.size {
-      every earlier in 0..later { not (listed[later].place() < listed[earlier].place()) }
-    }
+  is_in_shown_order(listed) and every summary in listed {
+    if summary.speaker_id == chair_id { summary.rating is none and summary.my_score is none }
+  }
+}
+
+spec fn is_in_shown_order(listed: [Summary]) -> Bool {
+  every later in 0..listed.size {
+    every earlier in 0..later { not (listed[later].place() < listed[earlier].place()) }
+  }
 }
 
 spec fn Summary.place(self) -> (F64, Text) { (-(@rating else 3.0), @id) }
@@ -58,10 +63,8 @@ pub data Dossier {
   next_to_rate: Text?,
 }
 
-// Where an unrated proposal is ranked.
-const middle_score = 3.0
-
-// The best rated come first, and then the oldest. That's the order in which they're suggested.
+// The best rated come first, and then the oldest. They're suggested by all of their ratings, so
+// that every chair gets the same program, but listed by just those that this chair may see.
 pub fn summaries(db: State, chair: Staff) -> List<Summary> {
   claim if succeeds {
     result.size == db.proposals.size()
@@ -71,12 +74,17 @@ pub fn summaries(db: State, chair: Staff) -> List<Summary> {
 
   claim if succeeds { hides_own_ratings(result, chair.id) }
 
-  found = access.all_proposals(db, chair)
-    .sorted_by(it => -(ratings.average(db, chair, it.id) else middle_score))
+  found = ratings.best_first(db, chair, access.all_proposals(db, chair))
   entries = found.map(it => it.entry())
   outlooks = Forecast(topics.wanted(db), entries).outlooks(entries)
   proof meaning.order_is_ignored(Call { wanted: saved_call(db).wanted, entries }, saved_call(db))
-  List.filled_by(found.size, i => summarize(db, chair, found[i], outlooks[i]))
+  in_shown_order(List.filled_by(found.size, i => summarize(db, chair, found[i], outlooks[i])))
+}
+
+fn in_shown_order(listed: [Summary]) -> List<Summary> {
+  claim is_permutation(result, listed) and is_in_shown_order(result)
+
+  listed.sorted_by(it => (ratings.rank(it.rating), it.id[..]))
 }
 
 fn summarize(db: State, chair: Staff, found: access.Found, outlook: Outlook) -> Summary {
@@ -88,8 +96,8 @@ fn summarize(db: State, chair: Staff, found: access.Found, outlook: Outlook) -> 
     is_speaker_disabled: found.is_speaker_disabled,
     topic_id: found.proposal.topic_id,
     topic: topics.name_of(db, found.proposal.topic_id),
-    rating: ratings.average(db, chair, found.id),
-    my_score: ratings.own_opinion(db, chair, found.id)?.score,
+    rating: ratings.shown_average(db, chair, found),
+    my_score: ratings.own_opinion(db, chair, found)?.score,
     outlook,
   }
 }

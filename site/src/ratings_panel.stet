@@ -2,7 +2,7 @@
 import calls
 import editing { Draft }
 import widgets/toasts
-import ../../src/ratings { Opinion, Ratings, Reading }
+import ../../src/ratings { Opinion, Ratings, Reading, ShownRating }
 import ./layout { LongField }
 
 table score_label(score: Int) -> Str {
@@ -16,25 +16,29 @@ table score_label(score: Int) -> Str {
 pub view RatingsPanel(reading: Reading, given: Ratings) {
   <section class="stack ratings">
     <h2>"What the chairs think"</h2>
-    if given.all.is_empty() { <p class="muted">"Nobody has rated this yet."</p> }
-    <ul class="list">
-      for rating in given.all {
-        <li>
-          <div>
-            <strong>{rating.chair}</strong>
-            <p class="prose">{rating.opinion.note}</p>
-            if rating.is_outdated { <small>"The proposal has been edited since."</small> }
-          </div>
-          <span class="badge">"{rating.opinion.score} · {score_label(rating.opinion.score)}"</span>
-        </li>
-      }
-    </ul>
     if given.may_rate {
+      <RatingList all={given.all}/>
       <RatingForm reading={reading} mine={given.mine}/>
     } else {
-      <p class="muted">"You can't rate your own proposal."</p>
+      <p class="muted">"You can't rate your own proposal or see its ratings."</p>
     }
   </section>
+}
+
+view RatingList(all: List<ShownRating>) {
+  if all.is_empty() { <p class="muted">"Nobody has rated this yet."</p> }
+  <ul class="list">
+    for rating in all {
+      <li>
+        <div>
+          <strong>{rating.chair}</strong>
+          <p class="prose">{rating.opinion.note}</p>
+          if rating.is_outdated { <small>"The proposal has been edited since."</small> }
+        </div>
+        <span class="badge">"{rating.opinion.score} · {score_label(rating.opinion.score)}"</span>
+      </li>
+    }
+  </ul>
 }
 
 view RatingForm(reading: Reading, mine: Opinion?) {
