@@ -1,0 +1,52 @@
+// A title needs a letter or a digit.
+import test_tabs { css }
+import server/scenarios
+import ./account { joined, signed_in }
+import ./main { old_data, play, play_on }
+import ./proposals { change_to, pitch, propose }
+import ./topics { add_topic }
+
+const advice = "Put a letter or a digit in the title."
+
+test "both forms refuse a title with nothing to read, and keep what was typed"
+    with scenarios, test_tabs {
+  is_new = each(true, false)
+  play(() => {
+    (ann, web) = (joined("ann"), add_topic(signed_in("admin"), "Web", 1))
+    id = propose(ann, web, "Forms")
+    address: Text = if is_new { "/proposals/new?topic={web}" } else { "/proposals/{id}/edit" }
+    tab = ann.open_tab(address)
+    tab.type("Abstract", "It finds bugs.")
+    for title in ["\u{200e}", "\u{ad}", "???", "  "] {
+      tab.type("Title", title)
+      tab.click(if is_new { "Submit proposal" } else { "Save" })
+      expect ann.send(Server.proposals.mine()).map(it => it.proposal.pitch) == [pitch(web, "Forms")]
+      expect tab.is_visible(advice)
+      expect tab.value("Title") == title and tab.value("Abstract") == "It finds bugs."
+    }
+  })
+}
+
+test "one letter or digit in any script is enough" with scenarios {
+  title = each("C++", "404", "数据库")
+  play(() => {
+    (ann, web) = (joined("ann"), add_topic(signed_in("admin"), "Web", 1))
+    change_to(ann, propose(ann, web, "Forms"), pitch(web, title))
+    _ = propose(ann, web, title)
+    expect ann.send(Server.proposals.mine()).count(it => it.proposal.pitch.title == title) == 2
+  })
+}
+
+test "an invisible title that the first release saved can be opened, rated and accepted"
+    with scenarios, test_tabs {
+  play_on(old_data, () => {
+    tab = signed_in("admin").open_tab("/review")
+    tab.click(css("tr:last-child .row-link"))
+    tab.click("4 · Good")
+    tab.click("Save rating")
+    tab.click("Accept")
+    tab.click("Accept it")
+    tab.click("Review")
+    expect tab.texts(css("tbody td"))[1..6] == ["bo", "A", "4.0", "4", "Accepted"]
+  })
+}
