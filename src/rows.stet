@@ -1,4 +1,5 @@
 // The types that the server saves. A form shows the message that follows each `where`.
+import unicode
 
 pub type UserName = Text
   where not it.is_blank() and it.char_count() <= 100, "Enter a name of up to 100 characters."
@@ -42,6 +43,17 @@ pub data Topic { name: TopicName, brief: Brief, wanted: Wanted }
 
 pub type Title = Text
   where not it.is_blank() and it.char_count() <= 120, "Enter a title of up to 120 characters."
+
+// What a new title needs. It isn't part of `Title`, since older titles have to open without it.
+// Unicode calls a few invisible fillers letters, and they don't count.
+pub fn has_letter_or_digit(title: Str) -> Bool {
+  for char in title.chars {
+    if unicode.is_default_ignorable(char) { continue }
+    if unicode.is_letter(char) or unicode.is_digit(char) { return true }
+  }
+
+  false
+}
 
 pub type Abstract = Text
   where not it.is_blank() and it.char_count() <= 3_000,

@@ -127,6 +127,14 @@ pub State is saved_state.Stored {
     kept_deadline = tx.keeps_rule("nothing is submitted or reworded after the deadline", is_in_time)
     proved require kept_deadline
 
+    is_titled = proposals.all_new_values(
+      before.proposals,
+      it => inside(it).title,
+      title => rows.has_letter_or_digit(title),
+    )
+    kept_titles = tx.keeps_rule("a new title has a letter or a digit", is_titled)
+    proved require kept_titles
+
     kept_decisions =
       tx.keeps_rule("only a chair can decide", decides_nothing(before, after) or is_chair)
     proved require kept_decisions

@@ -91,6 +91,11 @@ test "nothing is submitted or reworded after the deadline" {
   expect broken_by("ann", at: 1h, db => db.proposals.put(id, row)).contains("deadline")
 }
 
+test "a new title has a letter or a digit" {
+  (id, row) = (each("ann-1", "new"), proposal("ann", title: "???", revision: 2))
+  expect broken_by("ann", db => db.proposals.put(id, row)).contains("a letter or a digit")
+}
+
 test "nobody has more than three proposals" {
   expect broken_by("ann", db => db.proposals.put("third", proposal("ann"))) == ""
   broken = broken_by("ann", db => {

@@ -3,7 +3,7 @@ import test_tabs { css }
 import server/scenarios
 import ./account { joined, signed_in }
 import ./main { old_data, play, play_on }
-import ./proposals { change_to, pitch, propose }
+import ./proposals { change_to, pitch, propose, take_back }
 import ./topics { add_topic }
 
 const advice = "Put a letter or a digit in the title."
@@ -48,5 +48,42 @@ test "an invisible title that the first release saved can be opened, rated and a
     tab.click("Accept it")
     tab.click("Review")
     expect tab.texts(css("tbody td"))[1..6] == ["bo", "A", "4.0", "4", "Accepted"]
+  })
+}
+
+table Piece        | text: Str          | is_enough: Bool {
+  direction_mark   | "\u{200e}"         | false
+  soft_hyphen      | "\u{ad}"           | false
+  zero_width_space | "\u{200b}"         | false
+  hangul_filler    | "\u{3164}"         | false
+  jamo_fillers     | "\u{115f}\u{1160}" | false
+  narrow_filler    | "\u{ffa0}"         | false
+  tag_letter       | "\u{e0041}"        | false
+  blank_braille    | "\u{2800}"         | false
+  lone_accent      | "\u{301}"          | false
+  punctuation      | "_ ?"              | false
+  emoji            | "🎤"               | false
+  latin_letter     | "é"                | true
+  hangul_letter    | "한"               | true
+  rare_ideograph   | "\u{20000}"        | true
+  arabic_digit     | "\u{664}"          | true
+}
+
+test "a title is saved exactly when some part of it is a letter or a digit that shows" (
+  drawn: [[Piece; 2]; 10],
+) with scenarios {
+  play(() => {
+    (ann, web) = (joined("ann"), add_topic(signed_in("admin"), "Web", 1))
+    id = propose(ann, web, "Forms")
+    for pieces in Piece.all.map(it => [it, it]) + drawn {
+      title: Text = "{pieces[0].text}{pieces[1].text}"
+      if pieces.any(it => it.is_enough) {
+        take_back(ann, propose(ann, web, title))
+        change_to(ann, id, pitch(web, title))
+      } else {
+        expect propose(ann, web, title) fails e and e.message == advice
+        expect change_to(ann, id, pitch(web, title)) fails e and e.message == advice
+      }
+    }
   })
 }
