@@ -21,6 +21,7 @@
 - No talk becomes accepted while its speaker is disabled, even if the two steps are taken at once.
 - No topic has more accepted talks than it wants.
 - Only a chair decides on a proposal, and what they accept or rate is what they read.
+- A submitted or edited title has a letter or a digit, in any script.
 - Nothing is submitted or reworded after the deadline, or reworded while it's accepted or declined.
 
 ### What's advertised
@@ -35,6 +36,7 @@
 - One server runs one conference. Its call is open until the deadline, if there is one. After that the public page still shows what's short, but invites no proposals.
 - A topic's "room for" number is how many new speakers on that topic alone would each fill another opening. Topics can share a gap, so those numbers may add up to more than are missing.
 - Speakers may propose on a topic that's covered or full, but not once they have an accepted talk.
+- A title that was saved with no letter or digit still opens, and can be rated and decided on. Its speaker can edit the topic or the abstract without changing it.
 - A new proposal that's half written stays on the speaker's device until they submit it, cancel or sign out. It may also go once their session has expired.
 - A speaker sees a decision at once, and is mailed a link to it. A chair can undo any decision, and the speaker is mailed again.
 - A speaker can withdraw at any time, which deletes the proposal and its ratings. If it was accepted, its opening is free again and the chairs are mailed.

@@ -40,6 +40,7 @@ Those about saving cover `decide` and `rate`, the only mutations that decide or 
 - Nobody has more than three proposals, and each one's topic exists.
 - No talk becomes accepted while its speaker is disabled.
 - Only its speaker writes or withdraws a proposal. None is submitted or reworded after the deadline, or reworded while it's accepted or declined, or by the change that decides it. Its revision goes up exactly when it's reworded.
+- A new or changed title has a letter or a digit. Which characters count as those is only tested.
 - Only a chair decides on a proposal, or changes the topics or the conference's details. A speaker's rank is below a chair's.
 - Only a chair sets someone else's name, and nobody writes someone else's biography.
 - Chairs rate only as themselves, and never their own proposals. A rating is removed exactly when its proposal is.
@@ -67,6 +68,9 @@ Proposals, ratings and biographies are private rows. The compiler checks that on
 - Ratings' averages, which ratings are marked as older, mail, accounts and the download.
 
 The figures are worked out afresh for each request. With 6,000 proposals for 300 openings, that took about 55 ms for the public page and 110 ms for the chairs' list.
+
+## The limit of the rule on titles
+A title needs one character that Unicode calls a letter or a decimal digit, and doesn't list as invisible, as it does the Hangul filler U+3164. Emoji, "²" and "Ⅷ" don't count. That doesn't make a title readable: "x" passes, and so does a letter that a chair's fonts lack or draw blank, or one among any number of invisible marks. Titles that were saved before the rule stay as they are, and it doesn't cover abstracts, names or topics.
 
 ## Reading it
 Start with src/rows.stet and src/state.stet, for what's saved and its rules. src/forecast.stet puts the proposals to src/matching.stet, and src/board.stet makes the public page's figures from that. src/meaning.stet defines what the claims say of those figures, and src/proofs/ has the reasons. The screens are in site/src/. `fill_harbor_conf()` gives a test or `stet eval src/main.stet` a lifelike call to look at.

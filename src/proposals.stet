@@ -82,6 +82,7 @@ export mutation submit(user: User, edit db: State, edit tx: Tx, pitch: Pitch) ->
 
   check_may_submit(db, user.id, tx.now)
   check_is_wanted(db, pitch.topic_id)
+  check_title(pitch.title)
   Pitch { topic_id, title, abstract } = pitch
   id = tx.new_id()
   db.proposals.insert(id, Private(user.id, Proposal {
@@ -113,6 +114,7 @@ export mutation reword(
   pitch = change.over(Pitch(saved))
   if pitch == Pitch(saved) { return pitch }
   if pitch.topic_id != saved.topic_id { check_is_wanted(db, pitch.topic_id) }
+  if pitch.title != saved.title { check_title(pitch.title) }
 
   Pitch { topic_id, title, abstract } = pitch
   reworded = Proposal { ..saved, topic_id, title, abstract, revision: saved.revision + 1 }
@@ -150,4 +152,9 @@ fn check_is_open(db: State, now: Moment) {
 fn check_is_wanted(db: State, topic_id: Str) {
   if db.topics.get(topic_id) is some(topic) and topic.wanted > 0 { return }
   fail calls.invalid("Choose one of the call's topics.", field: "topic_id")
+}
+
+fn check_title(title: Str) {
+  if rows.has_letter_or_digit(title) { return }
+  fail calls.invalid("Put a letter or a digit in the title.", field: "title")
 }

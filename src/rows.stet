@@ -41,8 +41,10 @@ pub data Topic { name: TopicName, brief: Brief, wanted: Wanted }
 
 // ## Proposals
 
-pub type Title = Text
-  where not it.is_blank() and it.char_count() <= 120, "Enter a title of up to 120 characters."
+pub type NonBlankTitle = Text where not it.is_blank(), "Put a letter or a digit in the title."
+
+pub type Title = NonBlankTitle
+  where it.char_count() <= 120, "Enter a title of up to 120 characters."
 
 // What a new title needs. It isn't part of `Title`, since older titles have to open without it.
 // Unicode calls a few invisible fillers letters, and they don't count.

@@ -1,9 +1,10 @@
 // A title needs a letter or a digit.
 import test_tabs { css }
-import server/scenarios
-import ./account { joined, signed_in }
+import server/scenarios { anonymous, checkpoint }
+import ./account { joined, mailed_code, signed_in }
 import ./main { old_data, play, play_on }
-import ./proposals { change_to, pitch, propose, take_back }
+import ./proposals { Pitch, change_to, pitch, propose, take_back }
+import ./reset
 import ./topics { add_topic }
 
 const advice = "Put a letter or a digit in the title."
@@ -17,7 +18,7 @@ test "both forms refuse a title with nothing to read, and keep what was typed"
     address: Text = if is_new { "/proposals/new?topic={web}" } else { "/proposals/{id}/edit" }
     tab = ann.open_tab(address)
     tab.type("Abstract", "It finds bugs.")
-    for title in ["\u{200e}", "\u{ad}", "???", "  "] {
+    for title in ["\u{200e}", "\u{ad}", "???", "  ", "\u{200b}"] {
       tab.type("Title", title)
       tab.click(if is_new { "Submit proposal" } else { "Save" })
       expect ann.send(Server.proposals.mine()).map(it => it.proposal.pitch) == [pitch(web, "Forms")]
@@ -51,22 +52,34 @@ test "an invisible title that the first release saved can be opened, rated and a
   })
 }
 
-table Piece        | text: Str          | is_enough: Bool {
-  direction_mark   | "\u{200e}"         | false
-  soft_hyphen      | "\u{ad}"           | false
-  zero_width_space | "\u{200b}"         | false
-  hangul_filler    | "\u{3164}"         | false
-  jamo_fillers     | "\u{115f}\u{1160}" | false
-  narrow_filler    | "\u{ffa0}"         | false
-  tag_letter       | "\u{e0041}"        | false
-  blank_braille    | "\u{2800}"         | false
-  lone_accent      | "\u{301}"          | false
-  punctuation      | "_ ?"              | false
-  emoji            | "🎤"               | false
-  latin_letter     | "é"                | true
-  hangul_letter    | "한"               | true
-  rare_ideograph   | "\u{20000}"        | true
-  arabic_digit     | "\u{664}"          | true
+test "a speaker can edit their abstract and leave such an old title as it is" with scenarios {
+  play_on(old_data, () => {
+    since = checkpoint()
+    anonymous().send(Server.reset.send_link("bo@example.com"))
+    anonymous().send(Server.reset.set_password(mailed_code("bo", since), "a-password"))
+    bo = signed_in("bo")
+    saved = copy bo.send(Server.proposals.mine())[0].proposal
+    change_to(bo, saved.id, Pitch { ..saved.pitch, abstract: "It finds bugs." })
+    expect change_to(bo, saved.id, Pitch { ..saved.pitch, title: "\u{ad}" }) fails e
+      and e.message == advice
+  })
+}
+
+table Piece      | text: Str          | is_enough: Bool {
+  direction_mark | "\u{200e}"         | false
+  soft_hyphen    | "\u{ad}"           | false
+  hangul_filler  | "\u{3164}"         | false
+  jamo_fillers   | "\u{115f}\u{1160}" | false
+  narrow_filler  | "\u{ffa0}"         | false
+  tag_letter     | "\u{e0041}"        | false
+  blank_braille  | "\u{2800}"         | false
+  lone_accent    | "\u{301}"          | false
+  punctuation    | "_ ?"              | false
+  emoji          | "🎤"               | false
+  latin_letter   | "é"                | true
+  hangul_letter  | "한"               | true
+  rare_ideograph | "\u{20000}"        | true
+  arabic_digit   | "\u{664}"          | true
 }
 
 test "a title is saved exactly when some part of it is a letter or a digit that shows" (
