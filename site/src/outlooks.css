@@ -1,1 +1,0 @@
-.badges { display: inline-flex; flex-wrap: wrap; gap: .25rem }
