@@ -1,10 +1,7 @@
 # Notes
 
 ## Open questions
-- **Should accepted talks be published?** The brief says that speakers read only their own proposals, so the public page has counts and no titles or names, even for accepted talks. Chairs can download the program and publish it elsewhere.
-- **Is "up to three proposals" at a time, or ever?** It's at a time here. Withdrawing one frees its place, and a declined one keeps its place until it's withdrawn. So until the deadline, a speaker can shed a decline or a poor rating by withdrawing and sending the same words again. The alternative is that a declined proposal can't be withdrawn.
-- **May a chair accept their own talk?** They may, since a small conference can have only one chair. They can't rate it, but can decline its rivals. The alternative is to have another chair decide.
-- **Is a speaker an account?** We assume so. Someone who joins with two email addresses is counted twice and can have two talks accepted, and only a chair could notice. That includes ann@ and ann+2@ at one domain, which could be refused.
+- **Should names, topics and abstracts need a letter or a digit too?** Only titles do, so any of those can still be just an invisible mark.
 
 ## Rules that must always hold
 ### Who may see and do what
@@ -30,6 +27,10 @@
 - Neither of those counts a waiting proposal of a disabled account.
 
 ## Other rules
+- Accepted titles and names aren't published. Chairs can download the program and publish it elsewhere.
+- Three proposals means at a time. A declined one keeps its place until it's withdrawn, and may then be sent again.
+- A chair may decide on their own proposal and on its rivals.
+- A speaker is an account, and similar addresses, such as ann@ and ann+2@, aren't refused. A chair who spots a second account can disable it.
 - An accepted talk is fixed. It takes its opening and its speaker, whose other proposals are set aside until the acceptance is undone. Declined proposals don't count.
 - While an account is disabled, its waiting proposals count for nothing, as declined ones do, so Program and "Next to rate" leave them out. Its accepted talk keeps its opening. Chairs may still rate its proposals, decline them and undo decisions. Disabling or enabling an account changes no decision or rating, and sends no mail.
 - Chairs see "Speaker disabled" in place of such a waiting proposal's outlook, and beside "Accepted" or "Declined". In the download it follows the speaker's name, in parentheses.
