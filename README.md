@@ -57,7 +57,7 @@ That has a limit: **the suggested program can hint at a rating.** It's made from
 Proposals, ratings and biographies are private rows. The compiler checks that only the rules and three functions in src/access.stet look inside them, and the one for speakers is proved to open just their own.
 
 ## What's only tested
-- That the calls which should succeed do, that the others are refused for the right reason, and that none panics. src/agreement.tests takes drawn steps on both the server and a model that tries every program: submissions, edits, withdrawals, decisions, ratings, disabling and enabling speakers, changes to the talks wanted, the deadline and restarts. It compares every figure and refusal. test/large_call.py checks the figures for 900 proposals on the built server, before and after decisions.
+- That the calls which should succeed do, that the others are refused for the right reason, and that none panics. src/agreement.tests takes drawn steps on both the server and a model that tries every program: submissions, edits, withdrawals, decisions, ratings, disabling and enabling speakers, changes to the talks wanted, the deadline and restarts. It compares every figure and refusal. test/large_call.py checks the figures for 900 proposals on the built server, before and after decisions, and with some speakers disabled.
 - That the suggested proposals together make a fullest program, and that it prefers the better rated speakers.
 - That the screens draw what they're sent and fit the window, and that a half-written proposal is kept.
 - That the page sends a decision or a rating with the words that it showed, and says a chair was warned only when it has shown the warning.

@@ -148,6 +148,14 @@ def check_large_call():
 
     check_figures(chair, ids, openings, offers)
 
+    # Last, one speaker in five is disabled. Their accepted talks keep their openings.
+    speaker_ids = {int(row["speaker"].split()[1]): row["speaker_id"] for row in rows}
+    for speaker in dice.sample(range(SPEAKERS), SPEAKERS // 5):
+        chair.call("people/set_disabled", id=speaker_ids[speaker], is_disabled=True)
+        offers[speaker] = []
+
+    check_figures(chair, ids, openings, offers)
+
 
 relay = socketserver.ThreadingTCPServer(("127.0.0.1", 0), MailRelay)
 threading.Thread(target=relay.serve_forever, daemon=True).start()
