@@ -80,6 +80,14 @@ export query why_not_submit(user: User, db: State, now: Now) -> Text? {
 export mutation submit(user: User, edit db: State, edit tx: Tx, pitch: Pitch) -> Text {
   claim if succeeds { has_words(db, result, pitch) }
 
+  // It begins undecided, and no other proposal changes.
+  claim if succeeds {
+    not (old db).proposals.has(result)
+      and db.proposals.row(result) is some(stored)
+      and state.opened(stored).status is :pending
+      and db.proposals.differs_only_at(old db.proposals, result)
+  }
+
   check_may_submit(db, user.id, tx.now)
   check_is_wanted(db, pitch.topic_id)
   check_title(pitch.title)
