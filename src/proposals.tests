@@ -167,3 +167,19 @@ test "a speaker with three proposals is told before they write a fourth" with sc
     expect tab.has_text(css(".alert"), "already have three") and tab.is_disabled("Submit proposal")
   })
 }
+
+test "a long topic leaves a card's status beside it, and the cards' titles lined up"
+    with scenarios, test_tabs {
+  play(() => {
+    (chair, ann) = (signed_in("admin"), joined("ann"))
+    long = add_topic(chair, "Incidents, outages and everything that they have taught us", 1)
+    _ = (propose(ann, long, "DNS"), propose(ann, add_topic(chair, "Web", 1), "Forms"))
+    tab = ann.open_tab("/proposals")
+    tab.resize(1280, 800)
+    (topics, statuses) = (tab.bounding_boxes(css(".eyebrow")), tab.bounding_boxes(css(".badge")))
+    titles = tab.bounding_boxes(css(".card h2"))
+    expect topics[0].height > topics[1].height
+    expect statuses[0].y == statuses[1].y and statuses[0].x >= topics[0].x + topics[0].width
+    expect titles[0].y == titles[1].y
+  })
+}

@@ -71,8 +71,8 @@ view ProposalCard(listed: ListedProposal, has_talk: Bool, is_wanted: Bool) {
     }
   }
 
-  <li class="card">
-    <div class="row">
+  <li class="card proposal">
+    <div class="row standing">
       <p class="eyebrow">{listed.topic}</p>
       match @proposal.status {
         :accepted => <span class="badge end success">"Accepted"</span>
@@ -81,11 +81,13 @@ view ProposalCard(listed: ListedProposal, has_talk: Bool, is_wanted: Bool) {
         :pending => <span class="badge end">"Waiting"</span>
       }
     </div>
-    <h2>{@title}</h2>
-    if not is_wanted {
-      <p class="alert warning">"The chairs no longer want talks on this topic."</p>
-    }
-    <p class="prose muted">{@proposal.pitch.abstract}</p>
+    <div class="stack">
+      <h2>{@title}</h2>
+      if not is_wanted {
+        <p class="alert warning">"The chairs no longer want talks on this topic."</p>
+      }
+      <p class="prose muted">{@proposal.pitch.abstract}</p>
+    </div>
     <footer class="row">
       if listed.may_edit {
         <a class="button" href="/proposals/{@proposal.id}/edit" aria-label="Edit {@title}">
