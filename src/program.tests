@@ -30,6 +30,26 @@ test "the program shows talks, suggestions and gaps, and downloads just the talk
   })
 }
 
+test "a topic that's short with a talk in each opening says why" with scenarios, test_tabs {
+  play(() => {
+    (chair, ann) = (signed_in("admin"), joined("ann"))
+    (web, data) = (add_topic(chair, "Web", 1), add_topic(chair, "Data", 1))
+    _ = (propose(ann, web, "Forms"), propose(ann, data, "Joins"))
+    tab = chair.open_tab("/program")
+    expect tab.texts(css("h2, h2 + .badge, .why-short, .gap")) == [
+      "Web",
+      "Short",
+      "It's short because one more speaker here would free one of these for another topic.",
+      "Data",
+      "Short",
+      "1 opening has no speaker",
+    ]
+
+    _ = propose(joined("bo"), data, "Graphs")
+    expect becomes_true(15s, () => tab.count(css("h2 + .badge, .why-short, .gap")) == 0)
+  })
+}
+
 test "a speaker is turned away from each of the chairs' screens" with scenarios, test_tabs {
   play(() => {
     ann = joined("ann")

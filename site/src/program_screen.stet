@@ -58,6 +58,10 @@ view Track(topic: AdvertisedTopic, proposals: List<Summary>) {
     </ul>
     if @gaps > 0 {
       <p class="gap">"{@gaps.with_noun("opening has", "openings have")} no speaker"</p>
+    } else if topic.need.is_short {
+      <small class="muted why-short">
+        "It's short because one more speaker here would free one of these for another topic."
+      </small>
     }
     if not @reserves.is_empty() {
       <details>
