@@ -48,6 +48,7 @@ export mutation decide(
   seen.check_unchanged(Submission(id, proposal))
   if status == proposal.status { return }
 
+  db.forget_drafting(speaker_id, id)
   if status is :accepted {
     check_may_accept(db, speaker_id, proposal.topic_id)
     if not was_warned_of_gap { check_leaves_no_gap(db, speaker_id, proposal.topic_id) }
@@ -71,6 +72,16 @@ fn check_may_accept(db: State, speaker_id: Str, topic_id: Str) {
   topic = db.topics.get(topic_id) else panic("a proposal's topic exists")
   if db.talks_on(topic_id) >= topic.wanted {
     fail calls.invalid("{topic.name} is full. Undo one of its talks, or ask for more in Setup.")
+  }
+
+  if db.draft.has(speaker_id) {
+    fail calls.invalid("{name} has another talk in the draft, and can give only one.")
+  }
+
+  if db.talks_on(topic_id) + db.drafted_on(topic_id) >= topic.wanted {
+    fail calls.invalid(
+      "The draft fills {topic.name}. Take one of its talks out, or ask for more in Setup."
+    )
   }
 }
 

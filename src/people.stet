@@ -38,7 +38,12 @@ pub fn mark_disabled_accounts() {
 // This writes nothing if the mark is already right, so an ordinary start saves nothing.
 fn mark_disabled(edit db: State, id: Str, is_disabled: Bool) {
   if db.disabled.has(id) == is_disabled { return }
-  if is_disabled { db.disabled.put(id, ()) } else { db.disabled.remove(id) }
+  if is_disabled {
+    db.disabled.put(id, ())
+    db.draft.remove(id)
+  } else {
+    db.disabled.remove(id)
+  }
 }
 
 pub data Person {
@@ -102,7 +107,7 @@ export mutation set_role(staff: Staff, edit _db: State, edit tx: Tx, id: Text, r
 }
 
 // For someone who has left. They're signed out and can't sign in, and their rows stay. Their
-// waiting proposals count for nothing until they're enabled.
+// waiting proposals count for nothing until they're enabled, and leave the draft.
 export mutation set_disabled(
   staff: Staff,
   edit db: State,

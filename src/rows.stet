@@ -73,6 +73,9 @@ pub data Proposal {
   status: Status = :pending,
 }
 
+// A proposal that the chairs mean to accept. Its topic is here so that a topic's can be counted.
+pub data DraftedTalk { proposal_id: Text, topic_id: Text }
+
 pub type Score = Int where 1 <= it <= 5, "Choose a rating from 1 to 5."
 
 // It's saved as a `Private`, whose owner is the chair. `revision` is the proposal's at the time.

@@ -63,6 +63,13 @@ fn ratings_last(before: State, after: State) -> Bool {
     })
 }
 
+// A speaker drops out by changing their proposal, or by being disabled.
+fn only_drops_out(before: State, after: State, user_id: Str) -> Bool {
+  after.draft.all_changes(before.draft, (speaker, _, talk) => {
+    talk is none and (speaker == user_id or after.disabled.has(speaker))
+  })
+}
+
 // ## How rows agree
 
 // This doesn't use `max_proposals`, since the code would share a mistake in that.
@@ -89,19 +96,31 @@ fn one_talk_each(before: State, after: State) -> Bool {
   after.proposals.all_new_values(
     before.proposals,
     stored => (stored.owner, inside(stored).status),
-    ((speaker, status)) => {
-      status is not :accepted or after.proposals.count_by(it => it.accepted_speaker, speaker) <= 1
-    },
+    ((speaker, status)) => status is not :accepted or not has_two(after, speaker),
   )
+    and after.draft.all_changes(
+      before.draft,
+      (speaker, _, talk) => talk is none or not has_two(after, speaker),
+    )
 }
 
-// A topic could overflow by gaining a talk, or by being edited to want fewer.
+fn has_two(db: State, speaker: Str) -> Bool {
+  db.proposals.count_by(it => it.accepted_speaker, speaker) + Int(db.draft.has(speaker)) > 1
+}
+
+// A topic could overflow by gaining an accepted or a drafted talk, or by being edited to want
+// fewer.
 fn talks_fit(before: State, after: State) -> Bool {
   after.proposals.all_new_values(
     before.proposals,
     stored => (inside(stored).topic_id, inside(stored).status),
     ((id, status)) => status is not :accepted or not is_overfull(after, id),
   )
+    and after.draft.all_new_values(
+      before.draft,
+      it => it.topic_id,
+      id => not is_overfull(after, id),
+    )
     and after.topics.all_changes(
       before.topics,
       (id, was, _) => was is none or not is_overfull(after, id),
@@ -110,7 +129,31 @@ fn talks_fit(before: State, after: State) -> Bool {
 
 fn is_overfull(db: State, topic_id: Str) -> Bool {
   db.topics.get(topic_id) is some(topic)
-    and db.proposals.count_by(it => it.accepted_topic, topic_id) > topic.wanted
+    and db.proposals.count_by(it => it.accepted_topic, topic_id)
+        + db.draft.count_by(it => it.topic, topic_id)
+      > topic.wanted
+}
+
+// Any change to a proposal takes it out of the draft.
+fn drafted_talks_wait(before: State, after: State) -> Bool {
+  State { draft, proposals, disabled, .. } = after
+  joins_waiting = draft.all_changes(before.draft, (speaker, _, row) => {
+    talk = row else return true
+    stored = proposals.get(talk.proposal_id) else return false
+    stored.owner == speaker
+      and inside(stored).status is :pending
+      and inside(stored).topic_id == talk.topic_id
+      and not disabled.has(speaker)
+  })
+
+  leaves_if_changed = proposals.all_changes(before.proposals, (id, old_row, _) => {
+    was = old_row else return true
+    draft.get(was.owner)?.proposal_id != id
+  })
+
+  leaves_if_disabled =
+    disabled.all_changes(before.disabled, (id, _, row) => row is none or not draft.has(id))
+  joins_waiting and leaves_if_changed and leaves_if_disabled
 }
 
 // ## Reading a proposal

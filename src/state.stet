@@ -6,7 +6,7 @@ import server/private_rows { Private }
 import server/saved_state
 import server/store
 import ./roles { Role }
-import ./rows { Biography, Conference, Proposal, Rating, Status, Topic, UserName }
+import ./rows { Biography, Conference, DraftedTalk, Proposal, Rating, Status, Topic, UserName }
 
 pub type State {
   // By user id. Show these to others, and not email addresses.
@@ -21,6 +21,9 @@ pub type State {
     store.Table(),
   // By the proposal's id and the chair's.
   pub ratings: store.Table<(Text, Text), Private<Rating>> = store.Table(),
+  // The chairs' draft of the program. It's by the speaker's id, so nobody is in it twice.
+  pub draft: store.Table<Text, DraftedTalk, store.InMemory, DraftIndexes> = store.Table(),
+  pub edited_since_drafted: store.Table<Text, ()> = store.Table(),  // by proposal id
 }
 
 pub State is store.Tables
@@ -56,12 +59,36 @@ pub ProposalIndexes is store.Indexes<Text, Private<Proposal>> {
   }
 }
 
+pub data DraftIndexes { topic: store.Index<Text> }
+
+pub DraftIndexes is store.Indexes<Text, DraftedTalk> {
+  fn add_keys(edit self, _speaker_id: Text, talk: DraftedTalk) {
+    claim every id: Text {
+      @topic.has(id) == ((old @topic).has(id) or id == talk.topic_id)
+    }
+
+    @topic.add(talk.topic_id)
+  }
+}
+
 pub fn State.has_talk(self, speaker_id: Str) -> Bool {
   @proposals.count_by(it => it.accepted_speaker, speaker_id) > 0
 }
 
 pub fn State.talks_on(self, topic_id: Str) -> Int {
   @proposals.count_by(it => it.accepted_topic, topic_id)
+}
+
+pub fn State.drafted_on(self, topic_id: Str) -> Int { @draft.count_by(it => it.topic, topic_id) }
+
+pub fn State.is_drafted(self, speaker_id: Str, proposal_id: Str) -> Bool {
+  @draft.get(speaker_id)?.proposal_id == proposal_id
+}
+
+// Leaves no trace of a proposal in the draft, for when it's decided on or withdrawn.
+pub fn State.forget_drafting(edit self, speaker_id: Str, proposal_id: Str) {
+  if @is_drafted(speaker_id, proposal_id) { @draft.remove(speaker_id) }
+  @edited_since_drafted.remove(proposal_id)
 }
 
 // What's in a private row. Only claims can call this.
@@ -86,7 +113,18 @@ pub State is saved_state.Stored {
   // How rows may change. This runs after every change, and nothing is saved if a rule is broken.
   // `stet prove` shows that no mutation breaks one that has a `proved require`.
   fn rules(before: State, after: State, edit tx: saved_state.Tx) {
-    State { names, biographies, disabled, conference, topics, proposals, ratings: _ } = after
+    State {
+      names,
+      biographies,
+      disabled,
+      conference,
+      topics,
+      proposals,
+      ratings: _,
+      draft: _,
+      edited_since_drafted: _,
+    } = after
+
     is_chair = tx.role >= Role.chair.rank()
 
     only_own_name = names.all_changes(before.names, (user_id, _, _) => user_id == tx.user_id)
@@ -164,6 +202,12 @@ pub State is saved_state.Stored {
     kept_rated =
       tx.keeps_rule("a rating is removed exactly when its proposal is", ratings_last(before, after))
     proved require kept_rated
+
+    kept_draft = tx.keeps_rule(
+      "only a chair can change the draft, though its speakers can drop out",
+      only_drops_out(before, after, tx.user_id) or is_chair,
+    )
+    proved require kept_draft
   }
 
   // How rows agree with each other. A new release also tests these on all the saved rows.
@@ -175,11 +219,22 @@ pub State is saved_state.Stored {
     kept_topics = checks.keeps_rule("a proposal's topic exists", topics_exist(before, after))
     proved require kept_topics
 
-    kept_one_talk = checks.keeps_rule("nobody has two accepted talks", one_talk_each(before, after))
+    kept_one_talk = checks.keeps_rule(
+      "nobody has two accepted talks, counting the draft's",
+      one_talk_each(before, after),
+    )
     proved require kept_one_talk
 
-    kept_openings =
-      checks.keeps_rule("no topic has more talks than it wants", talks_fit(before, after))
+    kept_openings = checks.keeps_rule(
+      "no topic has more talks than it wants, counting the draft's",
+      talks_fit(before, after),
+    )
     proved require kept_openings
+
+    kept_waiting = checks.keeps_rule(
+      "a drafted talk is waiting as it was drafted, and its speaker isn't disabled",
+      drafted_talks_wait(before, after),
+    )
+    proved require kept_waiting
   }
 }

@@ -13,6 +13,11 @@ fn starting_state() -> State {
   db.proposals.put("ed-1", proposal("ed"))
   db.disabled.put("ed", ())
   accept(edit db, "bo-1")
+  db.topics.put("design", Topic { name: "Design", brief: "", wanted: 1 })
+  db.proposals.put("fay-1", proposal("fay", topic_id: "design"))
+  db.proposals.put("fay-2", proposal("fay"))
+  db.proposals.put("gus-1", proposal("gus", topic_id: "design"))
+  draft(edit db, "fay-1")
   db.ratings.put(("cy-1", "chair"), Private("chair", Rating { score: 3, note: "", revision: 1 }))
   db.conference.deadline = Moment.epoch() + 1h
   db
@@ -36,6 +41,11 @@ fn proposal(
 fn accept(edit db: State, id: Str) {
   stored = db.proposals.get(id) else never
   db.proposals.put(id, Private(stored.owner, Proposal { ..inside(stored), status: :accepted }))
+}
+
+fn draft(edit db: State, id: Str) {
+  stored = db.proposals.get(id) else never
+  db.draft.put(stored.owner, DraftedTalk { proposal_id: id, topic_id: inside(stored).topic_id })
 }
 
 // Returns the name of the rule that this edit breaks, or "". The user "chair" has that role.
@@ -192,4 +202,44 @@ test "a rating is removed exactly when its proposal is" {
   })
 
   expect broken == ""
+}
+
+test "only a chair can change the draft, though its speakers can drop out" {
+  rule = "only a chair can change the draft"
+  expect broken_by("chair", db => draft(edit db, "ann-1")) == ""
+  expect broken_by("ann", db => draft(edit db, "ann-1")).contains(rule)
+  expect broken_by(each("chair", "fay"), db => db.draft.remove("fay")) == ""
+  expect broken_by("ann", db => db.draft.remove("fay")).contains(rule)
+}
+
+test "nobody has a drafted talk and an accepted one" {
+  expect broken_by("chair", db => draft(edit db, "bo-2")).contains("two accepted talks")
+  expect broken_by("chair", db => accept(edit db, "fay-2")).contains("two accepted talks")
+}
+
+test "a drafted talk takes one of its topic's openings" {
+  (rule, smaller) = ("more talks than it wants", Topic { name: "Design", brief: "", wanted: 0 })
+  expect broken_by("chair", db => draft(edit db, "gus-1")).contains(rule)
+  expect broken_by("chair", db => accept(edit db, "gus-1")).contains(rule)
+  expect broken_by("chair", db => db.topics.put("design", smaller)).contains(rule)
+}
+
+test "a drafted talk is waiting as it was drafted, and its speaker isn't disabled" {
+  rule = "a drafted talk is waiting"
+  stray = each(
+    DraftedTalk { proposal_id: "gone", topic_id: "testing" },
+    DraftedTalk { proposal_id: "cy-1", topic_id: "testing" },
+    DraftedTalk { proposal_id: "ann-1", topic_id: "gone" },
+  )
+
+  expect broken_by("chair", db => db.draft.put("ann", stray)).contains(rule)
+  expect broken_by("chair", db => draft(edit db, "ed-1")).contains(rule)
+  expect broken_by("fay", db => db.proposals.remove("fay-1")).contains(rule)
+
+  reworded = proposal("fay", title: "New", topic_id: "design", revision: 2)
+  expect broken_by("fay", db => db.proposals.put("fay-1", reworded)).contains(rule)
+
+  declined =
+    Private("fay", Proposal { ..inside(proposal("fay", topic_id: "design")), status: :declined })
+  expect broken_by("chair", db => db.proposals.put("fay-1", declined)).contains(rule)
 }

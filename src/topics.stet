@@ -50,6 +50,14 @@ export mutation update(
     fail calls.invalid("This topic already has {accepted}.", field: "wanted")
   }
 
+  if topic.wanted < db.talks_on(id) + db.drafted_on(id) {
+    drafted = db.drafted_on(id).with_noun("talk", "talks")
+    fail calls.invalid(
+      "The draft has {drafted} on this topic, and would no longer fit. Change it on Program first.",
+      field: "wanted",
+    )
+  }
+
   db.topics.put(id, topic.to_row())
   topic
 }
