@@ -4,7 +4,7 @@ import calls
 import server/backend { Staff, User }
 import server/private_rows { Private }
 import ./forecast { Entry }
-import ./meaning { saved_call }
+import ./meaning { drafted_call, is_in_draft, saved_call }
 import ./roles { Role }
 import ./rows { Proposal }
 import ./state { State, opened }
@@ -45,9 +45,19 @@ pub fn for_chair<T: Copy>(_: Staff, stored: Private<T>) -> T {
   stored.read(private_rows.read_as(stored.owner)) else never
 }
 
-pub data Found { id: Text, speaker_id: Text, proposal: Proposal, is_speaker_disabled: Bool }
+pub data Found {
+  id: Text,
+  speaker_id: Text,
+  proposal: Proposal,
+  is_speaker_disabled: Bool,
+  is_drafted: Bool,
+}
 
 pub fn Found.entry(self) -> Entry { Entry(@speaker_id, @proposal, @is_speaker_disabled) }
+
+pub fn Found.drafted_entry(self) -> Entry {
+  if @is_drafted { Entry { ..@entry(), status: :accepted } } else { @entry() }
+}
 
 pub fn any_proposal(db: State, chair: Staff, id: Str) -> Found {
   stored = db.proposals.get(id) else fail calls.not_found("That proposal has been withdrawn.")
@@ -56,6 +66,7 @@ pub fn any_proposal(db: State, chair: Staff, id: Str) -> Found {
     speaker_id: stored.owner,
     proposal: for_chair(chair, stored),
     is_speaker_disabled: db.disabled.has(stored.owner),
+    is_drafted: db.is_drafted(stored.owner, id),
   }
 }
 
@@ -66,15 +77,27 @@ pub fn all_proposals(db: State, chair: Staff) -> List<Found> {
   }
 
   claim if succeeds {
+    result.map(it => it.drafted_entry()) == drafted_call(db).entries
+  }
+
+  claim if succeeds {
     every found in result {
       db.proposals.row(found.id) is some(stored)
         and stored.owner == found.speaker_id
         and opened(stored) == found.proposal
         and db.disabled.has(stored.owner) == found.is_speaker_disabled
+        and is_in_draft(db, found.id) == found.is_drafted
     }
   }
 
   db.proposals.all().keys().map(id => any_proposal(db, chair, id))
+}
+
+// Like `entries`, but as if the drafted talks were accepted. These figures are only for chairs.
+pub fn drafted_entries(db: State, chair: Staff) -> List<Entry> {
+  claim if succeeds { result == drafted_call(db).entries }
+
+  all_proposals(db, chair).map(it => it.drafted_entry())
 }
 
 // Only a chair who may rate a proposal may see its ratings.

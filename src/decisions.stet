@@ -2,10 +2,10 @@
 import calls { Seen }
 import server/backend { Staff, Tx }
 import server/private_rows { Private }
-import ./access
+import ./access { Found }
 import ./account
 import ./forecast { Entry, Forecast }
-import ./meaning { saved_call }
+import ./meaning { Call, drafted_call, saved_call }
 import ./notices
 import ./proposals { Submission, is_saved_as }
 import ./rows { Proposal, Status }
@@ -38,20 +38,30 @@ export mutation decide(
     }
   }
 
-  // Unless the chair was warned, an acceptance never lowers how much could be filled.
+  // Unless the chair was warned, an acceptance never lowers how much could be filled, with the
+  // draft or without it.
   claim if succeeds and status is :accepted and not was_warned_of_gap {
     saved_call(db).can_fill_as_much_as(saved_call(old db))
+      and drafted_call(db).can_fill_as_much_as(drafted_call(old db))
   }
 
   id = seen.value.id
-  access.Found { speaker_id, proposal, .. } = access.any_proposal(db, chair, id)
+  found = access.any_proposal(db, chair, id)
+  Found { speaker_id, proposal, .. } = found
   seen.check_unchanged(Submission(id, proposal))
   if status == proposal.status { return }
 
   db.forget_drafting(speaker_id, id)
   if status is :accepted {
     check_may_accept(db, speaker_id, proposal.topic_id)
-    if not was_warned_of_gap { check_leaves_no_gap(db, speaker_id, proposal.topic_id) }
+    if not was_warned_of_gap {
+      check_leaves_no_gap(db, access.entries(db), found, "Accept")
+
+      // The draft's number already counts a drafted talk as accepted.
+      if not found.is_drafted {
+        check_leaves_no_gap(db, access.drafted_entries(db, chair), found, "Accept")
+      }
+    }
   }
 
   db.proposals.put(id, Private(speaker_id, Proposal { ..proposal, status }))
@@ -59,7 +69,7 @@ export mutation decide(
   notices.tell_speaker(edit tx, speaker_id, is_reopened: status is :pending)
 }
 
-fn check_may_accept(db: State, speaker_id: Str, topic_id: Str) {
+pub fn check_may_accept(db: State, speaker_id: Str, topic_id: Str) {
   name = account.name_of(db, speaker_id)
   if db.disabled.has(speaker_id) {
     fail calls.invalid("{name}'s account is disabled, so their talk can't be accepted.")
@@ -87,15 +97,16 @@ fn check_may_accept(db: State, speaker_id: Str, topic_id: Str) {
 
 // A chair may choose to leave a gap, but not by accident, as when another chair has just accepted
 // the only other speaker who could have filled it.
-fn check_leaves_no_gap(db: State, speaker_id: Str, topic_id: Str) {
-  claim succeeds == saved_call(db).would_fit(speaker_id, topic_id)
+pub fn check_leaves_no_gap(db: State, entries: [Entry], found: Found, verb: Str) {
+  spec call = Call { wanted: saved_call(db).wanted, entries }
+  claim succeeds == call.would_fit(found.speaker_id, found.proposal.topic_id)
 
   // The forecast ignores a declined proposal, so it's given a waiting copy to judge.
-  talk = Entry { speaker_id, topic_id, status: :pending, is_speaker_disabled: false }
-  forecast = Forecast(topics.wanted(db), access.entries(db) + [talk])
+  talk = Entry { ..found.entry(), status: :pending, is_speaker_disabled: false }
+  forecast = Forecast(topics.wanted(db), entries + [talk])
   if forecast.outlook(talk) is not :suggested | :fits {
     fail calls.invalid(
-      "The program has changed, and this talk would now leave a gap. Accept it again if you still want it."
+      "The program has changed, and this talk would now leave a gap. {verb} it again if you still want it."
     )
   }
 }

@@ -32,8 +32,9 @@ pub type Outlook =
   | fits       // It's in some other program that's just as full.
   | wasteful   // Accepting it would leave one more opening empty.
   | topic_full
-  | set_aside         // Its speaker already has a talk.
+  | set_aside  // Its speaker already has a talk.
   | speaker_disabled  // It's undecided, and counts for nothing until they're enabled.
+  | drafted  // A forecast never says this, since it's given a drafted talk as an accepted one.
   | accepted
   | declined
 

@@ -26,6 +26,23 @@ pub spec fn saved_entry(db: State, stored: Private<Proposal>) -> Entry {
   }
 }
 
+// The call as it would be if the drafted talks were accepted.
+pub spec fn drafted_call(db: State) -> Call {
+  Call {
+    wanted: saved_call(db).wanted,
+    entries: db.proposals.entries().map(((id, stored)) => drafted_entry(db, id, stored)),
+  }
+}
+
+pub spec fn drafted_entry(db: State, id: Text, stored: Private<Proposal>) -> Entry {
+  entry = saved_entry(db, stored)
+  if is_in_draft(db, id) { Entry { ..entry, status: :accepted } } else { entry }
+}
+
+pub spec fn is_in_draft(db: State, id: Text) -> Bool {
+  db.proposals.row(id) is some(stored) and db.draft.row(stored.owner)?.proposal_id == id
+}
+
 // Some proposals that the chairs might go on to accept.
 pub spec data Choice { talks: List<Entry> }
 
@@ -158,6 +175,7 @@ pub spec fn Call.is_outlook_right(self, entry: Entry, outlook: Outlook) -> Bool 
     :set_aside =>
       entry.status is :pending and not entry.is_speaker_disabled and @has_talk(entry.speaker_id)
     :speaker_disabled => entry.status is :pending and entry.is_speaker_disabled
+    :drafted => false
     :accepted => entry.status is :accepted
     :declined => entry.status is :declined
   }

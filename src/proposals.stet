@@ -15,6 +15,9 @@ pub data Pitch { topic_id: Text, title: Title, abstract: Abstract }
 // A proposal as someone saw it when they withdrew it or decided on it.
 pub data Submission { key id: Text, pitch: Pitch, status: Status }
 
+// A proposal as a chair saw it in a list. Every edit changes its revision.
+pub data Version { id: Text, revision: Int }
+
 pub data ListedProposal { proposal: Submission, topic: Text, may_edit: Bool }
 
 pub fn Pitch.new(proposal: Proposal) -> Pitch {

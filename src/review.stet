@@ -4,7 +4,7 @@ import server/backend { Staff }
 import ./access
 import ./account
 import ./forecast { Forecast, Outlook }
-import ./meaning { Call, saved_call, saved_entry }
+import ./meaning { Call, drafted_call, is_in_draft, saved_call, saved_entry }
 import ./proposals { Submission, is_saved_as }
 import ./ratings
 import ./state { State, opened }
@@ -13,6 +13,7 @@ import ./topics
 pub data Summary {
   key id: Text,
   title: Text,
+  revision: Int,
   speaker_id: Text,
   speaker: Text,
   is_speaker_disabled: Bool,
@@ -20,7 +21,8 @@ pub data Summary {
   topic: Text,
   rating: F64?,  // the chairs' average
   my_score: Int?,
-  outlook: Outlook,
+  outlook: Outlook,  // as if the drafted talks were accepted
+  is_edited_since_drafted: Bool,
 }
 
 pub Summary is fields.Fields
@@ -29,12 +31,18 @@ pub Summary is fields.Fields
 spec fn Summary.is_right(self, db: State) -> Bool {
   db.proposals.row(@id) is some(stored)
     and @title == opened(stored).title
+    and @revision == opened(stored).revision
     and @speaker_id == stored.owner
     and @is_speaker_disabled == db.disabled.has(stored.owner)
     and @topic_id == opened(stored).topic_id
     and db.topics.row(@topic_id) is some(topic)
     and @topic == topic.name
-    and saved_call(db).is_outlook_right(saved_entry(db, stored), @outlook)
+    and @is_edited_since_drafted == db.edited_since_drafted.has(@id)
+    and if is_in_draft(db, @id) {
+      @outlook is :drafted
+    } else {
+      drafted_call(db).is_outlook_right(saved_entry(db, stored), @outlook)
+    }
 }
 
 // The list has no rating of this chair's own proposals. Its order follows from what it shows, so
@@ -75,9 +83,9 @@ pub fn summaries(db: State, chair: Staff) -> List<Summary> {
   claim if succeeds { hides_own_ratings(result, chair.id) }
 
   found = ratings.best_first(db, chair, access.all_proposals(db, chair))
-  entries = found.map(it => it.entry())
+  entries = found.map(it => it.drafted_entry())
   outlooks = Forecast(topics.wanted(db), entries).outlooks(entries)
-  proof meaning.order_is_ignored(Call { wanted: saved_call(db).wanted, entries }, saved_call(db))
+  proof meaning.order_is_ignored(Call { wanted: saved_call(db).wanted, entries }, drafted_call(db))
   in_shown_order(List.filled_by(found.size, i => summarize(db, chair, found[i], outlooks[i])))
 }
 
@@ -91,6 +99,7 @@ fn summarize(db: State, chair: Staff, found: access.Found, outlook: Outlook) -> 
   Summary {
     id: found.id,
     title: found.proposal.title,
+    revision: found.proposal.revision,
     speaker_id: found.speaker_id,
     speaker: account.name_of(db, found.speaker_id),
     is_speaker_disabled: found.is_speaker_disabled,
@@ -98,7 +107,8 @@ fn summarize(db: State, chair: Staff, found: access.Found, outlook: Outlook) -> 
     topic: topics.name_of(db, found.proposal.topic_id),
     rating: ratings.shown_average(db, chair, found),
     my_score: ratings.own_opinion(db, chair, found)?.score,
-    outlook,
+    outlook: if found.is_drafted { :drafted } else { outlook },
+    is_edited_since_drafted: db.edited_since_drafted.has(found.id),
   }
 }
 
@@ -133,14 +143,24 @@ export query dossier(chair: Staff, db: State, id: Text) -> Dossier {
     submitted_at: proposal.submitted_at,
     biography: db.biographies.get(speaker_id).map(it => access.for_chair(chair, it).text) else "",
     others: all.filter(it => it.speaker_id == speaker_id and it.id != id),
-    next_to_rate: next_to_rate(chair, all, id),
+    next_to_rate: next_to_rate(db, chair, all, id),
   }
 }
 
 // This goes round in the order that they were submitted, so that a chair can skip one.
-fn next_to_rate(chair: Staff, all: [Summary], current_id: Str) -> Text? {
+fn next_to_rate(db: State, chair: Staff, all: [Summary], current_id: Str) -> Text? {
   all
-    .filter(it => it.id != current_id and it.outlook is :suggested | :fits | :wasteful)
+    .filter(it => it.id != current_id and has_place_without_draft(db, it))
     .filter(it => it.my_score is none and access.may_rate(chair.id, it.speaker_id))
     .min_by(it => (it.id < current_id, it.id[..]))?.id
+}
+
+fn has_place_without_draft(db: State, summary: Summary) -> Bool {
+  match summary.outlook {
+    :suggested | :fits | :wasteful | :drafted => true
+    :speaker_disabled | :accepted | :declined => false
+    :topic_full | :set_aside => not db.has_talk(summary.speaker_id)
+      and db.topics.get(summary.topic_id) is some(topic)
+      and db.talks_on(summary.topic_id) < topic.wanted
+  }
 }

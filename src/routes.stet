@@ -6,6 +6,7 @@ import ./account_mail
 import ./board
 import ./conference
 import ./decisions
+import ./drafting
 import ./notices
 import ./people
 import ./profiles
@@ -30,6 +31,7 @@ pub fn add(edit router: backend.Router) {
   board.add_routes(edit router)
   conference.add_routes(edit router)
   decisions.add_routes(edit router)
+  drafting.add_routes(edit router)
   people.add_routes(edit router)
   profiles.add_routes(edit router)
   program.add_routes(edit router)

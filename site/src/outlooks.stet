@@ -14,6 +14,7 @@ pub table label(outlook: Outlook) -> Str {
   :topic_full       => "Topic full"
   :set_aside        => "Set aside"
   :speaker_disabled => "Speaker disabled"
+  :drafted          => "In the draft"
   :accepted         => "Accepted"
   :declined         => "Declined"
 }
@@ -25,6 +26,7 @@ pub table explanation(outlook: Outlook) -> Str {
   :topic_full       => "This topic already has all the talks that it wants."
   :set_aside        => "This speaker already has an accepted talk, and can give only one."
   :speaker_disabled => "This speaker's account is disabled. Until it's enabled, this doesn't count toward its topic and can't be accepted."
+  :drafted          => "This talk will be accepted when the draft is announced. Until then, only chairs can tell."
   :accepted         => "This talk is in the program."
   :declined         => "This no longer counts toward its topic."
 }
@@ -32,6 +34,7 @@ pub table explanation(outlook: Outlook) -> Str {
 table tone(outlook: Outlook) -> Literal {
   :suggested                     => "primary"
   :wasteful                      => "warning"
+  :drafted                       => "hue-2"
   :accepted                      => "success"
   :declined or :speaker_disabled => "danger"
   :fits                          => ""
@@ -45,6 +48,7 @@ pub view OutlookBadges(summary: Summary) {
     if summary.is_speaker_disabled and summary.outlook is not :speaker_disabled {
       <Badge outlook={:speaker_disabled}/>
     }
+    if summary.is_edited_since_drafted { <span class="badge warning">"Edited since drafted"</span> }
   </span>
 }
 

@@ -1,0 +1,160 @@
+import calls { Edit, ExportCall }
+import tasks
+import test_tabs { css }
+import server/scenarios { TestClient, anonymous }
+import ./account { joined, signed_in }
+import ./board
+import ./decisions { deciding }
+import ./main { play }
+import ./people { disable, enable, invited }
+import ./proposals { change_to, pitch, propose, take_back }
+import ./review
+import ./topics { TopicDetails, add_topic }
+
+// Topics A and B each want one talk.
+pub data TwoTopics { chair: TestClient, ann: TestClient, bo: TestClient, a: Text, b: Text }
+
+pub fn TwoTopics.new() -> TwoTopics {
+  chair = signed_in("admin")
+  (a, b) = (add_topic(chair, "A", 1), add_topic(chair, "B", 1))
+  TwoTopics { chair, ann: joined("ann"), bo: joined("bo"), a, b }
+}
+
+// The call with which a chair would draft this proposal, as it is now.
+pub fn drafting_of(chair: TestClient, id: Str, was_warned: Bool = false) -> ExportCall<()> {
+  revision = chair.send(Server.review.dossier(id)).summary.revision
+  Server.drafting.add(Seen.of(Version { id, revision }), was_warned)
+}
+
+// The badges on Review, with the oldest proposal first if none is rated.
+pub fn badges(chair: TestClient) -> List<Text> { chair.open_tab("/review").texts(css("td .badge")) }
+
+// How many openings the public page says could be filled.
+pub fn public_number() -> Int { anonymous().send(Server.board.show()).totals.fillable }
+
+test "two chairs acting at once can't draft two talks from one speaker" with scenarios {
+  play(() => {
+    simulate(only: [], () => {
+      TwoTopics { chair, ann, bo, a, b } = TwoTopics()
+      (chairs, hers) = (
+        [copy chair, invited("cy", :chair).0],
+        [propose(ann, a, "Forms"), propose(ann, b, "Joins")],
+      )
+      _ = propose(bo, a, "Fonts")
+      drafts = hers.map(id => drafting_of(chair, id, was_warned: true))
+      replies = tasks.map_index(2, i => chairs[i].post_call(drafts[i]))
+      expect replies.count(reply => reply.status() < 300) == 1
+      expect replies.count(reply => reply.contains("ann has another talk in the draft")) == 1
+      expect chair.send(Server.review.list()).count(it => it.outlook is :drafted) == 1
+    })
+  })
+}
+
+test "of a drafting and an acceptance at once, just one gets a topic's last opening"
+    with scenarios {
+  play(() => {
+    simulate(only: [], () => {
+      TwoTopics { chair, ann, bo, a, .. } = TwoTopics()
+      chairs = [copy chair, invited("cy", :chair).0]
+      steps = [
+        drafting_of(chair, propose(ann, a, "Forms")),
+        deciding(bo, propose(bo, a, "Fonts"), :accepted),
+      ]
+      replies = tasks.map_index(2, i => chairs[i].post_call(steps[i]))
+      expect replies.count(reply => reply.status() < 300) == 1
+      expect chair.send(Server.review.list()).count(it => it.outlook is :drafted | :accepted) == 1
+    })
+  })
+}
+
+test "whatever the draft wouldn't fit is refused, until its speaker is disabled"
+    with scenarios, test_tabs {
+  play(() => {
+    TwoTopics { chair, ann, bo, a, b } = TwoTopics()
+    (forms, joins, fonts) =
+      (propose(ann, a, "Forms"), propose(ann, b, "Joins"), propose(bo, a, "Fonts"))
+    chair.send(drafting_of(chair, forms, was_warned: true))
+    for (speaker, id, why) in [
+      (copy ann, joins, "ann has another talk in the draft"),
+      (copy bo, fonts, "The draft fills A."),
+    ] {
+      accepting =
+        Server.decisions.decide(Seen.of(speaker.send(Server.proposals.one(id))), :accepted, true)
+      expect chair.send(accepting) fails e and e.message.contains(why)
+      expect chair.send(drafting_of(chair, id, was_warned: true)) fails e
+        and e.message.contains(why)
+    }
+
+    saved = chair.send(Server.topics.list())[0].topic
+    expect chair.send(Server.topics.update(a, Edit.of(saved, TopicDetails {
+      ..saved,
+      wanted: 0,
+    }))) fails e and e.message.contains("The draft has 1 talk on this topic")
+
+    disable(chair, "ann")
+    expect badges(chair) == ["Speaker disabled", "Speaker disabled", "Suggested"]
+    enable(chair, "ann")
+    expect badges(chair) == ["Leaves a gap", "Suggested", "Suggested"]
+  })
+}
+
+test "a talk leaves the draft when it's taken out, decided on or withdrawn"
+    with scenarios, test_tabs {
+  play(() => {
+    TwoTopics { chair, ann, bo, a, .. } = TwoTopics()
+    (forms, fonts) = (propose(ann, a, "Forms"), propose(bo, a, "Fonts"))
+    chair.send(drafting_of(chair, fonts))
+    expect badges(chair) == ["Topic full", "In the draft"]
+    chair.send(Server.drafting.take_out(fonts))
+    expect badges(chair) == ["Suggested", "Also fits"]
+
+    chair.send(drafting_of(chair, fonts))
+    chair.send(deciding(bo, fonts, each(:accepted, :declined)))
+    expect chair.send(drafting_of(chair, fonts)) fails e and e.message.contains("no longer waiting")
+    expect chair.send(Server.drafting.take_out(fonts)) fails e
+      and e.message.contains("no longer waiting")
+    chair.send(deciding(bo, fonts, :pending))
+    expect badges(chair) == ["Suggested", "Also fits"]
+
+    chair.send(drafting_of(chair, forms))
+    take_back(ann, forms)
+    expect badges(chair) == ["Suggested"]
+  })
+}
+
+test "an edited talk leaves the draft, and is marked until it's drafted again or decided on"
+    with scenarios, test_tabs {
+  play(() => {
+    TwoTopics { chair, ann, a, b, .. } = TwoTopics()
+    forms = propose(ann, a, "Forms")
+    stale = drafting_of(chair, forms)
+    chair.send(stale)
+    change_to(ann, forms, pitch(a, "Forms"))
+    expect badges(chair) == ["In the draft"]
+
+    change_to(ann, forms, pitch(b, "Forms"))
+    expect chair.send(stale) fails e and e.code == "changed_elsewhere"
+    expect badges(chair) == ["Suggested", "Edited since drafted"]
+    chair.send(drafting_of(chair, forms))
+    expect badges(chair) == ["In the draft"]
+
+    change_to(ann, forms, pitch(b, "Joins"))
+    expect badges(chair) == ["Suggested", "Edited since drafted"]
+    chair.send(deciding(ann, forms, :declined))
+    expect badges(chair) == ["Declined"]
+  })
+}
+
+test "what's next to rate ignores the draft" with scenarios {
+  play(() => {
+    TwoTopics { chair, ann, bo, a, b } = TwoTopics()
+    ids = [propose(ann, a, "Forms"), propose(ann, b, "Joins"), propose(bo, a, "Fonts")]
+    chair.send(drafting_of(chair, ids[0], was_warned: true))
+    expect ids.map(id => chair.send(Server.review.dossier(id)).next_to_rate else "")
+      == [ids[1], ids[2], ids[0]]
+    chair.send(
+      Server.decisions.decide(Seen.of(ann.send(Server.proposals.one(ids[0]))), :accepted, true)
+    )
+    expect chair.send(Server.review.dossier(ids[0])).next_to_rate is none
+  })
+}
