@@ -158,3 +158,75 @@ test "what's next to rate ignores the draft" with scenarios {
     expect chair.send(Server.review.dossier(ids[0])).next_to_rate is none
   })
 }
+
+test "a chair drafts a talk on its screen, and is told why its rivals have no place"
+    with scenarios, test_tabs {
+  play(() => {
+    TwoTopics { chair, ann, bo, a, b } = TwoTopics()
+    (forms, fonts, joins) =
+      (propose(ann, a, "Forms"), propose(bo, a, "Fonts"), propose(bo, b, "Joins"))
+    tab = chair.open_tab("/review/{fonts}")
+    tab.click("Draft Fonts")
+    expect tab.has_text(css("dialog"), "Drafting this leaves a gap")
+    tab.click("Draft it")
+    expect tab.texts(css(".badge")) == ["In the draft", "Set aside"]
+    expect tab.texts(css(".decision button")) == ["Take out", "Accept", "Decline"]
+    for (id, why) in [
+      (forms, "The draft fills this topic."),
+      (joins, "another talk in the draft"),
+    ] {
+      rival = chair.open_tab("/review/{id}")
+      expect rival.has_text(css(".decision"), why)
+        and rival.texts(css(".decision button")) == ["Decline"]
+    }
+
+    tab.click("Take out Fonts")
+    expect tab.texts(css(".badge")) == ["Leaves a gap", "Suggested"]
+  })
+}
+
+test "an acceptance warns if it lowers the public number, though the draft's would stay"
+    with scenarios, test_tabs {
+  is_drafted_first = each(false, true)
+  play(() => {
+    (TwoTopics { chair, ann, a, b, .. }, eve) = (TwoTopics(), joined("eve"))
+    c = add_topic(chair, "C", 1)
+    (forms, _) = (propose(ann, a, "Forms"), propose(ann, b, "Joins"))
+    (_, logs, _) =
+      (propose(eve, a, "Fonts"), propose(eve, c, "Logs"), propose(joined("fay"), c, "Alerts"))
+    expect chair.send(drafting_of(chair, logs)) fails e and e.message.contains("leave a gap")
+    chair.send(drafting_of(chair, logs, was_warned: true))
+    expect public_number() == 3
+
+    tab = chair.open_tab("/review/{forms}")
+    if is_drafted_first {
+      tab.click("Draft Forms")
+      expect tab.texts(css(".decision .badge")) == ["In the draft"]
+    }
+
+    expect chair.send(deciding(ann, forms, :accepted)) fails e and e.message.contains("leave a gap")
+    tab.click("Accept")
+    expect tab.has_text(css("dialog"), "lowers the public number")
+    tab.click("Accept it")
+    expect tab.texts(css(".decision .badge")) == ["Accepted"] and public_number() == 2
+  })
+}
+
+test "an acceptance warns if it lowers the draft's number, though the public one would stay"
+    with scenarios, test_tabs {
+  play(() => {
+    (TwoTopics { chair, ann, bo, a, b }, eve) = (TwoTopics(), joined("eve"))
+    c = add_topic(chair, "C", 1)
+    (forms, _, _) = (propose(ann, a, "Forms"), propose(ann, b, "Joins"), propose(bo, a, "Fonts"))
+    (_, logs, _) =
+      (propose(eve, b, "Graphs"), propose(eve, c, "Logs"), propose(joined("fay"), c, "Alerts"))
+    chair.send(drafting_of(chair, logs))
+    expect chair.send(deciding(ann, forms, :accepted)) fails e and e.message.contains("leave a gap")
+
+    tab = chair.open_tab("/review/{forms}")
+    tab.click("Accept")
+    expect tab.has_text(css("dialog"), "This speaker is needed on another topic.")
+    tab.click("Accept it")
+    expect tab.texts(css(".decision .badge")) == ["Accepted"] and public_number() == 3
+  })
+}

@@ -65,6 +65,7 @@ spec fn Summary.place(self) -> (F64, Text) { (-(@rating else 3.0), @id) }
 pub data Dossier {
   proposal: Submission,
   summary: Summary,
+  outlook_without_draft: Outlook,  // It ignores the ratings too, so it isn't for suggesting.
   submitted_at: Moment,
   biography: Text,
   others: List<Summary>,  // by the same speaker
@@ -132,14 +133,21 @@ export query dossier(chair: Staff, db: State, id: Text) -> Dossier {
 
   claim if succeeds { result.summary.id == id and result.summary.is_right(db) }
   claim if succeeds {
+    db.proposals.row(id) is some(stored)
+      and saved_call(db).is_outlook_right(saved_entry(db, stored), result.outlook_without_draft)
+  }
+
+  claim if succeeds {
     hides_own_ratings([result.summary], chair.id) and hides_own_ratings(result.others, chair.id)
   }
 
-  access.Found { speaker_id, proposal, .. } = access.any_proposal(db, chair, id)
+  found = access.any_proposal(db, chair, id)
+  access.Found { speaker_id, proposal, .. } = found
   all = summaries(db, chair)
   Dossier {
     proposal: Submission(id, proposal),
     summary: all.first_where(it => it.id == id) else panic("every proposal has a summary"),
+    outlook_without_draft: Forecast(topics.wanted(db), access.entries(db)).outlook(found.entry()),
     submitted_at: proposal.submitted_at,
     biography: db.biographies.get(speaker_id).map(it => access.for_chair(chair, it).text) else "",
     others: all.filter(it => it.speaker_id == speaker_id and it.id != id),

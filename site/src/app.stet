@@ -4,6 +4,7 @@ import calls { CallError }
 import site
 import widgets/dialog
 import ../../src/decisions
+import ../../src/drafting
 import ./layout { Doorway }
 import ./account_screen
 import ./call_screen
@@ -21,7 +22,10 @@ import ./sign_in { SignInForm }
 // gap.
 claim before Server.decisions.decide(_, _, _) { dialog.confirm returned true }
 
-// A draft is as private as a proposal, so it isn't left for the next person at the device.
+// Nor does one say that a chair was warned of a drafted talk's gap, unless they confirmed it.
+claim before Server.drafting.add(_, was_warned) { not was_warned or dialog.confirm returned true }
+
+// Unsent typing is as private as a proposal, so it isn't left for the next person at the device.
 const config = site.Config { erase_unsent_at_sign_out: true }
 
 // This takes a screen's place if there's no such address, or if a query that the screen awaits is

@@ -35,8 +35,8 @@ view DossierScreen(id: Text) at "/review/{id}" in Shell {
         <div class="row">
           <h2>"Decision"</h2><span class="end"><OutlookBadges summary={@summary}/></span>
         </div>
-        <p>{outlooks.explanation(@summary.outlook)}</p>
-        <DecisionButtons proposal={@dossier.proposal} summary={@summary}/>
+        <p>{outlooks.explanation(@summary.outlook, @dossier.outlook_without_draft)}</p>
+        <DecisionButtons dossier={@dossier}/>
       </div>
       <Speaker dossier={@dossier}/>
     </div>
