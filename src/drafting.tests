@@ -1,13 +1,15 @@
 import calls { Edit, ExportCall }
 import tasks
-import test_tabs { css }
-import server/scenarios { TestClient, anonymous }
+import test_tabs { css, open_tab }
+import server/scenarios { TestClient, anonymous, checkpoint, kill, start, wait }
 import ./account { joined, signed_in }
 import ./board
 import ./decisions { deciding }
 import ./main { play }
 import ./people { disable, enable, invited }
 import ./proposals { change_to, pitch, propose, take_back }
+import ./notices { mails_to }
+import ./program
 import ./review
 import ./topics { TopicDetails, add_topic }
 
@@ -196,7 +198,7 @@ test "an acceptance warns if it lowers the public number, though the draft's wou
       (propose(eve, a, "Fonts"), propose(eve, c, "Logs"), propose(joined("fay"), c, "Alerts"))
     expect chair.send(drafting_of(chair, logs)) fails e and e.message.contains("leave a gap")
     chair.send(drafting_of(chair, logs, was_warned: true))
-    expect public_number() == 3
+    expect chair.send(Server.program.show()).fillable_with_draft == 2 and public_number() == 3
 
     tab = chair.open_tab("/review/{forms}")
     if is_drafted_first {
@@ -228,5 +230,105 @@ test "an acceptance warns if it lowers the draft's number, though the public one
     expect tab.has_text(css("dialog"), "This speaker is needed on another topic.")
     tab.click("Accept it")
     expect tab.texts(css(".decision .badge")) == ["Accepted"] and public_number() == 3
+  })
+}
+
+// ## On Program
+
+test "a drafted talk changes the chairs' figures, through a restart, and nobody else's"
+    with scenarios, test_tabs {
+  play(() => {
+    TwoTopics { chair, ann, bo, a, b } = TwoTopics()
+    (_, fonts, _) = (propose(ann, a, "Forms"), propose(bo, a, "Fonts"), propose(bo, b, "Joins"))
+    (before, since) = (anonymous().send(Server.board.show()), checkpoint())
+    expect chair.send(drafting_of(chair, fonts)) fails e and e.message.contains("leave a gap")
+    tab = chair.open_tab("/program")
+    expect tab.count(css(".draft .alert")) == 0
+    tab.click("1 other proposal")
+    tab.click("Draft Fonts")
+    expect tab.has_text(css("dialog"), "Drafting this leaves a gap")
+    tab.click("Draft it")
+
+    for _ in 0..2 {
+      expect badges(chair) == ["Topic full", "In the draft", "Set aside"]
+      expect tab.is_visible("1 of 2 openings could be filled")
+      expect tab.is_visible("With the draft, 1 could be filled. The public number is 2.")
+      expect tab.texts(css(".legend li"))
+        == ["0 accepted", "1 in the draft", "0 with a speaker waiting", "1 missing"]
+      expect tab.texts(css(".talks a, .talks .badge, h2 + .badge, .gap"))
+        == ["Fonts", "In the draft", "1 opening has no speaker"]
+      expect tab.is_disabled("Download accepted talks")
+      expect not chair.send(Server.program.as_csv()).contains("Fonts")
+      expect anonymous().send(Server.board.show()) == before
+      kill()
+      start([])
+      tab.reload()
+    }
+
+    expect open_tab("/").texts(css(".legend li, .short h3"))
+      == ["0 accepted", "2 with a speaker waiting", "0 missing"]
+    expect bo.open_tab("/proposals").texts(css(".badge")) == ["Waiting", "Waiting"]
+    _ = propose(bo, b, "Graphs")
+    expect mails_to(["ann", "bo", "admin"], since) == [0, 0, 0]
+  })
+}
+
+test "a chair drafts the suggested talks, takes one out, and empties the draft"
+    with scenarios, test_tabs {
+  play(() => {
+    TwoTopics { chair, ann, bo, a, b } = TwoTopics()
+    tab = chair.open_tab("/program")
+    expect tab.is_disabled("Draft the suggested talks") and tab.is_disabled("Empty the draft")
+    _ = (propose(ann, a, "Forms"), propose(bo, a, "Fonts"), propose(bo, b, "Joins"))
+    tab.reload()
+    tab.click("Draft the suggested talks")
+    expect badges(chair) == ["In the draft", "Set aside", "In the draft"]
+    expect tab.has_text(css(".draft"), "It has 2 talks.")
+      and tab.is_disabled("Draft the suggested talks")
+
+    tab.click("Take out Forms")
+    expect tab.texts(css(".talks .badge")) == ["Suggested", "In the draft"]
+    tab.click("Draft the suggested talks")
+    expect tab.texts(css(".talks .badge")) == ["In the draft", "In the draft"]
+    tab.click("Empty the draft")
+    tab.click("Empty it")
+    expect badges(chair) == ["Suggested", "Leaves a gap", "Suggested"]
+  })
+}
+
+test "no suggested talk is drafted if they aren't just those that Program showed"
+    with scenarios, test_tabs {
+  (is_edit, is_pressed_first) = (each(false, true), each(false, true))
+  play(() => {
+    TwoTopics { chair, ann, bo, a, b } = TwoTopics()
+    forms = propose(ann, a, "Forms")
+    tab = chair.open_tab("/program")
+    if is_pressed_first {
+      tab.set_network(:late_request(2s))
+      tab.click("Draft the suggested talks")
+    }
+
+    if is_edit {
+      change_to(ann, forms, pitch(a, "Buy my book"))
+    } else {
+      _ = propose(bo, b, "Joins")
+    }
+
+    tab.set_network(:ok)
+    wait(4s)
+    if not is_pressed_first { tab.click("Draft the suggested talks") }
+    expect tab.has_text(css("body"), "changed")
+    expect chair.send(Server.review.list()).all(it => it.outlook is :suggested)
+  })
+}
+
+test "the draft isn't emptied of a talk that the chair hasn't seen" with scenarios {
+  play(() => {
+    TwoTopics { chair, ann, bo, a, b } = TwoTopics()
+    ids = [propose(ann, a, "Forms"), propose(bo, b, "Joins")]
+    for id in ids { chair.send(drafting_of(chair, id)) }
+    expect chair.send(Server.drafting.empty(Seen.of([ids[0]]))) fails e
+      and e.message.contains("look again")
+    expect chair.send(Server.review.list()).all(it => it.outlook is :drafted)
   })
 }

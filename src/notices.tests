@@ -8,7 +8,7 @@ import ./proposals { propose, take_back }
 import ./topics { add_topic }
 import ./board
 
-fn mails_to(names: [Str], since: Checkpoint) -> List<Int> {
+pub fn mails_to(names: [Str], since: Checkpoint) -> List<Int> {
   wait(1m)
   names.map(name => Int(since.outgoing_calls("MAIL {name}@example.com").size))
 }

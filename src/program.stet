@@ -4,18 +4,29 @@ import server/backend { Now, Staff }
 import ./access
 import ./account
 import ./board { Board }
+import ./forecast { Forecast }
+import ./meaning { drafted_call }
 import ./people
 import ./review { Summary }
 import ./state { database, State }
 import ./topics
 
-pub data Program { board: Board, proposals: List<Summary> }
+// `board` is the public page's, so it ignores the draft.
+pub data Program { board: Board, fillable_with_draft: Int, proposals: List<Summary> }
 
 // This is one query, so that the counts and the lists on the screen always agree.
 export query show(chair: Staff, db: State, now: Now) -> Program {
   claim if succeeds { review.hides_own_ratings(result.proposals, chair.id) }
+  claim if succeeds {
+    result.board.is_right(db) and drafted_call(db).is_most_fillable(result.fillable_with_draft)
+  }
 
-  Program { board: Board(db, now), proposals: review.summaries(db, chair) }
+  with_draft = Forecast(topics.wanted(db), access.drafted_entries(db, chair))
+  Program {
+    board: Board(db, now),
+    fillable_with_draft: with_draft.fillable(),
+    proposals: review.summaries(db, chair),
+  }
 }
 
 // The addresses are with the accounts, which a query that takes `db` can't read.

@@ -20,7 +20,7 @@ test "the program shows talks, suggestions and gaps, and downloads just the talk
     expect becomes_true(15s, () => tab.is_visible("1 of 4 accepted"))
     expect tab.texts(css(".talks a")) == ["Frames", "Joins", "Graphs"]
     expect tab.texts(css(".talks .badge")) == ["Suggested", "Accepted", "Suggested"]
-    expect tab.texts(css("h2, h2 + .badge")) == ["Web", "Data", "Short"]
+    expect tab.texts(css(".tracks h2, h2 + .badge")) == ["Web", "Data", "Short"]
     expect tab.texts(css("summary, .gap")) == ["1 other proposal", "2 openings have no speaker"]
     expect tab.texts(css(".legend li")) == ["1 accepted", "2 with a speaker waiting", "2 missing"]
 
@@ -36,7 +36,7 @@ test "a topic that's short with a talk in each opening says why" with scenarios,
     (web, data) = (add_topic(chair, "Web", 1), add_topic(chair, "Data", 1))
     _ = (propose(ann, web, "Forms"), propose(ann, data, "Joins"))
     tab = chair.open_tab("/program")
-    expect tab.texts(css("h2, h2 + .badge, .why-short, .gap")) == [
+    expect tab.texts(css(".tracks h2, h2 + .badge, .why-short, .gap")) == [
       "Web",
       "Short",
       "It's short because one more speaker here would free one of these for another topic.",

@@ -1,11 +1,12 @@
 // The program as it stands, with a suggested speaker in each opening that can have one.
 import browser
 import icons { Icon }
-import ../../src/board { AdvertisedTopic }
+import ../../src/board { AdvertisedTopic, Totals }
 import ../../src/program
 import ../../src/review { Summary }
+import ./draft_panel { DraftPanel }
 import ./layout { Shell }
-import ./outlooks { OutlookBadges }
+import ./outlooks { DraftButton, OutlookBadges }
 import ./seats { ProgramSeats }
 
 view ProgramScreen() at "/program" in Shell {
@@ -23,7 +24,9 @@ view ProgramScreen() at "/program" in Shell {
   <header>
     <hgroup>
       <h1>"Program"</h1>
-      <p>"The accepted talks, and one way to fill as many of the other openings as can be."</p>
+      <p>
+        "The accepted and drafted talks, and one way to fill as many of the other openings as can be."
+      </p>
     </hgroup>
     <button disabled={@board.totals.accepted == 0} on.click={download()}>
       <Icon name={icons.download}/>"Download accepted talks"
@@ -32,7 +35,11 @@ view ProgramScreen() at "/program" in Shell {
   if @board.topics.is_empty() {
     <p class="empty"><a href="/setup">"Add some topics to begin."</a></p>
   } else {
-    <ProgramSeats totals={@board.totals}/>
+    <ProgramSeats
+      totals={Totals { ..@board.totals, fillable: @shown.fillable_with_draft }}
+      drafted={@shown.proposals.count(it => it.outlook is :drafted)}
+    />
+    <DraftPanel program={@shown}/>
   }
   <ul class="cards tracks">
     for topic in @board.topics {
@@ -42,7 +49,9 @@ view ProgramScreen() at "/program" in Shell {
 }
 
 view Track(topic: AdvertisedTopic, proposals: List<Summary>) {
+  live drafted = proposals.filter(it => it.outlook is :drafted)
   live talks = proposals.filter(it => it.outlook is :accepted)
+    + @drafted
     + proposals.filter(it => it.outlook is :suggested)
   live reserves = proposals.filter(it => it.outlook is :fits | :wasteful | :topic_full)
   live gaps = topic.need.wanted - @talks.size
@@ -61,6 +70,7 @@ view Track(topic: AdvertisedTopic, proposals: List<Summary>) {
     } else if topic.need.is_short {
       <small class="muted why-short">
         "It's short because one more speaker here would free one of these for another topic."
+        if not @drafted.is_empty() { " That ignores the draft." }
       </small>
     }
     if not @reserves.is_empty() {
@@ -84,5 +94,6 @@ view TalkRow(talk: Summary) {
       </small>
     </div>
     <OutlookBadges summary={talk}/>
+    <DraftButton summary={talk} is_small/>
   </li>
 }

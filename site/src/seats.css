@@ -7,6 +7,7 @@ figcaption b { margin-inline-end: .25rem; font: 600 2.5rem/1 var(--font-heading)
 .crowded { gap: .25rem }
 .crowded .seat { width: .9rem; height: .9rem }
 .seat-accepted { background: #fff }
+.seat-drafted { border-color: #fff; background: linear-gradient(#8b6fd0 50%, #fff 50%) }
 .seat-matched { background: #8b6fd0 }
 .seat-missing { border: 2px dashed #ffc24b }
 
