@@ -183,7 +183,8 @@ fn set_up_users(name: Str) -> Customer {
     staff: [copy admin, copy clerk],  // They may see every user's data.
     staff_only: [
       "/_calls/people/*", "/_calls/conference/*", "/_calls/decisions/*", "/_calls/drafting/*",
-      "/_calls/program/*", "/_calls/ratings/*", "/_calls/review/*", "/_calls/topics/*",
+      "/_calls/announcing/*", "/_calls/program/*", "/_calls/ratings/*", "/_calls/review/*",
+      "/_calls/topics/*",
     ],
     refused: [(signed_out, "/_calls/profiles/mine"), (clerk, only_for_admins)],
     leavers: [(leaver, admin.new_call(Server.people.set_disabled(leaver_id, true)))],
