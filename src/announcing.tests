@@ -1,7 +1,8 @@
 import calls { Edit, ExportCall }
 import tasks
+import test_tabs { css }
 import test_tabs
-import server/scenarios { TestClient, anonymous, checkpoint, last_as_reply }
+import server/scenarios { TestClient, anonymous, checkpoint, last_as_reply, wait }
 import ./account { joined }
 import ./board
 import ./conference { set_deadline }
@@ -155,5 +156,76 @@ test "a plan that no summary gave decides nothing" with scenarios {
     }
 
     expect public_number() == 2
+  })
+}
+
+// ## On Program
+
+test "a chair reads a summary with its warning, may cancel it, and then announces"
+    with scenarios, test_tabs {
+  play(() => {
+    TwoTopics { chair, ann, bo, a, b } = TwoTopics()
+    (_, fonts, _) = (propose(ann, a, "Forms"), propose(bo, a, "Fonts"), propose(bo, b, "Joins"))
+    _ = propose(ann, a, "Frames")
+    chair.send(drafting_of(chair, fonts, was_warned: true))
+    (tab, since) = (chair.open_tab("/program"), checkpoint())
+    tab.click("Announce")
+    expect tab.texts(css(".effects li, dialog .alert, dialog h3, dialog small")) == [
+      "1 talk will be accepted.",
+      "0 proposals will be declined.",
+      "1 speaker will be mailed.",
+      "The public number that could be filled will drop from 2 to 1.",
+      "To be accepted",
+      "bo · A",
+    ]
+    expect tab.has_text(css("dialog .list"), "Fonts")
+    tab.click("Cancel")
+    expect statuses(bo) == [:pending, :pending]
+
+    tab.click("Decline the rest")
+    tab.click("Announce")
+    expect tab.texts(css(".effects li"))
+      == ["1 talk will be accepted.", "2 proposals will be declined.", "2 speakers will be mailed."]
+    tab.set_network(each(:ok, :lost_reply(1)))
+    tab.click("Announce now")
+    expect mails_to(["ann", "bo"], since) == [1, 1]
+    expect statuses(ann) == [:declined, :declined] and statuses(bo) == [:accepted, :pending]
+    expect tab.has_text(css(".draft"), "It's empty.") and not tab.is_checked("Decline the rest")
+
+    tab.click("Announce")
+    expect tab.is_visible("There's nothing to announce.") and tab.is_disabled("Announce now")
+  })
+}
+
+test "an edit stops a summary that's open, and the next one names the edited talk"
+    with scenarios, test_tabs {
+  play(() => {
+    TwoTopics { chair, ann, bo, a, .. } = TwoTopics()
+    (forms, _) = (propose(ann, a, "Forms"), propose(bo, a, "Fonts"))
+    chair.send(drafting_of(chair, forms))
+    (tab, since) = (chair.open_tab("/program"), checkpoint())
+    tab.click("Decline the rest")
+    tab.click("Announce")
+    change_to(ann, forms, Pitch { ..pitch(a, "Forms"), abstract: "Buy my book." })
+    expect ann.send(Server.proposals.one(forms)).pitch.abstract == "Buy my book."
+    wait(5s)
+    tab.click("Announce now")
+    expect tab.has_text(css("dialog .alert"), "nothing was announced. Please look again.")
+    expect badges(chair) == ["Suggested", "Edited since drafted", "Also fits"]
+    expect mails_to(["ann", "bo"], since) == [0, 0]
+
+    tab.click("Look again")
+    expect tab.texts(css(".effects li, dialog .alert, dialog h3, dialog small")) == [
+      "0 talks will be accepted.",
+      "2 proposals will be declined.",
+      "2 speakers will be mailed.",
+      "The public number that could be filled will drop from 1 to 0.",
+      "Edited since drafted, and to be declined",
+      "ann · A",
+    ]
+    expect tab.has_text(css("dialog .list"), "Forms")
+    tab.click("Cancel")
+    tab.click("Draft Forms")
+    expect badges(chair) == ["In the draft", "Topic full"]
   })
 }

@@ -4,10 +4,11 @@ import test_tabs { css, open_tab }
 import server/scenarios { TestClient }
 import ./account { joined, signed_in }
 import ./decisions { deciding }
+import ./drafting { drafting_of }
 import ./harbor_conf { fill_harbor_conf }
 import ./people { disable }
 import ./profiles { Profile }
-import ./proposals { Pitch }
+import ./proposals { Pitch, change_to }
 import ./rows { Abstract, Paragraph, Title, TopicName, UserName }
 import ./topics { add_topic }
 
@@ -66,6 +67,11 @@ test "no screen has to be scrolled sideways, whatever people have written"
     ids = List.filled_by(2, _ => ann.send(Server.proposals.submit(pitch)))
     expect_to_fit(ann, ["/", "/proposals", "/proposals/new", "/account"])
     expect_to_fit(chair, ["/review", "/review/{ids[0]}", "/program", "/setup", "/people"])
+
+    // A talk that was edited out of the draft has two badges and a button.
+    chair.send(drafting_of(chair, ids[1]))
+    change_to(ann, ids[1], Pitch { ..pitch, abstract: "Shorter." })
+    expect_to_fit(chair, ["/review", "/review/{ids[0]}", "/review/{ids[1]}", "/program"])
 
     // A talk whose speaker is disabled has two badges.
     chair.send(deciding(ann, ids[0], :accepted))

@@ -4,6 +4,7 @@ import widgets/dialog
 import ../../src/drafting
 import ../../src/program { Program }
 import ../../src/proposals { Version }
+import ./announce_form { AnnounceForm }
 
 pub view DraftPanel(program: Program) {
   live oldest_first = program.proposals.sorted_by(it => it.id[..])
@@ -56,6 +57,7 @@ pub view DraftPanel(program: Program) {
       <button class="ghost" disabled={@drafted.is_empty()} on.click={empty()}>
         "Empty the draft"
       </button>
+      <AnnounceForm/>
     </div>
   </div>
 }

@@ -4,3 +4,7 @@
 .gap { padding: .7rem 1rem; border: 2px dashed var(--missing-edge); border-radius: var(--radius); background: var(--missing-fill); color: var(--missing-text) }
 details { border: 0 }
 summary { color: var(--muted-foreground) }
+
+/* Side by side on a phone, a talk's badges and its button would leave the title no room. */
+.standing { display: flex; flex: none; align-items: center; gap: .35rem .5rem }
+@media (width < 30rem) { .standing { flex-direction: column; align-items: end } }

@@ -93,7 +93,8 @@ view TalkRow(talk: Summary) {
         if talk.rating is some(rating) { " · rated {rating.to_fixed(1)}" }
       </small>
     </div>
-    <OutlookBadges summary={talk}/>
-    <DraftButton summary={talk} is_small/>
+    <span class="standing">
+      <OutlookBadges summary={talk}/><DraftButton summary={talk} is_small/>
+    </span>
   </li>
 }

@@ -1,0 +1,3 @@
+h2 { outline: none }
+.list { margin-top: .25rem }
+footer { justify-content: end }

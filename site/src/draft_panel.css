@@ -1,0 +1,1 @@
+.draft { margin-top: 1rem }
