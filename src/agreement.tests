@@ -1,15 +1,19 @@
 // Takes the same steps on the server and on paper, and compares every refusal and every figure.
 import calls { Edit, Seen }
-import server/scenarios { Reply, TestClient, anonymous, kill, start }
+import server/scenarios { Reply, TestClient, anonymous, checkpoint, kill, start, wait }
 import ./account { joined, signed_in }
+import ./announcing { Preview }
 import ./board { Totals }
 import ./conference { set_deadline }
 import ./decisions
+import ./drafting
 import ./forecast { Need }
 import ./main { play }
-import ./paper_call { Idea, PaperCall, Refusal }
+import ./notices { mails_to }
+import ./paper_call { Announcement, Idea, PaperCall, Refusal }
 import ./people { disable, enable }
-import ./proposals { Pitch, Submission }
+import ./program
+import ./proposals { Pitch, Submission, Version }
 import ./ratings { Opinion, Reading }
 import ./review
 import ./rows { Abstract, Score, Status, Title, Wanted }
@@ -26,7 +30,16 @@ type Pick = Int where 0 <= it < 15
 
 data Decision { status: Status, was_warned: Bool = false }
 
-type Change = move(Topic) | retitle | rewrite | withdraw | decide(Decision) | rate(Score) | disable
+type Change =
+  | move(Topic)
+  | retitle
+  | rewrite
+  | withdraw
+  | decide(Decision)
+  | rate(Score)
+  | disable
+  | draft
+  | take_out
 
 type Step =
   | submit(Speaker, Topic)
@@ -34,6 +47,12 @@ type Step =
   | change(Pick, Change)
   | decide_slowly(Pick, meanwhile: Change, decision: Decision)
   | rate_slowly(Pick, meanwhile: Change, score: Score)
+  | draft(Pick, was_warned: Bool)
+  | draft_slowly(Pick, meanwhile: Change)
+  | draft_suggested
+  | empty_draft
+  | announce(declines_rest: Bool)
+  | announce_slowly(Pick, meanwhile: Change, declines_rest: Bool)
   | enable(Speaker)
   | want(Topic, Talks)
   | after_deadline(Step)
@@ -58,12 +77,14 @@ fn Both.new(wanted: [Wanted; 3]) -> Both {
 
 test "the server agrees with a call on paper, whatever is done to it" (
   first_proposals: [(Speaker, Topic); 6],
+  first_drafts: [Pick?; 3],
   steps: [Step; 20],
 ) with scenarios {
   set_time_limit(5m)
   play(() => {
     var both = Both([1, 1, 2])
     for (speaker, topic) in first_proposals { both.submit(speaker, topic) }
+    for pick in first_drafts.filter_map(it => it) { both.take_step(:change(pick, :draft)) }
     for step in steps {
       both.take_step(step)
       both.compare()
@@ -117,6 +138,26 @@ fn Both.take_step(edit self, step: Step) {
       @change(seen, meanwhile)
       @rate(seen, score)
     }
+    :draft(pick, was_warned) => if @picked(pick) is some(idea) { @draft(idea, was_warned) }
+    :draft_slowly(pick, meanwhile) => if @picked(pick) is some(seen) {
+      @change(seen, meanwhile)
+      @draft(seen, true)
+    }
+    :draft_suggested => @draft_suggested()
+    :empty_draft => {
+      @chair.send(
+        Server.drafting.empty(
+          Seen.of(@paper.ideas.map(it => it.id).filter(id => @paper.draft.has(id)))
+        )
+      )
+      @paper.draft = Set()
+    }
+    :announce(declines_rest) => @announce(@read_summary(declines_rest))
+    :announce_slowly(pick, meanwhile, declines_rest) => if @picked(pick) is some(idea) {
+      seen = @read_summary(declines_rest)
+      @change(idea, meanwhile)
+      @announce(seen)
+    }
     :enable(speaker) => {
       enable(@chair, names[speaker])
       if @paper.disabled.has(speaker) { @speakers[speaker] = signed_in(names[speaker]) }
@@ -149,6 +190,7 @@ fn Both.change(edit self, idea: Idea, change: Change) {
       call = Server.proposals.withdraw(Seen.of(@submission(idea)))
       if both_allow(@speakers[idea.speaker].post_call(call), @paper.why_not_withdraw(idea)) {
         @paper.ideas.retain(it => it.id != idea.id)
+        _ = @paper.draft.swap_remove(idea.id)
       }
     }
     :decide(decision) => @decide(idea, decision)
@@ -156,6 +198,15 @@ fn Both.change(edit self, idea: Idea, change: Change) {
     :disable => {
       disable(@chair, names[idea.speaker])
       @paper.disabled.add(idea.speaker)
+      for theirs in @paper.ideas.filter(it => it.speaker == idea.speaker) {
+        _ = @paper.draft.swap_remove(theirs.id)
+      }
+    }
+    :draft => @draft(idea, true)
+    :take_out => {
+      refusal: Refusal? = if idea.status is :pending { none } else { :not_waiting }
+      _ = both_allow(@chair.post_call(Server.drafting.take_out(idea.id)), refusal)
+      _ = @paper.draft.swap_remove(idea.id)
     }
   }
 }
@@ -175,17 +226,66 @@ fn Both.reword(edit self, idea: Idea, reworded: Idea) {
   if both_allow(
     @speakers[idea.speaker].post_call(call),
     @paper.why_not_reword(idea, reworded.topic),
-  ) {
-    @write_down(reworded)
+  ) and reworded != idea {
+    @write_down(Idea { ..reworded, revision: idea.revision + 1 })
+    if @paper.draft.has(idea.id) { @paper.edited.add(idea.id) }
+    _ = @paper.draft.swap_remove(idea.id)
   }
 }
 
 fn Both.decide(edit self, seen: Idea, decision: Decision) {
   Decision { status, was_warned } = decision
   call = Server.decisions.decide(Seen.of(@submission(seen)), status, was_warned)
-  if both_allow(@chair.post_call(call), @paper.why_not_decide(seen, status, was_warned)) {
-    @write_down(Idea { ..seen, status })
+  if both_allow(@chair.post_call(call), @paper.why_not_decide(seen, status, was_warned))
+      and status != seen.status {
+    @write_decision(Idea { ..seen, status })
   }
+}
+
+fn Both.draft(edit self, seen: Idea, was_warned: Bool) {
+  call = Server.drafting.add(Seen.of(version(seen)), was_warned)
+  if both_allow(@chair.post_call(call), @paper.why_not_draft(seen, was_warned)) {
+    @write_draft(seen)
+  }
+}
+
+fn Both.draft_suggested(edit self) {
+  listed = @chair.send(Server.review.list())
+  shown =
+    @paper.ideas.filter(idea => listed.any(it => it.id == idea.id and it.outlook is :suggested))
+  @chair.send(Server.drafting.add_suggested(Seen.of(shown.map(version))))
+  for idea in shown { @write_draft(idea) }
+}
+
+fn Both.read_summary(self, declines_rest: Bool) -> (Preview, Announcement) {
+  shown = @chair.send(Server.announcing.preview(declines_rest))
+  on_paper = @paper.announcement(declines_rest)
+  accepted = on_paper.decided.filter(it => it.status is :accepted)
+  declined = on_paper.decided.filter(it => it.status is :declined)
+  expect shown.plan.accepted == accepted.map(version)
+    and shown.plan.declined == declined.map(version)
+  expect shown.accepted.map(it => (it.title, it.speaker))
+    == accepted.map(it => (it.title, names[it.speaker]))
+  expect shown.edited.map(it => it.id)
+    == declined.map(it => it.id).filter(id => @paper.edited.has(id))
+  expect shown.mailed == Set.of(on_paper.decided.map(it => it.speaker)).size
+  expect shown.plan.drop.map(it => (it.before, it.after)) == on_paper.drop
+  (shown, on_paper)
+}
+
+fn Both.announce(edit self, seen: (Preview, Announcement)) {
+  (plan, on_paper) = (seen.0.plan, seen.1)
+  wait(1m)  // for the mail of earlier steps
+  var mails = List.filled(names.size, 0)
+  (since, refusal) = (checkpoint(), @paper.why_not_announce(on_paper, plan.declines_rest))
+  if both_allow(@chair.post_call(Server.announcing.announce(Seen.of(plan))), refusal) {
+    for idea in on_paper.decided {
+      @write_decision(idea)
+      mails[idea.speaker] = 1
+    }
+  }
+
+  expect mails_to(names.map(it => it[..]), since) == mails
 }
 
 // The paper keeps no ratings, since no figure may depend on them.
@@ -229,6 +329,18 @@ fn Both.write_down(edit self, changed: Idea) {
     if idea.id == changed.id { idea = changed }
   }
 }
+
+fn Both.write_decision(edit self, decided: Idea) {
+  @write_down(decided)
+  _ = (@paper.draft.swap_remove(decided.id), @paper.edited.swap_remove(decided.id))
+}
+
+fn Both.write_draft(edit self, idea: Idea) {
+  @paper.draft.add(idea.id)
+  _ = @paper.edited.swap_remove(idea.id)
+}
+
+fn version(idea: Idea) -> Version { Version { id: idea.id, revision: idea.revision } }
 
 fn Both.pitch(self, idea: Idea) -> Pitch {
   Pitch {
@@ -275,16 +387,18 @@ fn Both.compare_public_page(self) {
 }
 
 fn Both.compare_outlooks(self) {
-  listed = @chair.send(Server.review.list())
+  (listed, drafted) = (@chair.send(Server.review.list()), @paper.as_drafted())
   expect listed.size == @paper.ideas.size
-  var followed = copy @paper
+  expect @chair.send(Server.program.show()).fillable_with_draft == drafted.fullest()
+  var followed = copy drafted
   for at, idea in @paper.ideas {
     summary = listed.first_where(it => it.id == idea.id) else panic("it isn't listed")
     expect summary.is_speaker_disabled == @paper.disabled.has(idea.speaker)
+    expect summary.is_edited_since_drafted == @paper.edited.has(idea.id)
 
     outlook = summary.outlook
-    refusal = @paper.why_not_decide(idea, :accepted, false)
-    expect match (idea.status, refusal) {
+    expect match (idea.status, drafted.why_not_decide(idea, :accepted, false)) {
+      _ if @paper.draft.has(idea.id) => outlook is :drafted
       (:accepted, _) => outlook is :accepted
       (:declined, _) => outlook is :declined
       (_, some(:disabled)) => outlook is :speaker_disabled
@@ -295,9 +409,13 @@ fn Both.compare_outlooks(self) {
     }
 
     // A refusal changes nothing, so each acceptance that should get one can be tried now.
-    if refusal is not none {
+    if @paper.why_not_decide(idea, :accepted, false) is some(refusal) {
       call = Server.decisions.decide(Seen.of(@submission(idea)), :accepted, false)
       _ = both_allow(@chair.post_call(call), refusal)
+    }
+
+    if @paper.why_not_draft(idea, false) is some(refusal) {
+      _ = both_allow(@chair.post_call(Server.drafting.add(Seen.of(version(idea)), false)), refusal)
     }
 
     if outlook is :suggested {
@@ -306,5 +424,5 @@ fn Both.compare_outlooks(self) {
     }
   }
 
-  expect followed.ideas.count(it => it.status is :accepted) == @paper.fullest()
+  expect followed.ideas.count(it => it.status is :accepted) == drafted.fullest()
 }

@@ -9,6 +9,7 @@ pub data Idea {
   title: Text = "An idea",
   abstract: Text = "It's good",
   status: Status = :pending,
+  revision: Int = 1,
 }
 
 // `wanted` has each topic's number of talks. The oldest idea is first.
@@ -17,6 +18,8 @@ pub data PaperCall {
   ideas: List<Idea> = [],
   disabled: Set<Size> = Set(),
   is_open: Bool = true,
+  draft: Set<Text> = Set(),  // by id
+  edited: Set<Text> = Set(),
 }
 
 // ## Figures
@@ -57,6 +60,34 @@ pub fn PaperCall.room(self, topic: Size) -> Int {
   if larger.fullest() > @fullest() { 1 + larger.room(topic) } else { 0 }
 }
 
+// ## The draft
+
+pub fn PaperCall.as_drafted(self) -> PaperCall {
+  ideas = @ideas.map(it => if @draft.has(it.id) { Idea { ..it, status: :accepted } } else { it })
+  PaperCall { ..self, ideas, draft: Set() }
+}
+
+// The ideas to be decided, each with its new status.
+pub data Announcement { decided: List<Idea>, drop: (Int, Int)? }
+
+pub fn PaperCall.announcement(self, declines_rest: Bool) -> Announcement {
+  var after = @as_drafted()
+  for at in 0..after.ideas.size {
+    Idea { speaker, status, .. } = copy after.ideas[at]
+    if declines_rest
+        and status is :pending
+        and not after.has_talk(speaker)
+        and not @disabled.has(speaker) {
+      after.ideas[at].status = :declined
+    }
+  }
+
+  Announcement {
+    decided: after.ideas.filter(it => not @ideas.has(it)),
+    drop: if after.fullest() < @fullest() { (@fullest(), after.fullest()) } else { none },
+  }
+}
+
 // ## Refusals
 
 pub table Refusal | words: Str {
@@ -72,6 +103,12 @@ pub table Refusal | words: Str {
   topic_full      | "is full"
   leaves_gap      | "leave a gap"
   too_few         | "This topic already has"
+  not_waiting     | "no longer waiting"
+  has_drafted     | "another talk in the draft"
+  draft_fills     | "The draft fills"
+  draft_too_large | "would no longer fit"
+  look_again      | "look again"
+  nothing         | "nothing to announce"
 }
 
 pub fn PaperCall.why_not_submit(self, idea: Idea) -> Refusal? {
@@ -99,7 +136,32 @@ pub fn PaperCall.why_not_decide(self, seen: Idea, status: Status, was_warned: Bo
   if @ideas[at] != seen { return :changed }
   if status is not :accepted or seen.status is :accepted { return none }
   if @why_no_place(seen) is some(refusal) { return refusal }
+  if @why_not_beside_draft(at, was_warned) is some(refusal) { return refusal }
   if not was_warned and @accepting(at).fullest() < @fullest() { :leaves_gap } else { none }
+}
+
+pub fn PaperCall.why_not_draft(self, seen: Idea, was_warned: Bool) -> Refusal? {
+  at = @ideas.find_where(it => it.id == seen.id) else return :withdrawn
+  if @ideas[at].revision != seen.revision { return :changed }
+  if @ideas[at].status is not :pending { return :not_waiting }
+  if @why_no_place(seen) is some(refusal) { refusal } else { @why_not_beside_draft(at, was_warned) }
+}
+
+fn PaperCall.why_not_beside_draft(self, at: Size, was_warned: Bool) -> Refusal? {
+  (idea, drafted) = (@ideas[at], @as_drafted())
+  if @draft.has(idea.id) { return none }
+  if drafted.has_talk(idea.speaker) { return :has_drafted }
+  if drafted.why_no_place(idea) is not none { return :draft_fills }
+  if not was_warned and drafted.accepting(at).fullest() < drafted.fullest() {
+    :leaves_gap
+  } else {
+    none
+  }
+}
+
+pub fn PaperCall.why_not_announce(self, seen: Announcement, declines_rest: Bool) -> Refusal? {
+  if @announcement(declines_rest) != seen { return :look_again }
+  if seen.decided.is_empty() { :nothing } else { none }
 }
 
 pub fn PaperCall.why_not_rate(self, seen: Idea) -> Refusal? {
@@ -114,5 +176,6 @@ pub fn PaperCall.why_no_place(self, idea: Idea) -> Refusal? {
 }
 
 pub fn PaperCall.why_not_want(self, topic: Size, talks: Int) -> Refusal? {
-  if talks < @talks_on(topic) { :too_few } else { none }
+  if talks < @talks_on(topic) { return :too_few }
+  if talks < @as_drafted().talks_on(topic) { :draft_too_large } else { none }
 }
