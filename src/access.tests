@@ -1,17 +1,20 @@
 import calls { Edit, Seen }
 import server/access_test { Customer }
 import server/request_search
-import server/scenarios { anonymous }
+import server/scenarios { anonymous, checkpoint }
 import server/two_worlds
 import ./account { joined, signed_in }
 import ./decisions { deciding }
+import ./drafting { TwoTopics, drafting_of }
 import ./main { play }
+import ./notices { mails_to }
 import ./people { id_of, invited }
 import ./profiles { Profile }
-import ./proposals { Pitch, Submission, pitch, propose }
+import ./proposals { Pitch, Submission, Version, change_to, pitch, propose, take_back }
 import ./ratings { rating }
 import ./rows { Score, Status, TopicName }
 import ./topics { add_topic }
+import ./review
 
 // This fails if a user can see or change what's another's, or use what's only for chairs. It finds
 // each export by itself, so only what's meant for everyone is listed.
@@ -119,6 +122,32 @@ test "a speaker can't tell how they were rated" with scenarios {
   })
 }
 
+type NextStep = nothing | submit | move | withdraw
+
+test "speakers and visitors can't tell what's in the draft, whatever a speaker does next"
+    with scenarios {
+  set_time_limit(5m)
+  next = each(NextStep.all)
+  two_worlds.run(play, worlds => {
+    TwoTopics { chair, ann, bo, a, b } = TwoTopics()
+    (_, fonts, joins) = (propose(ann, a, "Forms"), propose(bo, a, "Fonts"), propose(bo, b, "Joins"))
+    (call, since) = (drafting_of(chair, fonts, was_warned: true), checkpoint())
+    _ = worlds.secretly(
+      owner: chair,
+      outsiders: [ann, copy bo, anonymous()],
+      () => chair.post_call(call),
+    )
+    match next {
+      :nothing => {}
+      :submit => _ = propose(bo, a, "Frames")
+      :move => change_to(bo, fonts, pitch(b, "Fonts"))
+      :withdraw => take_back(bo, joins)
+    }
+
+    expect mails_to(["ann", "bo"], since) == [0, 0]
+  })
+}
+
 // A rating may show in which talks are suggested, so each speaker has one proposal and room for it.
 // Trying some of the writes gives Cy's a rival, so those are only tried with a 3, which ranks as no
 // rating does.
@@ -139,6 +168,8 @@ test "a chair can't tell whether their own proposal was rated" with scenarios {
     call = rating(admin, own, score, "Frankly")
     _ = worlds.secretly(owner: admin, outsiders: [copy cy], () => admin.post_call(call))
     _ = cy.post_call(call)
+    _ = cy.post_call(Server.drafting.add_suggested(Seen.of([Version { id: own, revision: 1 }])))
+    _ = cy.post_call(Server.drafting.empty(Seen.of([own])))
   })
 }
 
@@ -148,13 +179,20 @@ test "no request breaks a rule" (seed: request_search.Seed) with scenarios {
   request_search.run(play, seed, set_up_search)
 }
 
-// The search only learns to remove a topic by seeing it done.
+// The search only learns to remove a topic by seeing it done. It begins with a talk in the draft.
 fn set_up_search(name: Str) -> Customer {
   admin = signed_in("admin")
   spare = add_topic(admin, "Spare", 1)
   listed = admin.send(Server.topics.list())
   admin.send(Server.topics.remove(Seen.of(listed.first_where(it => it.id == spare) else never)))
-  set_up_users(name)
+  customer = set_up_users(name)
+  admin.send(
+    drafting_of(
+      admin,
+      admin.send(Server.review.list()).last_where(it => it.speaker == name)?.id else never,
+    )
+  )
+  customer
 }
 
 // List what a lower role may use after `except`, so that a route that's added later is refused too.

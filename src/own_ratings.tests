@@ -2,7 +2,9 @@
 import test_tabs { css }
 import server/scenarios { TestClient }
 import ./account { joined, signed_in }
+import ./announcing { Preview }
 import ./decisions { deciding }
+import ./drafting { drafting_of }
 import ./main { play }
 import ./people { invited }
 import ./program { Program }
@@ -76,7 +78,14 @@ test "the suggested program still uses the ratings that a chair can't see" with 
 // ## Drawn calls
 
 type OneOfThree = Int where 0 <= it < 3
-data Drawn { speaker: OneOfThree, topic: OneOfThree, score: Score?, decision: Status? }
+
+data Drawn {
+  speaker: OneOfThree,
+  topic: OneOfThree,
+  score: Score?,
+  decision: Status?,
+  is_drafted: Bool,
+}
 
 test "a rating of a chair's proposal changes nothing that they're sent, but for what's suggested" (
   drawn: [Drawn; 7],
@@ -96,6 +105,7 @@ test "a rating of a chair's proposal changes nothing that they're sent, but for 
 
       // An acceptance that's refused leaves the proposal waiting.
       _ = rater.post_call(deciding(speaker, id, one.decision else :pending))
+      if one.is_drafted { _ = rater.post_call(drafting_of(rater, id)) }
       score = one.score else continue
       if one.speaker == 0 {
         secrets.push((id, score))
@@ -114,7 +124,12 @@ test "a rating of a chair's proposal changes nothing that they're sent, but for 
 }
 
 // What a chair's screens are sent, with "Suggested" read as "Also fits".
-data Sent { listed: List<Summary>, program: Program, screens: List<(Dossier, Ratings)> }
+data Sent {
+  listed: List<Summary>,
+  program: Program,
+  screens: List<(Dossier, Ratings)>,
+  preview: Preview,
+}
 
 fn Sent.new(chair: TestClient) -> Sent {
   (listed, shown) = (chair.send(Server.review.list()), chair.send(Server.program.show()))
@@ -129,6 +144,7 @@ fn Sent.new(chair: TestClient) -> Sent {
     listed: listed.map(unsuggested),
     program: Program { ..shown, proposals: shown.proposals.map(unsuggested) },
     screens,
+    preview: chair.send(Server.announcing.preview(true)),
   }
 }
 
