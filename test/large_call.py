@@ -1,5 +1,6 @@
 #!/usr/bin/env python3
-"""Fills the built server with a large call, and checks its figures against a matching made here."""
+"""Fills the built server with a large call, and checks its figures against a matching made here.
+Announces another, which EARLIER_PROGRAM saves first if that names an older build."""
 import json
 import os
 import random
@@ -9,12 +10,14 @@ import tempfile
 import threading
 import time
 import uuid
+from collections import Counter
 from concurrent.futures import ThreadPoolExecutor
 from email import message_from_bytes
 from http.client import HTTPConnection
 from itertools import takewhile
 from pathlib import Path
 
+PROGRAM = os.environ["PROGRAM"]
 SPEAKERS = int(os.environ.get("SPEAKERS", 300))
 TOPICS, WANTED = 30, 10
 PASSWORD = "a-long-test-password"
@@ -42,6 +45,7 @@ class Client:
 
 
 codes = {}  # by email address
+notices = []  # the address of each mail about a decision
 
 
 class MailRelay(socketserver.StreamRequestHandler):
@@ -53,7 +57,11 @@ class MailRelay(socketserver.StreamRequestHandler):
             if line.startswith(b"DATA"):
                 self.wfile.write(b"354 go on\r\n")
                 mail = message_from_bytes(b"".join(takewhile(lambda it: it != b".\r\n", self.rfile)))
-                codes[mail["to"].strip("<> ")] = mail.get_payload(decode=True).split()[0].decode()
+                address = mail["to"].strip("<> ")
+                if mail["subject"] == "There's a decision on your proposal":
+                    notices.append(address)
+                else:
+                    codes[address] = mail.get_payload(decode=True).split()[0].decode()
             self.wfile.write(b"250 ok\r\n")
 
 
@@ -95,9 +103,9 @@ def most_filled(openings, offers):
     return sum(place(speaker, set()) for speaker in range(len(offers)))
 
 
-def timed(client, name):
+def timed(client, name, **arguments):
     start = time.monotonic()
-    answer = client.call(name)
+    answer = client.call(name, **arguments)
     print(f"{name}: {(time.monotonic() - start) * 1000:.0f} ms")
     return answer
 
@@ -115,9 +123,14 @@ def check_figures(chair, ids, openings, offers):
     assert sum(row["outlook"] == "suggested" for row in timed(chair, "review/list")) == most
 
 
-def check_large_call():
+def signed_in_chair():
     chair = Client(0)
     chair.call("account/sign_in", email="admin@example.com", password=PASSWORD)
+    return chair
+
+
+def check_large_call():
+    chair = signed_in_chair()
     topics = [dict(name=f"Topic {n}", brief="", wanted=WANTED) for n in range(TOPICS)]
     ids = [chair.call("topics/add", topic=topic) for topic in topics]
 
@@ -148,7 +161,7 @@ def check_large_call():
 
     check_figures(chair, ids, openings, offers)
 
-    # Last, one speaker in five is disabled. Their accepted talks keep their openings.
+    # Next, one speaker in five is disabled. Their accepted talks keep their openings.
     speaker_ids = {int(row["speaker"].split()[1]): row["speaker_id"] for row in rows}
     for speaker in dice.sample(range(SPEAKERS), SPEAKERS // 5):
         chair.call("people/set_disabled", id=speaker_ids[speaker], is_disabled=True)
@@ -156,11 +169,52 @@ def check_large_call():
 
     check_figures(chair, ids, openings, offers)
 
+    # Drafting the suggested talks changes nothing public, and announcing them fills all that can be.
+    board = Client(0).call("board/show")
+    draft_suggested(chair)
+    assert Client(0).call("board/show") == board
+    assert announce(chair)["plan"].get("drop") is None
+    assert outlooks(chair)["accepted"] == board["totals"]["fillable"]
 
-relay = socketserver.ThreadingTCPServer(("127.0.0.1", 0), MailRelay)
-threading.Thread(target=relay.serve_forever, daemon=True).start()
 
-with tempfile.TemporaryDirectory() as folder:
+def draft_suggested(chair):
+    rows = sorted(timed(chair, "program/show")["proposals"], key=lambda row: row["id"])
+    shown = [dict(id=row["id"], revision=row["revision"]) for row in rows if row["outlook"] == "suggested"]
+    timed(chair, "drafting/add_suggested", seen=shown)
+
+
+def announce(chair):
+    summary = timed(chair, "announcing/preview", declines_rest=True)
+    timed(chair, "announcing/announce", seen=summary["plan"])
+    return summary
+
+
+def outlooks(chair):
+    return Counter(row["outlook"] for row in chair.call("review/list"))
+
+
+def fill_one_topic():
+    topic_id = signed_in_chair().call("topics/add", topic=dict(name="Everything", brief="", wanted=40))
+    with ThreadPoolExecutor(8) as pool:
+        list(pool.map(lambda n: join_and_propose(n, [topic_id] * 3), range(SPEAKERS)))
+
+
+def check_large_announcement():
+    chair, left_out = signed_in_chair(), 3 * (SPEAKERS - 40)
+    assert outlooks(chair) == dict(suggested=40, fits=3 * SPEAKERS - 40)
+    draft_suggested(chair)
+    assert not notices
+
+    summary = announce(chair)
+    assert (len(summary["accepted"]), len(summary["plan"]["declined"])) == (40, left_out)
+    assert summary["mailed"] == SPEAKERS and summary["plan"].get("drop") is None
+    assert outlooks(chair) == dict(accepted=40, set_aside=80, declined=left_out)
+    wait_for(lambda: len(notices) >= SPEAKERS)
+    time.sleep(1)  # for any mail too many
+    assert sorted(notices) == sorted(f"speaker{n}@example.com" for n in range(SPEAKERS))
+
+
+def run(program, folder, scene):
     log = Path(folder, "log")
     settings = dict(
         PORT=os.environ["PORT"],
@@ -173,13 +227,25 @@ with tempfile.TemporaryDirectory() as folder:
         ADMIN_EMAIL="admin@example.com",
         ADMIN_PASSWORD=PASSWORD,
     )
-    server = subprocess.Popen([os.environ["PROGRAM"]], env=settings, stderr=log.open("w"))
+    server = subprocess.Popen([program], env=settings, stderr=log.open("w"))
     try:
         wait_for(lambda: "listening" in log.read_text())
-        check_large_call()
+        scene()
     except Exception:
         print(log.read_text()[-2000:])
         raise
     finally:
         server.terminate()
         server.wait()
+
+
+relay = socketserver.ThreadingTCPServer(("127.0.0.1", 0), MailRelay)
+threading.Thread(target=relay.serve_forever, daemon=True).start()
+
+with tempfile.TemporaryDirectory() as folder:
+    run(os.environ.get("EARLIER_PROGRAM", PROGRAM), folder, fill_one_topic)
+    run(PROGRAM, folder, check_large_announcement)
+
+codes.clear()
+with tempfile.TemporaryDirectory() as folder:
+    run(PROGRAM, folder, check_large_call)
