@@ -70,6 +70,20 @@ pub fn any_proposal(db: State, chair: Staff, id: Str) -> Found {
   }
 }
 
+pub spec fn Found.is_saved(self, db: State) -> Bool {
+  db.proposals.row(@id) is some(stored)
+    and stored.owner == @speaker_id
+    and opened(stored) == @proposal
+    and db.disabled.has(stored.owner) == @is_speaker_disabled
+    and is_in_draft(db, @id) == @is_drafted
+}
+
+pub spec fn are_all_saved(all: [Found], db: State) -> Bool {
+  all.size == db.proposals.entries().size and every at, found in all {
+    found.id == db.proposals.entries()[at].0 and found.is_saved(db)
+  }
+}
+
 // Oldest first.
 pub fn all_proposals(db: State, chair: Staff) -> List<Found> {
   claim if succeeds {
@@ -80,15 +94,7 @@ pub fn all_proposals(db: State, chair: Staff) -> List<Found> {
     result.map(it => it.drafted_entry()) == drafted_call(db).entries
   }
 
-  claim if succeeds {
-    every found in result {
-      db.proposals.row(found.id) is some(stored)
-        and stored.owner == found.speaker_id
-        and opened(stored) == found.proposal
-        and db.disabled.has(stored.owner) == found.is_speaker_disabled
-        and is_in_draft(db, found.id) == found.is_drafted
-    }
-  }
+  claim if succeeds { are_all_saved(result, db) }
 
   db.proposals.all().keys().map(id => any_proposal(db, chair, id))
 }

@@ -66,6 +66,7 @@ export mutation decide(
 
   db.proposals.put(id, Private(speaker_id, Proposal { ..proposal, status }))
   proof meaning.saved_acceptance_loses_nothing(old db, db, id)
+  proof meaning.drafted_acceptance_loses_nothing(old db, db, id)
   notices.tell_speaker(edit tx, speaker_id, is_reopened: status is :pending)
 }
 

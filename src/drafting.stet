@@ -3,12 +3,37 @@ import calls { Seen }
 import server/backend { Staff }
 import ./access { Found }
 import ./decisions { check_leaves_no_gap, check_may_accept }
-import ./proposals { Version }
+import ./meaning { drafted_call, is_in_draft }
+import ./proposals { Version, is_current }
 import ./review
 import ./rows { DraftedTalk }
-import ./state { State }
+import ./state { State, drafts_soundly }
+
+spec fn changes_only_draft(before: State, after: State) -> Bool {
+  identical(after, State {
+    ..before,
+    draft: after.draft,
+    edited_since_drafted: after.edited_since_drafted,
+  })
+}
+
+// The draft gains these talks, in the words that the chair saw, and gains or loses no other.
+spec fn adds_just(before: State, after: State, talks: [Version]) -> Bool {
+  changes_only_draft(before, after)
+    and every talk in talks { is_current(before, talk) }
+    and every id: Text {
+      is_in_draft(after, id) == (is_in_draft(before, id) or talks.any(it => it.id == id))
+    }
+}
 
 export mutation add(chair: Staff, edit db: State, seen: Seen<Version>, was_warned_of_gap: Bool) {
+  claim if succeeds { adds_just(old db, db, [seen.value]) }
+
+  // Unless the chair was warned, drafting never lowers how much could be filled with the draft.
+  claim if succeeds and not was_warned_of_gap {
+    drafted_call(db).can_fill_as_much_as(drafted_call(old db))
+  }
+
   found = access.any_proposal(db, chair, seen.value.id)
   seen.check_unchanged(Version { id: found.id, revision: found.proposal.revision })
   if found.is_drafted { return }
@@ -19,10 +44,15 @@ export mutation add(chair: Staff, edit db: State, seen: Seen<Version>, was_warne
   }
 
   put_in(edit db, found)
+  proof meaning.drafted_acceptance_loses_nothing(old db, db, found.id)
 }
 
 // `seen` has the talks that Program showed as suggested, oldest first.
 export mutation add_suggested(chair: Staff, edit db: State, seen: Seen<List<Version>>) {
+  claim if succeeds {
+    adds_just(old db, db, seen.value) and drafts_soundly(old db, db)
+  }
+
   suggested = review.summaries(db, chair)
     .filter(it => it.outlook is :suggested)
     .map(it => Version { id: it.id, revision: it.revision })
@@ -31,7 +61,10 @@ export mutation add_suggested(chair: Staff, edit db: State, seen: Seen<List<Vers
     message: "The suggested talks have changed, so none was drafted. Please look again.",
   )
 
-  for talk in seen.value {
+  for done, talk in seen.value {
+    invariant adds_just(old db, db, seen.value[..done])
+    invariant drafts_soundly(old db, db)
+
     found = access.any_proposal(db, chair, talk.id)
     check_may_draft(db, found)
     put_in(edit db, found)
@@ -40,6 +73,13 @@ export mutation add_suggested(chair: Staff, edit db: State, seen: Seen<List<Vers
 
 // A talk that has just been announced isn't in the draft either, but the chair has to hear of that.
 export mutation take_out(chair: Staff, edit db: State, id: Text) {
+  claim changes_only_draft(old db, db)
+  claim if succeeds {
+    every other: Text {
+      is_in_draft(db, other) == (is_in_draft(old db, other) and other != id)
+    }
+  }
+
   found = access.any_proposal(db, chair, id)
   check_is_waiting(found)
   if found.is_drafted { db.draft.remove(found.speaker_id) }
@@ -47,6 +87,9 @@ export mutation take_out(chair: Staff, edit db: State, id: Text) {
 
 // `seen` has the drafted proposals' ids, oldest first.
 export mutation empty(_: Staff, edit db: State, seen: Seen<List<Text>>) {
+  claim changes_only_draft(old db, db)
+  claim if succeeds { db.draft.size() == 0 }
+
   seen.check_unchanged(
     db.draft.all().map(row => row.value().proposal_id).sorted(),
     message: "The draft has changed, so it wasn't emptied. Please look again.",

@@ -43,6 +43,11 @@ pub spec fn is_in_draft(db: State, id: Text) -> Bool {
   db.proposals.row(id) is some(stored) and db.draft.row(stored.owner)?.proposal_id == id
 }
 
+pub spec fn have_same_ids(before: State, after: State) -> Bool {
+  after.proposals.entries().size == before.proposals.entries().size
+    and every at, row in before.proposals.entries() { after.proposals.entries()[at].0 == row.0 }
+}
+
 // Some proposals that the chairs might go on to accept.
 pub spec data Choice { talks: List<Entry> }
 

@@ -37,13 +37,10 @@ pub fn mark_disabled_accounts() {
 
 // This writes nothing if the mark is already right, so an ordinary start saves nothing.
 fn mark_disabled(edit db: State, id: Str, is_disabled: Bool) {
+  require not (is_disabled and db.draft.has(id))  // An earlier release had no draft.
+
   if db.disabled.has(id) == is_disabled { return }
-  if is_disabled {
-    db.disabled.put(id, ())
-    db.draft.remove(id)
-  } else {
-    db.disabled.remove(id)
-  }
+  if is_disabled { db.disabled.put(id, ()) } else { db.disabled.remove(id) }
 }
 
 pub data Person {
@@ -123,6 +120,7 @@ export mutation set_disabled(
 
   if is_disabled {
     members.disable(edit tx, id, members.as_staff(staff), database)
+    db.draft.remove(id)
   } else {
     members.enable(edit tx, id, members.as_staff(staff), database)
   }

@@ -86,6 +86,22 @@ pub fn others_profiles_change_no_answer(
   proof_only(identical(before, after))
 }
 
+pub fn draft_changes_no_answer(
+  edit db: State,
+  user: User,
+  now: Now,
+  query: Query,
+  other: State,
+) -> ProofOnly<Bool> fails nothing {
+  claim result
+
+  before = answer(db, user, now, query)
+  db.draft = copy other.draft
+  db.edited_since_drafted = copy other.edited_since_drafted
+  after = answer(db, user, now, query)
+  proof_only(identical(before, after))
+}
+
 // Asking for a proposal doesn't even show whether someone else has one with that id.
 pub fn others_proposals_stay_unknown(
   edit db: State,

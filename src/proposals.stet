@@ -42,6 +42,10 @@ pub spec fn is_saved_as(db: State, shown: Submission, status: Status) -> Bool {
   has_words(db, shown.id, shown.pitch) and state.opened(stored).status == status
 }
 
+pub spec fn is_current(db: State, version: Version) -> Bool {
+  db.proposals.row(version.id) is some(stored) and state.opened(stored).revision == version.revision
+}
+
 fn shown(db: State, user: User, id: Str) -> Submission {
   Submission(id, access.own_proposal(db, user, id))
 }
@@ -115,6 +119,15 @@ export mutation reword(
 ) -> Pitch {
   // What the form is told was saved is what was saved.
   claim if succeeds { has_words(db, id, result) }
+
+  // Any edit raises the revision, so no chair drafts or announces words that they haven't seen.
+  claim db.proposals.differs_only_at(old db.proposals, id)
+  claim if succeeds {
+    (old db).proposals.row(id) is some(was)
+      and db.proposals.row(id) is some(now)
+      and state.opened(now).revision
+        == state.opened(was).revision + Int(not has_words(old db, id, result))
+  }
 
   saved = access.own_proposal(db, user, id)
   check_is_open(db, tx.now)

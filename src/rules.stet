@@ -63,11 +63,9 @@ fn ratings_last(before: State, after: State) -> Bool {
     })
 }
 
-// A speaker drops out by changing their proposal, or by being disabled.
+// A speaker drops out by editing or withdrawing their proposal.
 fn only_drops_out(before: State, after: State, user_id: Str) -> Bool {
-  after.draft.all_changes(before.draft, (speaker, _, talk) => {
-    talk is none and (speaker == user_id or after.disabled.has(speaker))
-  })
+  after.draft.all_changes(before.draft, (speaker, _, talk) => talk is none and speaker == user_id)
 }
 
 // ## How rows agree

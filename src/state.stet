@@ -1,5 +1,6 @@
 // What the server saves, and the rules that every change has to follow.
 part rules
+part proofs/state
 
 import server/members
 import server/private_rows { Private }

@@ -54,6 +54,40 @@ pub proof fn saved_acceptance_loses_nothing(before: State, after: State, id: Tex
   }
 }
 
+// With the draft, drafting a talk is the same as accepting it.
+pub proof fn drafted_acceptance_loses_nothing(before: State, after: State, id: Text) {
+  spec applies = before.proposals.row(id) is some(was)
+    and after.proposals.row(id) is some(now)
+    and (drafted_entry(before, id, was) == drafted_entry(after, id, now)
+      or is_fitting_acceptance(
+        drafted_call(before),
+        drafted_entry(before, id, was),
+        drafted_entry(after, id, now),
+      ))
+
+  require identical(before.topics, after.topics) and identical(before.disabled, after.disabled)
+  require have_same_ids(before, after) and after.proposals.differs_only_at(before.proposals, id)
+  require every other: Text {
+    other == id or is_in_draft(after, other) == is_in_draft(before, other)
+  }
+
+  claim if applies {
+    drafted_call(after).can_fill_as_much_as(drafted_call(before))
+  }
+
+  if applies
+      and before.proposals.entries().find_where(row => row.0 == id) is some(at)
+      and after.proposals.row(id) is some(now) {
+    entry = drafted_entry(after, id, now)
+    prove drafted_call(after).entries == drafted_call(before).entries.with_item_at(at, entry)
+    if drafted_call(before).entries[at] == entry {
+      prove drafted_call(after) == drafted_call(before)
+    } else {
+      acceptance_loses_nothing(drafted_call(before), drafted_call(after), at, entry)
+    }
+  }
+}
+
 spec fn is_fitting_acceptance(call: Call, was: Entry, now: Entry) -> Bool {
   was.status is not :accepted
     and not was.is_speaker_disabled
