@@ -85,6 +85,20 @@ export query preview(chair: Staff, db: State, declines_rest: Bool) -> Preview {
     result.accepted.map(it => it.id) == result.plan.accepted.map(it => it.id)
   }
 
+  claim if succeeds {
+    every talk in result.accepted + result.edited {
+      db.proposals.row(talk.id) is some(stored) and opened(stored).title == talk.title
+    }
+  }
+
+  // It names each talk to be declined that was edited out of the draft, and no other.
+  claim if succeeds {
+    every id: Text {
+      result.edited.any(it => it.id == id)
+        == (declines_rest and is_of_the_rest(db, id) and db.edited_since_drafted.has(id))
+    }
+  }
+
   all = access.all_proposals(db, chair)
   decided = to_decide(db, all, declines_rest)
   Preview {

@@ -1,14 +1,14 @@
-// Proves that what a speaker or a visitor reads doesn't depend on what's hidden from them. Nothing
-// calls this code.
-import calls { CallError }
+// Proves that what a speaker or a visitor is told doesn't depend on what's hidden from them.
+// Nothing calls this code.
+import calls { CallError, Edit, Seen }
 import error
-import server/backend { Now, User }
+import server/backend { Now, Tx, User }
 import server/private_rows { Private }
 import ./account { Me }
 import ./board { Board }
 import ./meaning { saved_call, saved_entry }
 import ./profiles { Profile }
-import ./proposals { ListedProposal, Submission }
+import ./proposals { ListedProposal, Pitch, Submission }
 import ./rows { Biography, Proposal, Rating, UserName }
 import ./state { State }
 
@@ -138,4 +138,94 @@ pub fn words_change_no_figure(
 
   after = answer(db, user, now, :board)
   proof_only(saved_entry(db, saved) != saved_entry(db, reworded) or identical(before, after))
+}
+
+// ## What a speaker does
+
+// Every mutation with which a speaker changes a proposal. A new one needs a case and a proof.
+type Step = submit(Pitch) | reword(id: Text, change: Edit<Pitch>) | withdraw(Seen<Submission>)
+
+type Outcome =
+  | submitted(Text)
+  | reworded(Pitch)
+  | withdrawn
+  | refused(CallError)
+  | failed(error.Error)
+
+// This and the next two are inline, so that a proof sees the mutations themselves.
+inline fn take_step(edit db: State, edit tx: Tx, user: User, step: Step) -> Outcome {
+  match step {
+    :submit(pitch) => :submitted(proposals.submit(user, edit db, edit tx, pitch))
+    :reword(id, change) => :reworded(proposals.reword(user, edit db, edit tx, id, change))
+    :withdraw(seen) => {
+      proposals.withdraw(user, edit db, edit tx, seen)
+      :withdrawn
+    }
+  }
+}
+
+inline fn outcome(edit db: State, edit tx: Tx, user: User, step: Step) -> Outcome {
+  take_step(edit db, edit tx, user, step) catch failure {
+    match failure {
+      CallError(refusal) => :refused(refusal)
+      error.Error(fault) => :failed(fault)
+    }
+  }
+}
+
+// With any other draft, a speaker gets the same answer or refusal, and the same proposals.
+inline fn ignores_draft(
+  edit db: State,
+  edit tx: Tx,
+  user: User,
+  step: Step,
+  other: State,
+) -> ProofOnly<Bool> fails nothing {
+  var other_db = copy db, other_tx = copy tx
+
+  // allow(lost-edit): the second run is only for comparing.
+  other_db.draft = copy other.draft
+  other_db.edited_since_drafted = copy other.edited_since_drafted
+  one = outcome(edit db, edit tx, user, step)
+
+  // allow(lost-edit): the second run is only for comparing.
+  another = outcome(edit other_db, edit other_tx, user, step)
+  proof_only(identical(one, another) and identical(db.proposals, other_db.proposals))
+}
+
+pub fn draft_changes_no_submission(
+  edit db: State,
+  edit tx: Tx,
+  user: User,
+  pitch: Pitch,
+  other: State,
+) -> ProofOnly<Bool> fails nothing {
+  claim result
+
+  ignores_draft(edit db, edit tx, user, :submit(pitch), other)
+}
+
+pub fn draft_changes_no_edit(
+  edit db: State,
+  edit tx: Tx,
+  user: User,
+  id: Text,
+  change: Edit<Pitch>,
+  other: State,
+) -> ProofOnly<Bool> fails nothing {
+  claim result
+
+  ignores_draft(edit db, edit tx, user, :reword(id, change), other)
+}
+
+pub fn draft_changes_no_withdrawal(
+  edit db: State,
+  edit tx: Tx,
+  user: User,
+  seen: Seen<Submission>,
+  other: State,
+) -> ProofOnly<Bool> fails nothing {
+  claim result
+
+  ignores_draft(edit db, edit tx, user, :withdraw(seen), other)
 }
