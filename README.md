@@ -1,6 +1,6 @@
 # Call for Missing Talks
 
-A call for proposals that shows speakers which topics are still short. Each speaker may send three proposals but can give only one talk, so the app matches speakers to openings, and advertises just the topics on which one more speaker would fill another. Chairs rate the proposals, see a suggested program, and are warned before they accept a talk that would leave a gap elsewhere. NOTES.md has the rules.
+A call for proposals that shows speakers which topics are still short. Each speaker may send three proposals but can give only one talk, so the app matches speakers to openings, and advertises just the topics on which one more speaker would fill another. Chairs rate the proposals, see a suggested program, and are warned before they choose a talk that would leave a gap elsewhere. They can draft the program in private, and then announce it in one step. NOTES.md has the rules.
 
 ## Starting it
 It's written in Stet, and its tests and `stet run --watch` need Node 22.15 or later.
@@ -23,57 +23,71 @@ The proofs take the word of Stet's store and its sign-in. One about a query stop
 - The search for these always ends. How soon is only measured.
 
 **The chairs' decisions** (src/review.stet, src/decisions.stet, src/ratings.stet).
-- A waiting proposal that has a place is marked "Leaves a gap" exactly when no fullest program has it. "Topic full", "Set aside", "Speaker disabled", "Accepted" and "Declined" are right too.
-- An acceptance never lowers the number that could be filled, unless its request says that the chair was warned.
+- A waiting proposal that has a place is marked "Leaves a gap" exactly when no fullest program has it. "Topic full", "Set aside", "Speaker disabled", "In the draft", "Accepted" and "Declined" are right too. Those outlooks, and Program's number that could be filled, count the drafted talks as accepted.
+- An acceptance never lowers the number that could be filled, with the draft or without it, unless its request says that the chair was warned.
 - The chairs' list has each proposal once, and a chair is sent the topic, title and abstract that are saved. A decision is saved only if those and the status still match the ones that it was sent with, and it changes no other proposal.
 - A rating is saved only if the topic, title and abstract still match the ones that it was sent with.
-- No screen sends a decision until the chair has confirmed it (site/src/app.stet).
+- No screen sends a single decision until the chair has confirmed it (site/src/app.stet). That an announcement waits for its summary to be confirmed is only tested.
 
-Those about saving cover `decide` and `rate`, the only mutations that decide or rate. Another would need its own claims.
+Those about saving cover `decide` and `rate`. The only other mutation that decides is `announce`, below. Another would need its own claims.
+
+**Drafting** (src/drafting.stet). These calls change nothing but the draft and its marks.
+- Drafting a talk, or the suggested ones, adds exactly those that were sent, and only if none has been edited since. Taking one out removes just that one, and emptying the draft leaves none.
+- Drafting a talk never lowers the number that could be filled with the draft, unless its request says that the chair was warned. For the suggested ones together, that's only tested.
+
+**Announcing** (src/announcing.stet). The store saves all of it or none.
+- It makes exactly the decisions that it was sent, on proposals that haven't been edited since, and changes no other proposal.
+- Those accept just the drafted talks, and leave none in the draft. With "Decline the rest", they decline just the waiting proposals of speakers who have no accepted or drafted talk and aren't disabled. Nobody loses a talk that was accepted or drafted.
+- The public number drops only if the chair confirmed a warning, and then from and to just the numbers in it.
+- The summary names just the talks to be accepted, and just those to be declined that are marked "Edited since drafted". Who is mailed, and the count of them, are only tested.
 
 **A speaker's words** (src/proposals.stet). A proposal is saved as it was submitted, and an edit as its form is told that it was. A speaker's list has all of their proposals, as they're saved.
 
 **Disabling or enabling an account** (src/people.stet) marks just that speaker, and changes no decision or rating. The other proofs go by those marks, which are a copy of what the accounts say. That a changed mark agrees with its account is checked on every change, and the compiler checks that no other code disables or enables one. Marking those whom an earlier release disabled, which each start does, is only tested.
 
-**Every change that the server can save** (src/state.stet). Each of these is also checked at run time. Rows that an earlier release saved are only checked, against the first two, when a new one starts.
-- Nobody has two accepted talks, and no topic has more talks than it wants.
+**Every change that the server can save** (src/state.stet). Each of these is also checked at run time. Rows that an earlier release saved are only checked, against the first three, when a new one starts.
+- Counting drafted and accepted talks together, nobody has two, and no topic has more than it wants.
+- A drafted talk is waiting, hasn't changed since it was drafted, and has a speaker who isn't disabled.
 - Nobody has more than three proposals, and each one's topic exists.
 - No talk becomes accepted while its speaker is disabled.
 - Only its speaker writes or withdraws a proposal. None is submitted or reworded after the deadline, or reworded while it's accepted or declined, or by the change that decides it. Its revision goes up exactly when it's reworded.
 - A new or changed title has a letter or a digit. Which characters count as those is only tested.
 - Only a chair decides on a proposal, or changes the topics or the conference's details. A speaker's rank is below a chair's.
+- Only a chair adds to the draft, or takes someone else's talk out of it.
 - Only a chair sets someone else's name, and nobody writes someone else's biography.
 - Chairs rate only as themselves, and never their own proposals. A rating is removed exactly when its proposal is.
 
-**What speakers and visitors can learn** (src/privacy.stet). This covers the six queries listed there, so a new one has to be added by hand. It says nothing of timing or mail.
-- No answer or refusal depends on a rating, or on someone else's name or biography.
+**What speakers and visitors can learn** (src/privacy.stet). This covers the six queries and three mutations listed there, so a new one has to be added by hand. It says nothing of timing or mail.
+- No query's answer or refusal depends on the draft, on a rating, or on someone else's name or biography.
+- Submitting, editing or withdrawing a proposal gets the same answer or refusal, and leaves the same proposals, whatever is in the draft.
 - The public page doesn't depend on any title or abstract.
 - Asking for someone else's proposal gets the same refusal as if it didn't exist, and a speaker's list has only their own (src/proposals.stet).
 
-**A chair's own proposals** (src/review.stet, src/ratings.stet, src/program.stet). The four queries behind Review, Program and a proposal's screen send them as unrated, with no score, average, note or rater. Each list's order follows from the ratings that it shows. A new query would need its own claim.
+**A chair's own proposals** (src/review.stet, src/ratings.stet, src/program.stet). The four queries behind Review, Program and a proposal's screen send them as unrated, with no score, average, note or rater. Each list's order follows from the ratings that it shows. That an announcement's summary gives none away is only tested, and a new query would need its own claim.
 
 That has a limit: **the suggested program can hint at a rating.** It's made from all the ratings, so a chair can see their own talk, or a rival's, move between "Suggested" and "Also fits". By changing their ratings of its rivals, or the talks wanted, they could narrow down its average. A proposal that they send from a second account isn't known to be theirs.
 
 Proposals, ratings and biographies are private rows. The compiler checks that only the rules and three functions in src/access.stet look inside them, and the one for speakers is proved to open just their own.
 
 ## What's only tested
-- That the calls which should succeed do, that the others are refused for the right reason, and that none panics. src/agreement.tests takes drawn steps on both the server and a model that tries every program: submissions, edits, withdrawals, decisions, ratings, disabling and enabling speakers, changes to the talks wanted, the deadline and restarts. It compares every figure and refusal. test/large_call.py checks the figures for 900 proposals on the built server, before and after decisions, and with some speakers disabled.
+- That the calls which should succeed do, that the others are refused for the right reason, and that none panics. src/agreement.tests takes drawn steps on both the server and a model that tries every program: submissions, edits, withdrawals, decisions, ratings, drafting, announcing, disabling and enabling speakers, changes to the talks wanted, the deadline and restarts. It compares every figure, summary and refusal, and each announcement's mail. test/large_call.py checks the figures for 900 proposals on the built server, before and after decisions, and with some speakers disabled. It also announces that call, and one in which 300 speakers are each mailed once.
 - That the suggested proposals together make a fullest program, and that it prefers the better rated speakers.
+- That a talk is marked "Edited since drafted" for just as long as it should be, and that "Next to rate" and the download ignore the draft.
 - That the screens draw what they're sent and fit the window, and that a half-written proposal is kept.
-- That the page sends a decision or a rating with the words that it showed, and says a chair was warned only when it has shown the warning.
-- That no other reply, such as a mutation's refusal, gives away someone's words, name, biography, email address or rating, and that speakers can't use the chairs' queries (src/access.tests).
+- That the page sends a decision, a rating, a talk to draft or an announcement as it showed it, and says a chair was warned only when it has shown the warning.
+- That no other reply, such as a mutation's refusal, gives away someone's words, name, biography, email address or rating, or the draft, and that speakers can't use the chairs' queries (src/access.tests).
 - That nothing else that a chair is sent depends on the ratings of their own proposals, and that all chairs get the same suggestions (src/own_ratings.tests, src/access.tests).
-- That the first release's data still opens. test/first_release has a small call that it saved.
+- That the first release's data still opens. test/first_release has a small call that it saved. To have an older build save the 300 speakers' call, name it in EARLIER_PROGRAM when you run test/large_call.py.
 - That topics have different names, and that a speaker with an accepted talk can't submit.
 - Ratings' averages, which ratings are marked as older, mail, accounts and the download.
 
-The figures are worked out afresh for each request. With 6,000 proposals for 300 openings, that took about 55 ms for the public page and 110 ms for the chairs' list.
+The figures are worked out afresh for each request. With 6,000 proposals for 300 openings, that took about 25 ms for the public page, 140 ms for the chairs' list and 190 ms for Program. Announcing them took 0.45 s. A confirmation lists each proposal that it decides, so the server's 2 MB limit on a request allows about 34,000 at once.
 
 ## The limit of the rule on titles
 A title needs one character that Unicode calls a letter or a decimal digit, and doesn't list as invisible, as it does the Hangul filler U+3164. Emoji, "²" and "Ⅷ" don't count. That doesn't make a title readable: "x" passes, and so does a letter that a chair's fonts lack or draw blank, or one among any number of invisible marks. Titles that were saved before the rule stay as they are, and it doesn't cover abstracts, names or topics.
 
 ## Reading it
-Start with src/rows.stet and src/state.stet, for what's saved and its rules. src/forecast.stet puts the proposals to src/matching.stet, and src/board.stet makes the public page's figures from that. src/meaning.stet defines what the claims say of those figures, and src/proofs/ has the reasons. The screens are in site/src/. `fill_harbor_conf()` gives a test or `stet eval src/main.stet` a lifelike call to look at.
+Start with src/rows.stet and src/state.stet, for what's saved and its rules. src/forecast.stet puts the proposals to src/matching.stet, and src/board.stet makes the public page's figures from that. src/drafting.stet and src/announcing.stet have the draft. src/meaning.stet defines what the claims say of those figures, and src/proofs/ has the reasons. The screens are in site/src/. `fill_harbor_conf()` gives a test or `stet eval src/main.stet` a lifelike call to look at.
 
 The page uses Stet's look, data_table, dialog, drafts, menus, toasts, relative_time, avatar and icons. It leaves out sortable, since the public page orders topics by need, and tabs, since each screen has an address of its own. The seats are drawn by hand, as there's no part for charts.
 
@@ -87,4 +101,4 @@ For a hosting service, run `stet release --verify --target x86_64-linux-gnu` and
 - ADMIN_EMAIL and ADMIN_PASSWORD add an admin. Use an address that's yours, since its mail can reset the password. If no admin can sign in, a new address adds another.
 - SMTP is the mail relay's HOST:PORT, and SMTP_LOGIN is user:password@HOST if it needs a login. MAIL_FROM is the sender's address, and SITE_URL is where a mail's links lead.
 
-Take a backup before you upgrade from the first release. That one won't start on the data once this one has marked an account as disabled (`stet doc STORE-MIGRATIONS.back`).
+Take a backup before you upgrade. An earlier release won't start on the data while a talk is drafted or marked "Edited since drafted", nor the first release once an account is marked as disabled (`stet doc STORE-MIGRATIONS.back`).
