@@ -1,7 +1,7 @@
 # Notes
 
 ## Open questions
-None.
+- Should a chair's download give the rating of their own talk? "Put the ratings in the download" makes no exception for it, but a chair is never sent those ratings. That rule is kept, so their file shows and places their own talk as unrated, with 0 for Times rated. For a file with every rating, a chair who has no accepted talk has to download it.
 
 ## Rules that must always hold
 ### Who may see and do what
@@ -30,6 +30,10 @@ None.
 - A topic is advertised as short exactly when one more speaker on that topic would fill another opening.
 - Neither of those counts a waiting proposal of a disabled account.
 
+### The download
+- It has each accepted talk exactly once, and no other proposal.
+- Downloading changes nothing and mails nobody.
+
 ## Other rules
 - Accepted titles and names aren't published. Chairs can download the program and publish it elsewhere.
 - Three proposals means at a time. A declined one keeps its place until it's withdrawn, and may then be sent again.
@@ -48,8 +52,10 @@ None.
 - A speaker can withdraw at any time, which deletes the proposal and its ratings. If it was accepted, its opening is free again and the chairs are mailed.
 - A chair may accept a talk that lowers the number that could be filled, with the draft or without it, but only after being warned. That goes for a declined one too.
 - The suggested program is always a fullest one. Within that, it prefers the speakers whose best proposal is rated higher, though it may use another of theirs. An unrated proposal ranks as a 3, and ties go to the oldest. Ratings never change the public page.
-- There's one suggested program for all chairs, made from all the ratings. But a chair's lists show and place their own proposals as unrated, and such a proposal's screen says that they can't rate it or see its ratings.
-- A rating can be changed but not removed. It still counts after the proposal is edited, and is marked as older.
+- There's one suggested program for all chairs, made from all the ratings. But a chair's lists and download show and place their own proposals as unrated, and such a proposal's screen says that they can't rate it or see its ratings.
+- A rating can be changed but not removed. It still counts after the proposal is edited, and is marked as older. It also counts once whoever gave it is no longer a chair.
+- The download's columns are Topic, Title, Speaker, Email, Abstract, Rating and Times rated. Rating is the average score to one decimal place, as on Review, and Times rated is how many scores make it up. An unrated talk has an empty Rating and a 0. The file has no notes or raters' names.
+- The download has the topics in the order that they were added. Within each, the best average comes first, before rounding. An unrated talk is placed as a 3, and ties go to the oldest proposal.
 - Topics have different names, and want up to 200 talks each. One that has proposals can't be removed, but setting it to want 0 takes it out of the call.
 
 ### Drafting and announcing
