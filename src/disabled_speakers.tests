@@ -144,7 +144,7 @@ test "a disabled speaker's accepted talk keeps its opening, marked, until that's
     expect tab.texts(css(".list .badge")) == ["Accepted", "Speaker disabled"]
     tab.click("Download accepted talks")
     expect tab.downloads()[0].text().replace(`"`, "").lines()[1]
-      == "A,Forms,ann (Speaker disabled),ann@example.com,What I learned the hard way."
+      == "A,Forms,ann (Speaker disabled),ann@example.com,What I learned the hard way.,,0"
 
     tab.click("Review")
     expect tab.texts(css("td .badge")) == ["Accepted", "Speaker disabled", "Speaker disabled"]

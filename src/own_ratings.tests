@@ -129,6 +129,7 @@ data Sent {
   program: Program,
   screens: List<(Dossier, Ratings)>,
   preview: Preview,
+  download: Text,
 }
 
 fn Sent.new(chair: TestClient) -> Sent {
@@ -145,6 +146,7 @@ fn Sent.new(chair: TestClient) -> Sent {
     program: Program { ..shown, proposals: shown.proposals.map(unsuggested) },
     screens,
     preview: chair.send(Server.announcing.preview(true)),
+    download: chair.send(Server.program.as_csv()),
   }
 }
 

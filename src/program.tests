@@ -26,7 +26,7 @@ test "the program shows talks, suggestions and gaps, and downloads just the talk
 
     tab.click("Download accepted talks")
     lines = tab.downloads()[0].text().replace(`"`, "").lines().map(line => Text(line))
-    expect lines[1..] == ["Data,Joins,ann,ann@example.com,What I learned the hard way."]
+    expect lines[1..] == ["Data,Joins,ann,ann@example.com,What I learned the hard way.,,0"]
   })
 }
 

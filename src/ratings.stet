@@ -25,13 +25,15 @@ pub fn own_opinion(db: State, chair: Staff, found: Found) -> Opinion? {
 }
 
 // To its own speaker, a proposal looks unrated.
-pub fn shown_average(db: State, chair: Staff, found: Found) -> F64? {
-  if access.may_rate(chair.id, found.speaker_id) { average(db, chair, found.id) } else { none }
+pub fn shown_scores(db: State, chair: Staff, found: Found) -> List<Int> {
+  if access.may_rate(chair.id, found.speaker_id) { all_scores(db, chair, found.id) } else { [] }
 }
 
-fn average(db: State, chair: Staff, proposal_id: Str) -> F64? {
-  scores =
-    db.ratings.all().under(proposal_id).map(row => Int(access.for_chair(chair, row.value()).score))
+fn all_scores(db: State, chair: Staff, proposal_id: Str) -> List<Int> {
+  db.ratings.all().under(proposal_id).map(row => Int(access.for_chair(chair, row.value()).score))
+}
+
+pub fn average(scores: [Int]) -> F64? {
   if scores.is_empty() { none } else { F64(scores.sum()) / F64(scores.size) }
 }
 
@@ -43,7 +45,7 @@ pub fn rank(rating: F64?) -> F64 { -(rating else middle_score) }
 
 // This goes by every rating, even of the chair's own proposals, so they mustn't be sent its order.
 pub fn best_first(db: State, chair: Staff, proposals: [Found]) -> List<Found> {
-  proposals.sorted_by(it => rank(average(db, chair, it.id)))
+  proposals.sorted_by(it => rank(average(all_scores(db, chair, it.id))))
 }
 
 export query of_proposal(chair: Staff, db: State, id: Text) -> Ratings {

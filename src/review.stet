@@ -106,7 +106,7 @@ fn summarize(db: State, chair: Staff, found: access.Found, outlook: Outlook) -> 
     is_speaker_disabled: found.is_speaker_disabled,
     topic_id: found.proposal.topic_id,
     topic: topics.name_of(db, found.proposal.topic_id),
-    rating: ratings.shown_average(db, chair, found),
+    rating: ratings.average(ratings.shown_scores(db, chair, found)),
     my_score: ratings.own_opinion(db, chair, found)?.score,
     outlook: if found.is_drafted { :drafted } else { outlook },
     is_edited_since_drafted: db.edited_since_drafted.has(found.id),

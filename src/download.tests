@@ -1,0 +1,182 @@
+// What "Download accepted talks" has in it, and in what order.
+import calls { Edit, Seen }
+import csv
+import test_tabs
+import server/scenarios { StoredRow, TestClient, anonymous, checkpoint, stored_rows, wait }
+import ./account { joined, signed_in }
+import ./decisions { deciding }
+import ./drafting { drafting_of }
+import ./main { play }
+import ./people { disable, id_of, invited }
+import ./program
+import ./proposals { Pitch, change_to, pitch, propose }
+import ./ratings { Opinion, Reading, rating }
+import ./rows { Score, Status }
+import ./topics { TopicDetails, add_topic }
+import ./announcing
+
+// Topic A was added before B, and each wants five talks.
+data Committee { pat: TestClient, quinn: TestClient, a: Text, b: Text }
+
+fn Committee.new() -> Committee {
+  (pat, quinn) = (invited("pat", :chair).0, invited("quinn", :chair).0)
+  (a, b) = (add_topic(pat, "A", 5), add_topic(pat, "B", 5))
+  Committee { pat, quinn, a, b }
+}
+
+// A new speaker's proposal. Pat gives its first score, Quinn its second, and new chairs the rest.
+fn Committee.add_talk(
+  self,
+  name: Str,
+  scores: [Score],
+  topic_id: Str? = none,
+  status: Status = :accepted,
+) -> Text {
+  speaker = joined(name)
+  id = propose(speaker, topic_id else @a, "An idea")
+  for at, score in scores {
+    chair = match at {
+      0 => copy @pat
+      1 => copy @quinn
+      else => invited("chair-{at}-for-{name}", :chair).0
+    }
+
+    _ = chair.send(rating(chair, id, score))
+  }
+
+  @pat.send(deciding(speaker, id, status))
+  id
+}
+
+// Each row's Speaker, Rating and Times rated.
+fn downloaded_by(chair: TestClient) -> List<Text> {
+  rows = csv.rows(chair.send(Server.program.as_csv()), ',')
+  rows[1..].map(row => "{row[2]}, {row[5]}, {row[6]}")
+}
+
+test "the download has each talk's average and its number of scores, best first"
+    with scenarios, test_tabs {
+  play(() => {
+    call = Committee()
+    _ = (call.add_talk("ann", [3, 4]), call.add_talk("bo", [5, 4, 4]), call.add_talk("cy", [5]))
+    tab = call.pat.open_tab("/program")
+    tab.click("Download accepted talks")
+    expect tab.downloads().map(it => it.name) == ["accepted-talks.csv"]
+    expect tab.downloads()[0].body.starts_with("\u{feff}")
+    expect tab.downloads()[0].text().replace(`"`, "").lines() == [
+      "Topic,Title,Speaker,Email,Abstract,Rating,Times rated",
+      "A,An idea,cy,cy@example.com,What I learned the hard way.,5.0,1",
+      "A,An idea,bo,bo@example.com,What I learned the hard way.,4.3,3",
+      "A,An idea,ann,ann@example.com,What I learned the hard way.,3.5,2",
+    ]
+  })
+}
+
+test "an unrated talk is placed as a 3, and ties go to the oldest" with scenarios {
+  play(() => {
+    call = Committee()
+    _ = (call.add_talk("ann", [2]), call.add_talk("bo", []), call.add_talk("cy", [3]))
+    _ = (call.add_talk("di", [4]), call.add_talk("eve", []))
+    expect downloaded_by(call.pat)
+      == ["di, 4.0, 1", "bo, , 0", "cy, 3.0, 1", "eve, , 0", "ann, 2.0, 1"]
+  })
+}
+
+test "topics stay in the order that they were added, whatever their ratings or names"
+    with scenarios {
+  play(() => {
+    call = Committee()
+    _ = (call.add_talk("ann", [5], topic_id: call.b), call.add_talk("bo", [1]))
+    expect downloaded_by(call.pat) == ["bo, 1.0, 1", "ann, 5.0, 1"]
+
+    saved = call.pat.send(Server.topics.list())[0].topic
+    renaming = Edit.of(saved, TopicDetails { ..saved, name: "Z" })
+    _ = call.pat.send(Server.topics.update(call.a, renaming))
+    expect downloaded_by(call.pat) == ["bo, 1.0, 1", "ann, 5.0, 1"]
+  })
+}
+
+test "talks are placed by their averages before rounding" with scenarios {
+  play(() => {
+    call = Committee()
+    _ = (call.add_talk("ann", [4, 4, 4, 4, 4, 5]), call.add_talk("bo", [4, 4, 4, 4, 5]))
+    expect downloaded_by(call.pat) == ["bo, 4.2, 5", "ann, 4.2, 6"]
+  })
+}
+
+test "an older score counts, as does a former chair's, and notes and raters stay out"
+    with scenarios {
+  play(() => {
+    (Committee { pat, quinn, a, .. }, ann, admin) = (Committee(), joined("ann"), signed_in("admin"))
+    id = propose(ann, a, "Forms")
+    first = pat.send(rating(pat, id, 2, "Too long"))
+    shorter = Pitch { ..pitch(a, "Forms"), abstract: "Shorter." }
+    change_to(ann, id, shorter)
+    _ = quinn.send(rating(quinn, id, 5))
+    pat.send(deciding(ann, id, :accepted))
+    expect downloaded_by(pat) == ["ann, 3.5, 2"]
+    for secret in ["Too long", "pat", "quinn"] {
+      expect not pat.send(Server.program.as_csv()).contains(secret)
+    }
+
+    raising = Edit.of(first, some(Opinion { score: 4, note: "Too long" }))
+    _ = pat.send(Server.ratings.rate(Seen.of(Reading { id, pitch: shorter }), raising))
+    admin.send(Server.people.set_role(id_of(admin, "quinn"), :speaker))
+    disable(admin, "ann")
+    expect downloaded_by(pat) == ["ann (Speaker disabled), 4.5, 2"]
+  })
+}
+
+test "only accepted talks are downloaded, and only by chairs" with scenarios {
+  play(() => {
+    call = Committee()
+    _ = call.add_talk("ann", [2])
+    call.pat.send(drafting_of(call.pat, call.add_talk("bo", [5], status: :pending)))
+    _ = (call.add_talk("cy", [5], status: :pending), call.add_talk("di", [5], status: :declined))
+    expect downloaded_by(call.pat) == ["ann, 2.0, 1"]
+
+    plan = call.pat.send(Server.announcing.preview(false)).plan
+    call.pat.send(Server.announcing.announce(Seen.of(plan)))
+    expect downloaded_by(call.pat) == ["bo, 5.0, 1", "ann, 2.0, 1"]
+    expect signed_in("ann").post_call(Server.program.as_csv()).status() == 403
+    expect anonymous().post_call(Server.program.as_csv()).status() == 401
+  })
+}
+
+test "a chair's own talk is shown and placed as an unrated one, in their download alone"
+    with scenarios {
+  score: Score = each(1, 5)
+  play(() => {
+    call = Committee()
+    Committee { pat, quinn, a, .. } = call
+    _ = (call.add_talk("ann", [2]), call.add_talk("bo", [4]))
+    own = propose(pat, a, "Forms")
+    _ = quinn.send(rating(quinn, own, score))
+    quinn.send(deciding(pat, own, :accepted))
+    expect downloaded_by(pat) == ["bo, 4.0, 1", "pat, , 0", "ann, 2.0, 1"]
+    expect downloaded_by(quinn)
+      == if score == 5 {
+        ["pat, 5.0, 1", "bo, 4.0, 1", "ann, 2.0, 1"]
+      } else {
+        ["bo, 4.0, 1", "ann, 2.0, 1", "pat, 1.0, 1"]
+      }
+  })
+}
+
+// This leaves out the sessions, since any request updates when its own was last used.
+fn saved_rows() -> List<StoredRow> {
+  stored_rows().filter(it => it.table != "kit_member_sessions.by_key")
+}
+
+test "downloading changes nothing and mails nobody" with scenarios {
+  play(() => {
+    call = Committee()
+    _ = (call.add_talk("ann", [2]), call.add_talk("bo", [4, 5]))
+    call.pat.send(drafting_of(call.pat, call.add_talk("cy", [], status: :pending)))
+    wait(1m)  // for the mail of those steps
+    (saved, since) = (saved_rows(), checkpoint())
+    expect downloaded_by(call.pat) == ["bo, 4.5, 2", "ann, 2.0, 1"]
+    wait(1m)
+    expect saved_rows() == saved and since.outgoing_calls("MAIL").is_empty()
+  })
+}
