@@ -22,8 +22,6 @@ td.words { white-space: normal; overflow-wrap: anywhere; min-width: 8rem }
 .choice { display: flex; align-items: center; gap: .6rem; width: auto; padding: .6rem .8rem; border: 1px solid var(--border); border-radius: var(--radius); cursor: pointer }
 .choice:has(:checked) { border-color: var(--primary); background: var(--accent) }
 
-.badge.drafted { background: var(--primary); color: var(--primary-foreground) }
-
 /* In a list, two badges side by side would leave the title no room. */
 .badges { display: inline-flex; flex-wrap: wrap; gap: .25rem }
 li .badges { flex-direction: column; align-items: end }

@@ -2,6 +2,7 @@ import test_tabs { css }
 import server/scenarios { becomes_true }
 import ./account { joined, signed_in }
 import ./decisions { deciding }
+import ./drafting { drafting_of }
 import ./main { play }
 import ./proposals { propose }
 import ./topics { add_topic }
@@ -47,6 +48,19 @@ test "a topic that's short with a talk in each opening says why" with scenarios,
 
     _ = propose(joined("bo"), data, "Graphs")
     expect becomes_true(15s, () => tab.count(css("h2 + .badge, .why-short, .gap")) == 0)
+  })
+}
+
+test "a drafted talk's mark has one of the look's tints, and not that of a suggestion"
+    with scenarios, test_tabs {
+  play(() => {
+    (chair, ann, bo) = (signed_in("admin"), joined("ann"), joined("bo"))
+    web = add_topic(chair, "Web", 2)
+    chair.send(drafting_of(chair, propose(ann, web, "Forms")))
+    _ = propose(bo, web, "Fonts")
+    tab = chair.open_tab("/program")
+    expect tab.texts(css(".talks .badge.hue-3")) == ["In the draft"]
+    expect tab.texts(css(".talks .badge.primary")) == ["Suggested"]
   })
 }
 

@@ -50,7 +50,7 @@ table effect_of_accepting(outlook: Outlook, without_draft: Outlook) -> Str {
 table tone(outlook: Outlook) -> Literal {
   :suggested                     => "primary"
   :wasteful                      => "warning"
-  :drafted                       => "drafted"
+  :drafted                       => "hue-3"  // teal
   :accepted                      => "success"
   :declined or :speaker_disabled => "danger"
   :fits                          => ""
