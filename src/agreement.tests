@@ -1,5 +1,6 @@
 // Takes the same steps on the server and on paper, and compares every refusal and every figure.
 import calls { Edit, Seen }
+import csv
 import server/scenarios { Reply, TestClient, anonymous, checkpoint, kill, start, wait }
 import ./account { joined, signed_in }
 import ./announcing { Preview }
@@ -288,13 +289,15 @@ fn Both.announce(edit self, seen: (Preview, Announcement)) {
   expect mails_to(names.map(it => it[..]), since) == mails
 }
 
-// The paper keeps no ratings, since no figure may depend on them.
-fn Both.rate(self, seen: Idea, score: Score) {
+// The paper uses its scores only for the download, since no figure may depend on them.
+fn Both.rate(edit self, seen: Idea, score: Score) {
   listed = @chair.send(Server.review.list())
   earlier = listed.first_where(it => it.id == seen.id)?.my_score
   change = Edit.of(earlier.map(it => opinion(it)), some(opinion(score)))
   call = Server.ratings.rate(Seen.of(Reading { id: seen.id, pitch: @pitch(seen) }), change)
-  _ = both_allow(@chair.post_call(call), @paper.why_not_rate(seen))
+  if both_allow(@chair.post_call(call), @paper.why_not_rate(seen)) {
+    @paper.scores[seen.id] = score
+  }
 }
 
 fn opinion(score: Int) -> Opinion { Opinion { score: Score(score), note: "" } }
@@ -359,6 +362,7 @@ fn Both.submission(self, idea: Idea) -> Submission {
 fn Both.compare(self) {
   @compare_public_page()
   @compare_outlooks()
+  @compare_download()
   for speaker, client in @speakers {
     if @paper.disabled.has(speaker) { continue }  // They're signed out.
     expect client.send(Server.proposals.mine()).map(it => it.proposal)
@@ -425,4 +429,14 @@ fn Both.compare_outlooks(self) {
   }
 
   expect followed.ideas.count(it => it.status is :accepted) == drafted.fullest()
+}
+
+fn Both.compare_download(self) {
+  rows = csv.rows(@chair.send(Server.program.as_csv()), ',')
+  expect rows[1..].map(row => row[1..].join("|")) == @paper.download().map(idea => {
+    name = names[idea.speaker]
+    mark = if @paper.disabled.has(idea.speaker) { " (Speaker disabled)" } else { "" }
+    ratings = @paper.scores.get(idea.id).map(score => "{score}.0|1") else "|0"
+    "{idea.title}|{name}{mark}|{name}@example.com|{idea.abstract}|{ratings}"
+  })
 }

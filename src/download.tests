@@ -4,6 +4,7 @@ import csv
 import test_tabs
 import server/scenarios { StoredRow, TestClient, anonymous, checkpoint, stored_rows, wait }
 import ./account { joined, signed_in }
+import ./announcing
 import ./decisions { deciding }
 import ./drafting { drafting_of }
 import ./main { play }
@@ -13,7 +14,6 @@ import ./proposals { Pitch, change_to, pitch, propose }
 import ./ratings { Opinion, Reading, rating }
 import ./rows { Score, Status }
 import ./topics { TopicDetails, add_topic }
-import ./announcing
 
 // Topic A was added before B, and each wants five talks.
 data Committee { pat: TestClient, quinn: TestClient, a: Text, b: Text }

@@ -20,6 +20,7 @@ pub data PaperCall {
   is_open: Bool = true,
   draft: Set<Text> = Set(),  // by id
   edited: Set<Text> = Set(),
+  scores: Map<Text, Int> = Map(),  // by id. There's one chair, who proposes nothing.
 }
 
 // ## Figures
@@ -86,6 +87,18 @@ pub fn PaperCall.announcement(self, declines_rest: Bool) -> Announcement {
     decided: after.ideas.filter(it => not @ideas.has(it)),
     drop: if after.fullest() < @fullest() { (@fullest(), after.fullest()) } else { none },
   }
+}
+
+// ## The download
+
+pub fn PaperCall.download(self) -> List<Idea> {
+  var rows = List<Idea>()
+  for topic in 0..@wanted.size {
+    talks = @ideas.filter(it => it.status is :accepted and it.topic == topic)
+    for score in reverse 1..=5 { rows += talks.filter(it => (@scores.get(it.id) else 3) == score) }
+  }
+
+  rows
 }
 
 // ## Refusals

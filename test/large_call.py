@@ -1,6 +1,8 @@
 #!/usr/bin/env python3
 """Fills the built server with a large call, and checks its figures against a matching made here.
-Announces another, which EARLIER_PROGRAM saves first if that names an older build."""
+Announces and downloads it. Announces another, which EARLIER_PROGRAM saves first if that names an older build."""
+import csv
+import io
 import json
 import os
 import random
@@ -12,6 +14,7 @@ import time
 import uuid
 from collections import Counter
 from concurrent.futures import ThreadPoolExecutor
+from decimal import ROUND_HALF_UP, Decimal
 from email import message_from_bytes
 from http.client import HTTPConnection
 from itertools import takewhile
@@ -20,6 +23,7 @@ from pathlib import Path
 PROGRAM = os.environ["PROGRAM"]
 SPEAKERS = int(os.environ.get("SPEAKERS", 300))
 TOPICS, WANTED = 30, 10
+TITLE, ABSTRACT = "é" * 120, "é" * 3000
 PASSWORD = "a-long-test-password"
 
 
@@ -79,7 +83,7 @@ def join_and_propose(number, topic_ids):
     speaker.call("account/join", **details, code=None)
     speaker.call("account/join", **details, code=wait_for(lambda: codes.get(email)))
     for topic_id in topic_ids:
-        pitch = dict(topic_id=topic_id, title="é" * 120, abstract="é" * 3000)
+        pitch = dict(topic_id=topic_id, title=TITLE, abstract=ABSTRACT)
         speaker.call("proposals/submit", pitch=pitch)
 
 
@@ -175,6 +179,42 @@ def check_large_call():
     assert Client(0).call("board/show") == board
     assert announce(chair)["plan"].get("drop") is None
     assert outlooks(chair)["accepted"] == board["totals"]["fillable"]
+    check_download(chair, ids, dice)
+
+
+def check_download(chair, topic_ids, dice):
+    listed = sorted(chair.call("review/list"), key=lambda row: row["id"])
+    talks = [row for row in listed if row["outlook"] == "accepted"]
+
+    # Three of the speakers become chairs, and each of the four rates about half of the talks.
+    raters, scores = {"Admin": chair}, {talk["id"]: [] for talk in talks}
+    for talk in [talk for talk in talks if not talk["is_speaker_disabled"]][:3]:
+        chair.call("people/set_role", id=talk["speaker_id"], role="chair")
+        raters[talk["speaker"]] = rater = Client(0)
+        rater.call("account/sign_in", email=address(talk), password=PASSWORD)
+    for talk in talks:
+        seen = dict(id=talk["id"], pitch=dict(topic_id=talk["topic_id"], title=TITLE, abstract=ABSTRACT))
+        for name, rater in raters.items():
+            if name != talk["speaker"] and dice.random() < 0.5:
+                opinion = dict(score=dice.randint(1, 5), note="Frankly")
+                rater.call("ratings/rate", seen=seen, change=dict(was=None, now=opinion))
+                scores[talk["id"]].append(opinion["score"])
+
+    for name, rater in raters.items():
+        placed = []
+        for age, talk in enumerate(talks):
+            shown = [] if talk["speaker"] == name else scores[talk["id"]]
+            average = Decimal(sum(shown)) / len(shown) if shown else 3
+            rating = str(average.quantize(Decimal("0.1"), ROUND_HALF_UP)) if shown else ""
+            speaker = talk["speaker"] + " (Speaker disabled)" * talk["is_speaker_disabled"]
+            row = [talk["topic"], TITLE, speaker, address(talk), ABSTRACT, rating, str(len(shown))]
+            placed.append((topic_ids.index(talk["topic_id"]), -average, age, row))
+        rows = list(csv.reader(io.StringIO(timed(rater, "program/as_csv"))))
+        assert rows[1:] == [row for *_, row in sorted(placed)]
+
+
+def address(talk):
+    return f"speaker{talk['speaker'].split()[1]}@example.com"
 
 
 def draft_suggested(chair):
