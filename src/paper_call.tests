@@ -95,7 +95,9 @@ pub fn PaperCall.download(self) -> List<Idea> {
   var rows = List<Idea>()
   for topic in 0..@wanted.size {
     talks = @ideas.filter(it => it.status is :accepted and it.topic == topic)
-    for score in reverse 1..=5 { rows += talks.filter(it => (@scores.get(it.id) else 3) == score) }
+    for score in reverse 1..=5 {
+      rows += talks.filter(it => (@scores.get(it.id) else 3) == score)
+    }
   }
 
   rows
