@@ -1,6 +1,6 @@
 # Call for Missing Talks
 
-A call for proposals that shows speakers which topics are still short. Each speaker may send three proposals but can give only one talk, so the app matches speakers to openings, and advertises just the topics on which one more speaker would fill another. Chairs rate the proposals, see a suggested program, and are warned before they choose a talk that would leave a gap elsewhere. They can draft the program in private, and then announce it in one step. NOTES.md has the rules.
+A call for proposals that shows speakers which topics are still short. Each speaker may send three proposals but can give only one talk, so the app matches speakers to openings, and advertises just the topics on which one more speaker would fill another. Chairs rate the proposals, see a suggested program, and are warned before they choose a talk that would leave a gap elsewhere. They can draft the program in private, announce it in one step, and download the accepted talks with their ratings. NOTES.md has the rules.
 
 ## Starting it
 It's written in Stet, and its tests and `stet run --watch` need Node 22.15 or later.
@@ -41,6 +41,11 @@ Those about saving cover `decide` and `rate`. The only other mutation that decid
 - The public number drops only if the chair confirmed a warning, and then from and to just the numbers in it.
 - The summary names just the talks to be accepted, and just those to be declined that are marked "Edited since drafted". Who is mailed, and the count of them, are only tested.
 
+**The download** (src/program.stet). The first two are about the list of talks that the file is written from. Writing it out, and working out each talk's Rating and Times rated, are only tested.
+- It has each accepted talk exactly once, and no other proposal.
+- It goes topic by topic, then by the unrounded rating with an unrated talk as a 3, and then oldest first.
+- The compiler checks that its query only reads the store and never uses the network, so it changes nothing and mails nobody. Like any request, it does keep the chair's session alive.
+
 **A speaker's words** (src/proposals.stet). A proposal is saved as it was submitted, and an edit as its form is told that it was. A speaker's list has all of their proposals, as they're saved.
 
 **Disabling or enabling an account** (src/people.stet) marks just that speaker, and changes no decision or rating. The other proofs go by those marks, which are a copy of what the accounts say. That a changed mark agrees with its account is checked on every change, and the compiler checks that no other code disables or enables one. Marking those whom an earlier release disabled, which each start does, is only tested.
@@ -63,25 +68,25 @@ Those about saving cover `decide` and `rate`. The only other mutation that decid
 - The public page doesn't depend on any title or abstract.
 - Asking for someone else's proposal gets the same refusal as if it didn't exist, and a speaker's list has only their own (src/proposals.stet).
 
-**A chair's own proposals** (src/review.stet, src/ratings.stet, src/program.stet). The four queries behind Review, Program and a proposal's screen send them as unrated, with no score, average, note or rater. Each list's order follows from the ratings that it shows. That an announcement's summary gives none away is only tested, and a new query would need its own claim.
+**A chair's own proposals** (src/review.stet, src/ratings.stet, src/program.stet). The four queries behind Review, Program and a proposal's screen send them as unrated, with no score, average, note or rater. Each list's order follows from the ratings that it shows. The list behind the download does the same, so **a chair's file has their own talk as unrated.** That an announcement's summary gives none away is only tested, and a new query would need its own claim.
 
 That has a limit: **the suggested program can hint at a rating.** It's made from all the ratings, so a chair can see their own talk, or a rival's, move between "Suggested" and "Also fits". By changing their ratings of its rivals, or the talks wanted, they could narrow down its average. A proposal that they send from a second account isn't known to be theirs.
 
 Proposals, ratings and biographies are private rows. The compiler checks that only the rules and three functions in src/access.stet look inside them, and the one for speakers is proved to open just their own.
 
 ## What's only tested
-- That the calls which should succeed do, that the others are refused for the right reason, and that none panics. src/agreement.tests takes drawn steps on both the server and a model that tries every program: submissions, edits, withdrawals, decisions, ratings, drafting, announcing, disabling and enabling speakers, changes to the talks wanted, the deadline and restarts. It compares every figure, summary and refusal, and each announcement's mail. test/large_call.py checks the figures for 900 proposals on the built server, before and after decisions, and with some speakers disabled. It also announces that call, and one in which 300 speakers are each mailed once.
+- That the calls which should succeed do, that the others are refused for the right reason, and that none panics. src/agreement.tests takes drawn steps on both the server and a model that tries every program: submissions, edits, withdrawals, decisions, ratings, drafting, announcing, disabling and enabling speakers, changes to the talks wanted, the deadline and restarts. It compares every figure, summary, refusal and download, and each announcement's mail. test/large_call.py checks the figures for 900 proposals on the built server, before and after decisions, and with some speakers disabled. It also announces that call, and one in which 300 speakers are each mailed once. Four chairs rate the first one's talks, and it checks each chair's download.
 - That the suggested proposals together make a fullest program, and that it prefers the better rated speakers.
-- That a talk is marked "Edited since drafted" for just as long as it should be, and that "Next to rate" and the download ignore the draft.
+- That a talk is marked "Edited since drafted" for just as long as it should be, and that "Next to rate" ignores the draft.
 - That the screens draw what they're sent and fit the window, and that a half-written proposal is kept.
 - That the page sends a decision, a rating, a talk to draft or an announcement as it showed it, and says a chair was warned only when it has shown the warning.
 - That no other reply, such as a mutation's refusal, gives away someone's words, name, biography, email address or rating, or the draft, and that speakers can't use the chairs' queries (src/access.tests).
 - That nothing else that a chair is sent depends on the ratings of their own proposals, and that all chairs get the same suggestions (src/own_ratings.tests, src/access.tests).
 - That the first release's data still opens. test/first_release has a small call that it saved. To have an older build save the 300 speakers' call, name it in EARLIER_PROGRAM when you run test/large_call.py.
 - That topics have different names, and that a speaker with an accepted talk can't submit.
-- Ratings' averages, which ratings are marked as older, mail, accounts and the download.
+- Ratings' averages, which ratings are marked as older, mail, accounts and the download's cells (src/download.tests).
 
-The figures are worked out afresh for each request. With 6,000 proposals for 300 openings, that took about 25 ms for the public page, 140 ms for the chairs' list and 190 ms for Program. Announcing them took 0.45 s. A confirmation lists each proposal that it decides, so the server's 2 MB limit on a request allows about 34,000 at once.
+The figures are worked out afresh for each request. With 6,000 proposals for 300 openings, that took about 25 ms for the public page, 140 ms for the chairs' list and 190 ms for Program. Announcing them took 0.45 s. Downloading 2,000 accepted talks of the greatest length took 0.1 s. A confirmation lists each proposal that it decides, so the server's 2 MB limit on a request allows about 34,000 at once.
 
 ## The limit of the rule on titles
 A title needs one character that Unicode calls a letter or a decimal digit, and doesn't list as invisible, as it does the Hangul filler U+3164. Emoji, "²" and "Ⅷ" don't count. That doesn't make a title readable: "x" passes, and so does a letter that a chair's fonts lack or draw blank, or one among any number of invisible marks. Titles that were saved before the rule stay as they are, and it doesn't cover abstracts, names or topics.
