@@ -13,7 +13,7 @@ Open http://127.0.0.1:8081, sign in, and list your topics under Setup. Speakers 
     stet test --thorough --scripts    # this needs Python and Chromium
 
 ## What's proved
-The proofs take the word of Stet's store and its sign-in. One about a query stops at the value that it returns, and says nothing of a call that panics.
+The proofs rely on Stet's store and its sign-in. Nearly all are about what the server saves and answers when a call succeeds, and none covers a call that panics. That the right calls do succeed, and that the page shows those answers and sends what the user chose, are only tested.
 
 **The public page's figures,** for any saved topics and proposals (src/board.stet). Each speaker counts once, an accepted talk takes its opening and its speaker, and a proposal counts for nothing if it's declined, or is waiting and its speaker is disabled.
 - The number that "could be filled" is the most talks that the chairs could end up with, by accepting more of those that are waiting.
@@ -23,13 +23,13 @@ The proofs take the word of Stet's store and its sign-in. One about a query stop
 - The search for these always ends. How soon is only measured.
 
 **The chairs' decisions** (src/review.stet, src/decisions.stet, src/ratings.stet).
-- A waiting proposal that has a place is marked "Leaves a gap" exactly when no fullest program has it. "Topic full", "Set aside", "Speaker disabled", "In the draft", "Accepted" and "Declined" are right too. Those outlooks, and Program's number that could be filled, count the drafted talks as accepted.
-- An acceptance never lowers the number that could be filled, with the draft or without it, unless its request says that the chair was warned.
-- The chairs' list has each proposal once, and a chair is sent the topic, title and abstract that are saved. A decision is saved only if those and the status still match the ones that it was sent with, and it changes no other proposal.
-- A rating is saved only if the topic, title and abstract still match the ones that it was sent with.
-- No screen sends a single decision until the chair has confirmed it (site/src/app.stet). That an announcement waits for its summary to be confirmed is only tested.
+- A waiting proposal that has a place is marked "Leaves a gap" exactly when no fullest program has it. "Topic full", "Set aside", "Speaker disabled", "In the draft", "Accepted" and "Declined" are right too. Those marks, and Program's number that could be filled, count the drafted talks as accepted. Which of the proposals that fit are "Suggested" is only tested.
+- "Accept" never lowers the number that could be filled, with the draft or without it, unless its request says that the chair was warned.
+- The chairs' list has each proposal once, and a chair is sent the topic, title and abstract that are saved.
+- A decision or a rating comes with the topic, title and abstract that the chair read, and is saved only if they still match. A decision also needs the status to match, and changes no other proposal.
+- The page accepts, declines or reopens a proposal only after the chair has said yes in a dialog (site/src/app.stet). What that dialog says, and that an announcement waits for its summary to be confirmed, are only tested.
 
-Those about saving cover `decide` and `rate`. The only other mutation that decides is `announce`, below. Another would need its own claims.
+These cover deciding on one proposal at a time, and announcing is below. A new way to decide or rate would need its own claims.
 
 **Drafting** (src/drafting.stet). These calls change nothing but the draft and its marks.
 - Drafting a talk, or the suggested ones, adds exactly those that were sent, and only if none has been edited since. Taking one out removes just that one, and emptying the draft leaves none.
@@ -38,32 +38,32 @@ Those about saving cover `decide` and `rate`. The only other mutation that decid
 **Announcing** (src/announcing.stet). The store saves all of it or none.
 - It makes exactly the decisions that it was sent, on proposals that haven't been edited since, and changes no other proposal.
 - Those accept just the drafted talks, and leave none in the draft. With "Decline the rest", they decline just the waiting proposals of speakers who have no accepted or drafted talk and aren't disabled. Nobody loses a talk that was accepted or drafted.
-- The public number drops only if the chair confirmed a warning, and then from and to just the numbers in it.
+- The public number drops only if the request carries the summary's warning, with the right numbers for before and after.
 - The summary names just the talks to be accepted, and just those to be declined that are marked "Edited since drafted". Who is mailed, and the count of them, are only tested.
 
-**The download** (src/program.stet). The first two are about the list of talks that the file is written from. Writing it out, and working out each talk's Rating and Times rated, are only tested.
+**The download** (src/program.stet). The first two rules are proved of the list of talks that the file is written from. Writing it out, and working out each talk's Rating and Times rated, are only tested.
 - It has each accepted talk exactly once, and no other proposal.
 - It goes topic by topic, then by the unrounded rating with an unrated talk as a 3, and then oldest first.
 - The compiler checks that its query only reads the store and never uses the network, so it changes nothing and mails nobody. Like any request, it does keep the chair's session alive.
 
-**A speaker's words** (src/proposals.stet). A proposal is saved as it was submitted, and an edit as its form is told that it was. A speaker's list has all of their proposals, as they're saved.
+**A speaker's words** (src/proposals.stet). A new proposal is saved as it was submitted, and a speaker's list has all of their proposals, as they're saved. An edit changes no other proposal, and answers with the words that are now saved. That those are the words that the speaker typed is only tested.
 
-**Disabling or enabling an account** (src/people.stet) marks just that speaker, and changes no decision or rating. The other proofs go by those marks, which are a copy of what the accounts say. That a changed mark agrees with its account is checked on every change, and the compiler checks that no other code disables or enables one. Marking those whom an earlier release disabled, which each start does, is only tested.
+**Disabling or enabling an account** (src/people.stet) changes whether that one speaker counts, and changes no decision or rating. The proofs go by the app's own list of who is disabled, which is a copy of what the accounts say. Each change to that list is checked against the account as it's saved, and the compiler checks that no other code disables or enables one. Each start adds those whom an earlier release disabled, which is only tested.
 
-**Every change that the server can save** (src/state.stet). Each of these is also checked at run time. Rows that an earlier release saved are only checked, against the first three, when a new one starts.
+**Every change that the server can save** (src/state.stet). These are also checked at run time. Data that an earlier release saved isn't covered by the proofs, but is checked against the first three rules when a new release starts.
 - Counting drafted and accepted talks together, nobody has two, and no topic has more than it wants.
 - A drafted talk is waiting, hasn't changed since it was drafted, and has a speaker who isn't disabled.
 - Nobody has more than three proposals, and each one's topic exists.
 - No talk becomes accepted while its speaker is disabled.
-- Only its speaker writes or withdraws a proposal. None is submitted or reworded after the deadline, or reworded while it's accepted or declined, or by the change that decides it. Its revision goes up exactly when it's reworded.
+- Only its speaker writes or withdraws a proposal. None is submitted or reworded after the deadline, or reworded while it's accepted or declined, or by the change that decides it. Each rewording, and nothing else, counts as an edit.
 - A new or changed title has a letter or a digit. Which characters count as those is only tested.
-- Only a chair decides on a proposal, or changes the topics or the conference's details. A speaker's rank is below a chair's.
+- Only a chair decides on a proposal, or changes the topics or the conference's details. A speaker's role never counts as a chair's. Who may appoint a chair is only tested.
 - Only a chair adds to the draft, or takes someone else's talk out of it.
 - Only a chair sets someone else's name, and nobody writes someone else's biography.
 - Chairs rate only as themselves, and never their own proposals. A rating is removed exactly when its proposal is.
 
-**What speakers and visitors can learn** (src/privacy.stet). This covers the six queries and three mutations listed there, so a new one has to be added by hand. It says nothing of timing or mail.
-- No query's answer or refusal depends on the draft, on a rating, or on someone else's name or biography.
+**What speakers and visitors can learn** (src/privacy.stet). This covers the six queries and three mutations listed there, and a new one has to be added by hand. It says nothing of timing or mail. **That speakers and visitors are refused the chairs' queries, such as Review and the download, is only tested.**
+- No answer or refusal from those six queries depends on the draft, on a rating, or on someone else's name or biography.
 - Submitting, editing or withdrawing a proposal gets the same answer or refusal, and leaves the same proposals, whatever is in the draft.
 - The public page doesn't depend on any title or abstract.
 - Asking for someone else's proposal gets the same refusal as if it didn't exist, and a speaker's list has only their own (src/proposals.stet).
