@@ -19,3 +19,24 @@ Each of these was seen, and could fairly be wanted. Only the first is missing fr
 - **Edges.** Titles at the limit and past it, emoji, quotes, line breaks, look-alike topic names, and deadlines from the year 27 to 9999 and in a skipped or repeated hour.
 - **The page.** Double presses, lost replies, Back and Escape during a confirmation, an edit or a withdrawal while a chair is reading, two tabs on one proposal, a half-written proposal through a reload and a sign-out, and Review's search, sorting and filter. Drafting sent nothing to a speaker's open page.
 - **Size.** With 6,000 proposals of the greatest length for 4,400 openings, no call took over 0.7 s, and an announcement mailed 2,000 speakers once each.
+
+## 2027-01-08, at 7ddc6ed
+**No bug found.** This second look went where the one above didn't, and its five questions still stand.
+
+### For the owner to decide
+Each of these was seen, and could fairly be wanted. Only the last is in README.md or NOTES.md.
+
+1. **A relay's sending limit can lose an announcement's mail, and no chair is told.** The relay answered each recipient with `550 Daily sending limit reached` for ten seconds, while a chair accepted three talks and declined two. The page said "Announced. We'll email 5 speakers." All five mails were given up after one try, and none came once the relay was back and the server had restarted. Only the log says so, and it names nobody. Announce has nothing left to send, so a chair would have to undo and redo each decision. `552 5.2.2 Mailbox full` loses a mail too. A 550 does mean "don't try again", and `451` and `550 5.4.5` were both retried and delivered. Should refused mail be retried, or shown to the chairs?
+2. **An admin's invitation outlives their own access.** An admin invited door@ as an admin, and another admin then disabled the first. The link still worked, and door@ signed in as an admin. People lists the invitation, but not who sent it. Should disabling someone end the invitations that they sent?
+3. **A half-done edit goes without a warning.** Bo opened Edit, rewrote the abstract, looked at "The call", and came back by "My talks" and Edit. The form had the old abstract. The browser's Back button or a reload keeps the rewrite, and a new proposal is kept by any route. Should an edit be kept too?
+4. **A speaker can wipe the chairs' verdict while the call is open.** Bo's proposal was declined, and rated 1 with the note "plagiarised". Bo withdrew it and sent the same words again. It came back unrated and "Suggested", and the note was gone. NOTES.md allows each step. Should the chairs be able to tell that they've seen it before?
+
+### What was tried
+- **The built server in Chromium.** Two chairs in the same Setup form, moving between half-written ratings, twelve tabs on one sign-in, a second person on one device, and Back after signing out. A proposal being typed through a kill, a closed tab, a changed password, the deadline and its topic's closing. Deadlines across time zones and half erased, punctuation in Review's topic filter, bad addresses in the address bar, and Program in dark mode on a phone. The downloaded file rounds halves as Review does.
+- **Accounts.** Two admins demoting each other at once, 150 times, always left one. Joining with an invited address, a disabled person's invitation, and accented, mixed-case and look-alike addresses.
+- **Leaks.** Rating, drafting the suggested talks, emptying the draft, announcing and withdrawing an invitation, which some tests in src/access.tests find no arguments for. Speakers and a visitor got the same refusals before and after a talk was drafted and rated.
+- **The data.** A journal that was cut short, altered or missing, and a second server on the same folder, each stopped the start with a message. A folder behind a link opened. When writes began to fail, each was refused, and every edit that had been confirmed was there after a kill.
+- **Mail.** A relay that was down, deferring or asking for a login, a missing setting that was then mended, and line breaks in the conference's name. Apart from the first item above and a mailbox that doesn't exist, the mail arrived.
+- **Size.** With 1,500 speakers, 4,500 proposals and 150 topics, Review, People and Program opened, and drafting and the summary finished, within 2 s each in Chromium. With 500 visitors following the public page, a submission took 0.01 s and the public figures 0.54 s at most.
+
+**Not tried:** out/backup, the Dockerfile and the verifying in `stet release --verify`. They need tools that this copy of Stet lacks. The release itself built.
