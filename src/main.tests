@@ -12,19 +12,26 @@ import ./proposals { Pitch, change_to }
 import ./rows { Abstract, Paragraph, Title, TopicName, UserName }
 import ./topics { add_topic }
 
-// Starts the server and runs a scene. Put any settings that the server needs here, as in "LIMIT=5".
+// Starts the server and runs a scene.
 pub fn play(scene: fn()) { play_on([], scene) }
 
 pub fn play_on(files: [(Str, [u8])], scene: fn()) {
-  settings: [Str] = [
+  scenarios.run(main, settings: settings().map(it => it[..]), files: files, scene)
+}
+
+pub fn play_beside(service: concurrent fn(), scene: fn()) {
+  scenarios.run(main, settings: settings().map(it => it[..]), beside: service, scene)
+}
+
+// Put any settings that the server needs here, as in "LIMIT=5".
+fn settings() -> List<Text> {
+  [
     "ADMIN_EMAIL=admin@example.com",
     "ADMIN_PASSWORD=a-password",
     "SMTP={scenarios.mail_relay_address("smtp")}",
     "MAIL_FROM=app@example.com",
     "SITE_URL=https://app.example",
   ]
-
-  scenarios.run(main, settings: settings, files: files, scene)
 }
 
 // What the first release saved of a call in which topic A wants two talks. Ann waits on it with
