@@ -1,13 +1,15 @@
 // What becomes of a notice that the relay refuses.
 import calls { Seen }
-import server/scenarios { checkpoint, kill, start, wait }
+import server/scenarios { checkpoint, kill, wait }
 import ./account { joined, signed_in }
 import ./announcing
 import ./decisions { deciding }
 import ./drafting { drafting_of }
 import ./main { play_beside }
-import ./proposals { propose }
-import ./refusing_relay { Refusal, Relay, restart_on_refusing_relay }
+import ./proposals { propose, take_back }
+import ./refusing_relay {
+  Refusal, Relay, Stage, restart_on_refusing_relay, start_on_refusing_relay,
+}
 import ./topics { add_topic }
 
 with Relay = refusing_relay.empty_mailroom()
@@ -75,5 +77,88 @@ test "a mail is given up only after three days, and the log says whose it was" w
     tries = Relay.refused_at().size
     wait(2h)
     expect Relay.refused_at().size == tries
+  })
+}
+
+// ## Any refusal
+
+type Code = Int where 400 <= it <= 559
+type Digit = Int where 0 <= it <= 7
+type UnderThreeDays = Int where 1 <= it < 72
+type News = decided | undone | withdrawn
+
+data Trouble {
+  code: Code,
+  detail: (Digit, Digit)?,  // as in 5.2.2
+  stage: Stage,
+  news: News,
+  hours: UnderThreeDays,
+  restarts: Bool,
+}
+
+test "whatever the refusal, a mail is tried hourly, holds up no other, and arrives once it ends" (
+  trouble: Trouble,
+) with scenarios {
+  set_time_limit(5m)
+  play(() => outlast(trouble))
+}
+
+test "the same goes for the refusals that relays often give" with scenarios {
+  set_time_limit(5m)
+  (code, detail): (Code, (Digit, Digit)) =
+    each((421, (7, 0)), (452, (2, 2)), (530, (7, 0)), (550, (1, 1)), (554, (7, 1)))
+  news: News = each(:decided, :undone, :withdrawn)
+  play(() => outlast(Trouble { code, detail, stage: :recipient, news, hours: 3, restarts: true }))
+}
+
+fn outlast(trouble: Trouble) {
+  Trouble { code, detail, stage, news, hours, restarts } = trouble
+  (chair, ann, bo) = (signed_in("admin"), joined("ann"), joined("bo"))
+  a = add_topic(chair, "A", 2)
+  (forms, fonts) = (propose(ann, a, "Forms"), propose(bo, a, "Fonts"))
+  if news is not :decided { chair.send(deciding(bo, fonts, :accepted)) }
+  wait(1m)  // for that mail
+
+  restart_on_refusing_relay()
+  (reader, began) = (if news is :withdrawn { "admin" } else { "bo" }, Clock.now())
+  status = detail.map(((subject, case)) => "{code / 100}.{subject}.{case} ") else ""
+  Relay.refuse(Refusal { reply: "{code} {status}No", stage, prefix: "{reader}@" })
+  match news {
+    :decided => chair.send(deciding(bo, fonts, :accepted))
+    :undone => chair.send(deciding(bo, fonts, :pending))
+    :withdrawn => take_back(bo, fonts)
+  }
+
+  wait(1s)
+  if stage is :recipient | :message {
+    chair.send(deciding(ann, forms, :declined))
+    wait(1s)
+    expect Relay.delivered("ann") == 1
+  }
+
+  for hour in 0..hours {
+    if restarts and hour == hours / 2 { restart_on_refusing_relay() }
+    wait(1h, jumps: 6)
+  }
+
+  times = [began] + Relay.refused_at() + [Clock.now()]
+  for at in 1..times.size { expect times[at] - times[at - 1] <= 1h }
+  expect Relay.delivered(reader) == 0
+
+  Relay.recover()
+  wait(1h, jumps: 6)
+  expect Relay.delivered(reader) == 1
+}
+
+test "days for which the server is stopped don't use up a refused mail's time" with scenarios {
+  play(() => {
+    accept_with_full_mailbox()
+    kill()
+    wait(120h)
+    start_on_refusing_relay()
+    wait(70h, jumps: 500)
+    Relay.recover()
+    wait(1h)
+    expect Relay.delivered("bo") == 1
   })
 }

@@ -45,8 +45,10 @@ const relay_port = 2525
 // People join through the usual relay, and then this moves the server over.
 pub fn restart_on_refusing_relay() {
   kill()
-  start(["SMTP=127.0.0.1:{relay_port}"])
+  start_on_refusing_relay()
 }
+
+pub fn start_on_refusing_relay() { start(["SMTP=127.0.0.1:{relay_port}"]) }
 
 pub fn serve() {
   listener = net.listen("127.0.0.1", relay_port) catch _ { panic("the relay's port is free") }
