@@ -30,6 +30,9 @@
 - A topic is advertised as short exactly when one more speaker on that topic would fill another opening.
 - Neither of those counts a waiting proposal of a disabled account.
 
+### Mail
+- A refusal that ends within three days never loses mail about a decision, an undone decision or a withdrawn talk. Whatever the relay says, such mail is tried at least hourly, through restarts, and holds up no other.
+
 ### The download
 - It has each accepted talk exactly once, and no other proposal.
 - Downloading changes nothing and mails nobody.

@@ -84,6 +84,7 @@ Proposals, ratings and biographies are private rows. The compiler checks that on
 - That nothing else that a chair is sent depends on the ratings of their own proposals, and that all chairs get the same suggestions (src/own_ratings.tests, src/access.tests).
 - That the first release's data still opens. test/first_release has a small call that it saved. To have an older build save the 300 speakers' call, name it in EARLIER_PROGRAM when you run test/large_call.py.
 - That topics have different names, and that a speaker with an accepted talk can't submit.
+- That refused mail is tried again for as long as it should be, arrives once, and holds up no other (src/refused_mail.tests).
 - Ratings' averages, which ratings are marked as older, mail, accounts and the download's cells (src/download.tests).
 
 The figures are worked out afresh for each request. With 6,000 proposals for 300 openings, that took about 25 ms for the public page, 140 ms for the chairs' list and 190 ms for Program. Announcing them took 0.45 s. Downloading 2,000 accepted talks of the greatest length took 0.1 s. A confirmation lists each proposal that it decides, so the server's 2 MB limit on a request allows about 34,000 at once.
@@ -105,5 +106,7 @@ For a hosting service, run `stet release --verify --target x86_64-linux-gnu` and
 - DATA is the folder that it saves in, which has to be on a disk that lasts. After the first start, set DATA_THERE=1, so that it won't start empty if that disk is missing. Back it up with `out/backup --from FOLDER --to NEW_FOLDER`, and never with cp.
 - ADMIN_EMAIL and ADMIN_PASSWORD add an admin. Use an address that's yours, since its mail can reset the password. If no admin can sign in, a new address adds another.
 - SMTP is the mail relay's HOST:PORT, and SMTP_LOGIN is user:password@HOST if it needs a login. MAIL_FROM is the sender's address, and SITE_URL is where a mail's links lead.
+
+If mail about a decision, an undone decision or a withdrawn talk can't be sent, it's tried again at least every ten minutes, whatever the relay said. **It's given up after 500 tries, which take about three and a half days,** and never in less than three. Time for which the server is stopped uses up no tries. The log then says `gave up mailing`, with the address.
 
 Take a backup before you upgrade. An earlier release won't start on the data while a talk is drafted or marked "Edited since drafted", nor the first release once an account is marked as disabled (`stet doc STORE-MIGRATIONS.back`).

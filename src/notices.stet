@@ -1,6 +1,7 @@
 // The mail that tells a speaker of a decision, and the chairs that an accepted speaker has left.
 import error
 import json { Json }
+import logging
 import smtp
 import server/backend { Tx }
 import server/jobs
@@ -36,13 +37,32 @@ pub fn tell_chairs_of_dropout(edit tx: Tx) {
   }
 }
 
-// Runs until the server stops. A mail that fails is tried again later.
-pub fn send_queued() { Notices {}.run_calls(database, :one_peer, send) }
+// A mail is given up only once it has reached both of these. Counting tries, which are soon ten
+// minutes apart, keeps a server that was stopped for days from giving up at its first.
+const min_age = 72h
+const min_tries = 500
 
-fn send(job: jobs.Job<Notice>) {
+// Runs until the server stops. The pace is `:exact` so that no mail's failure delays another's, and
+// `send_or_give_up` alone decides when to stop trying.
+pub fn send_queued() {
+  options = jobs.Options { waits: jobs.doubling(1s, 10m), give_up: :not_ever, max_concurrent: 8 }
+  Notices {}.run_calls(database, :exact, send_or_give_up, options: options)
+}
+
+fn send_or_give_up(job: jobs.Job<Notice>) {
   member = database.members().get(job.value.user_id) else return
-  address =
-    smtp.Address.parse_international(member.name) else fail jobs.give_up(error.other("bad address"))
+  send(job, member.name) catch failure {
+    // A sending limit or a full mailbox can be worded as final, so only the reason is passed on.
+    reason = error.other("{failure}")
+    if job.earlier_tries + 1 < min_tries or Clock.now() - job.added_at < min_age { fail reason }
+
+    logging.error("gave up mailing {member.name} about {subject(job.value.news)}: {failure}")
+    fail jobs.give_up(reason)
+  }
+}
+
+fn send(job: jobs.Job<Notice>, to: Str) {
+  address = smtp.Address.parse_international(to) else fail error.other("bad address")
   mailer = mail_settings.mailer()
   message = smtp.Mail {
     sender: smtp.Mailbox { name: "", address: mailer.sender },

@@ -65,18 +65,20 @@ test "a full mailbox holds up nobody else's mail, and gets its own once it's emp
 }
 
 test "a mail is given up only after three days, and the log says whose it was" with scenarios {
+  set_time_limit(2m)
   play(() => {
     accept_with_full_mailbox()
     since = checkpoint()
-    wait(72h, jumps: 500)
+
+    // A try that's due waits for the clock's next jump, so these are a minute each.
+    wait(72h, jumps: 72 * 60)
     expect not since.was_logged("gave up")
-    wait(24h, jumps: 200)
+    wait(24h, jumps: 24 * 60)
     expect since.log_lines().count(it => it.contains("gave up") and it.contains("bo@example.com"))
       == 1
 
-    tries = Relay.refused_at().size
     wait(2h)
-    expect Relay.refused_at().size == tries
+    expect Relay.refused_at().size == 500
   })
 }
 
