@@ -289,14 +289,14 @@ fn Both.announce(edit self, seen: (Preview, Announcement)) {
   expect mails_to(names.map(it => it[..]), since) == mails
 }
 
-// The paper uses its scores only for the download, since no figure may depend on them.
+// The paper uses its scores only for the suggestion and the download. No figure may depend on them.
 fn Both.rate(edit self, seen: Idea, score: Score) {
   listed = @chair.send(Server.review.list())
   earlier = listed.first_where(it => it.id == seen.id)?.my_score
   change = Edit.of(earlier.map(it => opinion(it)), some(opinion(score)))
   call = Server.ratings.rate(Seen.of(Reading { id: seen.id, pitch: @pitch(seen) }), change)
   if both_allow(@chair.post_call(call), @paper.why_not_rate(seen)) {
-    @paper.scores[seen.id] = score
+    @paper.scores[seen.id] = [score]
   }
 }
 
@@ -394,7 +394,7 @@ fn Both.compare_outlooks(self) {
   (listed, drafted) = (@chair.send(Server.review.list()), @paper.as_drafted())
   expect listed.size == @paper.ideas.size
   expect @chair.send(Server.program.show()).fillable_with_draft == drafted.fullest()
-  var followed = copy drafted
+  var suggested = List<Size>()
   for at, idea in @paper.ideas {
     summary = listed.first_where(it => it.id == idea.id) else panic("it isn't listed")
     expect summary.is_speaker_disabled == @paper.disabled.has(idea.speaker)
@@ -422,13 +422,10 @@ fn Both.compare_outlooks(self) {
       _ = both_allow(@chair.post_call(Server.drafting.add(Seen.of(version(idea)), false)), refusal)
     }
 
-    if outlook is :suggested {
-      expect followed.why_no_place(idea) is none
-      followed.ideas[at].status = :accepted
-    }
+    if outlook is :suggested { suggested.push(at) }
   }
 
-  expect followed.ideas.count(it => it.status is :accepted) == drafted.fullest()
+  drafted.check_suggestion(suggested)
 }
 
 fn Both.compare_download(self) {
@@ -436,7 +433,7 @@ fn Both.compare_download(self) {
   expect rows[1..].map(row => row[1..].join("|")) == @paper.download().map(idea => {
     name = names[idea.speaker]
     mark = if @paper.disabled.has(idea.speaker) { " (Speaker disabled)" } else { "" }
-    ratings = @paper.scores.get(idea.id).map(score => "{score}.0|1") else "|0"
+    ratings = @paper.scores.get(idea.id).map(scores => "{scores[0]}.0|1") else "|0"
     "{idea.title}|{name}{mark}|{name}@example.com|{idea.abstract}|{ratings}"
   })
 }

@@ -20,7 +20,7 @@ pub data PaperCall {
   is_open: Bool = true,
   draft: Set<Text> = Set(),  // by id
   edited: Set<Text> = Set(),
-  scores: Map<Text, Int> = Map(),  // by id. There's one chair, who proposes nothing.
+  scores: Map<Text, List<Int>> = Map(),  // by id. There are up to six chairs, who propose nothing.
 }
 
 // ## Figures
@@ -61,6 +61,50 @@ pub fn PaperCall.room(self, topic: Size) -> Int {
   if larger.fullest() > @fullest() { 1 + larger.room(topic) } else { 0 }
 }
 
+// ## The suggestion
+
+// In sixtieths, so that every average is a whole number.
+fn PaperCall.rating(self, idea: Idea) -> Int {
+  scores = @scores.get(idea.id) else return 3 * 60
+  scores.sum() * 60 / scores.size
+}
+
+// The number of accepted talks, and their total rating.
+fn PaperCall.worth(self) -> (Int, Int) {
+  talks = @ideas.filter(it => it.status is :accepted)
+  (talks.size, talks.sum(it => @rating(it)))
+}
+
+fn PaperCall.best_worth(self, from: Size = 0) -> (Int, Int) {
+  idea = @ideas.get(from) else return @worth()
+  without = @best_worth(from: from + 1)
+  if not @may_accept(idea) { return without }
+  with_it = @accepting(from).best_worth(from: from + 1)
+  if with_it > without { with_it } else { without }
+}
+
+fn PaperCall.may_accept(self, idea: Idea) -> Bool {
+  idea.status is :pending and @why_no_place(idea) is none
+}
+
+// Expects the ideas at these positions to be a program that NOTES.md would suggest.
+pub fn PaperCall.check_suggestion(self, suggested: [Size]) {
+  var followed = copy self
+  for at in suggested {
+    expect followed.may_accept(followed.ideas[at])
+    followed.ideas[at].status = :accepted
+  }
+
+  expect followed.worth() == @best_worth()
+  for at in suggested {
+    var without = copy followed
+    without.ideas[at].status = :pending
+    for older in without.ideas[..at] {
+      expect not (without.may_accept(older) and @rating(older) == @rating(@ideas[at]))
+    }
+  }
+}
+
 // ## The draft
 
 pub fn PaperCall.as_drafted(self) -> PaperCall {
@@ -91,12 +135,13 @@ pub fn PaperCall.announcement(self, declines_rest: Bool) -> Announcement {
 
 // ## The download
 
+// This is for a call with one chair, so that each rating is a whole score.
 pub fn PaperCall.download(self) -> List<Idea> {
   var rows = List<Idea>()
   for topic in 0..@wanted.size {
     talks = @ideas.filter(it => it.status is :accepted and it.topic == topic)
     for score in reverse 1..=5 {
-      rows += talks.filter(it => (@scores.get(it.id) else 3) == score)
+      rows += talks.filter(it => @rating(it) == score * 60)
     }
   }
 

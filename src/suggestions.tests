@@ -6,6 +6,8 @@ import ./decisions { deciding }
 import ./drafting { drafting_of }
 import ./forecast { Outlook }
 import ./main { play }
+import ./paper_call { Idea, PaperCall }
+import ./people { invited }
 import ./proposals { propose }
 import ./ratings { rating }
 import ./review
@@ -25,8 +27,8 @@ fn RatedCall.add(self, speaker: TestClient, topic_id: Str, title: Str, score: Sc
 }
 
 // Oldest first.
-fn RatedCall.outlooks(self) -> List<Outlook> {
-  @chair.send(Server.review.list()).sorted_by(it => it.id[..]).map(it => it.outlook)
+fn outlooks_for(chair: TestClient) -> List<Outlook> {
+  chair.send(Server.review.list()).sorted_by(it => it.id[..]).map(it => it.outlook)
 }
 
 test "a speaker's good proposal on a full topic doesn't get their poor one suggested"
@@ -42,12 +44,12 @@ test "a speaker's good proposal on a full topic doesn't get their poor one sugge
     call.add(bo, call.b, "Graphs", 1)
     call.add(bo, call.a, "Fonts", 5)
     fixed = if is_drafted { Outlook.drafted } else { :accepted }
-    expect call.outlooks() == [fixed, :suggested, :fits, :topic_full]
+    expect outlooks_for(call.chair) == [fixed, :suggested, :fits, :topic_full]
 
     tab = call.chair.open_tab("/program")
     expect tab.texts(css(".talks a")) == ["Forms", "Joins"]
     tab.click("Draft the suggested talks")
-    expect call.outlooks() == [fixed, :drafted, :topic_full, :topic_full]
+    expect outlooks_for(call.chair) == [fixed, :drafted, :topic_full, :topic_full]
   })
 }
 
@@ -58,7 +60,7 @@ test "nor does one that loses its place to an older proposal with the same ratin
     call.add(joined("cy"), call.b, "Joins", 4)
     call.add(bo, call.b, "Graphs", 1)
     call.add(bo, call.a, "Fonts", 5)
-    expect call.outlooks() == [:suggested, :suggested, :fits, :fits]
+    expect outlooks_for(call.chair) == [:suggested, :suggested, :fits, :fits]
   })
 }
 
@@ -69,9 +71,48 @@ test "a fuller program beats a better rated one, and an unrated proposal counts 
     call.add(ann, call.a, "Forms", 5)
     call.add(ann, call.b, "Joins", 1)
     call.add(joined("bo"), call.a, "Fonts", 1)
-    expect call.outlooks() == [:wasteful, :suggested, :suggested]
+    expect outlooks_for(call.chair) == [:wasteful, :suggested, :suggested]
 
     _ = propose(joined("cy"), call.b, "Graphs")
-    expect call.outlooks() == [:suggested, :fits, :fits, :suggested]
+    expect outlooks_for(call.chair) == [:suggested, :fits, :fits, :suggested]
   })
+}
+
+// ## Against trying every program
+
+type OneOfThree = Int where 0 <= it < 3
+type OneOfFour = Int where 0 <= it < 4
+data Drawn { speaker: OneOfFour, topic: OneOfThree, scores: [Score?; 3] }
+
+test "every chair is suggested a best program, however three of them have rated" (drawn: [Drawn; 8])
+    with scenarios {
+  set_time_limit(5m)
+  play(() => {
+    chairs = [signed_in("admin"), invited("pat", :chair).0, invited("quinn", :chair).0]
+    speakers = ["ann", "bo", "cy", "di"].map(name => joined(name))
+    topics = [
+      add_topic(chairs[0], "A", 1),
+      add_topic(chairs[0], "B", 1),
+      add_topic(chairs[0], "C", 2),
+    ]
+    var paper = PaperCall { wanted: [1, 1, 2] }
+    for Drawn { speaker, topic, scores } in drawn {
+      if paper.why_not_submit(Idea { speaker, topic }) is not none { continue }
+      id = propose(speakers[speaker], topics[topic], "An idea")
+      paper.ideas.push(Idea { id, speaker, topic })
+      for at, chair in chairs {
+        score = scores[at] else continue
+        _ = chair.send(rating(chair, id, score))
+        paper.scores.get_or_insert(id, []).push(score)
+      }
+
+      seen = chairs.map(chair => outlooks_for(chair))
+      expect seen.all(it => it == seen[0])
+      paper.check_suggestion(suggested_in(seen[0]))
+    }
+  })
+}
+
+pub fn suggested_in(outlooks: [Outlook]) -> List<Size> {
+  List.filled_by(outlooks.size, at => Size(at)).filter(at => outlooks[at] is :suggested)
 }
