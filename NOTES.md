@@ -20,6 +20,9 @@
 - A submitted or edited title has a letter or a digit, in any script.
 - Nothing is submitted or reworded after the deadline, or reworded while it's accepted or declined.
 
+### The suggestion
+- The suggested program is a fullest one, and no fullest program has a higher total rating.
+
 ### The draft
 - Until it's announced, nothing that a speaker or a visitor sees, is refused or is mailed depends on the draft.
 - A drafted talk is waiting, in the words that were drafted, and its speaker isn't disabled. So it leaves the draft when it's decided on, withdrawn or edited, or its speaker is disabled.
@@ -54,7 +57,7 @@
 - A speaker sees a decision at once, and is mailed a link to it. A chair can undo any decision, and the speaker is mailed again.
 - A speaker can withdraw at any time, which deletes the proposal and its ratings. If it was accepted, its opening is free again and the chairs are mailed.
 - A chair may accept a talk that lowers the number that could be filled, with the draft or without it, but only after being warned. That goes for a declined one too.
-- The suggested program is always a fullest one. Within that, it prefers the speakers whose best proposal is rated higher, though it may use another of theirs. An unrated proposal ranks as a 3, and ties go to the oldest. Ratings never change the public page.
+- For the suggestion, a rating is the unrounded average, an unrated proposal counts as 3, and accepted and drafted talks are fixed. Where programs tie, any will do, but a proposal is never suggested if an older, equally rated one could simply replace it. The suggestion doesn't change while the call stays the same. Ratings never change the public page.
 - There's one suggested program for all chairs, made from all the ratings. But a chair's lists and download show and place their own proposals as unrated, and such a proposal's screen says that they can't rate it or see its ratings.
 - A rating can be changed but not removed. It still counts after the proposal is edited, and is marked as older. It also counts once whoever gave it is no longer a chair.
 - The download's columns are Topic, Title, Speaker, Email, Abstract, Rating and Times rated. Rating is the average score to one decimal place, as on Review, and Times rated is how many scores make it up. An unrated talk has an empty Rating and a 0. The file has no notes or raters' names.

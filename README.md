@@ -76,7 +76,7 @@ Proposals, ratings and biographies are private rows. The compiler checks that on
 
 ## What's only tested
 - That the calls which should succeed do, that the others are refused for the right reason, and that none panics. src/agreement.tests takes drawn steps on both the server and a model that tries every program: submissions, edits, withdrawals, decisions, ratings, drafting, announcing, disabling and enabling speakers, changes to the talks wanted, the deadline and restarts. It compares every figure, summary, refusal and download, and each announcement's mail. test/large_call.py checks the figures for 900 proposals on the built server, before and after decisions, and with some speakers disabled. It also announces that call, and one in which 300 speakers are each mailed once. Four chairs rate the first one's talks, and it checks each chair's download.
-- That the suggested proposals together make a fullest program, and that it prefers the better rated speakers.
+- That the suggested proposals together make a fullest program, that none has a higher total rating, and that ties go to older proposals.
 - That a talk is marked "Edited since drafted" for just as long as it should be, and that "Next to rate" ignores the draft.
 - That the screens draw what they're sent and fit the window, and that a half-written proposal is kept.
 - That the page sends a decision, a rating, a talk to draft or an announcement as it showed it, and says a chair was warned only when it has shown the warning.

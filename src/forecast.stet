@@ -3,6 +3,8 @@
 part proofs/forecast
 part proofs/newcomers
 
+import big
+import ./auction { Auction, Bid, Worth }
 import ./matching {
   Lineup, Matching, Pool, can_fill_more, can_include, can_spare, is_possible, talks, talks_on,
 }
@@ -28,7 +30,7 @@ pub data Need {
 
 // Where a proposal stands, and what accepting it would do.
 pub type Outlook =
-  | suggested  // The suggested ones together make a fullest program.
+  | suggested  // The suggested ones together make the best rated of the fullest programs.
   | fits       // It's in some other program that's just as full.
   | wasteful   // Accepting it would leave one more opening empty.
   | topic_full
@@ -52,7 +54,7 @@ pub type Forecast {
   claim @matching.pool == @pool and @wanted == @call.wanted.map(it => it.1)
   claim @wanted.sum() - @pool.openings.sum() == @call.accepted()
 
-// `wanted` has each topic's id and its number of talks. Earlier entries are suggested first.
+// `wanted` has each topic's id and its number of talks.
 pub fn Forecast.new(wanted: [(Text, Size)], entries: [Entry]) -> Forecast {
   proved require have_different_ids(wanted)
   claim result.call == Call { wanted, entries }
@@ -170,32 +172,38 @@ pub fn Forecast.need(self, topic_id: Str) -> Need {
   need
 }
 
-// Gives each entry's outlook, for the entries that the forecast was made from.
-pub fn Forecast.outlooks(self, entries: [Entry]) -> List<Outlook> {
-  proved require entries == @call.entries
+// Gives each entry's outlook, for the entries that the forecast was made from. They're oldest
+// first, and `ratings` has each one's, all in the same unit.
+pub fn Forecast.outlooks(self, entries: [Entry], ratings: [big.Integer]) -> List<Outlook> {
+  proved require entries == @call.entries and ratings.size == entries.size
   claim result.size == entries.size
   claim every at, outlook in result { @call.is_outlook_right(entries[at], outlook) }
-  claim terminates
 
-  var outlooks = List<Outlook>(), suggested = Set<Text>()
-  for entry in entries {
-    var outlook = @outlook(entry)
-
-    // A speaker may have several proposals on the topic that they're matched to.
-    if outlook is :suggested {
-      if suggested.has(entry.speaker_id) { outlook = :fits }
-      suggested.add(entry.speaker_id)
-    }
-
-    outlooks.push(outlook)
-  }
+  var outlooks = entries.map(entry => @outlook(entry))
+  for bid in @auction(entries, ratings).best() { outlooks[bid.at] = :suggested }
 
   outlooks
 }
 
+fn Forecast.auction(self, entries: [Entry], ratings: [big.Integer]) -> Auction {
+  var bids = List<Bid>()
+  for at, entry in entries {
+    if entry.status is :pending
+        and not entry.is_speaker_disabled
+        and @speakers.get(entry.speaker_id) is some(speaker) {
+      worth = Worth { talks: 1, rating: ratings[at], age: -Int(at) }
+      bids.push(Bid { at, speaker, topic: number_of(@topics, entry.topic_id), worth })
+    }
+  }
+
+  Auction { openings: @pool.openings, speakers: @pool.offers.size, bids }
+}
+
+// This ignores the ratings, so it says that a proposal fits even if it's suggested.
 pub fn Forecast.outlook(self, entry: Entry) -> Outlook {
   proved require @call.entries.has(entry)
-  claim @call.is_outlook_right(entry, result)
+  claim @call.is_outlook_right(entry, result) and result is not :suggested
+  claim terminates
 
   if entry.status is :accepted { return :accepted }
   if entry.status is :declined { return :declined }
@@ -205,6 +213,5 @@ pub fn Forecast.outlook(self, entry: Entry) -> Outlook {
   topic = number_of(@topics, entry.topic_id)
   proof same_gap(@translation(), talks(@matching.lineup), entry, speaker, topic)
   if @pool.openings[topic] == 0 { return :topic_full }
-  if @matching.lineup[speaker] == topic { return :suggested }
   if @matching.is_wasteful(speaker, topic) { :wasteful } else { :fits }
 }

@@ -1,3 +1,10 @@
+import ./paper_call { Idea, PaperCall }
+import ./ratings { exact_averages }
+import ./rows { Score }
+import ./suggestions { suggested_in }
+
+fn unrated(entries: [Entry]) -> List<big.Integer> { exact_averages(entries.map(_ => List<Int>())) }
+
 fn entry(speaker_id: Str, topic_id: Str, status: Status = :pending) -> Entry {
   Entry { speaker_id, topic_id, status, is_speaker_disabled: false }
 }
@@ -8,7 +15,7 @@ test "three ideas on one topic count as one speaker, and only one is suggested" 
   expect forecast.fillable() == 1
   expect forecast.need("web")
     == Need { wanted: 3, accepted: 0, speakers: 1, is_short: true, room: 2 }
-  expect forecast.outlooks(entries) == [:suggested, :fits, :fits]
+  expect forecast.outlooks(entries, unrated(entries)) == [:suggested, :fits, :fits]
 }
 
 test "an accepted talk takes its speaker from their other topics, and a declined one counts for nothing" {
@@ -22,7 +29,8 @@ test "an accepted talk takes its speaker from their other topics, and a declined
     == Need { wanted: 1, accepted: 1, speakers: 1, is_short: false, room: 0 }
   expect forecast.need("data")
     == Need { wanted: 1, accepted: 0, speakers: 0, is_short: true, room: 1 }
-  expect forecast.outlooks(entries) == [:set_aside, :accepted, :topic_full, :declined]
+  expect forecast.outlooks(entries, unrated(entries))
+    == [:set_aside, :accepted, :topic_full, :declined]
 }
 
 // ## Against a chair who tries every set of acceptances
@@ -75,7 +83,7 @@ test "every figure and outlook agrees" (talks: [UpToTwo; 3], drawn: List<Drawn>)
     expect need.room == fullest(wanted, one_more + [entry("newer", topic)]) - most
   }
 
-  outlooks = forecast.outlooks(entries)
+  outlooks = forecast.outlooks(entries, unrated(entries))
   var followed = copy entries
   for at, outlook in outlooks {
     is_acceptable = entries[at].status is :pending and can_accept(wanted, entries, entries[at])
@@ -91,4 +99,49 @@ test "every figure and outlook agrees" (talks: [UpToTwo; 3], drawn: List<Drawn>)
   }
 
   expect followed.count(it => it.status is :accepted) == most
+}
+
+// ## The suggestion
+
+fn suggested_by(wanted: [Size], paper: PaperCall) -> List<Size> {
+  entries = paper.ideas.map(it => entry("speaker {it.speaker}", "topic {it.topic}", it.status))
+  ratings = exact_averages(paper.ideas.map(it => copy (paper.scores.get(it.id) else [])))
+  topics = List.filled_by(wanted.size, topic => ("topic {topic}", wanted[topic]))
+  suggested_in(Forecast(topics, entries).outlooks(entries, ratings))
+}
+
+fn PaperCall.add(edit self, speaker: Size, topic: Size, scores: [Int]) {
+  id: Text = "{@ideas.size}"
+  if not scores.is_empty() { @scores[id] = scores }
+  @ideas.push(Idea { id, speaker, topic })
+}
+
+type OneOfFour = Int where 0 <= it < 4
+type OneOfSix = Int where 0 <= it < 6
+data Rated { speaker: OneOfSix, topic: OneOfFour, scores: List<Score>, decision: Status? }
+
+test "no fullest program is better rated, and no older proposal could replace an equal one" (
+  talks: [UpToTwo; 4],
+  drawn: [Rated; 12],
+  most_raters: OneOfSix,
+) {
+  var paper = PaperCall { wanted: talks.map(it => Int(it)) }
+  for at, Rated { speaker, topic, scores, decision } in drawn {
+    paper.add(speaker, topic, scores[..min(scores.size, most_raters)].map(it => Int(it)))
+    if at % 4 == 0 and decision is some(status) and paper.why_no_place(paper.ideas[at]) is none {
+      paper.ideas[at].status = status
+    }
+  }
+
+  paper.check_suggestion(suggested_by(talks.map(it => Size(it)), paper))
+}
+
+test "the least difference in ratings counts, however many chairs have rated" {
+  // Each has one more score than the last, all of them 4 but for a 3, so each is a little better.
+  var paper = PaperCall { wanted: [1] }
+  for raters in 1..=200 { paper.add(raters, 0, List.filled(raters - 1, 4) + [3]) }
+  expect suggested_by([1], paper) == [199]
+
+  paper.add(0, 0, List.filled(398, 4) + [3, 3])
+  expect suggested_by([1], paper) == [199]
 }

@@ -140,9 +140,7 @@ pub fn PaperCall.download(self) -> List<Idea> {
   var rows = List<Idea>()
   for topic in 0..@wanted.size {
     talks = @ideas.filter(it => it.status is :accepted and it.topic == topic)
-    for score in reverse 1..=5 {
-      rows += talks.filter(it => @rating(it) == score * 60)
-    }
+    for score in reverse 1..=5 { rows += talks.filter(it => @rating(it) == score * 60) }
   }
 
   rows

@@ -1,4 +1,5 @@
 // What each chair thinks of a proposal. Its speaker never sees this, even if they're a chair.
+import big
 import calls { Edit, Seen }
 import server/backend { Staff, Tx }
 import server/private_rows { Private }
@@ -37,15 +38,29 @@ pub fn average(scores: [Int]) -> F64? {
   if scores.is_empty() { none } else { F64(scores.sum()) / F64(scores.size) }
 }
 
-// Where an unrated proposal is ranked.
-const middle_score = 3.0
+// What an unrated proposal counts as.
+const middle_score = 3
 
 // A key that sorts the best rated first.
-pub fn rank(rating: F64?) -> F64 { -(rating else middle_score) }
+pub fn rank(rating: F64?) -> F64 { -(rating else F64(middle_score)) }
 
-// This goes by every rating, even of the chair's own proposals, so they mustn't be sent its order.
-pub fn best_first(db: State, chair: Staff, proposals: [Found]) -> List<Found> {
-  proposals.sorted_by(it => rank(average(all_scores(db, chair, it.id))))
+// This goes by every rating, even of the chair's own proposals, so it's only for suggesting.
+pub fn for_suggesting(db: State, chair: Staff, proposals: [Found]) -> List<big.Integer> {
+  exact_averages(proposals.map(it => all_scores(db, chair, it.id)))
+}
+
+// Multiplies each average by the same number, which makes them all whole. As floats, they would be
+// rounded, and programs with the same total wouldn't always tie.
+pub fn exact_averages(all: [List<Int>]) -> List<big.Integer> {
+  var multiple = big.Integer.from_int(1)
+  for count in Set.of(all.map(scores => scores.size)) {
+    if count > 0 { multiple = multiple.mul_int(count) }
+  }
+
+  all.map(scores => match multiple.div_rem_floor(big.Integer.from_int(scores.size)) {
+    some(share) => share.quotient.mul_int(scores.sum())
+    none => multiple.mul_int(middle_score)
+  })
 }
 
 export query of_proposal(chair: Staff, db: State, id: Text) -> Ratings {

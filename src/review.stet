@@ -4,7 +4,7 @@ import server/backend { Staff }
 import ./access
 import ./account
 import ./forecast { Forecast, Outlook }
-import ./meaning { Call, drafted_call, is_in_draft, saved_call, saved_entry }
+import ./meaning { drafted_call, is_in_draft, saved_call, saved_entry }
 import ./proposals { Submission, is_saved_as }
 import ./ratings
 import ./state { State, opened }
@@ -65,7 +65,7 @@ spec fn Summary.place(self) -> (F64, Text) { (-(@rating else 3.0), @id) }
 pub data Dossier {
   proposal: Submission,
   summary: Summary,
-  outlook_without_draft: Outlook,  // It ignores the ratings too, so it isn't for suggesting.
+  outlook_without_draft: Outlook,  // It ignores the ratings too, so it's never :suggested.
   submitted_at: Moment,
   biography: Text,
   others: List<Summary>,  // by the same speaker
@@ -83,10 +83,10 @@ pub fn summaries(db: State, chair: Staff) -> List<Summary> {
 
   claim if succeeds { hides_own_ratings(result, chair.id) }
 
-  found = ratings.best_first(db, chair, access.all_proposals(db, chair))
+  found = access.all_proposals(db, chair)
   entries = found.map(it => it.drafted_entry())
-  outlooks = Forecast(topics.wanted(db), entries).outlooks(entries)
-  proof meaning.order_is_ignored(Call { wanted: saved_call(db).wanted, entries }, drafted_call(db))
+  forecast = Forecast(topics.wanted(db), entries)
+  outlooks = forecast.outlooks(entries, ratings.for_suggesting(db, chair, found))
   in_shown_order(List.filled_by(found.size, i => summarize(db, chair, found[i], outlooks[i])))
 }
 
