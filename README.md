@@ -23,13 +23,19 @@ The proofs rely on Stet's store and its sign-in. Nearly all are about what the s
 - The search for these always ends. How soon is only measured.
 
 **The chairs' decisions** (src/review.stet, src/decisions.stet, src/ratings.stet).
-- A waiting proposal that has a place is marked "Leaves a gap" exactly when no fullest program has it. "Topic full", "Set aside", "Speaker disabled", "In the draft", "Accepted" and "Declined" are right too. Those marks, and Program's number that could be filled, count the drafted talks as accepted. Which of the proposals that fit are "Suggested" is only tested.
+- A waiting proposal that has a place is marked "Leaves a gap" exactly when no fullest program has it. "Topic full", "Set aside", "Speaker disabled", "In the draft", "Accepted" and "Declined" are right too. Those marks, and Program's number that could be filled, count the drafted talks as accepted.
 - "Accept" never lowers the number that could be filled, with the draft or without it, unless its request says that the chair was warned.
 - The chairs' list has each proposal once, and a chair is sent the topic, title and abstract that are saved.
 - A decision or a rating comes with the topic, title and abstract that the chair read, and is saved only if they still match. A decision also needs the status to match, and changes no other proposal.
 - The page accepts, declines or reopens a proposal only after the chair has said yes in a dialog (site/src/app.stet). What that dialog says, and that an announcement waits for its summary to be confirmed, are only tested.
 
 These cover deciding on one proposal at a time, and announcing is below. A new way to decide or rate would need its own claims.
+
+**The suggestion** (src/forecast.stet, src/auction.stet). The search itself isn't proved. **Its answer is checked on every call,** and the call panics if that fails. What's proved is that an answer which passes the check is right.
+- The suggested talks make a fullest program, and no fullest program has a higher total rating. Of those that tie, it's one whose proposals are the oldest, adding up their places in the order that they were sent.
+- Each rating in that total is the exact average of its scores, or 3 if there are none (src/ratings.stet).
+
+Fetching each proposal's scores, putting the "Suggested" marks on the chairs' lists, and that the search ends and passes its check, are only tested.
 
 **Drafting** (src/drafting.stet). These calls change nothing but the draft and its marks.
 - Drafting a talk, or the suggested ones, adds exactly those that were sent, and only if none has been edited since. Taking one out removes just that one, and emptying the draft leaves none.
@@ -76,7 +82,7 @@ Proposals, ratings and biographies are private rows. The compiler checks that on
 
 ## What's only tested
 - That the calls which should succeed do, that the others are refused for the right reason, and that none panics. src/agreement.tests takes drawn steps on both the server and a model that tries every program: submissions, edits, withdrawals, decisions, ratings, drafting, announcing, disabling and enabling speakers, changes to the talks wanted, the deadline and restarts. It compares every figure, summary, refusal and download, and each announcement's mail. test/large_call.py checks the figures for 900 proposals on the built server, before and after decisions, and with some speakers disabled. It also announces that call, and one in which 300 speakers are each mailed once. Four chairs rate the first one's talks, and it checks each chair's download.
-- That the suggested proposals together make a fullest program, that none has a higher total rating, and that ties go to older proposals.
+- That the proposals which the chairs see as "Suggested" are a best program, and that no older, equally rated one could replace any of them (src/suggestions.tests, src/agreement.tests).
 - That a talk is marked "Edited since drafted" for just as long as it should be, and that "Next to rate" ignores the draft.
 - That the screens draw what they're sent and fit the window, and that a half-written proposal is kept.
 - That the page sends a decision, a rating, a talk to draft or an announcement as it showed it, and says a chair was warned only when it has shown the warning.
@@ -93,7 +99,7 @@ The figures are worked out afresh for each request. With 6,000 proposals for 300
 A title needs one character that Unicode calls a letter or a decimal digit, and doesn't list as invisible, as it does the Hangul filler U+3164. Emoji, "²" and "Ⅷ" don't count. That doesn't make a title readable: "x" passes, and so does a letter that a chair's fonts lack or draw blank, or one among any number of invisible marks. Titles that were saved before the rule stay as they are, and it doesn't cover abstracts, names or topics.
 
 ## Reading it
-Start with src/rows.stet and src/state.stet, for what's saved and its rules. src/forecast.stet puts the proposals to src/matching.stet, and src/board.stet makes the public page's figures from that. src/drafting.stet and src/announcing.stet have the draft. src/meaning.stet defines what the claims say of those figures, and src/proofs/ has the reasons. The screens are in site/src/. `fill_harbor_conf()` gives a test or `stet eval src/main.stet` a lifelike call to look at.
+Start with src/rows.stet and src/state.stet, for what's saved and its rules. src/forecast.stet puts the proposals to src/matching.stet, and src/board.stet makes the public page's figures from that. src/auction.stet chooses the suggested talks. src/drafting.stet and src/announcing.stet have the draft. src/meaning.stet defines what the claims say of those figures, and src/proofs/ has the reasons. The screens are in site/src/. `fill_harbor_conf()` gives a test or `stet eval src/main.stet` a lifelike call to look at.
 
 The page uses Stet's look, data_table, dialog, drafts, menus, toasts, relative_time, avatar and icons. It leaves out sortable, since the public page orders topics by need, and tabs, since each screen has an address of its own. The seats are drawn by hand, as there's no part for charts.
 

@@ -2,7 +2,8 @@
 //
 // Each topic has a price, which only rises while it's full. Every speaker holds the bid of theirs
 // that's worth most above its topic's price, or none if they're all worth less. No program at all
-// is then worth more.
+// is then worth more. The search isn't proved, but the check of its prices is.
+part proofs/auction
 
 import big
 
@@ -18,9 +19,70 @@ pub data Auction {
   bids: List<Bid>,
 }
 
-// Returns a program that no other is worth more than.
+// ## What the answer means
+
+// Nobody has two of these bids, and no topic has more than it has openings.
+pub spec fn Auction.is_program(self, program: [Bid]) -> Bool {
+  (every bid in program { @bids.has(bid) })
+    and program.all_distinct(it => it.speaker)
+    and every topic, room in @openings { program.count(it => it.topic == topic) <= room }
+}
+
+pub spec fn total_worth(program: [Bid]) -> (Int, Int, Int) {
+  (
+    program.sum(it => it.worth.talks),
+    program.sum(it => it.worth.rating.value()),
+    program.sum(it => it.worth.age),
+  )
+}
+
+// ## The answer
+
 pub fn Auction.best(self) -> List<Bid> {
-  @search().held.filter_map(it => it).map(bid => copy @bids[bid])
+  proved require every bid in @bids { bid.speaker < @speakers and bid.topic < @openings.size }
+  claim @is_program(result)
+  claim every other: List<Bid> {
+    if @is_program(other) { total_worth(other) <= total_worth(result) }
+  }
+
+  market = @search()
+  program = market.held.filter_map(it => it).map(bid => copy @bids[bid])
+  gains = market.held.map(held => held.map(bid => market.gain(@bids[bid])) else nothing())
+  if not @is_settled(program, gains, market.prices) { panic("the search leaves nothing to gain") }
+
+  proof settled_is_best(self, program, gains, market.prices)
+  program
+}
+
+// A bid is worth no more than its speaker's gain and its topic's price together, and each of the
+// program's is worth just that.
+fn Auction.is_settled(self, program: [Bid], gains: [Worth], prices: [Worth]) -> Bool {
+  claim if result { settles(self, program, gains, prices) }
+
+  are_earned(gains, program.map(it => it.speaker), List.filled(@speakers, 1))
+    and are_earned(prices, program.map(it => it.topic), @openings)
+    and @bids.all(it => not gains[it.speaker].plus(prices[it.topic]).is_below(it.worth))
+    and program.all(it => not it.worth.is_below(gains[it.speaker].plus(prices[it.topic])))
+}
+
+// Each speaker, or each topic, is within its limit. It has an amount only if it's at that limit.
+fn are_earned(amounts: [Worth], used: [Size], limits: [Size]) -> Bool {
+  claim if result { earns(amounts, used, limits) }
+
+  var uses = List.filled(limits.size, 0)
+  for done, one in used {
+    invariant every at, count in uses { count == times(used[..done], at) }
+
+    uses[one] += 1
+  }
+
+  if amounts.size != limits.size { return false }
+  for at, amount in amounts {
+    if amount.is_below(nothing()) or uses[at] > limits[at] { return false }
+    if nothing().is_below(amount) and uses[at] < limits[at] { return false }
+  }
+
+  true
 }
 
 // ## Worths
@@ -36,6 +98,8 @@ fn Worth.minus(self, other: Worth) -> Worth {
 }
 
 fn Worth.is_below(self, other: Worth) -> Bool {
+  claim result == (@parts() < other.parts())
+
   if @talks != other.talks { return @talks < other.talks }
   (@rating.compare(other.rating), @age) < (0, other.age)
 }

@@ -2,14 +2,15 @@
 // speakers, and the speakers who are left are matched to the openings that are left.
 part proofs/forecast
 part proofs/newcomers
+part proofs/suggestion
 
 import big
-import ./auction { Auction, Bid, Worth }
+import ./auction { Auction, Bid, Worth, total_worth }
 import ./matching {
   Lineup, Matching, Pool, can_fill_more, can_include, can_spare, is_possible, talks, talks_on,
 }
 import ./meaning {
-  Call, Choice, have_different_ids, have_different_speakers, on_topic, speakers_on,
+  Call, Choice, have_different_ids, have_different_speakers, merit, on_topic, speakers_on,
 }
 import ./rows { Proposal, Status }
 
@@ -178,16 +179,37 @@ pub fn Forecast.outlooks(self, entries: [Entry], ratings: [big.Integer]) -> List
   proved require entries == @call.entries and ratings.size == entries.size
   claim result.size == entries.size
   claim every at, outlook in result { @call.is_outlook_right(entries[at], outlook) }
+  claim @call.suggests_best(result, ratings)
 
-  var outlooks = entries.map(entry => @outlook(entry))
-  for bid in @auction(entries, ratings).best() { outlooks[bid.at] = :suggested }
+  program = @best_program(entries, ratings)
+  suggested = Set.of(program)
+  proof best_leaves_no_gap(@call, program, ratings)
+  List.filled_by(entries.size, at => if suggested.has(at) {
+    :suggested
+  } else {
+    @outlook(entries[at])
+  })
+}
 
-  outlooks
+fn Forecast.best_program(self, entries: [Entry], ratings: [big.Integer]) -> List<Size> {
+  proved require entries == @call.entries and ratings.size == entries.size
+  claim @call.is_best(result, ratings)
+
+  auction = @auction(entries, ratings)
+  best = auction.best()
+  proof best_bids_are_best(@translation(), auction, ratings, best)
+  best.map(bid => bid.at)
 }
 
 fn Forecast.auction(self, entries: [Entry], ratings: [big.Integer]) -> Auction {
+  proved require entries == @call.entries and ratings.size == entries.size
+  claim @translation().is_auction(result, ratings)
+
+  proof numbered_speakers_have_no_talk(@translation())
   var bids = List<Bid>()
   for at, entry in entries {
+    invariant @translation().are_bids(bids, ratings, at)
+
     if entry.status is :pending
         and not entry.is_speaker_disabled
         and @speakers.get(entry.speaker_id) is some(speaker) {

@@ -1,6 +1,7 @@
 // What the figures mean, in terms of proposals alone. Only claims use this, and it never runs.
 part proofs/meaning
 
+import big
 import server/private_rows { Private }
 import ./forecast { Entry, Need, Outlook }
 import ./rows { Proposal }
@@ -195,5 +196,37 @@ pub spec fn Call.would_fit(self, speaker_id: Str, topic_id: Str) -> Bool {
 pub spec fn Call.can_fill_as_much_as(self, other: Call) -> Bool {
   every openings: Int {
     if other.can_fill(openings) { @can_fill(openings) }
+  }
+}
+
+// ## What should be suggested
+
+// A program is the positions of some entries that could all be accepted.
+pub spec fn Call.is_program(self, program: [Size]) -> Bool {
+  (every at in program { at < @entries.size }) and @can_accept(program.map(at => @entries[at]))
+}
+
+// More talks are better, then a higher total rating, and then older proposals.
+pub spec fn merit(program: [Size], ratings: [big.Integer]) -> (Int, Int, Int) {
+  (
+    program.size,
+    program.sum(at => if at < ratings.size { ratings[at].value() } else { 0 }),
+    -program.sum(at => Int(at)),
+  )
+}
+
+pub spec fn Call.is_best(self, program: [Size], ratings: [big.Integer]) -> Bool {
+  @is_program(program)
+    and @is_most_fillable(@accepted() + program.size)
+    and every other: List<Size> {
+      if @is_program(other) { merit(other, ratings) <= merit(program, ratings) }
+    }
+}
+
+// Those that are marked as suggested make a best program.
+pub spec fn Call.suggests_best(self, outlooks: [Outlook], ratings: [big.Integer]) -> Bool {
+  any program: List<Size> {
+    @is_best(program, ratings)
+      and every at, outlook in outlooks { (outlook is :suggested) == program.has(at) }
   }
 }
