@@ -1,8 +1,9 @@
 // A speaker's half-done edit of a proposal.
 import test_tabs { BrowserTab, css }
-import server/scenarios { TestClient, wait }
+import server/scenarios { TestClient, checkpoint, count_writes_containing, wait }
 import ./account { joined, sign_in_by_form, signed_in }
 import ./main { play }
+import ./people { disable }
 import ./proposals { Pitch, change_to, pitch, propose }
 import ./review
 import ./topics { add_topic }
@@ -87,5 +88,109 @@ test "a kept edit asks before it replaces words that were saved from another dev
 
     tab.click("Save")
     expect call.saved() == later and tab.screen().contains("From my phone.")
+  })
+}
+
+// ## Any edit, by any route
+
+type Route = links | back | reload | address | new_tab | other_edit
+data Parts { topic: Bool, title: Bool, abstract: Bool }
+
+fn Parts.over(self, changed: Pitch, base: Pitch) -> Pitch {
+  Pitch {
+    topic_id: if @topic { changed.topic_id } else { base.topic_id },
+    title: if @title { changed.title } else { base.title },
+    abstract: if @abstract { changed.abstract } else { base.abstract },
+  }
+}
+
+// Leaves the form and returns to it, perhaps in another tab.
+fn TwoIdeas.go_round(self, tab: BrowserTab, route: Route) -> BrowserTab {
+  (address, title) = (tab.address(), @saved().title)
+  match route {
+    :links => come_back_to(tab, title)
+    :back => {
+      tab.click("The call")
+      tab.back()
+    }
+    :reload => tab.reload()
+    :address => for next in ["/", address[..]] { tab.visit(next) }
+    :new_tab => {
+      tab.close()
+      return @bo.open_tab(address)
+    }
+    :other_edit => {
+      come_back_to(tab, "Fonts")
+      tab.type("Abstract", "Not this one.")
+      tab.click("Cancel")
+      tab.click("Edit {title}")
+    }
+  }
+
+  tab
+}
+
+test "whatever is changed comes back by any route, and replaces a later save only when told to" (
+  typed: Parts,
+  route: Route,
+  saved_elsewhere: Parts,
+) with scenarios, test_tabs {
+  set_time_limit(5m)
+  play(() => {
+    call = TwoIdeas()
+    mine = Pitch { topic_id: call.b, title: "Joins", abstract: "Second thoughts." }
+    theirs = Pitch { topic_id: add_topic(call.chair, "C", 1), title: "Frames", abstract: "Later." }
+    var tab = call.bo.open_tab("/proposals/{call.forms}/edit")
+    if typed.topic { tab.click("B") }
+    if typed.title { tab.type("Title", mine.title) }
+    if typed.abstract { tab.type("Abstract", mine.abstract) }
+
+    tab.click("The call")
+    later = saved_elsewhere.over(theirs, call.saved())
+    change_to(call.bo, call.forms, later)
+    come_back_to(tab, later.title)
+    tab = call.go_round(tab, route)
+
+    wanted = typed.over(mine, later)
+    expect tab.value("Title") == wanted.title and tab.value("Abstract") == wanted.abstract
+    tab.click("Save")
+    if saved_elsewhere.over(theirs, wanted) != wanted {
+      expect call.saved() == later and tab.screen().contains("Keep mine")
+      for part in ["fieldset", "div:has(> label > input)", "div:has(> label > textarea)"] {
+        keep_mine = css("{part} button", text: "Keep mine")
+        if tab.count(keep_mine) > 0 { tab.click(keep_mine) }
+      }
+
+      tab.click("Save")
+    }
+
+    expect call.saved() == wanted
+  })
+}
+
+test "the next person at the device sees nothing of a kept edit, which never left it"
+    with scenarios, test_tabs {
+  signs_out = each(true, false)
+  play(() => {
+    (call, since) = (TwoIdeas(), checkpoint())
+    tab = call.begin_edit()
+    come_back_to(tab, "Forms")
+    expect in_form(tab) == new_words
+    if signs_out {
+      tab.click("Sign out")
+    } else {
+      disable(call.chair, "bo")  // This ends his session.
+    }
+
+    tab.visit("/proposals")
+    expect not tab.screen().contains("Second thoughts.")
+    sign_in_by_form(tab, "admin", "a-password")
+    for address in ["/proposals", "/proposals/{call.forms}/edit", "/review/{call.forms}"] {
+      tab.visit(address)
+      expect not tab.screen().contains("Second thoughts.")
+    }
+
+    expect count_writes_containing("Second thoughts.") == 0
+    expect since.places_reached("Second thoughts.") == []
   })
 }
