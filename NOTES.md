@@ -17,6 +17,7 @@
 - Counting drafted and accepted talks together, nobody has two and no topic has more than it wants, even if two chairs act at once.
 - No talk becomes accepted while its speaker is disabled, even if the two steps are taken at once.
 - Only a chair decides on a proposal, and what they draft, accept or rate is what they read.
+- Nobody else can see a speaker's unsaved edit, and it never overwrites a later saved one without the speaker being asked.
 - A submitted or edited title has a letter or a digit, in any script.
 - Nothing is submitted or reworded after the deadline, or reworded while it's accepted or declined.
 
@@ -53,7 +54,8 @@
 - Speakers may propose on a topic that's covered or full, but not once they have an accepted talk.
 - Only titles need a letter or a digit. Names, topics and abstracts don't.
 - A title that was saved with no letter or digit still opens, and can be rated and decided on. Its speaker can edit the topic or the abstract without changing it.
-- A new proposal that's half written stays on the speaker's device until they submit it, cancel or sign out. It may also go once their session has expired.
+- A new proposal that's half written, or a half-done edit, stays on the speaker's device until they save it, cancel or sign out. It may also go once their session has expired. Each proposal has its own.
+- If another device saves a proposal meanwhile, a kept edit takes in the parts that it hasn't changed itself. Saving it asks about each part that both have changed.
 - A speaker sees a decision at once, and is mailed a link to it. A chair can undo any decision, and the speaker is mailed again.
 - A speaker can withdraw at any time, which deletes the proposal and its ratings. If it was accepted, its opening is free again and the chairs are mailed.
 - A chair may accept a talk that lowers the number that could be filled, with the draft or without it, but only after being warned. That goes for a declined one too.

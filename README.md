@@ -85,6 +85,7 @@ Proposals, ratings and biographies are private rows. The compiler checks that on
 - That the proposals which the chairs see as "Suggested" are a best program, and that no older, equally rated one could replace any of them (src/suggestions.tests, src/agreement.tests).
 - That a talk is marked "Edited since drafted" for just as long as it should be, and that "Next to rate" ignores the draft.
 - That the screens draw what they're sent and fit the window, and that a half-written proposal is kept.
+- That a half-done edit is kept, that nobody else sees it, and that it replaces a later save only when its speaker says so (src/kept_edits.tests).
 - That the page sends a decision, a rating, a talk to draft or an announcement as it showed it, and says a chair was warned only when it has shown the warning.
 - That no other reply, such as a mutation's refusal, gives away someone's words, name, biography, email address or rating, or the draft, and that speakers can't use the chairs' queries (src/access.tests).
 - That nothing else that a chair is sent depends on the ratings of their own proposals, and that all chairs get the same suggestions (src/own_ratings.tests, src/access.tests).

@@ -57,9 +57,19 @@ view EditProposalScreen(id: Text) at "/proposals/{id}/edit" in Shell {
       router.push("/proposals")
     }
   >
+    <drafts.Autosave name="proposal {id}"/>
     <PitchFields pitch={edit @draft} topics={@board.topics}>
       <button class="primary">"Save"</button>
-      <button type="button" class="ghost" on.click={router.push("/proposals")}>"Cancel"</button>
+      <button
+        type="button"
+        class="ghost"
+        on.click={
+          form.reset()
+          router.push("/proposals")
+        }
+      >
+        "Cancel"
+      </button>
     </PitchFields>
   </form>
 }
