@@ -1,7 +1,7 @@
 // What "Download accepted talks" has in it, and in what order.
 import calls { Edit, Seen }
 import csv
-import test_tabs
+import test_tabs { css }
 import server/scenarios { StoredRow, TestClient, anonymous, checkpoint, stored_rows, wait }
 import ./account { joined, signed_in }
 import ./announcing
@@ -178,5 +178,27 @@ test "downloading changes nothing and mails nobody" with scenarios {
     expect downloaded_by(call.pat) == ["bo, 4.5, 2", "ann, 2.0, 1"]
     wait(1m)
     expect saved_rows() == saved and since.outgoing_calls("MAIL").is_empty()
+  })
+}
+
+// A spreadsheet would otherwise take these for a date and a formula.
+test "some text gains an apostrophe, and a line by the button says so" with scenarios, test_tabs {
+  play(() => {
+    (Committee { pat, a, .. }, ann) = (Committee(), joined("ann"))
+    words = Pitch { topic_id: a, title: "3/4", abstract: "You will learn:\n- one thing" }
+    pat.send(deciding(ann, ann.send(Server.proposals.submit(words)), :accepted))
+    tab = pat.open_tab("/program")
+    tab.click("Download accepted talks")
+    row = copy csv.rows(tab.downloads()[0].text(), ',')[1]
+    expect (row[1], row[4]) == ("'3/4", "You will learn:\n'- one thing")
+
+    note = "Some text gains an apostrophe. Remove it before publishing."
+    for width in [390, 1280] {
+      tab.resize(width, 800)
+      expect tab.is_visible(note) and not tab.overflows_horizontally(css("html"))
+      (line, button) =
+        (tab.bounding_box(css(".download small")), tab.bounding_box("Download accepted talks"))
+      expect 0.0 <= line.y - (button.y + button.height) < 16.0 and line.height < 24.0
+    }
   })
 }
