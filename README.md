@@ -99,6 +99,14 @@ The figures are worked out afresh for each request. With 6,000 proposals for 300
 ## The limit of the rule on titles
 A title needs one character that Unicode calls a letter or a decimal digit, and doesn't list as invisible, as it does the Hangul filler U+3164. Emoji, "²" and "Ⅷ" don't count. That doesn't make a title readable: "x" passes, and so does a letter that a chair's fonts lack or draw blank, or one among any number of invisible marks. Titles that were saved before the rule stay as they are, and it doesn't cover abstracts, names or topics.
 
+## Apostrophes in the download
+So that a spreadsheet doesn't read text as a formula, a number or a date, the download puts an apostrophe before some of it. **Remove those before publishing from the file.** They can be in a topic, a title, a name, an email address or an abstract, and they go before:
+- A cell that begins with `=`, `@`, `+`, `-`, a tab or a line break, such as `@Override` or `-O3 is not enough`.
+- An `=`, `@`, `+` or `-` that comes straight after a line break, a tab, a comma or a semicolon, unless it's just a number's sign. So an abstract's line `- one thing` becomes `'- one thing`.
+- A whole cell that looks like a number, a date or a time, such as `3/4`, `007`, `1.5`, `100%` or `10:30`, or that says `true` or `false`. A plain whole number of up to 11 digits, such as `2027`, is left alone.
+
+The saved proposals, and the screens, keep the speakers' own words.
+
 ## Reading it
 Start with src/rows.stet and src/state.stet, for what's saved and its rules. src/forecast.stet puts the proposals to src/matching.stet, and src/board.stet makes the public page's figures from that. src/auction.stet chooses the suggested talks. src/drafting.stet and src/announcing.stet have the draft. src/meaning.stet defines what the claims say of those figures, and src/proofs/ has the reasons. The screens are in site/src/. `fill_harbor_conf()` gives a test or `stet eval src/main.stet` a lifelike call to look at.
 

@@ -1,3 +1,4 @@
+.download small { font-size: .75rem }
 .tracks { grid-template-columns: repeat(auto-fill, minmax(min(26rem, 100%), 1fr)) }
 .list a { color: inherit; font-weight: 500; text-decoration: none }
 .list a:hover { text-decoration: underline }

@@ -28,9 +28,12 @@ view ProgramScreen() at "/program" in Shell {
         "The accepted and drafted talks, and one way to fill as many of the other openings as can be."
       </p>
     </hgroup>
-    <button disabled={@board.totals.accepted == 0} on.click={download()}>
-      <Icon name={icons.download}/>"Download accepted talks"
-    </button>
+    <div class="download">
+      <button disabled={@board.totals.accepted == 0} on.click={download()}>
+        <Icon name={icons.download}/>"Download accepted talks"
+      </button>
+      <small class="muted hint">"Some text gains an apostrophe. Remove it before publishing."</small>
+    </div>
   </header>
   if @board.topics.is_empty() {
     <p class="empty"><a href="/setup">"Add some topics to begin."</a></p>
