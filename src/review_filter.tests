@@ -3,9 +3,11 @@ import test_tabs { BrowserTab, css }
 import server/scenarios { TestClient }
 import ./account { joined, signed_in }
 import ./decisions { deciding }
+import ./drafting { drafting_of }
 import ./main { play }
 import ./people { disable, enable }
 import ./proposals { propose }
+import ./rows { Status }
 import ./topics { add_topic }
 
 // The number beside a mark in the open filter.
@@ -14,10 +16,10 @@ fn count_beside(tab: BrowserTab, mark: Str) -> Int? {
 }
 
 // Opens Review, and checks these marks in its filter.
-fn filtered_by(chair: TestClient, marks: [Str]) -> BrowserTab {
+fn filtered_by(chair: TestClient, checked: [Str]) -> BrowserTab {
   tab = chair.open_tab("/review")
   tab.click("Filter by Outlook")
-  for mark in marks { tab.click(mark) }
+  for mark in checked { tab.click(mark) }
 
   tab
 }
@@ -44,5 +46,56 @@ test "filtering by a disabled speaker lists their decided proposals too" with sc
 
     enable(chair, "ann")
     expect titles(filtered_by(chair, ["Speaker disabled"])) == []
+  })
+}
+
+// ## Any call, and any marks
+
+const marks: [Str] = [
+  "Suggested", "Also fits", "Leaves a gap", "Topic full", "Set aside", "Speaker disabled",
+  "In the draft", "Accepted", "Declined",
+]
+
+type OneOfThree = Int where 0 <= it < 3
+type Mark = Int where 0 <= it < 9
+data Drawn { speaker: OneOfThree, is_on_b: Bool, decision: Status?, is_drafted: Bool }
+
+test "the filter lists and counts just the rows that show a mark" (
+  drawn: [Drawn; 6],
+  is_disabled: [Bool; 3],
+  chosen: [Mark; 2],
+) with scenarios, test_tabs {
+  set_time_limit(5m)
+  play(() => {
+    (chair, names) = (signed_in("admin"), ["ann", "bo", "cy"])
+    speakers = names.map(name => joined(name))
+    topics = [add_topic(chair, "A", 1), add_topic(chair, "B", 2)]
+    for at, one in drawn {
+      speaker = speakers[one.speaker]
+      if speaker.send(Server.proposals.why_not_submit()) is not none { continue }
+      id = propose(speaker, topics[Int(one.is_on_b)], "Idea {at}")
+
+      // One that's refused leaves the proposal waiting.
+      _ = chair.post_call(deciding(speaker, id, one.decision else :pending))
+      if one.is_drafted { _ = chair.post_call(drafting_of(chair, id)) }
+    }
+
+    for at, name in names {
+      if is_disabled[at] { disable(chair, name) }
+    }
+
+    tab = filtered_by(chair, [])
+    (all, shown) = (titles(tab), tab.texts(css("td .badges")))
+    for mark in marks {
+      expect count_beside(tab, mark) == shown.count(it => it.contains(mark))
+    }
+
+    for mark in Set.of(chosen) { tab.click(marks[mark]) }
+    var expected = List<Text>()
+    for at, title in all {
+      if chosen.any(mark => shown[at].contains(marks[mark])) { expected.push(title) }
+    }
+
+    expect titles(tab) == expected
   })
 }
