@@ -48,7 +48,7 @@
 - A speaker is an account, and similar addresses, such as ann@ and ann+2@, aren't refused. A chair who spots a second account can disable it.
 - An accepted talk is fixed. It takes its opening and its speaker, whose other proposals are set aside until the acceptance is undone. Declined proposals don't count.
 - While an account is disabled, its waiting proposals count for nothing, as declined ones do, so Program and "Next to rate" leave them out. Its accepted talk keeps its opening. Chairs may still rate its proposals, decline them and undo decisions. Disabling or enabling an account changes no decision or rating, and sends no mail.
-- Chairs see "Speaker disabled" in place of such a waiting proposal's outlook, and beside "Accepted" or "Declined". In the download it follows the speaker's name, in parentheses.
+- Chairs see "Speaker disabled" in place of such a waiting proposal's outlook, and beside "Accepted" or "Declined". Review's filter lists and counts a proposal under each of those marks that it shows. In the download "Speaker disabled" follows the speaker's name, in parentheses.
 - One server runs one conference. Its call is open until the deadline, if there is one. After that the public page still shows what's short, but invites no proposals.
 - A topic's "room for" number is how many new speakers on that topic alone would each fill another opening. Topics can share a gap, so those numbers may add up to more than are missing.
 - Speakers may propose on a topic that's covered or full, but not once they have an accepted talk.

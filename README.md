@@ -84,7 +84,7 @@ Proposals, ratings and biographies are private rows. The compiler checks that on
 - That the calls which should succeed do, that the others are refused for the right reason, and that none panics. src/agreement.tests takes drawn steps on both the server and a model that tries every program: submissions, edits, withdrawals, decisions, ratings, drafting, announcing, disabling and enabling speakers, changes to the talks wanted, the deadline and restarts. It compares every figure, summary, refusal and download, and each announcement's mail. test/large_call.py checks the figures for 900 proposals on the built server, before and after decisions, and with some speakers disabled. It also announces that call, and one in which 300 speakers are each mailed once. Four chairs rate the first one's talks, and it checks each chair's download.
 - That the proposals which the chairs see as "Suggested" are a best program, and that no older, equally rated one could replace any of them (src/suggestions.tests, src/agreement.tests).
 - That a talk is marked "Edited since drafted" for just as long as it should be, and that "Next to rate" ignores the draft.
-- That the screens draw what they're sent and fit the window, and that a half-written proposal is kept.
+- That the screens draw what they're sent and fit the window, that Review's filter goes by the marks that are shown, and that a half-written proposal is kept.
 - That a half-done edit is kept, that nobody else sees it, and that it replaces a later save only when its speaker says so (src/kept_edits.tests).
 - That the page sends a decision, a rating, a talk to draft or an announcement as it showed it, and says a chair was warned only when it has shown the warning.
 - That no other reply, such as a mutation's refusal, gives away someone's words, name, biography, email address or rating, or the draft, and that speakers can't use the chairs' queries (src/access.tests).

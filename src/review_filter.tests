@@ -49,6 +49,21 @@ test "filtering by a disabled speaker lists their decided proposals too" with sc
   })
 }
 
+test "sorting by outlook goes by a proposal's first mark, in the filter's order"
+    with scenarios, test_tabs {
+  play(() => {
+    (chair, ann, bo) = (signed_in("admin"), joined("ann"), joined("bo"))
+    a = add_topic(chair, "A", 2)
+    chair.send(deciding(bo, propose(bo, a, "Declined"), :declined))
+    forms = propose(ann, a, "Accepted")
+    _ = (propose(ann, a, "Disabled"), propose(bo, a, "Suggested"), propose(bo, a, "Fits"))
+    chair.send(deciding(ann, forms, :accepted))
+    disable(chair, "ann")
+    expect titles(chair.open_tab("/review?sort=outlook"))
+      == ["Suggested", "Fits", "Disabled", "Accepted", "Declined"]
+  })
+}
+
 // ## Any call, and any marks
 
 const marks: [Str] = [

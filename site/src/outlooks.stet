@@ -58,12 +58,17 @@ table tone(outlook: Outlook) -> Literal {
 }
 
 // A decided proposal's outlook is its decision, so a disabled speaker takes a second badge.
+pub fn marks(summary: Summary) -> List<Outlook> {
+  if summary.is_speaker_disabled and summary.outlook is not :speaker_disabled {
+    [summary.outlook, :speaker_disabled]
+  } else {
+    [summary.outlook]
+  }
+}
+
 pub view OutlookBadges(summary: Summary) {
   <span class="badges">
-    <Badge outlook={summary.outlook}/>
-    if summary.is_speaker_disabled and summary.outlook is not :speaker_disabled {
-      <Badge outlook={:speaker_disabled}/>
-    }
+    for mark in marks(summary) { <Badge outlook={mark}/> }
     if summary.is_edited_since_drafted { <span class="badge warning">"Edited since drafted"</span> }
   </span>
 }

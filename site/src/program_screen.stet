@@ -32,7 +32,9 @@ view ProgramScreen() at "/program" in Shell {
       <button disabled={@board.totals.accepted == 0} on.click={download()}>
         <Icon name={icons.download}/>"Download accepted talks"
       </button>
-      <small class="muted hint">"Some text gains an apostrophe. Remove it before publishing."</small>
+      <small class="muted hint">
+        "Some text gains an apostrophe. Remove it before publishing."
+      </small>
     </div>
   </header>
   if @board.topics.is_empty() {

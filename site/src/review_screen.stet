@@ -1,9 +1,28 @@
 // The chairs' full list of proposals.
+import fields
 import extra/data_table { DataTable, Query }
 import ../../src/forecast { Outlook }
 import ../../src/review { Summary }
 import ./layout { Shell }
 import ./outlooks { OutlookBadges }
+
+// The table filters by these fields, so `outlook` has every one that its cell shows.
+data Row {
+  title: Text,
+  speaker: Text,
+  topic: Text,
+  rating: F64?,
+  my_score: Int?,
+  outlook: List<Outlook>,
+  summary: Summary,
+}
+
+Row is fields.Fields
+
+fn Row.new(summary: Summary) -> Row {
+  Summary { title, speaker, topic, rating, my_score, .. } = summary
+  Row { title, speaker, topic, rating, my_score, outlook: outlooks.marks(summary), summary }
+}
 
 // The search, the filters and the order are in the address, so Back returns to the same rows.
 view ReviewScreen(
@@ -14,6 +33,7 @@ view ReviewScreen(
   edit page_size: Int = 25,
 ) at "/review" in Shell {
   live proposals = await Server.review.list()
+  live rows = @proposals.map(summary => Row(summary))
   live speakers = Set.of(@proposals.map(it => it.speaker_id)).size
   live query = Query {
     search: @search,
@@ -24,8 +44,8 @@ view ReviewScreen(
   }
 
   live table = data_table.table(
-    @proposals,
-    it => it.id,
+    @rows,
+    it => it.summary.id,
     columns(),
     @query,
     on.query: (@search, @filter, @sort, @page, @page_size) = value.parts(),
@@ -44,12 +64,13 @@ view ReviewScreen(
     <p class="empty">"Proposals will be listed here as they come in."</p>
   } else {
     <DataTable table={@table} label="Proposals">
-      view cell(proposal, field) {
+      view cell(row, field) {
+        proposal = row.summary
         match field {
           "title" => <a class="row-link" href="/review/{proposal.id}">{proposal.title}</a>
           "rating" => "{proposal.rating?.to_fixed(1) else "–"}"
           "outlook" => <OutlookBadges summary={proposal}/>
-          else => "{@table.cell_text(proposal, field)}"
+          else => "{@table.cell_text(row, field)}"
         }
       }
     </DataTable>
