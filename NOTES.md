@@ -1,8 +1,5 @@
 # Notes
 
-## Open questions
-- Should a chair's download give the rating of their own talk? "Put the ratings in the download" makes no exception for it, but a chair is never sent those ratings. That rule is kept, so their file shows and places their own talk as unrated, with 0 for Times rated. For a file with every rating, a chair who has no accepted talk has to download it.
-
 ## Rules that must always hold
 ### Who may see and do what
 - A **visitor** sees the conference's details, its topics, and how much each topic needs. They see no proposal and no name.
@@ -43,12 +40,13 @@
 
 ## Other rules
 - Accepted titles and names aren't published. Chairs can download the program and publish it elsewhere.
-- Three proposals means at a time. A declined one keeps its place until it's withdrawn, and may then be sent again.
+- Three proposals means at a time. A declined one keeps its place until it's withdrawn. It may then be sent again, and starts afresh.
 - A chair may decide on their own proposal and on its rivals.
 - A speaker is an account, and similar addresses, such as ann@ and ann+2@, aren't refused. A chair who spots a second account can disable it.
 - An accepted talk is fixed. It takes its opening and its speaker, whose other proposals are set aside until the acceptance is undone. Declined proposals don't count.
 - While an account is disabled, its waiting proposals count for nothing, as declined ones do, so Program and "Next to rate" leave them out. Its accepted talk keeps its opening. Chairs may still rate its proposals, decline them and undo decisions. Disabling or enabling an account changes no decision or rating, and sends no mail.
 - Chairs see "Speaker disabled" in place of such a waiting proposal's outlook, and beside "Accepted" or "Declined". Review's filter lists and counts a proposal under each of those marks that it shows. In the download "Speaker disabled" follows the speaker's name, in parentheses.
+- An invitation, like any appointment, outlasts its sender's access. It's withdrawn under People.
 - One server runs one conference. Its call is open until the deadline, if there is one. After that the public page still shows what's short, but invites no proposals.
 - A topic's "room for" number is how many new speakers on that topic alone would each fill another opening. Topics can share a gap, so those numbers may add up to more than are missing.
 - Speakers may propose on a topic that's covered or full, but not once they have an accepted talk.
@@ -60,7 +58,7 @@
 - A speaker can withdraw at any time, which deletes the proposal and its ratings. If it was accepted, its opening is free again and the chairs are mailed.
 - A chair may accept a talk that lowers the number that could be filled, with the draft or without it, but only after being warned. That goes for a declined one too.
 - For the suggestion, a rating is the unrounded average, an unrated proposal counts as 3, and accepted and drafted talks are fixed. Where programs tie, any will do, but a proposal is never suggested if an older, equally rated one could simply replace it. The suggestion doesn't change while the call stays the same. Ratings never change the public page.
-- There's one suggested program for all chairs, made from all the ratings. But a chair's lists and download show and place their own proposals as unrated, and such a proposal's screen says that they can't rate it or see its ratings.
+- There's one suggested program for all chairs, made from all the ratings, so it can hint at a chair's own. But a chair's lists and download show and place their own proposals as unrated, and such a proposal's screen says that they can't rate it or see its ratings.
 - A rating can be changed but not removed. It still counts after the proposal is edited, and is marked as older. It also counts once whoever gave it is no longer a chair.
 - The download's columns are Topic, Title, Speaker, Email, Abstract, Rating and Times rated. Rating is the average score to one decimal place, as on Review, and Times rated is how many scores make it up. An unrated talk has an empty Rating and a 0. The file has no notes or raters' names.
 - The download has the topics in the order that they were added. Within each, the best average comes first, before rounding. An unrated talk is placed as a 3, and ties go to the oldest proposal.
