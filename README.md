@@ -81,7 +81,7 @@ That has a limit: **the suggested program can hint at a rating.** It's made from
 Proposals, ratings and biographies are private rows. The compiler checks that only the rules and three functions in src/access.stet look inside them, and the one for speakers is proved to open just their own.
 
 ## What's only tested
-- That the calls which should succeed do, that the others are refused for the right reason, and that none panics. src/agreement.tests takes drawn steps on both the server and a model that tries every program: submissions, edits, withdrawals, decisions, ratings, drafting, announcing, disabling and enabling speakers, changes to the talks wanted, the deadline and restarts. It compares every figure, summary, refusal and download, and each announcement's mail. test/large_call.py checks the figures for 900 proposals on the built server, before and after decisions, and with some speakers disabled. It also announces that call, and one in which 300 speakers are each mailed once. Four chairs rate the first one's talks, and it checks each chair's download.
+- That the calls which should succeed do, that the others are refused for the right reason, and that none panics. src/agreement.tests takes drawn steps on both the server and a model that tries every program: submissions, edits, withdrawals, decisions, ratings, drafting, announcing, disabling and enabling speakers, changes to the talks wanted, the deadline and restarts. It compares every figure, summary, refusal and download, and each announcement's mail. test/large_call.py checks the figures for 900 proposals on the built server, before and after decisions, and with some speakers disabled. It also announces that call, and one in which 300 speakers are each mailed once. Four chairs rate the first one's proposals, and it checks the suggestion and each chair's download.
 - That the proposals which the chairs see as "Suggested" are a best program, and that no older, equally rated one could replace any of them (src/suggestions.tests, src/agreement.tests).
 - That a talk is marked "Edited since drafted" for just as long as it should be, and that "Next to rate" ignores the draft.
 - That the screens draw what they're sent and fit the window, that Review's filter goes by the marks that are shown, and that a half-written proposal is kept.

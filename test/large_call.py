@@ -1,6 +1,6 @@
 #!/usr/bin/env python3
 """Fills the built server with a large call, and checks its figures against a matching made here.
-Announces and downloads it. Announces another, which EARLIER_PROGRAM saves first if that names an older build."""
+Rates it and checks the suggestion, then announces and downloads it. Announces another, which EARLIER_PROGRAM saves first if that names an older build."""
 import csv
 import io
 import json
@@ -16,6 +16,7 @@ from collections import Counter
 from concurrent.futures import ThreadPoolExecutor
 from decimal import ROUND_HALF_UP, Decimal
 from email import message_from_bytes
+from fractions import Fraction
 from http.client import HTTPConnection
 from itertools import takewhile
 from pathlib import Path
@@ -173,33 +174,77 @@ def check_large_call():
 
     check_figures(chair, ids, openings, offers)
 
+    # Three of the speakers become chairs, and each of the four rates about half of the proposals.
+    raters = appoint_raters(chair)
+    scores = rate_some(raters, dice)
+    check_suggestion(raters, scores, dict(zip(ids, openings)))
+    check_figures(chair, ids, openings, offers)
+
     # Drafting the suggested talks changes nothing public, and announcing them fills all that can be.
     board = Client(0).call("board/show")
     draft_suggested(chair)
     assert Client(0).call("board/show") == board
     assert announce(chair)["plan"].get("drop") is None
     assert outlooks(chair)["accepted"] == board["totals"]["fillable"]
-    check_download(chair, ids, dice)
+    check_download(raters, scores, ids)
 
 
-def check_download(chair, topic_ids, dice):
-    listed = sorted(chair.call("review/list"), key=lambda row: row["id"])
-    talks = [row for row in listed if row["outlook"] == "accepted"]
+def oldest_first(chair):
+    return sorted(chair.call("review/list"), key=lambda row: row["id"])
 
-    # Three of the speakers become chairs, and each of the four rates about half of the talks.
-    raters, scores = {"Admin": chair}, {talk["id"]: [] for talk in talks}
+
+def appoint_raters(chair):
+    raters = {"Admin": chair}
+    talks = [row for row in oldest_first(chair) if row["outlook"] == "accepted"]
     for talk in [talk for talk in talks if not talk["is_speaker_disabled"]][:3]:
         chair.call("people/set_role", id=talk["speaker_id"], role="chair")
         raters[talk["speaker"]] = rater = Client(0)
         rater.call("account/sign_in", email=address(talk), password=PASSWORD)
-    for talk in talks:
-        seen = dict(id=talk["id"], pitch=dict(topic_id=talk["topic_id"], title=TITLE, abstract=ABSTRACT))
+    return raters
+
+
+def rate_some(raters, dice):
+    scores = {}
+    for row in oldest_first(raters["Admin"]):
+        scores[row["id"]] = []
+        seen = dict(id=row["id"], pitch=dict(topic_id=row["topic_id"], title=TITLE, abstract=ABSTRACT))
         for name, rater in raters.items():
-            if name != talk["speaker"] and dice.random() < 0.5:
+            if name != row["speaker"] and dice.random() < 0.5:
                 opinion = dict(score=dice.randint(1, 5), note="Frankly")
                 rater.call("ratings/rate", seen=seen, change=dict(was=None, now=opinion))
-                scores[talk["id"]].append(opinion["score"])
+                scores[row["id"]].append(opinion["score"])
+    return scores
 
+
+def check_suggestion(raters, scores, openings):
+    lists = [oldest_first(rater) for rater in raters.values()]
+    assert len({tuple(row["outlook"] for row in rows) for rows in lists}) == 1
+    waiting = [row for row in lists[0] if row["outlook"] in ("suggested", "fits", "wasteful")]
+    suggested = [row for row in waiting if row["outlook"] == "suggested"]
+    speakers, talks = (Counter(row[key] for row in suggested) for key in ("speaker_id", "topic_id"))
+    assert max(speakers.values()) == 1 and all(talks[topic] <= openings[topic] for topic in talks)
+
+    # These are the steps that would change the program but not its size, each with the rating that it
+    # gains. A better program would differ by a round of them that gains, so the gains would never settle.
+    steps = [("in", topic, 0) for topic in talks]
+    steps += [(topic, "in", 0) for topic in openings if talks[topic] < openings[topic]]
+    for row in waiting:
+        speaker, topic, given = row["speaker_id"], row["topic_id"], scores[row["id"]]
+        rating = Fraction(sum(given), len(given)) if given else 3
+        steps.append((topic, speaker, -rating) if row["outlook"] == "suggested" else (speaker, topic, rating))
+        steps.append((speaker, "out", 0) if speaker in speakers else ("out", speaker, 0))
+    gains = Counter()
+    for _ in range(2 * TOPICS + 5):
+        before = gains.copy()
+        for start, end, gain in steps:
+            gains[end] = max(gains[end], gains[start] + gain)
+        if gains == before:
+            return
+    assert False, "a program that's as full has a higher total rating"
+
+
+def check_download(raters, scores, topic_ids):
+    talks = [row for row in oldest_first(raters["Admin"]) if row["outlook"] == "accepted"]
     for name, rater in raters.items():
         placed = []
         for age, talk in enumerate(talks):
