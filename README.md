@@ -94,7 +94,7 @@ Proposals, ratings and biographies are private rows. The compiler checks that on
 - That refused mail is tried again for as long as it should be, arrives once, and holds up no other (src/refused_mail.tests).
 - Ratings' averages, which ratings are marked as older, mail, accounts and the download's cells (src/download.tests).
 
-The figures are worked out afresh for each request. With 6,000 proposals for 300 openings, that took about 25 ms for the public page, 140 ms for the chairs' list and 190 ms for Program. Announcing them took 0.45 s. Downloading 2,000 accepted talks of the greatest length took 0.1 s. A confirmation lists each proposal that it decides, so the server's 2 MB limit on a request allows about 34,000 at once.
+The figures are worked out afresh for each request. With 6,000 proposals for 300 openings, that took about 25 ms for the public page, 140 ms for the chairs' list and 200 ms for Program. With up to 6,000 openings, none took over 0.7 s. Announcing them took 0.45 s. Downloading 2,000 accepted talks of the greatest length took 0.1 s. A confirmation lists each proposal that it decides, so the server's 2 MB limit on a request allows about 34,000 at once.
 
 ## The limit of the rule on titles
 A title needs one character that Unicode calls a letter or a decimal digit, and doesn't list as invisible, as it does the Hangul filler U+3164. Emoji, "²" and "Ⅷ" don't count. That doesn't make a title readable: "x" passes, and so does a letter that a chair's fonts lack or draw blank, or one among any number of invisible marks. Titles that were saved before the rule stay as they are, and it doesn't cover abstracts, names or topics.
