@@ -7,7 +7,8 @@ part proofs/auction
 
 import big
 
-// These are compared in order, so no rating makes up for a talk, and age only breaks a tie.
+// These are compared in order, so no rating makes up for a talk, and `age`, which is higher for an
+// older proposal, only breaks a tie.
 pub data Worth { talks: Int, rating: big.Integer, age: Int }
 
 // A proposal that could be accepted. `at` is its position among all the proposals.

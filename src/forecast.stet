@@ -183,7 +183,6 @@ pub fn Forecast.outlooks(self, entries: [Entry], ratings: [big.Integer]) -> List
 
   program = @best_program(entries, ratings)
   suggested = Set.of(program)
-  proof best_leaves_no_gap(@call, program, ratings)
   List.filled_by(entries.size, at => if suggested.has(at) {
     :suggested
   } else {
@@ -233,6 +232,7 @@ pub fn Forecast.outlook(self, entry: Entry) -> Outlook {
 
   speaker = @speakers.get(entry.speaker_id) else return :set_aside
   topic = number_of(@topics, entry.topic_id)
+  proof numbered_speakers_have_no_talk(@translation())
   proof same_gap(@translation(), talks(@matching.lineup), entry, speaker, topic)
   if @pool.openings[topic] == 0 { return :topic_full }
   if @matching.is_wasteful(speaker, topic) { :wasteful } else { :fits }

@@ -1,3 +1,4 @@
+import random
 import ./paper_call { Idea, PaperCall }
 import ./ratings { exact_averages }
 import ./rows { Score }
@@ -134,6 +135,18 @@ test "no fullest program is better rated, and no older proposal could replace an
   }
 
   paper.check_suggestion(suggested_by(talks.map(it => Size(it)), paper))
+}
+
+// These are too large to try every program, but the search panics if its answer isn't a best one.
+test "the search passes its check where speakers have to move in long chains" (seed: u64) {
+  var dice = random.new(seed), paper = PaperCall { wanted: [] }
+  wanted = List.filled_by(20, _ => Size(dice.below(4)))
+  for _ in 0..90 {
+    scores = List.filled_by(dice.below(4), _ => 1 + Int(dice.below(5)))
+    paper.add(dice.below(40), dice.below(20), scores)
+  }
+
+  _ = suggested_by(wanted, paper)
 }
 
 test "the least difference in ratings counts, however many chairs have rated" {

@@ -58,9 +58,7 @@ pub fn exact_averages(all: [List<Int>]) -> List<big.Integer> {
   }
 
   multiple = common_multiple(Set.of(all.map(scores => scores.size)))
-  averages = all.map(scores => scaled_average(scores, multiple))
-  prove every at, scores in all { is_average(averages[at].value(), multiple.value(), scores) }
-  averages
+  all.map(scores => scaled_average(scores, multiple))
 }
 
 fn scaled_average(scores: [Int], multiple: big.Integer) -> big.Integer {

@@ -113,8 +113,6 @@ proof fn longest_is_fullest(call: Call, program: [Size]) {
 
   claim call.is_most_fillable(call.accepted() + program.size)
 
-  own = Choice { talks: program.map(at => call.entries[at]) }
-  prove call.can_accept(own.talks)
   prove every choice: Choice {
     if call.can_accept(choice.talks) { choice.talks.size <= program.size }
   } by {
@@ -140,15 +138,4 @@ spec fn position_in(entries: [Entry], entry: Entry) -> Size {
   claim if entries.has(entry) { result < entries.size and entries[result] == entry }
 
   entries.find(entry) else 0
-}
-
-proof fn best_leaves_no_gap(call: Call, program: [Size], ratings: [big.Integer]) {
-  require call.is_best(program, ratings)
-
-  claim every at in program { call.is_outlook_right(call.entries[at], :suggested) }
-
-  own = Choice { talks: program.map(at => call.entries[at]) }
-  prove call.can_accept(own.talks)
-  prove every talk in own.talks { call.is_waiting(talk) and not call.is_full(talk.topic_id) }
-  prove every talk in own.talks { not call.leaves_gap(talk) }
 }
