@@ -4,16 +4,17 @@ import server/request_search
 import server/scenarios { anonymous, checkpoint }
 import server/two_worlds
 import ./account { joined, signed_in }
-import ./decisions { deciding }
-import ./drafting { TwoTopics, drafting_of }
+import ./decisions
+import ./drafting { TwoTopics }
+import ./helpers {
+  add_topic, change_to, deciding, drafting_of, mails_to, pitch, propose, rating, take_back,
+}
 import ./main { play }
-import ./notices { mails_to }
 import ./people { id_of, invited }
 import ./profiles { Profile }
-import ./proposals { Pitch, Submission, Version, change_to, pitch, propose, take_back }
-import ./ratings { rating }
+import ./proposals { Pitch, Submission, Version }
 import ./rows { Score, Status, TopicName }
-import ./topics { add_topic }
+import ./topics
 import ./review
 
 // This fails if a user can see or change what's another's, or use what's only for chairs. It finds

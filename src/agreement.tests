@@ -5,12 +5,11 @@ import server/scenarios { Reply, TestClient, anonymous, checkpoint, kill, start,
 import ./account { joined, signed_in }
 import ./announcing { Preview }
 import ./board { Totals }
-import ./conference { set_deadline }
 import ./decisions
 import ./drafting
 import ./forecast { Need }
+import ./helpers { add_topic, mails_to, set_deadline }
 import ./main { play }
-import ./notices { mails_to }
 import ./paper_call { Announcement, Idea, PaperCall, Refusal }
 import ./people { disable, enable }
 import ./program
@@ -18,7 +17,7 @@ import ./proposals { Pitch, Submission, Version }
 import ./ratings { Opinion, Reading }
 import ./review
 import ./rows { Abstract, Score, Status, Title, Wanted }
-import ./topics { TopicDetails, add_topic }
+import ./topics { TopicDetails }
 
 const names: List<Text> = ["ann", "bo", "cy", "di", "ed"]
 

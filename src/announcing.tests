@@ -5,15 +5,15 @@ import test_tabs
 import server/scenarios { TestClient, anonymous, checkpoint, last_as_reply, wait }
 import ./account { joined }
 import ./board
-import ./conference { set_deadline }
-import ./decisions { deciding }
-import ./drafting { TwoTopics, badges, drafting_of, public_number }
+import ./drafting { TwoTopics }
+import ./helpers {
+  badges, change_to, deciding, drafting_of, mails_to, pitch, propose, public_number, rating,
+  set_deadline, take_back,
+}
 import ./main { play }
-import ./notices { mails_to }
 import ./people { disable, invited }
 import ./profiles { Profile }
-import ./proposals { Pitch, change_to, pitch, propose, take_back }
-import ./ratings { rating }
+import ./proposals { Pitch }
 import ./review
 
 fn summary(chair: TestClient, declines_rest: Bool = false) -> Preview {

@@ -1,10 +1,8 @@
 import test_tabs { css, open_tab }
 import server/scenarios { becomes_true, wait }
 import ./account { joined, signed_in }
-import ./conference { set_deadline }
+import ./helpers { add_topic, propose, set_deadline, take_back }
 import ./main { play }
-import ./proposals { propose, take_back }
-import ./topics { add_topic }
 
 test "a visitor sees which topics are short, with each speaker counted once"
     with scenarios, test_tabs {

@@ -4,11 +4,6 @@ import server/scenarios { TestClient, kill, start }
 import ./account { signed_in }
 import ./main { play }
 
-pub fn set_deadline(chair: TestClient, deadline: Moment?) {
-  saved = chair.send(Server.conference.details())
-  _ = chair.send(Server.conference.update(Edit.of(saved, ConferenceDetails { ..saved, deadline })))
-}
-
 test "the details that a chair saves last through a restart" with scenarios, test_tabs {
   play(() => {
     chair = signed_in("admin")

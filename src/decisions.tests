@@ -2,16 +2,11 @@ import calls { ExportCall }
 import tasks
 import server/scenarios { TestClient, kill, start }
 import ./account { joined, signed_in }
+import ./helpers { add_topic, change_to, deciding, pitch, propose, take_back }
 import ./main { play }
 import ./people { invited }
-import ./proposals { change_to, pitch, propose, take_back }
-import ./topics { add_topic }
+import ./proposals
 import ./board
-
-// The call with which a chair would decide on one of this speaker's proposals, as it is now.
-pub fn deciding(speaker: TestClient, id: Str, status: Status) -> ExportCall<()> {
-  Server.decisions.decide(Seen.of(speaker.send(Server.proposals.one(id))), status, false)
-}
 
 test "two chairs acting at once can't accept two talks from one speaker" with scenarios {
   play(() => {
@@ -90,8 +85,7 @@ test "accepting a declined proposal needs a warning too, if it leaves a gap" wit
     expect chair.send(deciding(ann, forms, :accepted)) fails e and e.message.contains("leave a gap")
     expect chair.send(Server.board.show()).totals.fillable == 2
 
-    seen = Seen.of(ann.send(Server.proposals.one(forms)))
-    chair.send(Server.decisions.decide(seen, :accepted, true))
+    chair.send(deciding(ann, forms, :accepted, was_warned: true))
     expect chair.send(Server.board.show()).totals.fillable == 1
   })
 }

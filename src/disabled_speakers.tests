@@ -5,13 +5,11 @@ import test_tabs { css, open_tab }
 import server/scenarios { TestClient, anonymous, checkpoint, kill, start, wait }
 import ./account { joined, signed_in }
 import ./board
-import ./decisions { deciding }
+import ./helpers { add_topic, advertised, deciding, propose, rating }
 import ./main { old_data, play, play_on }
 import ./people { disable, enable, id_of, invited }
-import ./proposals { propose }
-import ./ratings { rating }
+import ./proposals
 import ./review
-import ./topics { add_topic }
 
 // Topics A and B each want one talk, and Ann waits on A with "Forms".
 data SmallCall { admin: TestClient, ann: TestClient, a: Text, b: Text, forms: Text }
@@ -20,12 +18,6 @@ fn SmallCall.new() -> SmallCall {
   (admin, ann) = (signed_in("admin"), joined("ann"))
   (a, b) = (add_topic(admin, "A", 1), add_topic(admin, "B", 1))
   SmallCall { forms: propose(ann, a, "Forms"), admin, ann, a, b }
-}
-
-// How many openings the public page says could be filled, and which topics it calls short.
-fn advertised() -> (Int, List<Text>) {
-  shown = anonymous().send(Server.board.show())
-  (shown.totals.fillable, shown.topics.filter(it => it.need.is_short).map(it => it.name))
 }
 
 test "a disabled speaker stops covering a topic, on screens that are already open"
@@ -73,15 +65,15 @@ test "no proposal of a disabled speaker can be accepted, with or without a warni
     (SmallCall { admin, ann, b, .. }, (chair, _)) = (SmallCall(), invited("cy", :chair))
     chair.send(deciding(ann, propose(ann, b, "Joins"), :declined))
     opened = ann.send(Server.proposals.mine()).map(it => it.proposal)
+    acceptances = opened.map(it => deciding(ann, it.id, :accepted))
+      + opened.map(it => deciding(ann, it.id, :accepted, was_warned: true))
     disable(admin, "ann")
-    for seen in opened {
-      for was_warned in [false, true] {
-        expect chair.send(Server.decisions.decide(Seen.of(seen), :accepted, was_warned)) fails e
-          and e.message == "ann's account is disabled, so their talk can't be accepted."
-      }
-
-      expect chair.send(Server.review.dossier(seen.id)).proposal == seen
+    for accepting in acceptances {
+      expect chair.send(accepting) fails e
+        and e.message == "ann's account is disabled, so their talk can't be accepted."
     }
+
+    expect opened.map(it => chair.send(Server.review.dossier(it.id)).proposal) == opened
   })
 }
 

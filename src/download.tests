@@ -5,15 +5,14 @@ import test_tabs { css }
 import server/scenarios { StoredRow, TestClient, anonymous, checkpoint, stored_rows, wait }
 import ./account { joined, signed_in }
 import ./announcing
-import ./decisions { deciding }
-import ./drafting { drafting_of }
+import ./helpers { add_topic, change_to, deciding, drafting_of, pitch, propose, rating }
 import ./main { play }
 import ./people { disable, id_of, invited }
 import ./program
-import ./proposals { Pitch, change_to, pitch, propose }
-import ./ratings { Opinion, Reading, rating }
+import ./proposals { Pitch }
+import ./ratings { Opinion, Reading }
 import ./rows { Score, Status }
-import ./topics { TopicDetails, add_topic }
+import ./topics { TopicDetails }
 
 // Topic A was added before B, and each wants five talks.
 data Committee { pat: TestClient, quinn: TestClient, a: Text, b: Text }

@@ -4,14 +4,15 @@ import test_tabs { css, open_tab }
 import server/scenarios { TestClient, anonymous, checkpoint, kill, start, wait }
 import ./account { joined, signed_in }
 import ./board
-import ./decisions { deciding }
+import ./helpers {
+  add_topic, badges, change_to, deciding, drafting_of, mails_to, pitch, propose, public_number,
+  take_back,
+}
 import ./main { play }
 import ./people { disable, enable, invited }
-import ./proposals { change_to, pitch, propose, take_back }
-import ./notices { mails_to }
 import ./program
 import ./review
-import ./topics { TopicDetails, add_topic }
+import ./topics { TopicDetails }
 
 // Topics A and B each want one talk.
 pub data TwoTopics { chair: TestClient, ann: TestClient, bo: TestClient, a: Text, b: Text }
@@ -21,18 +22,6 @@ pub fn TwoTopics.new() -> TwoTopics {
   (a, b) = (add_topic(chair, "A", 1), add_topic(chair, "B", 1))
   TwoTopics { chair, ann: joined("ann"), bo: joined("bo"), a, b }
 }
-
-// The call with which a chair would draft this proposal, as it is now.
-pub fn drafting_of(chair: TestClient, id: Str, was_warned: Bool = false) -> ExportCall<()> {
-  revision = chair.send(Server.review.dossier(id)).summary.revision
-  Server.drafting.add(Seen.of(Version { id, revision }), was_warned)
-}
-
-// The badges on Review, with the oldest proposal first if none is rated.
-pub fn badges(chair: TestClient) -> List<Text> { chair.open_tab("/review").texts(css("td .badge")) }
-
-// How many openings the public page says could be filled.
-pub fn public_number() -> Int { anonymous().send(Server.board.show()).totals.fillable }
 
 test "two chairs acting at once can't draft two talks from one speaker" with scenarios {
   play(() => {
@@ -80,8 +69,7 @@ test "whatever the draft wouldn't fit is refused, until its speaker is disabled"
       (copy ann, joins, "ann has another talk in the draft"),
       (copy bo, fonts, "The draft fills A."),
     ] {
-      accepting =
-        Server.decisions.decide(Seen.of(speaker.send(Server.proposals.one(id))), :accepted, true)
+      accepting = deciding(speaker, id, :accepted, was_warned: true)
       expect chair.send(accepting) fails e and e.message.contains(why)
       expect chair.send(drafting_of(chair, id, was_warned: true)) fails e
         and e.message.contains(why)
@@ -154,9 +142,7 @@ test "what's next to rate ignores the draft" with scenarios {
     chair.send(drafting_of(chair, ids[0], was_warned: true))
     expect ids.map(id => chair.send(Server.review.dossier(id)).next_to_rate else "")
       == [ids[1], ids[2], ids[0]]
-    chair.send(
-      Server.decisions.decide(Seen.of(ann.send(Server.proposals.one(ids[0]))), :accepted, true)
-    )
+    chair.send(deciding(ann, ids[0], :accepted, was_warned: true))
     expect chair.send(Server.review.dossier(ids[0])).next_to_rate is none
   })
 }

@@ -1,8 +1,8 @@
 import random
+import ./helpers { suggested_in }
 import ./paper_call { Idea, PaperCall }
 import ./ratings { exact_averages }
 import ./rows { Score }
-import ./suggestions { suggested_in }
 
 fn unrated(entries: [Entry]) -> List<big.Integer> { exact_averages(entries.map(_ => List<Int>())) }
 

@@ -2,11 +2,10 @@
 import calls { Edit }
 import ./account { joined, signed_in }
 import ./conference { ConferenceDetails }
-import ./decisions { deciding }
+import ./helpers { deciding, pitch, rating }
 import ./people { invited }
 import ./profiles { Profile }
-import ./proposals { Pitch, pitch }
-import ./ratings { rating }
+import ./proposals { Pitch }
 import ./rows { Score, Status, UserName }
 import ./topics { TopicDetails }
 

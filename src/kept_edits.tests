@@ -2,11 +2,11 @@
 import test_tabs { BrowserTab, css }
 import server/scenarios { TestClient, checkpoint, count_writes_containing, wait }
 import ./account { joined, sign_in_by_form, signed_in }
+import ./helpers { add_topic, change_to, pitch, propose }
 import ./main { play }
 import ./people { disable }
-import ./proposals { Pitch, change_to, pitch, propose }
+import ./proposals { Pitch }
 import ./review
-import ./topics { add_topic }
 
 // Bo has "Forms" and "Fonts" on topic A.
 data TwoIdeas { chair: TestClient, bo: TestClient, a: Text, b: Text, forms: Text }

@@ -3,14 +3,12 @@ import calls { Edit }
 import test_tabs { css, open_tab }
 import server/scenarios { TestClient }
 import ./account { joined, signed_in }
-import ./decisions { deciding }
-import ./drafting { drafting_of }
 import ./harbor_conf { fill_harbor_conf }
+import ./helpers { add_topic, change_to, deciding, drafting_of }
 import ./people { disable }
 import ./profiles { Profile }
-import ./proposals { Pitch, change_to }
+import ./proposals { Pitch }
 import ./rows { Abstract, Paragraph, Title, TopicName, UserName }
-import ./topics { add_topic }
 
 // Starts the server and runs a scene.
 pub fn play(scene: fn()) { play_on([], scene) }

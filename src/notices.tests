@@ -1,17 +1,10 @@
 import test_tabs { css }
 import server/scenarios { Checkpoint, becomes_true, checkpoint, last_as_reply, wait }
 import ./account { joined, signed_in }
-import ./decisions { deciding }
+import ./helpers { add_topic, deciding, mails_to, propose, take_back }
 import ./main { play }
 import ./people { invited }
-import ./proposals { propose, take_back }
-import ./topics { add_topic }
 import ./board
-
-pub fn mails_to(names: [Str], since: Checkpoint) -> List<Int> {
-  wait(1m)
-  names.map(name => Int(since.outgoing_calls("MAIL {name}@example.com").size))
-}
 
 test "a speaker is mailed each decision, and sees where their proposals stand"
     with scenarios, test_tabs {

@@ -3,17 +3,15 @@ import test_tabs { css }
 import server/scenarios { TestClient }
 import ./account { joined, signed_in }
 import ./announcing { Preview }
-import ./decisions { deciding }
-import ./drafting { drafting_of }
+import ./helpers { add_topic, deciding, drafting_of, propose, rating }
 import ./main { play }
 import ./people { invited }
 import ./program { Program }
-import ./proposals { propose }
-import ./ratings { Ratings, rating }
+import ./proposals
+import ./ratings { Ratings }
 import ./review { Dossier, Summary }
 import ./roles { Role }
 import ./rows { Score, Status }
-import ./topics { add_topic }
 
 test "a new chair finds no rating of their own proposal on any screen" with scenarios, test_tabs {
   status: Status = each(:pending, :accepted, :declined)

@@ -1,11 +1,8 @@
 import test_tabs { css }
 import server/scenarios { becomes_true }
 import ./account { joined, signed_in }
-import ./decisions { deciding }
-import ./drafting { drafting_of }
+import ./helpers { add_topic, deciding, drafting_of, propose }
 import ./main { play }
-import ./proposals { propose }
-import ./topics { add_topic }
 
 test "the program shows talks, suggestions and gaps, and downloads just the talks"
     with scenarios, test_tabs {

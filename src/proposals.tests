@@ -2,26 +2,8 @@ import tasks
 import test_tabs { css, open_tab }
 import server/scenarios { TestClient, anonymous, wait }
 import ./account { join_by_form, joined, sign_in_by_form, signed_in }
-import ./conference { set_deadline }
+import ./helpers { add_topic, change_to, pitch, propose, set_deadline, take_back }
 import ./main { play }
-import ./topics { add_topic }
-
-pub fn pitch(topic_id: Str, title: Str) -> Pitch {
-  Pitch { topic_id, title: Title.of(title) else never, abstract: "What I learned the hard way." }
-}
-
-pub fn propose(speaker: TestClient, topic_id: Str, title: Str) -> Text {
-  speaker.send(Server.proposals.submit(pitch(topic_id, title)))
-}
-
-pub fn change_to(speaker: TestClient, id: Str, new_pitch: Pitch) {
-  saved = speaker.send(Server.proposals.one(id))
-  _ = speaker.send(Server.proposals.reword(id, Edit.of(saved.pitch, new_pitch)))
-}
-
-pub fn take_back(speaker: TestClient, id: Str) {
-  speaker.send(Server.proposals.withdraw(Seen.of(speaker.send(Server.proposals.one(id)))))
-}
 
 test "of five proposals sent at once three are kept, and withdrawing frees a place" with scenarios {
   play(() => {

@@ -2,22 +2,10 @@ import calls { ExportCall }
 import test_tabs { css }
 import server/scenarios { TestClient, wait }
 import ./account { joined, signed_in }
+import ./helpers { add_topic, change_to, pitch, propose, rating, take_back }
 import ./main { play }
 import ./people { invited }
-import ./proposals { change_to, pitch, propose, take_back }
 import ./review { fill_small_call }
-import ./topics { add_topic }
-
-// The call that gives a chair's first rating of a proposal, as it is now.
-pub fn rating(
-  chair: TestClient,
-  id: Str,
-  score: Score,
-  note: Paragraph = "",
-) -> ExportCall<Opinion?> {
-  reading = Reading { id, pitch: chair.send(Server.review.dossier(id)).proposal.pitch }
-  Server.ratings.rate(Seen.of(reading), Edit.of(none, some(Opinion { score, note })))
-}
 
 test "ratings are averaged, and the better rated speaker is suggested" with scenarios, test_tabs {
   play(() => {

@@ -3,22 +3,19 @@ import calls { Seen }
 import server/scenarios { checkpoint, kill, wait }
 import ./account { joined, signed_in }
 import ./announcing
-import ./decisions { deciding }
-import ./drafting { drafting_of }
+import ./helpers { add_topic, deciding, drafting_of, propose, take_back }
 import ./main { play_beside }
-import ./proposals { propose, take_back }
 import ./refusing_relay {
   Refusal, Relay, Stage, restart_on_refusing_relay, start_on_refusing_relay,
 }
-import ./topics { add_topic }
 
 with Relay = refusing_relay.empty_mailroom()
 
-fn play(scene: fn()) { play_beside(refusing_relay.serve, scene) }
+fn play_with_relay(scene: fn()) { play_beside(refusing_relay.serve, scene) }
 
 test "an announcement's mail outlasts two days at the relay's sending limit, and a restart"
     with scenarios {
-  play(() => {
+  play_with_relay(() => {
     (chair, names) = (signed_in("admin"), ["ann", "bo", "cy", "di", "ed"])
     a = add_topic(chair, "A", 3)
     ids = names.map(name => propose(joined(name), a, "An idea"))
@@ -55,7 +52,7 @@ fn accept_with_full_mailbox() {
 
 test "a full mailbox holds up nobody else's mail, and gets its own once it's emptied"
     with scenarios {
-  play(() => {
+  play_with_relay(() => {
     accept_with_full_mailbox()
     wait(70h, jumps: 500)
     Relay.recover()
@@ -66,7 +63,7 @@ test "a full mailbox holds up nobody else's mail, and gets its own once it's emp
 
 test "a mail is given up only after three days, and the log says whose it was" with scenarios {
   set_time_limit(2m)
-  play(() => {
+  play_with_relay(() => {
     accept_with_full_mailbox()
     since = checkpoint()
 
@@ -102,7 +99,7 @@ test "whatever the refusal, a mail is tried hourly, holds up no other, and arriv
   trouble: Trouble,
 ) with scenarios {
   set_time_limit(5m)
-  play(() => outlast(trouble))
+  play_with_relay(() => outlast(trouble))
 }
 
 test "the same goes for the refusals that relays often give" with scenarios {
@@ -110,7 +107,14 @@ test "the same goes for the refusals that relays often give" with scenarios {
   (code, detail): (Code, (Digit, Digit)) =
     each((421, (7, 0)), (452, (2, 2)), (530, (7, 0)), (550, (1, 1)), (554, (7, 1)))
   news: News = each(:decided, :undone, :withdrawn)
-  play(() => outlast(Trouble { code, detail, stage: :recipient, news, hours: 3, restarts: true }))
+  play_with_relay(() => outlast(Trouble {
+    code,
+    detail,
+    stage: :recipient,
+    news,
+    hours: 3,
+    restarts: true,
+  }))
 }
 
 fn outlast(trouble: Trouble) {
@@ -153,7 +157,7 @@ fn outlast(trouble: Trouble) {
 }
 
 test "days for which the server is stopped don't use up a refused mail's time" with scenarios {
-  play(() => {
+  play_with_relay(() => {
     accept_with_full_mailbox()
     kill()
     wait(120h)

@@ -1,11 +1,11 @@
 import test_tabs { css }
 import server/scenarios { becomes_true, wait }
 import ./account { joined, signed_in }
+import ./helpers { add_topic, change_to, pitch, propose }
 import ./main { play }
 import ./people { invited }
-import ./proposals { Pitch, change_to, pitch, propose }
+import ./proposals { Pitch }
 import ./rows { Status }
-import ./topics { add_topic }
 
 // Web and Data each want one talk. Ann could give either, but Bo and Cy can only speak on Web.
 pub fn fill_small_call() {

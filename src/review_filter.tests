@@ -2,13 +2,11 @@
 import test_tabs { BrowserTab, css }
 import server/scenarios { TestClient }
 import ./account { joined, signed_in }
-import ./decisions { deciding }
-import ./drafting { drafting_of }
+import ./helpers { add_topic, deciding, drafting_of, propose }
 import ./main { play }
 import ./people { disable, enable }
-import ./proposals { propose }
+import ./proposals
 import ./rows { Status }
-import ./topics { add_topic }
 
 // The number beside a mark in the open filter.
 fn count_beside(tab: BrowserTab, mark: Str) -> Int? {

@@ -2,17 +2,13 @@
 import test_tabs { css }
 import server/scenarios { TestClient }
 import ./account { joined, signed_in }
-import ./decisions { deciding }
-import ./drafting { drafting_of }
 import ./forecast { Outlook }
+import ./helpers { add_topic, deciding, drafting_of, propose, rating, suggested_in }
 import ./main { play }
 import ./paper_call { Idea, PaperCall }
 import ./people { invited }
-import ./proposals { propose }
-import ./ratings { rating }
 import ./review
 import ./rows { Score }
-import ./topics { add_topic }
 
 // Topics A and B each want one talk.
 data RatedCall { chair: TestClient, a: Text, b: Text }
@@ -111,8 +107,4 @@ test "every chair is suggested a best program, however three of them have rated"
       paper.check_suggestion(suggested_in(seen[0]))
     }
   })
-}
-
-pub fn suggested_in(outlooks: [Outlook]) -> List<Size> {
-  List.filled_by(outlooks.size, at => Size(at)).filter(at => outlooks[at] is :suggested)
 }

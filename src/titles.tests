@@ -2,10 +2,10 @@
 import test_tabs { css }
 import server/scenarios { anonymous, checkpoint }
 import ./account { joined, mailed_code, signed_in }
+import ./helpers { add_topic, change_to, pitch, propose, take_back }
 import ./main { old_data, play, play_on }
-import ./proposals { Pitch, change_to, pitch, propose, take_back }
+import ./proposals { Pitch }
 import ./reset
-import ./topics { add_topic }
 
 const advice = "Put a letter or a digit in the title."
 

@@ -1,13 +1,8 @@
 import test_tabs { css }
 import server/scenarios { TestClient }
 import ./account { joined, signed_in }
-import ./decisions { deciding }
+import ./helpers { add_topic, deciding, propose }
 import ./main { play }
-import ./proposals { propose }
-
-pub fn add_topic(chair: TestClient, name: TopicName, wanted: Wanted) -> Text {
-  chair.send(Server.topics.add(TopicDetails { name, brief: "", wanted }))
-}
 
 test "a chair lists topics, and sees how many talks they add up to" with scenarios, test_tabs {
   play(() => {
