@@ -5,7 +5,7 @@ import server/scenarios { anonymous, checkpoint }
 import server/two_worlds
 import ./account { joined, signed_in }
 import ./decisions
-import ./drafting { TwoTopics }
+import ./drafting
 import ./helpers {
   add_topic, change_to, deciding, drafting_of, mails_to, pitch, propose, rating, take_back,
 }
@@ -14,6 +14,7 @@ import ./people { id_of, invited }
 import ./profiles { Profile }
 import ./proposals { Pitch, Submission, Version }
 import ./rows { Score, Status, TopicName }
+import ./scenes { TwoTopics }
 import ./topics
 import ./review
 

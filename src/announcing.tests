@@ -5,7 +5,6 @@ import test_tabs
 import server/scenarios { TestClient, anonymous, checkpoint, last_as_reply, wait }
 import ./account { joined }
 import ./board
-import ./drafting { TwoTopics }
 import ./helpers {
   badges, change_to, deciding, drafting_of, mails_to, pitch, propose, public_number, rating,
   set_deadline, take_back,
@@ -15,6 +14,7 @@ import ./people { disable, invited }
 import ./profiles { Profile }
 import ./proposals { Pitch }
 import ./review
+import ./scenes { TwoTopics }
 
 fn summary(chair: TestClient, declines_rest: Bool = false) -> Preview {
   chair.send(Server.announcing.preview(declines_rest))

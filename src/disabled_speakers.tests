@@ -3,28 +3,20 @@ import calls { Seen }
 import tasks
 import test_tabs { css, open_tab }
 import server/scenarios { TestClient, anonymous, checkpoint, kill, start, wait }
-import ./account { joined, signed_in }
+import ./account { signed_in }
 import ./board
-import ./helpers { add_topic, advertised, deciding, propose, rating }
+import ./helpers { advertised, deciding, propose, rating }
 import ./main { old_data, play, play_on }
 import ./people { disable, enable, id_of, invited }
 import ./proposals
 import ./review
-
-// Topics A and B each want one talk, and Ann waits on A with "Forms".
-data SmallCall { admin: TestClient, ann: TestClient, a: Text, b: Text, forms: Text }
-
-fn SmallCall.new() -> SmallCall {
-  (admin, ann) = (signed_in("admin"), joined("ann"))
-  (a, b) = (add_topic(admin, "A", 1), add_topic(admin, "B", 1))
-  SmallCall { forms: propose(ann, a, "Forms"), admin, ann, a, b }
-}
+import ./scenes { TwoTopics }
 
 test "a disabled speaker stops covering a topic, on screens that are already open"
     with scenarios, test_tabs {
   play(() => {
-    (SmallCall { admin, a, b, .. }, bo) = (SmallCall(), joined("bo"))
-    (fonts, _) = (propose(bo, a, "Fonts"), propose(bo, b, "Joins"))
+    TwoTopics { chair: admin, ann, bo, a, b } = TwoTopics()
+    (_, fonts, _) = (propose(ann, a, "Forms"), propose(bo, a, "Fonts"), propose(bo, b, "Joins"))
     (public, list) = (open_tab("/"), admin.open_tab("/review"))
     expect advertised() == (2, [])
     expect list.texts(css("td .badge")) == ["Suggested", "Leaves a gap", "Suggested"]
@@ -43,7 +35,8 @@ test "a disabled speaker stops covering a topic, on screens that are already ope
 test "disabling lasts through a restart, and enabling brings back the proposal and its rating"
     with scenarios, test_tabs {
   play(() => {
-    (SmallCall { admin, a, b, forms, .. }, bo) = (SmallCall(), joined("bo"))
+    TwoTopics { chair: admin, ann, bo, a, b } = TwoTopics()
+    forms = propose(ann, a, "Forms")
     _ = (propose(bo, a, "Fonts"), propose(bo, b, "Joins"), admin.send(rating(admin, forms, 4)))
     since = checkpoint()
     disable(admin, "ann")
@@ -62,7 +55,8 @@ test "disabling lasts through a restart, and enabling brings back the proposal a
 
 test "no proposal of a disabled speaker can be accepted, with or without a warning" with scenarios {
   play(() => {
-    (SmallCall { admin, ann, b, .. }, (chair, _)) = (SmallCall(), invited("cy", :chair))
+    TwoTopics { chair: admin, ann, a, b, .. } = TwoTopics()
+    (_, (chair, _)) = (propose(ann, a, "Forms"), invited("cy", :chair))
     chair.send(deciding(ann, propose(ann, b, "Joins"), :declined))
     opened = ann.send(Server.proposals.mine()).map(it => it.proposal)
     acceptances = opened.map(it => deciding(ann, it.id, :accepted))
@@ -82,7 +76,8 @@ test "of an acceptance and a disabling at once, the acceptance only stands if it
   delay = each(0ms, 1ms, 100ms)
   play(() => {
     simulate(only: [], () => {
-      (SmallCall { admin, ann, forms, .. }, (chair, _)) = (SmallCall(), invited("cy", :chair))
+      TwoTopics { chair: admin, ann, a, .. } = TwoTopics()
+      (forms, (chair, _)) = (propose(ann, a, "Forms"), invited("cy", :chair))
       (accepting, ann_id) = (deciding(ann, forms, :accepted), id_of(admin, "ann"))
       (reply, once_disabled) = tasks.all(
         () => {
@@ -104,7 +99,8 @@ test "of an acceptance and a disabling at once, the acceptance only stands if it
 test "a chair who was about to accept is told why they can't, and may still rate and decline"
     with scenarios, test_tabs {
   play(() => {
-    SmallCall { admin, forms, .. } = SmallCall()
+    TwoTopics { chair: admin, ann, a, .. } = TwoTopics()
+    forms = propose(ann, a, "Forms")
     tab = invited("cy", :chair).0.open_tab("/review/{forms}")
     tab.click("Accept")
     tab.set_network(:late_request(2s))
@@ -126,8 +122,8 @@ test "a chair who was about to accept is told why they can't, and may still rate
 test "a disabled speaker's accepted talk keeps its opening, marked, until that's undone"
     with scenarios, test_tabs {
   play(() => {
-    SmallCall { admin, ann, b, forms, .. } = SmallCall()
-    _ = propose(ann, b, "Joins")
+    TwoTopics { chair: admin, ann, a, b, .. } = TwoTopics()
+    (forms, _) = (propose(ann, a, "Forms"), propose(ann, b, "Joins"))
     admin.send(deciding(ann, forms, :accepted))
     disable(admin, "ann")
     expect advertised() == (1, ["B"])

@@ -5,45 +5,29 @@ import test_tabs { css }
 import server/scenarios { StoredRow, TestClient, anonymous, checkpoint, stored_rows, wait }
 import ./account { joined, signed_in }
 import ./announcing
-import ./helpers { add_topic, change_to, deciding, drafting_of, pitch, propose, rating }
+import ./helpers { change_to, deciding, drafting_of, pitch, propose, rating }
 import ./main { play }
 import ./people { disable, id_of, invited }
 import ./program
 import ./proposals { Pitch }
 import ./ratings { Opinion, Reading }
 import ./rows { Score, Status }
+import ./scenes { TwoTopics }
 import ./topics { TopicDetails }
 
-// Topic A was added before B, and each wants five talks.
-data Committee { pat: TestClient, quinn: TestClient, a: Text, b: Text }
+// Each topic wants five talks, and the chair is Pat, who isn't an admin.
+fn pats_call() -> TwoTopics { TwoTopics.chaired_by(invited("pat", :chair).0, 5, 5) }
 
-fn Committee.new() -> Committee {
-  (pat, quinn) = (invited("pat", :chair).0, invited("quinn", :chair).0)
-  (a, b) = (add_topic(pat, "A", 5), add_topic(pat, "B", 5))
-  Committee { pat, quinn, a, b }
-}
-
-// A new speaker's proposal. Pat gives its first score, Quinn its second, and new chairs the rest.
-fn Committee.add_talk(
-  self,
-  name: Str,
+// A rated proposal, which is an accepted one on A unless the test says otherwise.
+fn add_talk(
+  call: TwoTopics,
+  speaker: TestClient,
   scores: [Score],
   topic_id: Str? = none,
   status: Status = :accepted,
-) -> Text {
-  speaker = joined(name)
-  id = propose(speaker, topic_id else @a, "An idea")
-  for at, score in scores {
-    chair = match at {
-      0 => copy @pat
-      1 => copy @quinn
-      else => invited("chair-{at}-for-{name}", :chair).0
-    }
-
-    _ = chair.send(rating(chair, id, score))
-  }
-
-  @pat.send(deciding(speaker, id, status))
+) -> ignorable Text {
+  id = call.add_rated(speaker, topic_id else call.a, "An idea", scores)
+  call.chair.send(deciding(speaker, id, status))
   id
 }
 
@@ -56,9 +40,11 @@ fn downloaded_by(chair: TestClient) -> List<Text> {
 test "the download has each talk's average and its number of scores, best first"
     with scenarios, test_tabs {
   play(() => {
-    call = Committee()
-    _ = (call.add_talk("ann", [3, 4]), call.add_talk("bo", [5, 4, 4]), call.add_talk("cy", [5]))
-    tab = call.pat.open_tab("/program")
+    call = pats_call()
+    add_talk(call, call.ann, [3, 4])
+    add_talk(call, call.bo, [5, 4, 4])
+    add_talk(call, joined("cy"), [5])
+    tab = call.chair.open_tab("/program")
     tab.click("Download accepted talks")
     expect tab.downloads().map(it => it.name) == ["accepted-talks.csv"]
     expect tab.downloads()[0].body.starts_with("\u{feff}")
@@ -73,10 +59,13 @@ test "the download has each talk's average and its number of scores, best first"
 
 test "an unrated talk is placed as a 3, and ties go to the oldest" with scenarios {
   play(() => {
-    call = Committee()
-    _ = (call.add_talk("ann", [2]), call.add_talk("bo", []), call.add_talk("cy", [3]))
-    _ = (call.add_talk("di", [4]), call.add_talk("eve", []))
-    expect downloaded_by(call.pat)
+    call = pats_call()
+    add_talk(call, call.ann, [2])
+    add_talk(call, call.bo, [])
+    add_talk(call, joined("cy"), [3])
+    add_talk(call, joined("di"), [4])
+    add_talk(call, joined("eve"), [])
+    expect downloaded_by(call.chair)
       == ["di, 4.0, 1", "bo, , 0", "cy, 3.0, 1", "eve, , 0", "ann, 2.0, 1"]
   })
 }
@@ -84,29 +73,32 @@ test "an unrated talk is placed as a 3, and ties go to the oldest" with scenario
 test "topics stay in the order that they were added, whatever their ratings or names"
     with scenarios {
   play(() => {
-    call = Committee()
-    _ = (call.add_talk("ann", [5], topic_id: call.b), call.add_talk("bo", [1]))
-    expect downloaded_by(call.pat) == ["bo, 1.0, 1", "ann, 5.0, 1"]
+    call = pats_call()
+    add_talk(call, call.ann, [5], topic_id: call.b)
+    add_talk(call, call.bo, [1])
+    expect downloaded_by(call.chair) == ["bo, 1.0, 1", "ann, 5.0, 1"]
 
-    saved = call.pat.send(Server.topics.list())[0].topic
+    saved = call.chair.send(Server.topics.list())[0].topic
     renaming = Edit.of(saved, TopicDetails { ..saved, name: "Z" })
-    _ = call.pat.send(Server.topics.update(call.a, renaming))
-    expect downloaded_by(call.pat) == ["bo, 1.0, 1", "ann, 5.0, 1"]
+    _ = call.chair.send(Server.topics.update(call.a, renaming))
+    expect downloaded_by(call.chair) == ["bo, 1.0, 1", "ann, 5.0, 1"]
   })
 }
 
 test "talks are placed by their averages before rounding" with scenarios {
   play(() => {
-    call = Committee()
-    _ = (call.add_talk("ann", [4, 4, 4, 4, 4, 5]), call.add_talk("bo", [4, 4, 4, 4, 5]))
-    expect downloaded_by(call.pat) == ["bo, 4.2, 5", "ann, 4.2, 6"]
+    call = pats_call()
+    add_talk(call, call.ann, [4, 4, 4, 4, 4, 5])
+    add_talk(call, call.bo, [4, 4, 4, 4, 5])
+    expect downloaded_by(call.chair) == ["bo, 4.2, 5", "ann, 4.2, 6"]
   })
 }
 
 test "an older score counts, as does a former chair's, and notes and raters stay out"
     with scenarios {
   play(() => {
-    (Committee { pat, quinn, a, .. }, ann, admin) = (Committee(), joined("ann"), signed_in("admin"))
+    TwoTopics { chair: pat, ann, a, .. } = pats_call()
+    (admin, (quinn, _)) = (signed_in("admin"), invited("quinn", :chair))
     id = propose(ann, a, "Forms")
     first = pat.send(rating(pat, id, 2, "Too long"))
     shorter = Pitch { ..pitch(a, "Forms"), abstract: "Shorter." }
@@ -128,16 +120,17 @@ test "an older score counts, as does a former chair's, and notes and raters stay
 
 test "only accepted talks are downloaded, and only by chairs" with scenarios {
   play(() => {
-    call = Committee()
-    _ = call.add_talk("ann", [2])
-    call.pat.send(drafting_of(call.pat, call.add_talk("bo", [5], status: :pending)))
-    _ = (call.add_talk("cy", [5], status: :pending), call.add_talk("di", [5], status: :declined))
-    expect downloaded_by(call.pat) == ["ann, 2.0, 1"]
+    call = pats_call()
+    add_talk(call, call.ann, [2])
+    call.chair.send(drafting_of(call.chair, add_talk(call, call.bo, [5], status: :pending)))
+    add_talk(call, joined("cy"), [5], status: :pending)
+    add_talk(call, joined("di"), [5], status: :declined)
+    expect downloaded_by(call.chair) == ["ann, 2.0, 1"]
 
-    plan = call.pat.send(Server.announcing.preview(false)).plan
-    call.pat.send(Server.announcing.announce(Seen.of(plan)))
-    expect downloaded_by(call.pat) == ["bo, 5.0, 1", "ann, 2.0, 1"]
-    expect signed_in("ann").post_call(Server.program.as_csv()).status() == 403
+    plan = call.chair.send(Server.announcing.preview(false)).plan
+    call.chair.send(Server.announcing.announce(Seen.of(plan)))
+    expect downloaded_by(call.chair) == ["bo, 5.0, 1", "ann, 2.0, 1"]
+    expect call.ann.post_call(Server.program.as_csv()).status() == 403
     expect anonymous().post_call(Server.program.as_csv()).status() == 401
   })
 }
@@ -146,9 +139,10 @@ test "a chair's own talk is shown and placed as an unrated one, in their downloa
     with scenarios {
   score: Score = each(1, 5)
   play(() => {
-    call = Committee()
-    Committee { pat, quinn, a, .. } = call
-    _ = (call.add_talk("ann", [2]), call.add_talk("bo", [4]))
+    (call, (quinn, _)) = (pats_call(), invited("quinn", :chair))
+    TwoTopics { chair: pat, a, .. } = call
+    add_talk(call, call.ann, [2])
+    add_talk(call, call.bo, [4])
     own = propose(pat, a, "Forms")
     _ = quinn.send(rating(quinn, own, score))
     quinn.send(deciding(pat, own, :accepted))
@@ -169,12 +163,13 @@ fn saved_rows() -> List<StoredRow> {
 
 test "downloading changes nothing and mails nobody" with scenarios {
   play(() => {
-    call = Committee()
-    _ = (call.add_talk("ann", [2]), call.add_talk("bo", [4, 5]))
-    call.pat.send(drafting_of(call.pat, call.add_talk("cy", [], status: :pending)))
+    call = pats_call()
+    add_talk(call, call.ann, [2])
+    add_talk(call, call.bo, [4, 5])
+    call.chair.send(drafting_of(call.chair, add_talk(call, joined("cy"), [], status: :pending)))
     wait(1m)  // for the mail of those steps
     (saved, since) = (saved_rows(), checkpoint())
-    expect downloaded_by(call.pat) == ["bo, 4.5, 2", "ann, 2.0, 1"]
+    expect downloaded_by(call.chair) == ["bo, 4.5, 2", "ann, 2.0, 1"]
     wait(1m)
     expect saved_rows() == saved and since.outgoing_calls("MAIL").is_empty()
   })
@@ -183,7 +178,7 @@ test "downloading changes nothing and mails nobody" with scenarios {
 // A spreadsheet would otherwise take these for a date and a formula.
 test "some text gains an apostrophe, and a line by the button says so" with scenarios, test_tabs {
   play(() => {
-    (Committee { pat, a, .. }, ann) = (Committee(), joined("ann"))
+    TwoTopics { chair: pat, ann, a, .. } = pats_call()
     words = Pitch { topic_id: a, title: "3/4", abstract: "You will learn:\n- one thing" }
     pat.send(deciding(ann, ann.send(Server.proposals.submit(words)), :accepted))
     tab = pat.open_tab("/program")

@@ -12,16 +12,8 @@ import ./main { play }
 import ./people { disable, enable, invited }
 import ./program
 import ./review
+import ./scenes { TwoTopics }
 import ./topics { TopicDetails }
-
-// Topics A and B each want one talk.
-pub data TwoTopics { chair: TestClient, ann: TestClient, bo: TestClient, a: Text, b: Text }
-
-pub fn TwoTopics.new() -> TwoTopics {
-  chair = signed_in("admin")
-  (a, b) = (add_topic(chair, "A", 1), add_topic(chair, "B", 1))
-  TwoTopics { chair, ann: joined("ann"), bo: joined("bo"), a, b }
-}
 
 test "two chairs acting at once can't draft two talks from one speaker" with scenarios {
   play(() => {

@@ -1,28 +1,27 @@
 // A speaker's half-done edit of a proposal.
 import test_tabs { BrowserTab, css }
 import server/scenarios { TestClient, checkpoint, count_writes_containing, wait }
-import ./account { joined, sign_in_by_form, signed_in }
+import ./account { sign_in_by_form }
 import ./helpers { add_topic, change_to, pitch, propose }
 import ./main { play }
 import ./people { disable }
 import ./proposals { Pitch }
 import ./review
+import ./scenes { TwoTopics }
 
-// Bo has "Forms" and "Fonts" on topic A.
-data TwoIdeas { chair: TestClient, bo: TestClient, a: Text, b: Text, forms: Text }
-
-fn TwoIdeas.new() -> TwoIdeas {
-  (chair, bo) = (signed_in("admin"), joined("bo"))
-  (a, b) = (add_topic(chair, "A", 1), add_topic(chair, "B", 1))
-  (forms, _) = (propose(bo, a, "Forms"), propose(bo, a, "Fonts"))
-  TwoIdeas { chair, bo, a, b, forms }
+// Bo proposes "Forms" and "Fonts" on A. Returns the id of "Forms".
+fn propose_both(call: TwoTopics) -> ignorable Text {
+  (forms, _) = (propose(call.bo, call.a, "Forms"), propose(call.bo, call.a, "Fonts"))
+  forms
 }
 
-fn TwoIdeas.saved(self) -> Pitch { @chair.send(Server.review.dossier(@forms)).proposal.pitch }
+fn saved(call: TwoTopics, id: Str) -> Pitch {
+  call.chair.send(Server.review.dossier(id)).proposal.pitch
+}
 
 // He changes every part of "Forms", and doesn't save.
-fn TwoIdeas.begin_edit(self) -> BrowserTab {
-  tab = @bo.open_tab("/proposals")
+fn begin_edit(bo: TestClient) -> BrowserTab {
+  tab = bo.open_tab("/proposals")
   tab.click("Edit Forms")
   tab.click("B")
   tab.type("Title", "Joins")
@@ -46,22 +45,26 @@ fn come_back_to(tab: BrowserTab, title: Str) {
 test "an edit is kept while its speaker looks at the call, and only for its own proposal"
     with scenarios, test_tabs {
   play(() => {
-    call = TwoIdeas()
-    tab = call.begin_edit()
+    call = TwoTopics()
+    forms = propose_both(call)
+    tab = begin_edit(call.bo)
     come_back_to(tab, "Fonts")
     expect in_form(tab) == "A, Fonts, What I learned the hard way."
     come_back_to(tab, "Forms")
-    expect in_form(tab) == new_words and call.saved() == pitch(call.a, "Forms")
+    expect in_form(tab) == new_words and saved(call, forms) == pitch(call.a, "Forms")
 
     tab.click("Save")
-    expect call.saved() == Pitch { topic_id: call.b, title: "Joins", abstract: "Second thoughts." }
+    expect saved(call, forms)
+      == Pitch { topic_id: call.b, title: "Joins", abstract: "Second thoughts." }
   })
 }
 
 test "a kept edit is gone once it's canceled, or its speaker signs out" with scenarios, test_tabs {
   ending = each("Cancel", "Sign out")
   play(() => {
-    tab = TwoIdeas().begin_edit()
+    call = TwoTopics()
+    propose_both(call)
+    tab = begin_edit(call.bo)
     come_back_to(tab, "Forms")
     wait(5s)
     tab.click(ending)
@@ -78,16 +81,17 @@ test "a kept edit is gone once it's canceled, or its speaker signs out" with sce
 test "a kept edit asks before it replaces words that were saved from another device"
     with scenarios, test_tabs {
   play(() => {
-    call = TwoIdeas()
-    tab = call.begin_edit()
+    call = TwoTopics()
+    forms = propose_both(call)
+    tab = begin_edit(call.bo)
     tab.click("The call")
     later = Pitch { topic_id: call.a, title: "Frames", abstract: "From my phone." }
-    change_to(call.bo, call.forms, later)
+    change_to(call.bo, forms, later)
     come_back_to(tab, "Frames")
     expect in_form(tab) == new_words
 
     tab.click("Save")
-    expect call.saved() == later and tab.screen().contains("From my phone.")
+    expect saved(call, forms) == later and tab.screen().contains("From my phone.")
   })
 }
 
@@ -105,8 +109,8 @@ fn Parts.over(self, changed: Pitch, base: Pitch) -> Pitch {
 }
 
 // Leaves the form and returns to it, perhaps in another tab.
-fn TwoIdeas.go_round(self, tab: BrowserTab, route: Route) -> BrowserTab {
-  (address, title) = (tab.address(), @saved().title)
+fn go_round(bo: TestClient, tab: BrowserTab, title: Str, route: Route) -> BrowserTab {
+  address = tab.address()
   match route {
     :links => come_back_to(tab, title)
     :back => {
@@ -117,7 +121,7 @@ fn TwoIdeas.go_round(self, tab: BrowserTab, route: Route) -> BrowserTab {
     :address => for next in ["/", address[..]] { tab.visit(next) }
     :new_tab => {
       tab.close()
-      return @bo.open_tab(address)
+      return bo.open_tab(address)
     }
     :other_edit => {
       come_back_to(tab, "Fonts")
@@ -137,25 +141,26 @@ test "whatever is changed comes back by any route, and replaces a later save onl
 ) with scenarios, test_tabs {
   set_time_limit(5m)
   play(() => {
-    call = TwoIdeas()
+    call = TwoTopics()
+    forms = propose_both(call)
     mine = Pitch { topic_id: call.b, title: "Joins", abstract: "Second thoughts." }
     theirs = Pitch { topic_id: add_topic(call.chair, "C", 1), title: "Frames", abstract: "Later." }
-    var tab = call.bo.open_tab("/proposals/{call.forms}/edit")
+    var tab = call.bo.open_tab("/proposals/{forms}/edit")
     if typed.topic { tab.click("B") }
     if typed.title { tab.type("Title", mine.title) }
     if typed.abstract { tab.type("Abstract", mine.abstract) }
 
     tab.click("The call")
-    later = saved_elsewhere.over(theirs, call.saved())
-    change_to(call.bo, call.forms, later)
+    later = saved_elsewhere.over(theirs, saved(call, forms))
+    change_to(call.bo, forms, later)
     come_back_to(tab, later.title)
-    tab = call.go_round(tab, route)
+    tab = go_round(call.bo, tab, later.title, route)
 
     wanted = typed.over(mine, later)
     expect tab.value("Title") == wanted.title and tab.value("Abstract") == wanted.abstract
     tab.click("Save")
     if saved_elsewhere.over(theirs, wanted) != wanted {
-      expect call.saved() == later and tab.screen().contains("Keep mine")
+      expect saved(call, forms) == later and tab.screen().contains("Keep mine")
       for part in ["fieldset", "div:has(> label > input)", "div:has(> label > textarea)"] {
         keep_mine = css("{part} button", text: "Keep mine")
         if tab.count(keep_mine) > 0 { tab.click(keep_mine) }
@@ -164,7 +169,7 @@ test "whatever is changed comes back by any route, and replaces a later save onl
       tab.click("Save")
     }
 
-    expect call.saved() == wanted
+    expect saved(call, forms) == wanted
   })
 }
 
@@ -172,8 +177,9 @@ test "the next person at the device sees nothing of a kept edit, which never lef
     with scenarios, test_tabs {
   signs_out = each(true, false)
   play(() => {
-    (call, since) = (TwoIdeas(), checkpoint())
-    tab = call.begin_edit()
+    call = TwoTopics()
+    (forms, since) = (propose_both(call), checkpoint())
+    tab = begin_edit(call.bo)
     come_back_to(tab, "Forms")
     expect in_form(tab) == new_words
     if signs_out {
@@ -185,7 +191,7 @@ test "the next person at the device sees nothing of a kept edit, which never lef
     tab.visit("/proposals")
     expect not tab.screen().contains("Second thoughts.")
     sign_in_by_form(tab, "admin", "a-password")
-    for address in ["/proposals", "/proposals/{call.forms}/edit", "/review/{call.forms}"] {
+    for address in ["/proposals", "/proposals/{forms}/edit", "/review/{forms}"] {
       tab.visit(address)
       expect not tab.screen().contains("Second thoughts.")
     }

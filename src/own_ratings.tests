@@ -3,15 +3,15 @@ import test_tabs { css }
 import server/scenarios { TestClient }
 import ./account { joined, signed_in }
 import ./announcing { Preview }
-import ./helpers { add_topic, deciding, drafting_of, propose, rating }
+import ./helpers { add_topic, deciding, propose, rating }
 import ./main { play }
 import ./people { invited }
 import ./program { Program }
-import ./proposals
 import ./ratings { Ratings }
 import ./review { Dossier, Summary }
 import ./roles { Role }
 import ./rows { Score, Status }
+import ./scenes { DrawnProposal, fill_drawn_call }
 
 test "a new chair finds no rating of their own proposal on any screen" with scenarios, test_tabs {
   status: Status = each(:pending, :accepted, :declined)
@@ -75,36 +75,19 @@ test "the suggested program still uses the ratings that a chair can't see" with 
 
 // ## Drawn calls
 
-type OneOfThree = Int where 0 <= it < 3
-
-data Drawn {
-  speaker: OneOfThree,
-  topic: OneOfThree,
-  score: Score?,
-  decision: Status?,
-  is_drafted: Bool,
-}
-
 test "a rating of a chair's proposal changes nothing that they're sent, but for what's suggested" (
-  drawn: [Drawn; 7],
+  drawn: [DrawnProposal; 7],
+  scores: [Score?; 7],
   is_admin: Bool,
 ) with scenarios {
   set_time_limit(5m)
   play(() => {
     (rater, (cy, _)) =
       (signed_in("admin"), invited("cy", if is_admin { Role.admin } else { :chair }))
-    speakers = [copy cy, joined("dee"), joined("eve")]
-    topics = [add_topic(rater, "Web", 1), add_topic(rater, "Data", 1), add_topic(rater, "Ops", 2)]
+    ids = fill_drawn_call(rater, [copy cy, joined("dee"), joined("eve")], drawn)
     var secrets = List<(Text, Score)>()
-    for one in drawn {
-      speaker = speakers[one.speaker]
-      if speaker.send(Server.proposals.why_not_submit()) is not none { continue }
-      id = propose(speaker, topics[one.topic], "An idea")
-
-      // An acceptance that's refused leaves the proposal waiting.
-      _ = rater.post_call(deciding(speaker, id, one.decision else :pending))
-      if one.is_drafted { _ = rater.post_call(drafting_of(rater, id)) }
-      score = one.score else continue
+    for at, one in drawn {
+      (some(id), some(score)) = (ids[at], scores[at]) else continue
       if one.speaker == 0 {
         secrets.push((id, score))
       } else {

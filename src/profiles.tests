@@ -2,7 +2,7 @@ import test_tabs { css }
 import server/scenarios
 import ./account { signed_in }
 import ./main { play }
-import ./review { fill_small_call }
+import ./scenes { fill_small_call }
 
 test "the chairs see a speaker's profile beside that speaker's proposals"
     with scenarios, test_tabs {

@@ -5,7 +5,8 @@ import ./account { joined, signed_in }
 import ./helpers { add_topic, change_to, pitch, propose, rating, take_back }
 import ./main { play }
 import ./people { invited }
-import ./review { fill_small_call }
+import ./review
+import ./scenes { fill_small_call }
 
 test "ratings are averaged, and the better rated speaker is suggested" with scenarios, test_tabs {
   play(() => {
@@ -28,7 +29,7 @@ test "ratings are averaged, and the better rated speaker is suggested" with scen
     }
 
     tab.click("Review")
-    expect tab.texts(css("tbody td"))[..6] == ["Frames", "cy", "Web", "4.5", "4", "Suggested"]
+    expect tab.texts(css("tbody td"))[..6] == ["Frames", "cy", "A", "4.5", "4", "Suggested"]
     expect tab.texts(css("td .badge")) == ["Suggested", "Leaves a gap", "Suggested", "Also fits"]
   })
 }

@@ -6,14 +6,7 @@ import ./main { play }
 import ./people { invited }
 import ./proposals { Pitch }
 import ./rows { Status }
-
-// Web and Data each want one talk. Ann could give either, but Bo and Cy can only speak on Web.
-pub fn fill_small_call() {
-  (chair, ann) = (signed_in("admin"), joined("ann"))
-  (web, data) = (add_topic(chair, "Web", 1), add_topic(chair, "Data", 1))
-  _ = (propose(ann, web, "Forms"), propose(ann, data, "Joins"))
-  _ = (propose(joined("bo"), web, "Fonts"), propose(joined("cy"), web, "Frames"))
-}
+import ./scenes { fill_small_call }
 
 test "a chair sees what each acceptance would do, and what one has done" with scenarios, test_tabs {
   play(() => {
@@ -32,7 +25,7 @@ test "a chair sees what each acceptance would do, and what one has done" with sc
     tab.click("Review")
     expect tab.texts(css("td .badge")) == ["Accepted", "Set aside", "Topic full", "Topic full"]
     tab.click("The call")
-    expect tab.texts(css(".short h3")) == ["Data"] and tab.is_visible("All chosen")
+    expect tab.texts(css(".short h3")) == ["B"] and tab.is_visible("All chosen")
     expect tab.texts(css(".legend li")) == ["1 accepted", "0 with a speaker waiting", "1 missing"]
   })
 }

@@ -2,11 +2,10 @@
 import test_tabs { BrowserTab, css }
 import server/scenarios { TestClient }
 import ./account { joined, signed_in }
-import ./helpers { add_topic, deciding, drafting_of, propose }
+import ./helpers { add_topic, deciding, propose }
 import ./main { play }
 import ./people { disable, enable }
-import ./proposals
-import ./rows { Status }
+import ./scenes { DrawnProposal, fill_drawn_call }
 
 // The number beside a mark in the open filter.
 fn count_beside(tab: BrowserTab, mark: Str) -> Int? {
@@ -69,30 +68,17 @@ const marks: [Str] = [
   "In the draft", "Accepted", "Declined",
 ]
 
-type OneOfThree = Int where 0 <= it < 3
 type Mark = Int where 0 <= it < 9
-data Drawn { speaker: OneOfThree, is_on_b: Bool, decision: Status?, is_drafted: Bool }
 
 test "the filter lists and counts just the rows that show a mark" (
-  drawn: [Drawn; 6],
+  drawn: [DrawnProposal; 6],
   is_disabled: [Bool; 3],
   chosen: [Mark; 2],
 ) with scenarios, test_tabs {
   set_time_limit(5m)
   play(() => {
     (chair, names) = (signed_in("admin"), ["ann", "bo", "cy"])
-    speakers = names.map(name => joined(name))
-    topics = [add_topic(chair, "A", 1), add_topic(chair, "B", 2)]
-    for at, one in drawn {
-      speaker = speakers[one.speaker]
-      if speaker.send(Server.proposals.why_not_submit()) is not none { continue }
-      id = propose(speaker, topics[Int(one.is_on_b)], "Idea {at}")
-
-      // One that's refused leaves the proposal waiting.
-      _ = chair.post_call(deciding(speaker, id, one.decision else :pending))
-      if one.is_drafted { _ = chair.post_call(drafting_of(chair, id)) }
-    }
-
+    _ = fill_drawn_call(chair, names.map(name => joined(name)), drawn)
     for at, name in names {
       if is_disabled[at] { disable(chair, name) }
     }

@@ -9,18 +9,7 @@ import ./paper_call { Idea, PaperCall }
 import ./people { invited }
 import ./review
 import ./rows { Score }
-
-// Topics A and B each want one talk.
-data RatedCall { chair: TestClient, a: Text, b: Text }
-
-fn RatedCall.new() -> RatedCall {
-  chair = signed_in("admin")
-  RatedCall { a: add_topic(chair, "A", 1), b: add_topic(chair, "B", 1), chair }
-}
-
-fn RatedCall.add(self, speaker: TestClient, topic_id: Str, title: Str, score: Score) {
-  _ = @chair.send(rating(@chair, propose(speaker, topic_id, title), score))
-}
+import ./scenes { OneOfThree, TwoTopics }
 
 // Oldest first.
 fn outlooks_for(chair: TestClient) -> List<Outlook> {
@@ -31,52 +20,52 @@ test "a speaker's good proposal on a full topic doesn't get their poor one sugge
     with scenarios, test_tabs {
   is_drafted = each(false, true)
   play(() => {
-    (call, ann, bo) = (RatedCall(), joined("ann"), joined("bo"))
-    forms = propose(ann, call.a, "Forms")
-    call.chair.send(
-      if is_drafted { drafting_of(call.chair, forms) } else { deciding(ann, forms, :accepted) }
-    )
-    call.add(joined("cy"), call.b, "Joins", 4)
-    call.add(bo, call.b, "Graphs", 1)
-    call.add(bo, call.a, "Fonts", 5)
+    call = TwoTopics()
+    TwoTopics { chair, ann, bo, a, b } = call
+    forms = propose(ann, a, "Forms")
+    chair.send(if is_drafted { drafting_of(chair, forms) } else { deciding(ann, forms, :accepted) })
+    call.add_rated(joined("cy"), b, "Joins", [4])
+    call.add_rated(bo, b, "Graphs", [1])
+    call.add_rated(bo, a, "Fonts", [5])
     fixed = if is_drafted { Outlook.drafted } else { :accepted }
-    expect outlooks_for(call.chair) == [fixed, :suggested, :fits, :topic_full]
+    expect outlooks_for(chair) == [fixed, :suggested, :fits, :topic_full]
 
-    tab = call.chair.open_tab("/program")
+    tab = chair.open_tab("/program")
     expect tab.texts(css(".talks a")) == ["Forms", "Joins"]
     tab.click("Draft the suggested talks")
-    expect outlooks_for(call.chair) == [fixed, :drafted, :topic_full, :topic_full]
+    expect outlooks_for(chair) == [fixed, :drafted, :topic_full, :topic_full]
   })
 }
 
 test "nor does one that loses its place to an older proposal with the same rating" with scenarios {
   play(() => {
-    (call, bo) = (RatedCall(), joined("bo"))
-    call.add(joined("ann"), call.a, "Forms", 5)
-    call.add(joined("cy"), call.b, "Joins", 4)
-    call.add(bo, call.b, "Graphs", 1)
-    call.add(bo, call.a, "Fonts", 5)
-    expect outlooks_for(call.chair) == [:suggested, :suggested, :fits, :fits]
+    call = TwoTopics()
+    TwoTopics { chair, ann, bo, a, b } = call
+    call.add_rated(ann, a, "Forms", [5])
+    call.add_rated(joined("cy"), b, "Joins", [4])
+    call.add_rated(bo, b, "Graphs", [1])
+    call.add_rated(bo, a, "Fonts", [5])
+    expect outlooks_for(chair) == [:suggested, :suggested, :fits, :fits]
   })
 }
 
 test "a fuller program beats a better rated one, and an unrated proposal counts as 3"
     with scenarios {
   play(() => {
-    (call, ann) = (RatedCall(), joined("ann"))
-    call.add(ann, call.a, "Forms", 5)
-    call.add(ann, call.b, "Joins", 1)
-    call.add(joined("bo"), call.a, "Fonts", 1)
-    expect outlooks_for(call.chair) == [:wasteful, :suggested, :suggested]
+    call = TwoTopics()
+    TwoTopics { chair, ann, bo, a, b } = call
+    call.add_rated(ann, a, "Forms", [5])
+    call.add_rated(ann, b, "Joins", [1])
+    call.add_rated(bo, a, "Fonts", [1])
+    expect outlooks_for(chair) == [:wasteful, :suggested, :suggested]
 
-    _ = propose(joined("cy"), call.b, "Graphs")
-    expect outlooks_for(call.chair) == [:suggested, :fits, :fits, :suggested]
+    _ = propose(joined("cy"), b, "Graphs")
+    expect outlooks_for(chair) == [:suggested, :fits, :fits, :suggested]
   })
 }
 
 // ## Against trying every program
 
-type OneOfThree = Int where 0 <= it < 3
 type OneOfFour = Int where 0 <= it < 4
 data Drawn { speaker: OneOfFour, topic: OneOfThree, scores: [Score?; 3] }
 
