@@ -1,13 +1,13 @@
-import calls { Edit, ExportCall }
+import calls { ExportCall }
 import tasks
 import test_tabs { css }
 import test_tabs
 import server/scenarios { TestClient, anonymous, checkpoint, last_as_reply, wait }
-import ./account { joined }
+import ./account { joined, signed_in }
 import ./board
 import ./helpers {
-  badges, change_to, deciding, drafting_of, mails_to, pitch, propose, public_number, rating,
-  set_deadline, take_back,
+  add_topic, advertised, badges, change_to, deciding, drafting_of, mails_to, pitch, propose,
+  public_number, rating, set_deadline, set_profile, take_back,
 }
 import ./main { play }
 import ./people { disable, invited }
@@ -123,8 +123,7 @@ test "nothing is announced if the proposals, their words or the warning have cha
       :new_warning => _ = propose(ann, b, "Joins")
       :harmless => {
         _ = chair.send(rating(chair, fonts, 5))
-        renamed = Profile { name: "Ann Lee", biography: "" }
-        _ = ann.send(Server.profiles.update(Edit.of(ann.send(Server.profiles.mine()), renamed)))
+        set_profile(ann, Profile { name: "Ann Lee", biography: "" })
       }
     }
 
@@ -194,6 +193,31 @@ test "a chair reads a summary with its warning, may cancel it, and then announce
 
     tab.click("Announce")
     expect tab.is_visible("There's nothing to announce.") and tab.is_disabled("Announce now")
+  })
+}
+
+test "two speakers who have the same name are counted, accepted and mailed as two"
+    with scenarios, test_tabs {
+  play(() => {
+    chair = signed_in("admin")
+    (a, sams) = (add_topic(chair, "A", 2), [joined("sam"), joined("lee")])
+    for sam in sams {
+      set_profile(sam, Profile { name: "Sam Lee", biography: "" })
+      _ = propose(sam, a, "Forms")
+    }
+
+    tab = chair.open_tab("/program")
+    expect tab.is_visible("2 of 2 openings could be filled") and advertised() == (2, [])
+    expect tab.texts(css(".talks small, .talks .badge"))
+      == ["Sam Lee", "Suggested", "Sam Lee", "Suggested"]
+
+    since = checkpoint()
+    tab.click("Draft the suggested talks")
+    tab.click("Announce")
+    expect tab.is_visible("2 speakers will be mailed.")
+    tab.click("Announce now")
+    expect sams.all(sam => statuses(sam) == [:accepted])
+    expect mails_to(["sam", "lee"], since) == [1, 1]
   })
 }
 

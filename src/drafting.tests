@@ -1,4 +1,3 @@
-import calls { Edit, ExportCall }
 import tasks
 import test_tabs { css, open_tab }
 import server/scenarios { TestClient, anonymous, checkpoint, kill, start, wait }
@@ -6,14 +5,13 @@ import ./account { joined, signed_in }
 import ./board
 import ./helpers {
   add_topic, badges, change_to, deciding, drafting_of, mails_to, pitch, propose, public_number,
-  take_back,
+  set_wanted, take_back,
 }
 import ./main { play }
 import ./people { disable, enable, invited }
 import ./program
 import ./review
 import ./scenes { TwoTopics }
-import ./topics { TopicDetails }
 
 test "two chairs acting at once can't draft two talks from one speaker" with scenarios {
   play(() => {
@@ -67,11 +65,8 @@ test "whatever the draft wouldn't fit is refused, until its speaker is disabled"
         and e.message.contains(why)
     }
 
-    saved = chair.send(Server.topics.list())[0].topic
-    expect chair.send(Server.topics.update(a, Edit.of(saved, TopicDetails {
-      ..saved,
-      wanted: 0,
-    }))) fails e and e.message.contains("The draft has 1 talk on this topic")
+    expect set_wanted(chair, a, 0) fails e
+      and e.message.contains("The draft has 1 talk on this topic")
 
     disable(chair, "ann")
     expect badges(chair) == ["Speaker disabled", "Speaker disabled", "Suggested"]

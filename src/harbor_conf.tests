@@ -2,7 +2,7 @@
 import calls { Edit }
 import ./account { joined, signed_in }
 import ./conference { ConferenceDetails }
-import ./helpers { deciding, pitch, rating }
+import ./helpers { deciding, pitch, rating, set_profile }
 import ./people { invited }
 import ./profiles { Profile }
 import ./proposals { Pitch }
@@ -93,7 +93,7 @@ pub fn fill_harbor_conf() {
       biography: "I'm an engineer at a shipping company, and run a meetup.",
     }
 
-    _ = speaker.send(Server.profiles.update(Edit.of(speaker.send(Server.profiles.mine()), profile)))
+    set_profile(speaker, profile)
     for idea in ideas {
       id = speaker.send(Server.proposals.submit(Pitch {
         ..pitch(topic_ids[idea.topic], idea.title),

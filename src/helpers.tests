@@ -8,6 +8,7 @@ import ./conference { ConferenceDetails }
 import ./decisions
 import ./drafting
 import ./forecast { Outlook }
+import ./profiles { Profile }
 import ./proposals { Pitch, Version }
 import ./ratings { Opinion, Reading }
 import ./review
@@ -20,12 +21,21 @@ pub fn add_topic(chair: TestClient, name: TopicName, wanted: Wanted) -> Text {
   chair.send(Server.topics.add(TopicDetails { name, brief: "", wanted }))
 }
 
+pub fn set_wanted(chair: TestClient, topic_id: Str, wanted: Wanted) {
+  saved = chair.send(Server.topics.list()).first_where(it => it.id == topic_id)?.topic else never
+  _ = chair.send(Server.topics.update(topic_id, Edit.of(saved, TopicDetails { ..saved, wanted })))
+}
+
 pub fn set_deadline(chair: TestClient, deadline: Moment?) {
   saved = chair.send(Server.conference.details())
   _ = chair.send(Server.conference.update(Edit.of(saved, ConferenceDetails { ..saved, deadline })))
 }
 
 // ## What a speaker does
+
+pub fn set_profile(speaker: TestClient, profile: Profile) {
+  _ = speaker.send(Server.profiles.update(Edit.of(speaker.send(Server.profiles.mine()), profile)))
+}
 
 pub fn pitch(topic_id: Str, title: Str) -> Pitch {
   Pitch { topic_id, title: Title.of(title) else never, abstract: "What I learned the hard way." }

@@ -95,6 +95,51 @@ test "a kept edit asks before it replaces words that were saved from another dev
   })
 }
 
+test "two proposals each keep their own edit, and discarding one leaves the other"
+    with scenarios, test_tabs {
+  play(() => {
+    call = TwoTopics()
+    propose_both(call)
+    tab = call.bo.open_tab("/proposals")
+    for title in ["Forms", "Fonts"] {
+      tab.click("Edit {title}")
+      tab.type("Abstract", "More on {title}.")
+      tab.click("My talks")
+    }
+
+    tab.click("Edit Forms")
+    expect in_form(tab) == "A, Forms, More on Forms."
+    tab.click("Discard")
+    expect in_form(tab) == saved_words
+    come_back_to(tab, "Fonts")
+    expect in_form(tab) == "A, Fonts, More on Fonts."
+    tab.reload()
+    come_back_to(tab, "Forms")
+    expect in_form(tab) == saved_words
+  })
+}
+
+test "taking another device's title keeps the rest of a kept edit" with scenarios, test_tabs {
+  play(() => {
+    call = TwoTopics()
+    forms = propose_both(call)
+    tab = call.bo.open_tab("/proposals")
+    tab.click("Edit Forms")
+    tab.type("Title", "Joins")
+    tab.type("Abstract", "Second thoughts.")
+    tab.click("The call")
+    change_to(call.bo, forms, pitch(call.a, "Frames"))
+
+    come_back_to(tab, "Frames")
+    tab.click("Save")
+    expect saved(call, forms) == pitch(call.a, "Frames")
+    expect tab.has_text(css("div:has(> label > input)"), "Frames")
+    tab.click("Use theirs")
+    tab.click("Save")
+    expect saved(call, forms) == Pitch { ..pitch(call.a, "Frames"), abstract: "Second thoughts." }
+  })
+}
+
 // ## Any edit, by any route
 
 type Route = links | back | reload | address | new_tab | other_edit

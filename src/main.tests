@@ -1,10 +1,9 @@
 // Scenes run the real main on a simulated network, disk and clock.
-import calls { Edit }
 import test_tabs { css, open_tab }
 import server/scenarios { TestClient }
 import ./account { joined, signed_in }
 import ./harbor_conf { fill_harbor_conf }
-import ./helpers { add_topic, change_to, deciding, drafting_of }
+import ./helpers { add_topic, change_to, deciding, drafting_of, set_profile }
 import ./people { disable }
 import ./profiles { Profile }
 import ./proposals { Pitch }
@@ -62,7 +61,7 @@ test "no screen has to be scrolled sideways, whatever people have written"
   play(() => {
     (chair, ann) = (signed_in("admin"), joined("w".repeat(60)))
     profile = Profile { name: UserName(word.repeat(20)), biography: Paragraph(word.repeat(200)) }
-    _ = ann.send(Server.profiles.update(Edit.of(ann.send(Server.profiles.mine()), profile)))
+    set_profile(ann, profile)
     pitch = Pitch {
       topic_id: add_topic(chair, TopicName(word.repeat(12)), 3),
       title: Title(word.repeat(24)),

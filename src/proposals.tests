@@ -4,6 +4,7 @@ import server/scenarios { TestClient, anonymous, wait }
 import ./account { join_by_form, joined, sign_in_by_form, signed_in }
 import ./helpers { add_topic, change_to, pitch, propose, set_deadline, take_back }
 import ./main { play }
+import ./scenes { TwoTopics }
 
 test "of five proposals sent at once three are kept, and withdrawing frees a place" with scenarios {
   play(() => {
@@ -88,6 +89,29 @@ test "a visitor follows a short topic, joins, proposes, edits and withdraws"
     tab.click("Withdraw Fuzzing forms")
     tab.click("Withdraw it")
     expect tab.count(css(".card h2")) == 0
+  })
+}
+
+test "a title may have 120 characters and an abstract 3,000, however many bytes they take"
+    with scenarios, test_tabs {
+  play(() => {
+    TwoTopics { ann, a, .. } = TwoTopics()
+    tab = ann.open_tab("/proposals/new?topic={a}")
+    for (title, abstract, refusal) in [
+      (121, 3_000, "Enter a title of up to 120 characters."),
+      (120, 3_001, "Enter an abstract of up to 3,000 characters."),
+    ] {
+      tab.type("Title", "é".repeat(title))
+      tab.type("Abstract", "é".repeat(abstract))
+      tab.click("Submit proposal")
+      expect tab.is_visible(refusal) and ann.send(Server.proposals.mine()).is_empty()
+    }
+
+    tab.type("Abstract", "é".repeat(3_000))
+    tab.click("Submit proposal")
+    expect ann.send(Server.proposals.mine()).map(it => it.proposal.pitch) == [
+      Pitch { topic_id: a, title: Title("é".repeat(120)), abstract: Abstract("é".repeat(3_000)) },
+    ]
   })
 }
 

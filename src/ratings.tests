@@ -2,11 +2,11 @@ import calls { ExportCall }
 import test_tabs { css }
 import server/scenarios { TestClient, wait }
 import ./account { joined, signed_in }
-import ./helpers { add_topic, change_to, pitch, propose, rating, take_back }
+import ./helpers { add_topic, change_to, pitch, propose, rating, set_wanted, take_back }
 import ./main { play }
-import ./people { invited }
+import ./people { disable, invited }
 import ./review
-import ./scenes { fill_small_call }
+import ./scenes { TwoTopics, fill_small_call }
 
 test "ratings are averaged, and the better rated speaker is suggested" with scenarios, test_tabs {
   play(() => {
@@ -31,6 +31,34 @@ test "ratings are averaged, and the better rated speaker is suggested" with scen
     tab.click("Review")
     expect tab.texts(css("tbody td"))[..6] == ["Frames", "cy", "A", "4.5", "4", "Suggested"]
     expect tab.texts(css("td .badge")) == ["Suggested", "Leaves a gap", "Suggested", "Also fits"]
+  })
+}
+
+test "next to rate skips a chair's own, a disabled speaker's, the rated and those with no opening"
+    with scenarios, test_tabs {
+  play(() => {
+    TwoTopics { chair: admin, ann, bo, a, b } = TwoTopics(a_wants: 3)
+    (pat, _) = invited("pat", :chair)
+    anns = propose(ann, a, "Ann's")
+    _ = (propose(pat, a, "Pat's"), propose(bo, a, "Bo's"), propose(joined("cy"), b, "Cy's"))
+    dis = propose(joined("di"), a, "Di's")
+    disable(admin, "bo")
+    set_wanted(admin, b, 0)
+
+    tab = pat.open_tab("/review/{anns}")
+    for title in ["Di's", "Ann's"] {
+      tab.click("Next to rate")
+      expect tab.texts(css("h1")) == [title]
+    }
+
+    _ = pat.send(rating(pat, dis, 4))
+    tab.reload()
+    expect tab.texts(css("h1")) == ["Ann's"] and not tab.is_visible("Next to rate")
+
+    set_wanted(admin, b, 1)
+    tab.reload()
+    tab.click("Next to rate")
+    expect tab.texts(css("h1")) == ["Cy's"]
   })
 }
 

@@ -1,8 +1,9 @@
 import test_tabs { css }
 import server/scenarios { TestClient }
 import ./account { joined, signed_in }
-import ./helpers { add_topic, deciding, propose }
+import ./helpers { add_topic, deciding, propose, set_wanted, take_back }
 import ./main { play }
+import ./scenes { TwoTopics }
 
 test "a chair lists topics, and sees how many talks they add up to" with scenarios, test_tabs {
   play(() => {
@@ -32,6 +33,20 @@ test "two topics can't share a name, however it's written" with scenarios {
 test "a speaker can't add a topic" with scenarios {
   play(() => {
     expect add_topic(joined("ann"), "Ann", 1) fails e and e.kind is :forbidden
+  })
+}
+
+test "a topic may want 200 talks, but not 201" with scenarios, test_tabs {
+  play(() => {
+    tab = signed_in("admin").open_tab("/setup")
+    tab.click("Add a topic")
+    tab.type("Topic", "A")
+    tab.type("Talks wanted", "201")
+    tab.click("Add")
+    expect tab.is_visible("Enter a number from 0 to 200.") and tab.count(css(".topics li")) == 0
+    tab.type("Talks wanted", "200")
+    tab.click("Add")
+    expect tab.texts(css(".topics .badge")) == ["200 talks"]
   })
 }
 
@@ -66,14 +81,28 @@ test "a topic can be removed only if it has no proposals" with scenarios, test_t
   })
 }
 
+test "a declined proposal keeps its topic from being removed, until it's withdrawn" with scenarios {
+  play(() => {
+    TwoTopics { chair, ann, a, .. } = TwoTopics()
+    forms = propose(ann, a, "Forms")
+    chair.send(deciding(ann, forms, :declined))
+    seen = Seen.of(chair.send(Server.topics.list())[0])
+    expect chair.send(Server.topics.remove(seen)) fails e
+      and e.message.starts_with("This topic has proposals.")
+
+    take_back(ann, forms)
+    chair.send(Server.topics.remove(seen))
+    expect chair.send(Server.topics.list()).map(it => it.topic.name) == ["B"]
+  })
+}
+
 test "a topic that wants no talks leaves the call, but its proposals can still be edited"
     with scenarios, test_tabs {
   play(() => {
     (chair, ann) = (signed_in("admin"), joined("ann"))
     (web, _) = (add_topic(chair, "Web", 1), add_topic(chair, "Data", 1))
     _ = propose(ann, web, "Forms")
-    saved = TopicDetails { name: "Web", brief: "", wanted: 1 }
-    _ = chair.send(Server.topics.update(web, Edit.of(saved, TopicDetails { ..saved, wanted: 0 })))
+    set_wanted(chair, web, 0)
 
     tab = ann.open_tab("/")
     expect not tab.is_visible("Web") and tab.is_visible("0 of 1 openings could be filled")
