@@ -149,13 +149,17 @@ fn Market.admit(edit self, auction: Auction, newcomer: Size) {
   var moves = Heap<Move>(), ways_in = Map<Size, Move>()
   @add_moves(auction, edit moves, ways_in, newcomer, nothing())
   loop {
+    decreases (unreached(auction.openings.size, ways_in), moves.size)
+
     move = moves.pop(is_cheaper) else panic("the newcomer can always go without")
     bid = move.bid else return @follow(auction, ways_in, move)
     topic = auction.bids[bid].topic
     if ways_in.has(topic) { continue }
     if @seated[topic].size < auction.openings[topic] { return @follow(auction, ways_in, move) }
 
+    spec earlier = ways_in
     ways_in[topic] = move
+    proof reaching_leaves_fewer(auction.openings.size, earlier, ways_in, topic)
     for seat in @seated[topic] {
       rival = auction.bids[seat]
       @add_moves(auction, edit moves, ways_in, rival.speaker, move.cost.plus(@gain(rival)))
@@ -183,17 +187,20 @@ fn Market.add_moves(
 
 // Makes a chain's moves, from its last back to the newcomer's. Each full topic that was cheaper to
 // reach gets dearer by the difference, so that nobody would rather be there.
-fn Market.follow(edit self, auction: Auction, ways_in: Map<Size, Move>, last: Move) {
+fn Market.follow(edit self, auction: Auction, take ways_in: Map<Size, Move>, last: Move) {
   for topic, way in ways_in {
     @prices[topic] = @prices[topic].plus(last.cost.minus(way.cost))
   }
 
   var move = copy last
   loop {
+    decreases ways_in.size
+
     if move.bid is some(bid) { @seated[auction.bids[bid].topic].push(bid) }
     left = replace(edit @held[move.speaker], move.bid) else return
     topic = auction.bids[left].topic
     @seated[topic].retain(seat => seat != left)
-    move = ways_in.get(topic) else panic("a speaker is only pushed out of a topic that was reached")
+    move =
+      ways_in.swap_remove(topic) else panic("a chain leaves only topics that it reached, once each")
   }
 }

@@ -180,6 +180,7 @@ pub fn Forecast.outlooks(self, entries: [Entry], ratings: [big.Integer]) -> List
   claim result.size == entries.size
   claim every at, outlook in result { @call.is_outlook_right(entries[at], outlook) }
   claim @call.suggests_best(result, ratings)
+  claim terminates
 
   program = @best_program(entries, ratings)
   suggested = Set.of(program)

@@ -113,3 +113,27 @@ proof fn fewer_is_less(amounts: [Worth], fewer: [Size], more: [Size]) {
     fewer_is_less(amounts, fewer, more[..more.size - 1])
   }
 }
+
+// ## Why the search ends
+
+// Each move that the search tries is used up, and only reaching a new topic adds more.
+spec fn unreached(topics: Size, ways_in: Map<Size, Move>) -> Int {
+  claim result >= 0
+
+  if topics == 0 { return 0 }
+  unreached(topics - 1, ways_in) + Int(not ways_in.has(topics - 1))
+}
+
+proof fn reaching_leaves_fewer(
+  topics: Size,
+  before: Map<Size, Move>,
+  after: Map<Size, Move>,
+  topic: Size,
+) {
+  require not before.has(topic)
+  require every other: Size { after.has(other) == (before.has(other) or other == topic) }
+
+  claim unreached(topics, after) == unreached(topics, before) - Int(topic < topics)
+
+  if topics > 0 { reaching_leaves_fewer(topics - 1, before, after, topic) }
+}
