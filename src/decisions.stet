@@ -105,7 +105,7 @@ pub fn check_leaves_no_gap(db: State, entries: [Entry], found: Found, verb: Str)
   // The forecast ignores a declined proposal, so it's given a waiting copy to judge.
   talk = Entry { ..found.entry(), status: :pending, is_speaker_disabled: false }
   forecast = Forecast(topics.wanted(db), entries + [talk])
-  if forecast.outlook(talk) is not :fits {
+  if forecast.prospect(talk) is not :fits {
     fail calls.invalid(
       "The program has changed, and this talk would now leave a gap. {verb} it again if you still want it."
     )

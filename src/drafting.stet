@@ -53,7 +53,7 @@ export mutation add_suggested(chair: Staff, edit db: State, seen: Seen<List<Vers
     adds_just(old db, db, seen.value) and drafts_soundly(old db, db)
   }
 
-  suggested = review.summaries(db, chair)
+  suggested = review.summaries(db, chair, access.all_proposals(db, chair))
     .filter(it => it.outlook is :suggested)
     .map(it => Version { id: it.id, revision: it.revision })
   seen.check_unchanged(

@@ -29,15 +29,14 @@ pub data Need {
   room: Int,  // how many new speakers here would each fill another opening
 }
 
-// Where a proposal stands, and what accepting it would do.
-pub type Outlook =
-  | suggested  // The suggested ones together make the best rated of the fullest programs.
-  | fits       // It's in some other program that's just as full.
-  | wasteful   // Accepting it would leave one more opening empty.
+// Where a proposal stands in the call that a forecast was made from, and what accepting it would
+// do. The first two are for one that has a place: it's waiting, and its topic has an opening.
+pub type Prospect =
+  | fits      // Some fullest program has it.
+  | wasteful  // Accepting it would leave one more opening empty.
   | topic_full
-  | set_aside  // Its speaker already has a talk.
+  | set_aside         // Its speaker already has a talk.
   | speaker_disabled  // It's undecided, and counts for nothing until they're enabled.
-  | drafted  // A forecast never says this, since it's given a drafted talk as an accepted one.
   | accepted
   | declined
 
@@ -173,27 +172,44 @@ pub fn Forecast.need(self, topic_id: Str) -> Need {
   need
 }
 
-// Gives each entry's outlook, for the entries that the forecast was made from. They're oldest
-// first, and `ratings` has each one's, all in the same unit.
-pub fn Forecast.outlooks(self, entries: [Entry], ratings: [big.Integer]) -> List<Outlook> {
-  proved require entries == @call.entries and ratings.size == entries.size
-  claim result.size == entries.size
-  claim every at, outlook in result { @call.is_outlook_right(entries[at], outlook) }
-  claim @call.suggests_best(result, ratings)
-  claim terminates
+// Whether the proposal could be accepted at all. Unlike its prospect, this takes no search.
+pub fn Forecast.has_place(self, entry: Entry) -> Bool {
+  proved require @call.entries.has(entry)
+  claim result == @call.has_place(entry)
 
-  program = @best_program(entries, ratings)
-  suggested = Set.of(program)
-  List.filled_by(entries.size, at => if suggested.has(at) {
-    :suggested
-  } else {
-    @outlook(entries[at])
-  })
+  proof numbered_speakers_have_no_talk(@translation())
+  @number_if_waiting(entry) is not none and @pool.openings[number_of(@topics, entry.topic_id)] > 0
 }
 
-fn Forecast.best_program(self, entries: [Entry], ratings: [big.Integer]) -> List<Size> {
+pub fn Forecast.prospect(self, entry: Entry) -> Prospect {
+  proved require @call.entries.has(entry)
+  claim @call.is_prospect_right(entry, result)
+  claim terminates
+
+  if entry.status is :accepted { return :accepted }
+  if entry.status is :declined { return :declined }
+  if entry.is_speaker_disabled { return :speaker_disabled }
+
+  speaker = @speakers.get(entry.speaker_id) else return :set_aside
+  topic = number_of(@topics, entry.topic_id)
+  proof numbered_speakers_have_no_talk(@translation())
+  proof same_gap(@translation(), talks(@matching.lineup), entry, speaker, topic)
+  if @pool.openings[topic] == 0 { return :topic_full }
+  if @matching.is_wasteful(speaker, topic) { :wasteful } else { :fits }
+}
+
+// The speaker's number, if this proposal is waiting.
+fn Forecast.number_if_waiting(self, entry: Entry) -> Size? {
+  if entry.status is not :pending or entry.is_speaker_disabled { return none }
+  @speakers.get(entry.speaker_id)
+}
+
+// The positions of the entries to suggest. They're those that the forecast was made from, oldest
+// first, and `ratings` has each one's, all in the same unit.
+pub fn Forecast.best_program(self, entries: [Entry], ratings: [big.Integer]) -> List<Size> {
   proved require entries == @call.entries and ratings.size == entries.size
   claim @call.is_best(result, ratings)
+  claim terminates
 
   auction = @auction(entries, ratings)
   best = auction.best()
@@ -210,31 +226,11 @@ fn Forecast.auction(self, entries: [Entry], ratings: [big.Integer]) -> Auction {
   for at, entry in entries {
     invariant @translation().are_bids(bids, ratings, at)
 
-    if entry.status is :pending
-        and not entry.is_speaker_disabled
-        and @speakers.get(entry.speaker_id) is some(speaker) {
+    if @number_if_waiting(entry) is some(speaker) {
       worth = Worth { talks: 1, rating: ratings[at], age: -Int(at) }
       bids.push(Bid { at, speaker, topic: number_of(@topics, entry.topic_id), worth })
     }
   }
 
   Auction { openings: @pool.openings, speakers: @pool.offers.size, bids }
-}
-
-// This ignores the ratings, so it says that a proposal fits even if it's suggested.
-pub fn Forecast.outlook(self, entry: Entry) -> Outlook {
-  proved require @call.entries.has(entry)
-  claim @call.is_outlook_right(entry, result) and result is not :suggested
-  claim terminates
-
-  if entry.status is :accepted { return :accepted }
-  if entry.status is :declined { return :declined }
-  if entry.is_speaker_disabled { return :speaker_disabled }
-
-  speaker = @speakers.get(entry.speaker_id) else return :set_aside
-  topic = number_of(@topics, entry.topic_id)
-  proof numbered_speakers_have_no_talk(@translation())
-  proof same_gap(@translation(), talks(@matching.lineup), entry, speaker, topic)
-  if @pool.openings[topic] == 0 { return :topic_full }
-  if @matching.is_wasteful(speaker, topic) { :wasteful } else { :fits }
 }

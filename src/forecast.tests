@@ -1,5 +1,4 @@
 import random
-import ./helpers { suggested_in }
 import ./paper_call { Idea, PaperCall }
 import ./ratings { exact_averages }
 import ./rows { Score }
@@ -16,7 +15,8 @@ test "three ideas on one topic count as one speaker, and only one is suggested" 
   expect forecast.fillable() == 1
   expect forecast.need("web")
     == Need { wanted: 3, accepted: 0, speakers: 1, is_short: true, room: 2 }
-  expect forecast.outlooks(entries, unrated(entries)) == [:suggested, :fits, :fits]
+  expect entries.all(it => forecast.prospect(it) is :fits)
+  expect forecast.best_program(entries, unrated(entries)) == [0]
 }
 
 test "an accepted talk takes its speaker from their other topics, and a declined one counts for nothing" {
@@ -30,8 +30,8 @@ test "an accepted talk takes its speaker from their other topics, and a declined
     == Need { wanted: 1, accepted: 1, speakers: 1, is_short: false, room: 0 }
   expect forecast.need("data")
     == Need { wanted: 1, accepted: 0, speakers: 0, is_short: true, room: 1 }
-  expect forecast.outlooks(entries, unrated(entries))
-    == [:set_aside, :accepted, :topic_full, :declined]
+  expect entries.map(it => forecast.prospect(it)) == [:set_aside, :accepted, :topic_full, :declined]
+  expect forecast.best_program(entries, unrated(entries)).is_empty()
 }
 
 // ## Against a chair who tries every set of acceptances
@@ -72,7 +72,7 @@ fn entries_from(wanted: [(Text, Size)], drawn: [Drawn]) -> List<Entry> {
   entries
 }
 
-test "every figure and outlook agrees" (talks: [UpToTwo; 3], drawn: List<Drawn>) {
+test "every figure and prospect agrees" (talks: [UpToTwo; 3], drawn: List<Drawn>) {
   wanted: List<(Text, Size)> = [("web", talks[0]), ("data", talks[1]), ("ops", talks[2])]
   entries = entries_from(wanted, drawn)
   (forecast, most) = (Forecast(wanted, entries), fullest(wanted, entries))
@@ -84,19 +84,20 @@ test "every figure and outlook agrees" (talks: [UpToTwo; 3], drawn: List<Drawn>)
     expect need.room == fullest(wanted, one_more + [entry("newer", topic)]) - most
   }
 
-  outlooks = forecast.outlooks(entries, unrated(entries))
-  var followed = copy entries
-  for at, outlook in outlooks {
-    is_acceptable = entries[at].status is :pending and can_accept(wanted, entries, entries[at])
-    expect is_acceptable == (outlook is :suggested | :fits | :wasteful)
+  for at, one in entries {
+    prospect = forecast.prospect(one)
+    is_acceptable = one.status is :pending and can_accept(wanted, entries, one)
+    expect is_acceptable == (prospect is :fits | :wasteful)
+    expect is_acceptable == forecast.has_place(one)
     if is_acceptable {
-      expect (outlook is :wasteful) == (fullest(wanted, accepting(entries, at)) < most)
+      expect (prospect is :wasteful) == (fullest(wanted, accepting(entries, at)) < most)
     }
+  }
 
-    if outlook is :suggested {
-      expect can_accept(wanted, followed, entries[at])
-      followed[at].status = :accepted
-    }
+  var followed = copy entries
+  for at in forecast.best_program(entries, unrated(entries)) {
+    expect entries[at].status is :pending and can_accept(wanted, followed, entries[at])
+    followed[at].status = :accepted
   }
 
   expect followed.count(it => it.status is :accepted) == most
@@ -108,7 +109,7 @@ fn suggested_by(wanted: [Size], paper: PaperCall) -> List<Size> {
   entries = paper.ideas.map(it => entry("speaker {it.speaker}", "topic {it.topic}", it.status))
   ratings = exact_averages(paper.ideas.map(it => copy (paper.scores.get(it.id) else [])))
   topics = List.filled_by(wanted.size, topic => ("topic {topic}", wanted[topic]))
-  suggested_in(Forecast(topics, entries).outlooks(entries, ratings))
+  Forecast(topics, entries).best_program(entries, ratings)
 }
 
 fn PaperCall.add(edit self, speaker: Size, topic: Size, scores: [Int]) {

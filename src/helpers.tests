@@ -7,7 +7,6 @@ import ./board
 import ./conference { ConferenceDetails }
 import ./decisions
 import ./drafting
-import ./forecast { Outlook }
 import ./profiles { Profile }
 import ./proposals { Pitch, Version }
 import ./ratings { Opinion, Reading }
@@ -95,11 +94,6 @@ pub fn public_number() -> Int { advertised().0 }
 
 // The badges on Review, with the oldest proposal first if none is rated.
 pub fn badges(chair: TestClient) -> List<Text> { chair.open_tab("/review").texts(css("td .badge")) }
-
-// The positions of the suggested ones.
-pub fn suggested_in(outlooks: [Outlook]) -> List<Size> {
-  List.filled_by(outlooks.size, at => Size(at)).filter(at => outlooks[at] is :suggested)
-}
 
 // How many mails each of these people has had, once any that's queued has gone.
 pub fn mails_to(names: [Str], since: Checkpoint) -> List<Int> {

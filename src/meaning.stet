@@ -3,7 +3,8 @@ part proofs/meaning
 
 import big
 import server/private_rows { Private }
-import ./forecast { Entry, Need, Outlook }
+import ./forecast { Entry, Need, Prospect }
+import ./outlook { Outlook }
 import ./rows { Proposal }
 import ./state { State, opened }
 
@@ -171,26 +172,45 @@ pub spec fn Call.is_full(self, topic_id: Str) -> Bool {
   any topic in @wanted { topic.0 == topic_id and @accepted_on(topic_id) >= topic.1 }
 }
 
-// This doesn't say which of the proposals that fit are the suggested ones.
-pub spec fn Call.is_outlook_right(self, entry: Entry, outlook: Outlook) -> Bool {
-  has_place = @is_waiting(entry) and not @is_full(entry.topic_id)
-  match outlook {
-    :suggested | :fits => has_place and not @leaves_gap(entry)
-    :wasteful => has_place and @leaves_gap(entry)
+// It could be accepted now.
+pub spec fn Call.has_place(self, entry: Entry) -> Bool {
+  @is_waiting(entry) and not @is_full(entry.topic_id)
+}
+
+pub spec fn Call.is_prospect_right(self, entry: Entry, prospect: Prospect) -> Bool {
+  match prospect {
+    :fits => @has_place(entry) and not @leaves_gap(entry)
+    :wasteful => @has_place(entry) and @leaves_gap(entry)
     :topic_full => @is_waiting(entry) and @is_full(entry.topic_id)
     :set_aside =>
       entry.status is :pending and not entry.is_speaker_disabled and @has_talk(entry.speaker_id)
     :speaker_disabled => entry.status is :pending and entry.is_speaker_disabled
-    :drafted => false
     :accepted => entry.status is :accepted
     :declined => entry.status is :declined
   }
 }
 
+// This doesn't say which of the proposals that fit are the suggested ones.
+pub spec fn is_outlook_right(db: State, id: Text, outlook: Outlook) -> Bool {
+  stored = db.proposals.row(id) else return false
+  prospect: Prospect = match outlook {
+    :suggested | :fits => :fits
+    :wasteful => :wasteful
+    :topic_full => :topic_full
+    :set_aside => :set_aside
+    :speaker_disabled => :speaker_disabled
+    :drafted | :accepted => :accepted
+    :declined => :declined
+  }
+
+  (outlook is :drafted) == is_in_draft(db, id)
+    and drafted_call(db).is_prospect_right(drafted_entry(db, id, stored), prospect)
+}
+
 // If this speaker had a proposal waiting on this topic, it could be accepted without leaving a gap.
 pub spec fn Call.would_fit(self, speaker_id: Str, topic_id: Str) -> Bool {
   talk = Entry { speaker_id, topic_id, status: :pending, is_speaker_disabled: false }
-  @with_more([talk]).is_outlook_right(talk, :fits)
+  @with_more([talk]).is_prospect_right(talk, :fits)
 }
 
 pub spec fn Call.can_fill_as_much_as(self, other: Call) -> Bool {

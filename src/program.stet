@@ -27,7 +27,7 @@ export query show(chair: Staff, db: State, now: Now) -> Program {
   Program {
     board: Board(db, now),
     fillable_with_draft: with_draft.fillable(),
-    proposals: review.summaries(db, chair),
+    proposals: review.summaries(db, chair, access.all_proposals(db, chair)),
   }
 }
 

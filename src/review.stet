@@ -1,10 +1,11 @@
 // The full list of proposals, which only chairs may read.
 import fields
 import server/backend { Staff }
-import ./access
+import ./access { Found }
 import ./account
-import ./forecast { Forecast, Outlook }
-import ./meaning { drafted_call, is_in_draft, saved_call, saved_entry }
+import ./forecast { Forecast, Prospect }
+import ./meaning { is_outlook_right, saved_call, saved_entry }
+import ./outlook { Outlook, outlooks_of }
 import ./proposals { Submission, is_saved_as }
 import ./ratings
 import ./state { State, opened }
@@ -21,7 +22,7 @@ pub data Summary {
   topic: Text,
   rating: F64?,  // the chairs' average
   my_score: Int?,
-  outlook: Outlook,  // as if the drafted talks were accepted
+  outlook: Outlook,
   is_edited_since_drafted: Bool,
 }
 
@@ -38,11 +39,7 @@ spec fn Summary.is_right(self, db: State) -> Bool {
     and db.topics.row(@topic_id) is some(topic)
     and @topic == topic.name
     and @is_edited_since_drafted == db.edited_since_drafted.has(@id)
-    and if is_in_draft(db, @id) {
-      @outlook is :drafted
-    } else {
-      drafted_call(db).is_outlook_right(saved_entry(db, stored), @outlook)
-    }
+    and is_outlook_right(db, @id, @outlook)
 }
 
 // The list has no rating of this chair's own proposals. Its order follows from what it shows, so
@@ -65,7 +62,7 @@ spec fn Summary.place(self) -> (F64, Text) { (-(@rating else 3.0), @id) }
 pub data Dossier {
   proposal: Submission,
   summary: Summary,
-  outlook_without_draft: Outlook,  // It ignores the ratings too, so it's never :suggested.
+  outlook_without_draft: Prospect,
   submitted_at: Moment,
   biography: Text,
   others: List<Summary>,  // by the same speaker
@@ -74,7 +71,8 @@ pub data Dossier {
 
 // The best rated come first, and then the oldest. They're suggested by all of their ratings, so
 // that every chair gets the same program, but listed by just those that this chair may see.
-pub fn summaries(db: State, chair: Staff) -> List<Summary> {
+pub fn summaries(db: State, chair: Staff, all: [Found]) -> List<Summary> {
+  proved require access.are_all_saved(all, db)
   claim if succeeds {
     result.size == db.proposals.size()
       and result.all_distinct(it => it.id)
@@ -83,11 +81,8 @@ pub fn summaries(db: State, chair: Staff) -> List<Summary> {
 
   claim if succeeds { hides_own_ratings(result, chair.id) }
 
-  found = access.all_proposals(db, chair)
-  entries = found.map(it => it.drafted_entry())
-  forecast = Forecast(topics.wanted(db), entries)
-  outlooks = forecast.outlooks(entries, ratings.for_suggesting(db, chair, found))
-  in_shown_order(List.filled_by(found.size, i => summarize(db, chair, found[i], outlooks[i])))
+  outlooks = outlooks_of(db, all, ratings.for_suggesting(db, chair, all))
+  in_shown_order(List.filled_by(all.size, at => summarize(db, chair, all[at], outlooks[at])))
 }
 
 fn in_shown_order(listed: [Summary]) -> List<Summary> {
@@ -96,7 +91,7 @@ fn in_shown_order(listed: [Summary]) -> List<Summary> {
   listed.sorted_by(it => (ratings.rank(it.rating), it.id[..]))
 }
 
-fn summarize(db: State, chair: Staff, found: access.Found, outlook: Outlook) -> Summary {
+fn summarize(db: State, chair: Staff, found: Found, outlook: Outlook) -> Summary {
   Summary {
     id: found.id,
     title: found.proposal.title,
@@ -108,7 +103,7 @@ fn summarize(db: State, chair: Staff, found: access.Found, outlook: Outlook) -> 
     topic: topics.name_of(db, found.proposal.topic_id),
     rating: ratings.average(ratings.shown_scores(db, chair, found)),
     my_score: ratings.own_opinion(db, chair, found)?.score,
-    outlook: if found.is_drafted { :drafted } else { outlook },
+    outlook,
     is_edited_since_drafted: db.edited_since_drafted.has(found.id),
   }
 }
@@ -122,7 +117,7 @@ export query list(chair: Staff, db: State) -> List<Summary> {
 
   claim if succeeds { hides_own_ratings(result, chair.id) }
 
-  summaries(db, chair)
+  summaries(db, chair, access.all_proposals(db, chair))
 }
 
 export query dossier(chair: Staff, db: State, id: Text) -> Dossier {
@@ -134,7 +129,7 @@ export query dossier(chair: Staff, db: State, id: Text) -> Dossier {
   claim if succeeds { result.summary.id == id and result.summary.is_right(db) }
   claim if succeeds {
     db.proposals.row(id) is some(stored)
-      and saved_call(db).is_outlook_right(saved_entry(db, stored), result.outlook_without_draft)
+      and saved_call(db).is_prospect_right(saved_entry(db, stored), result.outlook_without_draft)
   }
 
   claim if succeeds {
@@ -142,33 +137,40 @@ export query dossier(chair: Staff, db: State, id: Text) -> Dossier {
   }
 
   found = access.any_proposal(db, chair, id)
-  access.Found { speaker_id, proposal, .. } = found
-  all = summaries(db, chair)
+  Found { speaker_id, proposal, .. } = found
+  all = access.all_proposals(db, chair)
+  listed = summaries(db, chair, all)
+  without_draft = Forecast(topics.wanted(db), all.map(it => it.entry()))
   Dossier {
     proposal: Submission(id, proposal),
-    summary: all.first_where(it => it.id == id) else panic("every proposal has a summary"),
-    outlook_without_draft: Forecast(topics.wanted(db), access.entries(db)).outlook(found.entry()),
+    summary: listed.first_where(it => it.id == id) else panic("every proposal has a summary"),
+    outlook_without_draft: without_draft.prospect(found.entry()),
     submitted_at: proposal.submitted_at,
     biography: db.biographies.get(speaker_id).map(it => access.for_chair(chair, it).text) else "",
-    others: all.filter(it => it.speaker_id == speaker_id and it.id != id),
-    next_to_rate: next_to_rate(db, chair, all, id),
+    others: listed.filter(it => it.speaker_id == speaker_id and it.id != id),
+    next_to_rate: next_to_rate(db, chair, all, without_draft, id),
   }
 }
 
 // This goes round in the order that they were submitted, so that a chair can skip one.
-fn next_to_rate(db: State, chair: Staff, all: [Summary], current_id: Str) -> Text? {
-  all
-    .filter(it => it.id != current_id and has_place_without_draft(db, it))
-    .filter(it => it.my_score is none and access.may_rate(chair.id, it.speaker_id))
-    .min_by(it => (it.id < current_id, it.id[..]))?.id
-}
+fn next_to_rate(
+  db: State,
+  chair: Staff,
+  all: [Found],
+  without_draft: Forecast,
+  current_id: Str,
+) -> Text? {
+  proved require every found in all { without_draft.call.entries.has(found.entry()) }
 
-fn has_place_without_draft(db: State, summary: Summary) -> Bool {
-  match summary.outlook {
-    :suggested | :fits | :wasteful | :drafted => true
-    :speaker_disabled | :accepted | :declined => false
-    :topic_full | :set_aside => not db.has_talk(summary.speaker_id)
-      and db.topics.get(summary.topic_id) is some(topic)
-      and db.talks_on(summary.topic_id) < topic.wanted
+  current = try all.find_where(it => it.id == current_id)
+  for step in 1..all.size {
+    found = all[(current + step) % all.size]
+    if without_draft.has_place(found.entry())
+        and access.may_rate(chair.id, found.speaker_id)
+        and ratings.own_opinion(db, chair, found) is none {
+      return found.id
+    }
   }
+
+  none
 }

@@ -2,9 +2,9 @@
 import test_tabs { css }
 import server/scenarios { TestClient }
 import ./account { joined, signed_in }
-import ./forecast { Outlook }
-import ./helpers { add_topic, deciding, drafting_of, propose, rating, suggested_in }
+import ./helpers { add_topic, deciding, drafting_of, propose, rating }
 import ./main { play }
+import ./outlook { Outlook }
 import ./paper_call { Idea, PaperCall }
 import ./people { invited }
 import ./review
@@ -68,6 +68,11 @@ test "a fuller program beats a better rated one, and an unrated proposal counts 
 
 type OneOfFour = Int where 0 <= it < 4
 data Drawn { speaker: OneOfFour, topic: OneOfThree, scores: [Score?; 3] }
+
+// The positions of the suggested ones.
+fn suggested_in(outlooks: [Outlook]) -> List<Size> {
+  List.filled_by(outlooks.size, at => Size(at)).filter(at => outlooks[at] is :suggested)
+}
 
 test "every chair is suggested a best program, however three of them have rated" (drawn: [Drawn; 8])
     with scenarios {

@@ -3,8 +3,9 @@ import avatar { Avatar }
 import icons { Icon }
 import locale
 import ../../src/review { Dossier }
+import ./decision_buttons { DecisionButtons }
 import ./layout { Shell }
-import ./outlooks { DecisionButtons, OutlookBadges }
+import ./outlooks { OutlookBadges }
 import ./ratings_panel { RatingsPanel }
 import ../../src/people
 import ../../src/ratings { Reading }

@@ -4,9 +4,10 @@ import icons { Icon }
 import ../../src/board { AdvertisedTopic, Totals }
 import ../../src/program
 import ../../src/review { Summary }
+import ./decision_buttons { DraftButton }
 import ./draft_panel { DraftPanel }
 import ./layout { Shell }
-import ./outlooks { DraftButton, OutlookBadges }
+import ./outlooks { OutlookBadges }
 import ./seats { ProgramSeats }
 
 view ProgramScreen() at "/program" in Shell {

@@ -1,7 +1,7 @@
 // The chairs' full list of proposals.
 import fields
 import extra/data_table { DataTable, Query }
-import ../../src/forecast { Outlook }
+import ../../src/outlook { Outlook }
 import ../../src/review { Summary }
 import ./layout { Shell }
 import ./outlooks { OutlookBadges }

@@ -1,0 +1,82 @@
+// The buttons with which the chairs draft a proposal and decide on it.
+import calls
+import widgets/dialog
+import ../../src/decisions
+import ../../src/drafting
+import ../../src/proposals { Version }
+import ../../src/review { Dossier, Summary }
+import ../../src/rows { Status }
+import ./outlooks { effect_of_accepting, has_place }
+
+pub view DraftButton(summary: Summary, is_small: Bool = false) {
+  live decision = calls.deciding_on(Version { id: summary.id, revision: summary.revision })
+
+  action draft() {
+    skip if running
+
+    warns_of_gap = summary.outlook is :wasteful
+    detail = "This speaker is needed on another topic. Drafting this leaves a gap: one more opening that nobody can fill."
+    if not warns_of_gap
+        or await dialog.confirm("Draft “{summary.title}”?", detail: detail, accept: "Draft it") {
+      await Server.drafting.add(@decision.seen, warns_of_gap)
+    }
+  }
+
+  if summary.outlook is :drafted {
+    <button
+      aria-label="Take out {summary.title}"
+      on.click={await Server.drafting.take_out(summary.id)}
+      class.small={is_small}
+    >
+      "Take out"
+    </button>
+  } else if has_place(summary.outlook) {
+    <button aria-label="Draft {summary.title}" on.click={draft()} class.small={is_small}>
+      "Draft"
+    </button>
+  }
+}
+
+pub view DecisionButtons(dossier: Dossier) {
+  live proposal = dossier.proposal
+  live summary = dossier.summary
+  live decision = calls.deciding_on(@proposal)
+  live leaves_gap = @summary.outlook is :wasteful or dossier.outlook_without_draft is :wasteful
+
+  action decide(status: Status, verb: Text, effect: Text) {
+    skip if running
+
+    warns_of_gap = @leaves_gap
+    detail = "{effect} We'll email {@summary.speaker}."
+    if await dialog.confirm("{verb} “{@summary.title}”?", detail: detail, accept: "{verb} it") {
+      await Server.decisions.decide(@decision.seen, status, warns_of_gap)
+    }
+  }
+
+  <div class="row">
+    <DraftButton summary={@summary}/>
+    if has_place(@summary.outlook) {
+      <button
+        class.primary={not @leaves_gap}
+        on.click={decide(
+          :accepted,
+          "Accept",
+          effect_of_accepting(@summary.outlook, dossier.outlook_without_draft),
+        )}
+      >
+        "Accept"
+      </button>
+    }
+    if @proposal.status is :pending {
+      <button
+        on.click={decide(:declined, "Decline", "It will stop counting toward {@summary.topic}.")}
+      >
+        "Decline"
+      </button>
+    } else {
+      <button on.click={decide(:pending, "Reopen", "It will go back to waiting for a decision.")}>
+        "Undo this decision"
+      </button>
+    }
+  </div>
+}
