@@ -2,7 +2,8 @@
 //
 // Each topic has a price, which only rises while it's full. Every speaker holds the bid of theirs
 // that's worth most above its topic's price, or none if they're all worth less. No program at all
-// is then worth more. The search isn't proved, but the check of its prices is.
+// is then worth more. It's proved that the search ends, but not that it finds such prices. So
+// they're checked on every call, and it's proved that a program which passes is a best one.
 part proofs/auction
 
 import big

@@ -1,5 +1,13 @@
-// How much of the program could really be filled. Accepted talks take their openings and their
-// speakers, and the speakers who are left are matched to the openings that are left.
+// How much of the program could really be filled, and how best to fill it. Accepted talks take
+// their openings and their speakers, and there are two searches for what to do with those that are
+// left.
+//
+// The matching (matching.stet) gives every figure and prospect. It only counts talks, so it's quick
+// enough to run again for each topic and proposal, every step of it is proved, and the public page
+// never has to read a rating.
+//
+// The auction (auction.stet) runs only in `best_program`, for the chairs' suggestion. It weighs the
+// ratings too, which takes longer, and its answer is checked on every call.
 part proofs/forecast
 part proofs/newcomers
 part proofs/suggestion

@@ -1,9 +1,11 @@
 import random
+import ./exact_averages
 import ./paper_call { Idea, PaperCall }
-import ./ratings { exact_averages }
 import ./rows { Score }
 
-fn unrated(entries: [Entry]) -> List<big.Integer> { exact_averages(entries.map(_ => List<Int>())) }
+fn unrated(entries: [Entry]) -> List<big.Integer> {
+  exact_averages.scaled(entries.map(_ => List<Int>()))
+}
 
 fn entry(speaker_id: Str, topic_id: Str, status: Status = :pending) -> Entry {
   Entry { speaker_id, topic_id, status, is_speaker_disabled: false }
@@ -107,7 +109,7 @@ test "every figure and prospect agrees" (talks: [UpToTwo; 3], drawn: List<Drawn>
 
 fn suggested_by(wanted: [Size], paper: PaperCall) -> List<Size> {
   entries = paper.ideas.map(it => entry("speaker {it.speaker}", "topic {it.topic}", it.status))
-  ratings = exact_averages(paper.ideas.map(it => copy (paper.scores.get(it.id) else [])))
+  ratings = exact_averages.scaled(paper.ideas.map(it => copy (paper.scores.get(it.id) else [])))
   topics = List.filled_by(wanted.size, topic => ("topic {topic}", wanted[topic]))
   Forecast(topics, entries).best_program(entries, ratings)
 }

@@ -66,12 +66,12 @@ pub spec fn can_include(pool: Pool, filled: Int, speaker: Size, topic: Size) -> 
 
 // ## The answers
 
+// Any fullest lineup gives the same answers, so nothing depends on which one this has.
 pub type Matching { pub readonly pool: Pool, pub readonly lineup: Lineup }
   // The lineup could really be used, and no other fills more openings.
   claim is_possible(@pool.openings, @pool.offers, @lineup)
   claim not can_fill_more(@pool.openings, @pool.offers, talks(@lineup))
 
-// Where there's a choice of whom to leave out, earlier speakers are kept.
 pub fn Matching.new(take pool: Pool) -> Matching {
   claim terminates
 

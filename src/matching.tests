@@ -1,5 +1,5 @@
 // Tries every lineup, and returns the most openings that any fills.
-pub fn most_by_trying(openings: [Size], offers: [List<Size>]) -> Int {
+fn most_by_trying(openings: [Size], offers: [List<Size>]) -> Int {
   topics = offers.first() else return 0
   var most = most_by_trying(openings, offers[1..])
   for topic in topics {
@@ -23,11 +23,7 @@ test "a speaker with three ideas fills one opening, and leaves all three topics 
 
 test "a chain of speakers moves along to let the last one in" {
   matching = Matching(Pool { openings: [1, 1, 1, 1], offers: [[0, 1], [1, 2], [2, 3], [0]] })
-  expect matching.lineup == [some(1), some(2), some(3), some(0)]
-}
-
-test "nobody is moved from their first choice for someone who has a vacancy elsewhere" {
-  expect Matching(Pool { openings: [1, 1], offers: [[0, 1], [0, 1]] }).lineup == [some(0), some(1)]
+  expect matching.filled() == 4
 }
 
 test "a topic isn't short if its speakers have nowhere else to go" {
@@ -82,17 +78,5 @@ test "which choices are wasteful" (openings: [FewOpenings; 5], offers: List<List
       afterward = 1 + most_by_trying(rest.openings, rest.offers)
       expect matching.is_wasteful(speaker, topic) == (afterward < matching.filled())
     }
-  }
-}
-
-test "nobody is left out for a later speaker" (
-  openings: [FewOpenings; 5],
-  offers: List<List<OneOfFive>>,
-) {
-  pool = small_pool(openings, offers)
-  matching = Matching(pool)
-  for first in 0..=pool.offers.size {
-    expect matching.lineup[..first].count(it => it is not none)
-      == most_by_trying(pool.openings, pool.offers[..first])
   }
 }

@@ -5,6 +5,7 @@ import server/backend { Staff, Tx }
 import server/private_rows { Private }
 import ./access { Found }
 import ./account
+import ./exact_averages
 import ./proposals { Pitch, has_words }
 import ./rows { Paragraph, Rating, Score }
 import ./state { State }
@@ -39,60 +40,14 @@ pub fn average(scores: [Int]) -> F64? {
 }
 
 // What an unrated proposal counts as.
-const middle_score = 3
+pub const middle_score = 3
 
 // A key that sorts the best rated first.
 pub fn rank(rating: F64?) -> F64 { -(rating else F64(middle_score)) }
 
 // This goes by every rating, even of the chair's own proposals, so it's only for suggesting.
 pub fn for_suggesting(db: State, chair: Staff, proposals: [Found]) -> List<big.Integer> {
-  exact_averages(proposals.map(it => all_scores(db, chair, it.id)))
-}
-
-// Multiplies each average by the same number, which makes them all whole. As floats, they would be
-// rounded, and programs with the same total wouldn't always tie.
-pub fn exact_averages(all: [List<Int>]) -> List<big.Integer> {
-  claim result.size == all.size and any multiple: big.Integer {
-    multiple.value() > 0
-      and every at, scores in all { is_average(result[at].value(), multiple.value(), scores) }
-  }
-
-  multiple = common_multiple(Set.of(all.map(scores => scores.size)))
-  all.map(scores => scaled_average(scores, multiple))
-}
-
-fn scaled_average(scores: [Int], multiple: big.Integer) -> big.Integer {
-  claim if scores.is_empty() or multiple.value() % scores.size == 0 {
-    is_average(result.value(), multiple.value(), scores)
-  }
-
-  match multiple.div_rem_floor(big.Integer.from_int(scores.size)) {
-    some(share) => share.quotient.mul_int(scores.sum())
-    none => multiple.mul_int(middle_score)
-  }
-}
-
-fn common_multiple(counts: Set<Size>) -> big.Integer {
-  claim result.value() > 0 and every count in counts { count == 0 or result.value() % count == 0 }
-
-  var multiple = big.Integer.from_int(1)
-  for count in counts {
-    invariant multiple.value() > 0 and every earlier in counts {
-      _rest.has(earlier) or earlier == 0 or multiple.value() % earlier == 0
-    }
-
-    if count > 0 { multiple = multiple.mul_int(count) }
-  }
-
-  multiple
-}
-
-spec fn is_average(scaled: Int, multiple: Int, scores: [Int]) -> Bool {
-  if scores.is_empty() {
-    scaled == 3 * multiple
-  } else {
-    scaled * scores.size == scores.sum() * multiple
-  }
+  exact_averages.scaled(proposals.map(it => all_scores(db, chair, it.id)))
 }
 
 export query of_proposal(chair: Staff, db: State, id: Text) -> Ratings {
