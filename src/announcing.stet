@@ -7,6 +7,7 @@ import server/private_rows { Private }
 import ./access { Found }
 import ./account
 import ./decisions { check_may_accept }
+import ./draft
 import ./forecast { Entry, Forecast }
 import ./meaning { Call, is_in_draft, saved_call, saved_entry }
 import ./notices
@@ -176,7 +177,7 @@ fn settle(edit db: State, found: Found, status: Status) {
   claim if succeeds { is_settled(old db, db, found, status) }
 
   Found { id, speaker_id, proposal, .. } = found
-  db.forget_drafting(speaker_id, id)
+  draft.forget(edit db, speaker_id, id)
   prove every topic: Text {
     db.draft.rows_with(it => it.topic, topic).size()
       <= (old db).draft.rows_with(it => it.topic, topic).size()

@@ -4,6 +4,7 @@ import server/backend { Staff, Tx }
 import server/private_rows { Private }
 import ./access { Found }
 import ./account
+import ./draft
 import ./forecast { Entry, Forecast }
 import ./meaning { Call, drafted_call, saved_call }
 import ./notices
@@ -51,7 +52,7 @@ export mutation decide(
   seen.check_unchanged(Submission(id, proposal))
   if status == proposal.status { return }
 
-  db.forget_drafting(speaker_id, id)
+  draft.forget(edit db, speaker_id, id)
   if status is :accepted {
     check_may_accept(db, speaker_id, proposal.topic_id)
     if not was_warned_of_gap {

@@ -1,12 +1,13 @@
-// The chairs' draft of the program. Nothing here decides on a proposal or mails anyone.
+// What the chairs can do to their draft of the program. Nothing here decides on a proposal or mails
+// anyone.
 import calls { Seen }
 import server/backend { Staff }
 import ./access { Found }
 import ./decisions { check_leaves_no_gap, check_may_accept }
+import ./draft
 import ./meaning { drafted_call, is_in_draft }
 import ./proposals { Version, is_current }
 import ./review
-import ./rows { DraftedTalk }
 import ./state { State, drafts_soundly }
 
 spec fn changes_only_draft(before: State, after: State) -> Bool {
@@ -43,7 +44,7 @@ export mutation add(chair: Staff, edit db: State, seen: Seen<Version>, was_warne
     check_leaves_no_gap(db, access.drafted_entries(db, chair), found, "Draft")
   }
 
-  put_in(edit db, found)
+  draft.put_in(edit db, found)
   proof meaning.drafted_acceptance_loses_nothing(old db, db, found.id)
 }
 
@@ -67,7 +68,7 @@ export mutation add_suggested(chair: Staff, edit db: State, seen: Seen<List<Vers
 
     found = access.any_proposal(db, chair, talk.id)
     check_may_draft(db, found)
-    put_in(edit db, found)
+    draft.put_in(edit db, found)
   }
 }
 
@@ -82,7 +83,7 @@ export mutation take_out(chair: Staff, edit db: State, id: Text) {
 
   found = access.any_proposal(db, chair, id)
   check_is_waiting(found)
-  if found.is_drafted { db.draft.remove(found.speaker_id) }
+  draft.take_out(edit db, found.speaker_id, id)
 }
 
 // `seen` has the drafted proposals' ids, oldest first.
@@ -95,7 +96,7 @@ export mutation empty(_: Staff, edit db: State, seen: Seen<List<Text>>) {
     message: "The draft has changed, so it wasn't emptied. Please look again.",
   )
 
-  db.draft.clear()
+  draft.empty(edit db)
 }
 
 fn check_may_draft(db: State, found: Found) {
@@ -107,13 +108,4 @@ fn check_is_waiting(found: Found) {
   if found.proposal.status is not :pending {
     fail calls.invalid("The chairs have decided on this proposal, so it's no longer waiting.")
   }
-}
-
-fn put_in(edit db: State, found: Found) {
-  db.draft.put(found.speaker_id, DraftedTalk {
-    proposal_id: found.id,
-    topic_id: found.proposal.topic_id,
-  })
-
-  db.edited_since_drafted.remove(found.id)
 }

@@ -12,6 +12,7 @@ import server/rules
 import ./account
 import ./account { UserName }
 import ./account_mail
+import ./draft
 import ./roles
 import ./roles { Role }
 import ./state { database, State }
@@ -24,7 +25,7 @@ pub fn add_first_admin() {
     "ADMIN_PASSWORD",
     database,
     Role.admin.rank(),
-    (draft, admin) => { draft.state.names.insert(admin.id, "Admin") },
+    (change, admin) => { change.state.names.insert(admin.id, "Admin") },
   )
 }
 
@@ -120,7 +121,7 @@ export mutation set_disabled(
 
   if is_disabled {
     members.disable(edit tx, id, members.as_staff(staff), database)
-    db.draft.remove(id)
+    draft.drop_disabled(edit db, id)
   } else {
     members.enable(edit tx, id, members.as_staff(staff), database)
   }

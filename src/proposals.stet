@@ -4,6 +4,7 @@ import server/backend { Now, Tx, User }
 import server/private_rows { Private }
 import ../share/limits { max_proposals }
 import ./access
+import ./draft
 import ./notices
 import ./rows { Abstract, Proposal, Status, Title }
 import ./state { State }
@@ -143,11 +144,7 @@ export mutation reword(
   Pitch { topic_id, title, abstract } = pitch
   reworded = Proposal { ..saved, topic_id, title, abstract, revision: saved.revision + 1 }
   db.proposals.put(id, Private(user.id, reworded))
-  if db.is_drafted(user.id, id) {
-    db.draft.remove(user.id)
-    db.edited_since_drafted.put(id, ())
-  }
-
+  draft.drop_edited(edit db, user.id, id)
   pitch
 }
 
@@ -157,7 +154,7 @@ export mutation withdraw(user: User, edit db: State, edit tx: Tx, seen: Seen<Sub
   saved = shown(db, user, id)
   seen.check_unchanged(saved)
   db.proposals.remove(id)
-  db.forget_drafting(user.id, id)
+  draft.forget(edit db, user.id, id)
   _ = db.ratings.remove_range(:under(id))
   if saved.status is :accepted { notices.tell_chairs_of_dropout(edit tx) }
 }

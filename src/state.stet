@@ -23,6 +23,7 @@ pub type State {
   // By the proposal's id and the chair's.
   pub ratings: store.Table<(Text, Text), Private<Rating>> = store.Table(),
   // The chairs' draft of the program. It's by the speaker's id, so nobody is in it twice.
+  // draft.stet makes every change to these two.
   pub draft: store.Table<Text, DraftedTalk, store.InMemory, DraftIndexes> = store.Table(),
   pub edited_since_drafted: store.Table<Text, ()> = store.Table(),  // by proposal id
 }
@@ -84,12 +85,6 @@ pub fn State.drafted_on(self, topic_id: Str) -> Int { @draft.count_by(it => it.t
 
 pub fn State.is_drafted(self, speaker_id: Str, proposal_id: Str) -> Bool {
   @draft.get(speaker_id)?.proposal_id == proposal_id
-}
-
-// Leaves no trace of a proposal in the draft, for when it's decided on or withdrawn.
-pub fn State.forget_drafting(edit self, speaker_id: Str, proposal_id: Str) {
-  if @is_drafted(speaker_id, proposal_id) { @draft.remove(speaker_id) }
-  @edited_since_drafted.remove(proposal_id)
 }
 
 // What's in a private row. Only claims can call this.
