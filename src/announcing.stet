@@ -6,8 +6,7 @@ import server/backend { Staff, Tx }
 import server/private_rows { Private }
 import ./access { Found }
 import ./account
-import ./decisions { check_may_accept }
-import ./draft
+import ./decisions { only_decides, settle }
 import ./forecast { Entry, Forecast }
 import ./meaning { Call, is_in_draft, saved_call, saved_entry }
 import ./notices
@@ -149,15 +148,15 @@ export mutation announce(chair: Staff, edit db: State, edit tx: Tx, seen: Seen<P
   decided = to_decide(db, all, declines_rest)
   if decided.is_empty() { fail calls.invalid("There's nothing to announce.") }
 
-  decide_all(edit db, decided)
+  decide_all(edit db, chair, decided)
   proof announced_as_foreseen(old db, db, declines_rest)
   for speaker_id in speakers_of(decided) {
     notices.tell_speaker(edit tx, speaker_id, is_reopened: false)
   }
 }
 
-// Accepts those that are drafted, and declines the others.
-fn decide_all(edit db: State, decided: [Found]) {
+// Accepts those that are drafted, and declines the others. The summary has warned of any gap.
+fn decide_all(edit db: State, chair: Staff, decided: [Found]) {
   proved require decided.all_distinct(it => it.id) and every found in decided { found.is_saved(db) }
   claim if succeeds {
     has_decided(old db, db, decided) and accepts_soundly(old db, db)
@@ -168,27 +167,8 @@ fn decide_all(edit db: State, decided: [Found]) {
     invariant accepts_soundly(old db, db)
 
     prove found.is_saved(old db) and not decided[..done].any(it => it.id == found.id)
-    settle(edit db, found, if found.is_drafted { :accepted } else { :declined })
-  }
-}
-
-fn settle(edit db: State, found: Found, status: Status) {
-  proved require db.proposals.row(found.id)?.owner == found.speaker_id
-  claim if succeeds { is_settled(old db, db, found, status) }
-
-  Found { id, speaker_id, proposal, .. } = found
-  draft.forget(edit db, speaker_id, id)
-  prove every topic: Text {
-    db.draft.rows_with(it => it.topic, topic).size()
-      <= (old db).draft.rows_with(it => it.topic, topic).size()
-  }
-
-  if status is :accepted { check_may_accept(db, speaker_id, proposal.topic_id) }
-  db.proposals.put(id, Private(speaker_id, Proposal { ..proposal, status }))
-  prove every topic: Text {
-    db.proposals.rows_with(it => it.accepted_topic, topic).size()
-      <= (old db).proposals.rows_with(it => it.accepted_topic, topic).size()
-        + Int(status is :accepted and topic == proposal.topic_id)
+    status: Status = if found.is_drafted { :accepted } else { :declined }
+    settle(edit db, chair, found, status, was_warned_of_gap: true)
   }
 }
 

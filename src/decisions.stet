@@ -1,17 +1,17 @@
 // Accepting and declining proposals.
+part proofs/decisions
+
 import calls { Seen }
 import server/backend { Staff, Tx }
 import server/private_rows { Private }
 import ./access { Found }
-import ./account
 import ./draft
-import ./forecast { Entry, Forecast }
-import ./meaning { Call, drafted_call, saved_call }
+import ./meaning { drafted_call, is_in_draft, saved_call }
 import ./notices
+import ./places { check_has_place, check_leaves_no_gap }
 import ./proposals { Submission, is_saved_as }
 import ./rows { Proposal, Status }
 import ./state { State, opened }
-import ./topics
 
 // A status of `:pending` undoes a decision. Changes are made one at a time, so of two chairs who
 // act at once, the second is checked against what the first has saved.
@@ -48,67 +48,45 @@ export mutation decide(
 
   id = seen.value.id
   found = access.any_proposal(db, chair, id)
-  Found { speaker_id, proposal, .. } = found
-  seen.check_unchanged(Submission(id, proposal))
-  if status == proposal.status { return }
+  seen.check_unchanged(Submission(id, found.proposal))
+  if status == found.proposal.status { return }
 
+  settle(edit db, chair, found, status, was_warned_of_gap)
+  proof meaning.saved_acceptance_loses_nothing(old db, db, id)
+  proof meaning.drafted_acceptance_loses_nothing(old db, db, id)
+  notices.tell_speaker(edit tx, found.speaker_id, is_reopened: status is :pending)
+}
+
+// Saves one decision, for `decide` or for an announcement. The caller mails the speaker.
+pub fn settle(edit db: State, chair: Staff, found: Found, status: Status, was_warned_of_gap: Bool) {
+  proved require db.proposals.row(found.id)?.owner == found.speaker_id
+  claim if succeeds { is_settled(old db, db, found, status) }
+
+  Found { id, speaker_id, proposal, .. } = found
   draft.forget(edit db, speaker_id, id)
-  if status is :accepted {
-    check_may_accept(db, speaker_id, proposal.topic_id)
-    if not was_warned_of_gap {
-      check_leaves_no_gap(db, access.entries(db), found, "Accept")
+  prove every topic: Text {
+    db.draft.rows_with(it => it.topic, topic).size()
+      <= (old db).draft.rows_with(it => it.topic, topic).size()
+  }
 
-      // The draft's number already counts a drafted talk as accepted.
-      if not found.is_drafted {
-        check_leaves_no_gap(db, access.drafted_entries(db, chair), found, "Accept")
-      }
-    }
+  if status is :accepted {
+    check_has_place(db, speaker_id, proposal.topic_id)
+    if not was_warned_of_gap { check_lowers_neither_number(db, chair, found) }
   }
 
   db.proposals.put(id, Private(speaker_id, Proposal { ..proposal, status }))
-  proof meaning.saved_acceptance_loses_nothing(old db, db, id)
-  proof meaning.drafted_acceptance_loses_nothing(old db, db, id)
-  notices.tell_speaker(edit tx, speaker_id, is_reopened: status is :pending)
-}
-
-pub fn check_may_accept(db: State, speaker_id: Str, topic_id: Str) {
-  name = account.name_of(db, speaker_id)
-  if db.disabled.has(speaker_id) {
-    fail calls.invalid("{name}'s account is disabled, so their talk can't be accepted.")
-  }
-
-  if db.has_talk(speaker_id) {
-    fail calls.invalid("{name} already has an accepted talk, and can give only one.")
-  }
-
-  topic = db.topics.get(topic_id) else panic("a proposal's topic exists")
-  if db.talks_on(topic_id) >= topic.wanted {
-    fail calls.invalid("{topic.name} is full. Undo one of its talks, or ask for more in Setup.")
-  }
-
-  if db.draft.has(speaker_id) {
-    fail calls.invalid("{name} has another talk in the draft, and can give only one.")
-  }
-
-  if db.talks_on(topic_id) + db.drafted_on(topic_id) >= topic.wanted {
-    fail calls.invalid(
-      "The draft fills {topic.name}. Take one of its talks out, or ask for more in Setup."
-    )
+  prove every topic: Text {
+    db.proposals.rows_with(it => it.accepted_topic, topic).size()
+      <= (old db).proposals.rows_with(it => it.accepted_topic, topic).size()
+        + Int(status is :accepted and topic == proposal.topic_id)
   }
 }
 
-// A chair may choose to leave a gap, but not by accident, as when another chair has just accepted
-// the only other speaker who could have filled it.
-pub fn check_leaves_no_gap(db: State, entries: [Entry], found: Found, verb: Str) {
-  spec call = Call { wanted: saved_call(db).wanted, entries }
-  claim succeeds == call.would_fit(found.speaker_id, found.proposal.topic_id)
+fn check_lowers_neither_number(db: State, chair: Staff, found: Found) {
+  check_leaves_no_gap(db, access.entries(db), found, "Accept")
 
-  // The forecast ignores a declined proposal, so it's given a waiting copy to judge.
-  talk = Entry { ..found.entry(), status: :pending, is_speaker_disabled: false }
-  forecast = Forecast(topics.wanted(db), entries + [talk])
-  if forecast.prospect(talk) is not :fits {
-    fail calls.invalid(
-      "The program has changed, and this talk would now leave a gap. {verb} it again if you still want it."
-    )
+  // The draft's number already counts a drafted talk as accepted.
+  if not found.is_drafted {
+    check_leaves_no_gap(db, access.drafted_entries(db, chair), found, "Accept")
   }
 }

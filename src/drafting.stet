@@ -3,9 +3,9 @@
 import calls { Seen }
 import server/backend { Staff }
 import ./access { Found }
-import ./decisions { check_leaves_no_gap, check_may_accept }
 import ./draft
 import ./meaning { drafted_call, is_in_draft }
+import ./places { check_has_place, check_leaves_no_gap }
 import ./proposals { Version, is_current }
 import ./review
 import ./state { State, drafts_soundly }
@@ -101,7 +101,7 @@ export mutation empty(_: Staff, edit db: State, seen: Seen<List<Text>>) {
 
 fn check_may_draft(db: State, found: Found) {
   check_is_waiting(found)
-  check_may_accept(db, found.speaker_id, found.proposal.topic_id)
+  check_has_place(db, found.speaker_id, found.proposal.topic_id)
 }
 
 fn check_is_waiting(found: Found) {
