@@ -5,6 +5,7 @@ import server/backend { Staff, User }
 import server/private_rows { Private }
 import ./forecast { Entry }
 import ./meaning { drafted_call, is_in_draft, saved_call }
+import ./proposals { Version }
 import ./roles { Role }
 import ./rows { Proposal }
 import ./state { State, opened }
@@ -54,6 +55,8 @@ pub data Found {
 }
 
 pub fn Found.entry(self) -> Entry { Entry(@speaker_id, @proposal, @is_speaker_disabled) }
+
+pub fn Found.version(self) -> Version { Version { id: @id, revision: @proposal.revision } }
 
 pub fn Found.drafted_entry(self) -> Entry {
   if @is_drafted { Entry { ..@entry(), status: :accepted } } else { @entry() }

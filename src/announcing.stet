@@ -99,10 +99,9 @@ export query preview(chair: Staff, db: State, declines_rest: Bool) -> Preview {
     }
   }
 
-  all = access.all_proposals(db, chair)
-  decided = to_decide(db, all, declines_rest)
+  (plan, decided) = make_plan(db, chair, declines_rest)
   Preview {
-    plan: Plan(db, all, declines_rest),
+    plan,
     accepted: decided.filter(it => it.is_drafted).map(it => NamedTalk(db, it)),
     edited: decided
       .filter(it => not it.is_drafted and db.edited_since_drafted.has(it.id))
@@ -139,13 +138,13 @@ export mutation announce(chair: Staff, edit db: State, edit tx: Tx, seen: Seen<P
   // The proofs of the store's rules go by this.
   claim if succeeds { accepts_soundly(old db, db) and only_decides(old db, db) }
 
-  (all, declines_rest) = (access.all_proposals(db, chair), seen.value.declines_rest)
+  declines_rest = seen.value.declines_rest
+  (plan, decided) = make_plan(db, chair, declines_rest)
   seen.check_unchanged(
-    Plan(db, all, declines_rest),
+    plan,
     message: "Something has changed since that summary, so nothing was announced. Please look again.",
   )
 
-  decided = to_decide(db, all, declines_rest)
   if decided.is_empty() { fail calls.invalid("There's nothing to announce.") }
 
   decide_all(edit db, chair, decided)
@@ -172,11 +171,15 @@ fn decide_all(edit db: State, chair: Staff, decided: [Found]) {
   }
 }
 
-fn Plan.new(db: State, all: [Found], declines_rest: Bool) -> Plan {
-  proved require access.are_all_saved(all, db)
-  claim result.declines_rest == declines_rest and result.is_right(db)
-  claim is_warning_right(result.drop, saved_call(db), announced_call(db, declines_rest))
+// Returns the plan, and the proposals that it decides on.
+fn make_plan(db: State, chair: Staff, declines_rest: Bool) -> (Plan, List<Found>) {
+  claim if succeeds {
+    result.0.declines_rest == declines_rest
+      and result.0.is_right(db)
+      and is_warning_right(result.0.drop, saved_call(db), announced_call(db, declines_rest))
+  }
 
+  all = access.all_proposals(db, chair)
   announced = all.map(it => if declines_rest and is_left_out(db, it) {
     Entry { ..it.entry(), status: :declined }
   } else {
@@ -184,12 +187,14 @@ fn Plan.new(db: State, all: [Found], declines_rest: Bool) -> Plan {
   })
 
   decided = to_decide(db, all, declines_rest)
-  Plan {
+  plan = Plan {
     declines_rest,
-    accepted: decided.filter(it => it.is_drafted).map(version_of),
-    declined: decided.filter(it => not it.is_drafted).map(version_of),
+    accepted: decided.filter(it => it.is_drafted).map(it => it.version()),
+    declined: decided.filter(it => not it.is_drafted).map(it => it.version()),
     drop: drop_between(db, all.map(it => it.entry()), announced),
   }
+
+  (plan, decided)
 }
 
 fn drop_between(db: State, now: [Entry], announced: [Entry]) -> Drop? {
@@ -220,10 +225,6 @@ fn is_left_out(db: State, found: Found) -> Bool {
 }
 
 fn speakers_of(decided: [Found]) -> Set<Text> { Set.of(decided.map(it => it.speaker_id)) }
-
-fn version_of(found: Found) -> Version {
-  Version { id: found.id, revision: found.proposal.revision }
-}
 
 fn NamedTalk.new(db: State, found: Found) -> NamedTalk {
   NamedTalk {

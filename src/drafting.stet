@@ -5,9 +5,10 @@ import server/backend { Staff }
 import ./access { Found }
 import ./draft
 import ./meaning { drafted_call, is_in_draft }
+import ./outlook { outlooks_of }
 import ./places { check_has_place, check_leaves_no_gap }
 import ./proposals { Version, is_current }
-import ./review
+import ./ratings
 import ./state { State, drafts_soundly }
 
 spec fn changes_only_draft(before: State, after: State) -> Bool {
@@ -36,7 +37,7 @@ export mutation add(chair: Staff, edit db: State, seen: Seen<Version>, was_warne
   }
 
   found = access.any_proposal(db, chair, seen.value.id)
-  seen.check_unchanged(Version { id: found.id, revision: found.proposal.revision })
+  seen.check_unchanged(found.version())
   if found.is_drafted { return }
 
   check_may_draft(db, found)
@@ -54,11 +55,8 @@ export mutation add_suggested(chair: Staff, edit db: State, seen: Seen<List<Vers
     adds_just(old db, db, seen.value) and drafts_soundly(old db, db)
   }
 
-  suggested = review.summaries(db, chair, access.all_proposals(db, chair))
-    .filter(it => it.outlook is :suggested)
-    .map(it => Version { id: it.id, revision: it.revision })
   seen.check_unchanged(
-    suggested.sorted_by(it => it.id[..]),
+    suggested_talks(db, chair),
     message: "The suggested talks have changed, so none was drafted. Please look again.",
   )
 
@@ -70,6 +68,20 @@ export mutation add_suggested(chair: Staff, edit db: State, seen: Seen<List<Vers
     check_may_draft(db, found)
     draft.put_in(edit db, found)
   }
+}
+
+fn suggested_talks(db: State, chair: Staff) -> List<Version> {
+  claim if succeeds {
+    every talk in result { is_current(db, talk) }
+  }
+
+  all = access.all_proposals(db, chair)
+  var talks = List<Version>()
+  for at, outlook in outlooks_of(db, all, ratings.for_suggesting(db, chair, all)) {
+    if outlook is :suggested { talks.push(all[at].version()) }
+  }
+
+  talks
 }
 
 // A talk that has just been announced isn't in the draft either, but the chair has to hear of that.

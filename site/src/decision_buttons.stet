@@ -8,8 +8,13 @@ import ../../src/review { Dossier, Summary }
 import ../../src/rows { Status }
 import ./outlooks { effect_of_accepting, has_place }
 
+// The proposal as this chair sees it, which the server compares with what's saved.
+pub fn version_of(summary: Summary) -> Version {
+  Version { id: summary.id, revision: summary.revision }
+}
+
 pub view DraftButton(summary: Summary, is_small: Bool = false) {
-  live decision = calls.deciding_on(Version { id: summary.id, revision: summary.revision })
+  live decision = calls.deciding_on(version_of(summary))
 
   action draft() {
     skip if running

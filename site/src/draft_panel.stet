@@ -3,15 +3,13 @@ import calls
 import widgets/dialog
 import ../../src/drafting
 import ../../src/program { Program }
-import ../../src/proposals { Version }
 import ./announce_form { AnnounceForm }
+import ./decision_buttons { version_of }
 
 pub view DraftPanel(program: Program) {
   live oldest_first = program.proposals.sorted_by(it => it.id[..])
   live drafted = @oldest_first.filter(it => it.outlook is :drafted).map(it => it.id)
-  live suggested = @oldest_first
-    .filter(it => it.outlook is :suggested)
-    .map(it => Version { id: it.id, revision: it.revision })
+  live suggested = @oldest_first.filter(it => it.outlook is :suggested).map(version_of)
   live emptying = calls.deciding_on(@drafted)
   live filling = calls.deciding_on(@suggested)
   live public_number = program.board.totals.fillable
