@@ -3,7 +3,7 @@ import calls { Edit, Seen }
 import csv
 import server/scenarios { Reply, TestClient, anonymous, checkpoint, kill, start, wait }
 import ./account { joined, signed_in }
-import ./announcing { Preview }
+import ./announcing { Summary }
 import ./board { Totals }
 import ./decisions
 import ./drafting
@@ -257,7 +257,7 @@ fn Both.draft_suggested(edit self) {
   for idea in shown { @write_draft(idea) }
 }
 
-fn Both.read_summary(self, declines_rest: Bool) -> (Preview, Announcement) {
+fn Both.read_summary(self, declines_rest: Bool) -> (Summary, Announcement) {
   shown = @chair.send(Server.announcing.preview(declines_rest))
   on_paper = @paper.announcement(declines_rest)
   accepted = on_paper.decided.filter(it => it.status is :accepted)
@@ -273,7 +273,7 @@ fn Both.read_summary(self, declines_rest: Bool) -> (Preview, Announcement) {
   (shown, on_paper)
 }
 
-fn Both.announce(edit self, seen: (Preview, Announcement)) {
+fn Both.announce(edit self, seen: (Summary, Announcement)) {
   (plan, on_paper) = (seen.0.plan, seen.1)
   wait(1m)  // for the mail of earlier steps
   var mails = List.filled(names.size, 0)
@@ -395,11 +395,11 @@ fn Both.compare_outlooks(self) {
   expect @chair.send(Server.program.show()).fillable_with_draft == drafted.fullest()
   var suggested = List<Size>()
   for at, idea in @paper.ideas {
-    summary = listed.first_where(it => it.id == idea.id) else panic("it isn't listed")
-    expect summary.is_speaker_disabled == @paper.disabled.has(idea.speaker)
-    expect summary.is_edited_since_drafted == @paper.edited.has(idea.id)
+    listing = listed.first_where(it => it.id == idea.id) else panic("it isn't listed")
+    expect listing.is_speaker_disabled == @paper.disabled.has(idea.speaker)
+    expect listing.is_edited_since_drafted == @paper.edited.has(idea.id)
 
-    outlook = summary.outlook
+    outlook = listing.outlook
     expect match (idea.status, drafted.why_not_decide(idea, :accepted, false)) {
       _ if @paper.draft.has(idea.id) => outlook is :drafted
       (:accepted, _) => outlook is :accepted

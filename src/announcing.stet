@@ -18,12 +18,14 @@ import ./topics
 // How far the public number that could be filled would fall.
 pub data Drop { before: Int, after: Int }
 
-// What a chair confirms. It leaves out what may change harmlessly, such as a speaker's name.
+// The part of a summary that the chair's confirmation sends back. It leaves out what may change
+// harmlessly, such as a speaker's name.
 pub data Plan { declines_rest: Bool, accepted: List<Version>, declined: List<Version>, drop: Drop? }
 
 pub data NamedTalk { key id: Text, title: Text, speaker: Text, topic: Text }
 
-pub data Preview {
+// What a chair reads before they announce.
+pub data Summary {
   plan: Plan,
   accepted: List<NamedTalk>,
   edited: List<NamedTalk>,  // those to be declined that are marked "Edited since drafted"
@@ -75,7 +77,7 @@ spec fn is_warning_right(drop: Drop?, before: Call, after: Call) -> Bool {
 
 // ## Announcing
 
-export query preview(chair: Staff, db: State, declines_rest: Bool) -> Preview {
+export query preview(chair: Staff, db: State, declines_rest: Bool) -> Summary {
   claim if succeeds {
     result.plan.declines_rest == declines_rest and result.plan.is_right(db)
   }
@@ -100,7 +102,7 @@ export query preview(chair: Staff, db: State, declines_rest: Bool) -> Preview {
   }
 
   (plan, decided) = make_plan(db, chair, declines_rest)
-  Preview {
+  Summary {
     plan,
     accepted: decided.filter(it => it.is_drafted).map(it => NamedTalk(db, it)),
     edited: decided

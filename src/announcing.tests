@@ -16,14 +16,14 @@ import ./proposals { Pitch }
 import ./review
 import ./scenes { TwoTopics }
 
-fn summary(chair: TestClient, declines_rest: Bool = false) -> Preview {
+fn summary(chair: TestClient, declines_rest: Bool = false) -> Summary {
   chair.send(Server.announcing.preview(declines_rest))
 }
 
-fn confirming(shown: Preview) -> ExportCall<()> { Server.announcing.announce(Seen.of(shown.plan)) }
+fn confirming(shown: Summary) -> ExportCall<()> { Server.announcing.announce(Seen.of(shown.plan)) }
 
 // How many would be accepted, declined and mailed, and the warning.
-fn Preview.figures(self) -> (Int, Int, Int, Drop?) {
+fn Summary.figures(self) -> (Int, Int, Int, Drop?) {
   (@accepted.size, @plan.declined.size, @mailed, @plan.drop)
 }
 

@@ -3,7 +3,8 @@
 import big
 import ./ratings { middle_score }
 
-// Takes each proposal's scores, and multiplies every average by one number that makes them all whole.
+// Takes each proposal's scores, and multiplies every average by one number that makes them all
+// whole.
 pub fn scaled(all: [List<Int>]) -> List<big.Integer> {
   claim result.size == all.size and any multiple: big.Integer {
     multiple.value() > 0

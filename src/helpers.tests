@@ -67,7 +67,7 @@ pub fn deciding(
 }
 
 pub fn drafting_of(chair: TestClient, id: Str, was_warned: Bool = false) -> ExportCall<()> {
-  revision = chair.send(Server.review.dossier(id)).summary.revision
+  revision = chair.send(Server.review.dossier(id)).listing.revision
   Server.drafting.add(Seen.of(Version { id, revision }), was_warned)
 }
 

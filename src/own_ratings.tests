@@ -2,13 +2,13 @@
 import test_tabs { css }
 import server/scenarios { TestClient }
 import ./account { joined, signed_in }
-import ./announcing { Preview }
+import ./announcing { Summary }
 import ./helpers { add_topic, deciding, propose, rating }
 import ./main { play }
 import ./people { invited }
 import ./program { Program }
 import ./ratings { Ratings }
-import ./review { Dossier, Summary }
+import ./review { Dossier, Listing }
 import ./roles { Role }
 import ./rows { Score, Status }
 import ./scenes { DrawnProposal, fill_drawn_call }
@@ -106,10 +106,10 @@ test "a rating of a chair's proposal changes nothing that they're sent, but for 
 
 // What a chair's screens are sent, with "Suggested" read as "Also fits".
 data Sent {
-  listed: List<Summary>,
+  listed: List<Listing>,
   program: Program,
   screens: List<(Dossier, Ratings)>,
-  preview: Preview,
+  summary: Summary,
   download: Text,
 }
 
@@ -117,7 +117,7 @@ fn Sent.new(chair: TestClient) -> Sent {
   (listed, shown) = (chair.send(Server.review.list()), chair.send(Server.program.show()))
   screens = listed.map(it => {
     var dossier = chair.send(Server.review.dossier(it.id))
-    dossier.summary = unsuggested(dossier.summary)
+    dossier.listing = unsuggested(dossier.listing)
     dossier.others = dossier.others.map(unsuggested)
     (dossier, chair.send(Server.ratings.of_proposal(it.id)))
   })
@@ -126,13 +126,13 @@ fn Sent.new(chair: TestClient) -> Sent {
     listed: listed.map(unsuggested),
     program: Program { ..shown, proposals: shown.proposals.map(unsuggested) },
     screens,
-    preview: chair.send(Server.announcing.preview(true)),
+    summary: chair.send(Server.announcing.preview(true)),
     download: chair.send(Server.program.as_csv()),
   }
 }
 
-fn unsuggested(summary: Summary) -> Summary {
-  if summary.outlook is :suggested { Summary { ..summary, outlook: :fits } } else { summary }
+fn unsuggested(listing: Listing) -> Listing {
+  if listing.outlook is :suggested { Listing { ..listing, outlook: :fits } } else { listing }
 }
 
 fn suggested_to(chair: TestClient) -> List<Text> {

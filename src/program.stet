@@ -9,12 +9,12 @@ import ./forecast { Forecast }
 import ./meaning { drafted_call }
 import ./people
 import ./ratings
-import ./review { Summary }
+import ./review { Listing }
 import ./state { database, State, opened }
 import ./topics
 
 // `board` is the public page's, so it ignores the draft.
-pub data Program { board: Board, fillable_with_draft: Int, proposals: List<Summary> }
+pub data Program { board: Board, fillable_with_draft: Int, proposals: List<Listing> }
 
 // This is one query, so that the counts and the lists on the screen always agree.
 export query show(chair: Staff, db: State, now: Now) -> Program {
@@ -27,7 +27,7 @@ export query show(chair: Staff, db: State, now: Now) -> Program {
   Program {
     board: Board(db, now),
     fillable_with_draft: with_draft.fillable(),
-    proposals: review.summaries(db, chair, access.all_proposals(db, chair)),
+    proposals: review.listings(db, chair, access.all_proposals(db, chair)),
   }
 }
 

@@ -148,7 +148,7 @@ test "a half-written proposal is kept while its speaker looks at the call, which
   })
 }
 
-test "a draft is gone once it's submitted or canceled, or its speaker signs out"
+test "a half-written proposal is gone once it's submitted or canceled, or its speaker signs out"
     with scenarios, test_tabs {
   ending = each("Submit proposal", "Cancel", "Sign out")
   play(() => {

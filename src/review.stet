@@ -1,5 +1,6 @@
 // The full list of proposals, which only chairs may read.
 import fields
+import json { Json }
 import server/backend { Staff }
 import ./access { Found }
 import ./account
@@ -11,7 +12,8 @@ import ./ratings
 import ./state { State, opened }
 import ./topics
 
-pub data Summary {
+// A proposal as it's listed for a chair, on Review, on Program and beside its speaker's others.
+pub data Listing {
   key id: Text,
   title: Text,
   revision: Int,
@@ -26,10 +28,10 @@ pub data Summary {
   is_edited_since_drafted: Bool,
 }
 
-pub Summary is fields.Fields
+pub Listing is fields.Fields
 
 // The screens take a proposal's title and topic from here, even when they have its `Submission`.
-spec fn Summary.is_right(self, db: State) -> Bool {
+spec fn Listing.is_right(self, db: State) -> Bool {
   db.proposals.row(@id) is some(stored)
     and @title == opened(stored).title
     and @revision == opened(stored).revision
@@ -44,55 +46,58 @@ spec fn Summary.is_right(self, db: State) -> Bool {
 
 // The list has no rating of this chair's own proposals. Its order follows from what it shows, so
 // that gives none away either.
-pub spec fn hides_own_ratings(listed: [Summary], chair_id: Str) -> Bool {
-  is_in_shown_order(listed) and every summary in listed {
-    if summary.speaker_id == chair_id { summary.rating is none and summary.my_score is none }
+pub spec fn hides_own_ratings(listed: [Listing], chair_id: Str) -> Bool {
+  is_in_shown_order(listed) and every listing in listed {
+    if listing.speaker_id == chair_id { listing.rating is none and listing.my_score is none }
   }
 }
 
-spec fn is_in_shown_order(listed: [Summary]) -> Bool {
+spec fn is_in_shown_order(listed: [Listing]) -> Bool {
   every later in 0..listed.size {
     every earlier in 0..later { not (listed[later].place() < listed[earlier].place()) }
   }
 }
 
-spec fn Summary.place(self) -> (F64, Text) { (-(@rating else 3.0), @id) }
+spec fn Listing.place(self) -> (F64, Text) { (-(@rating else 3.0), @id) }
 
 // All that a chair needs to decide on one proposal.
 pub data Dossier {
   proposal: Submission,
-  summary: Summary,
+  listing: Listing,
   outlook_without_draft: Prospect,
   submitted_at: Moment,
   biography: Text,
-  others: List<Summary>,  // by the same speaker
+  others: List<Listing>,  // by the same speaker
   next_to_rate: Text?,
 }
 
+// A page that was opened before a release still reads that field by its old name.
+pub Dossier is Json { listing as "summary" }
+
 // The best rated come first, and then the oldest. They're suggested by all of their ratings, so
 // that every chair gets the same program, but listed by just those that this chair may see.
-pub fn summaries(db: State, chair: Staff, all: [Found]) -> List<Summary> {
+pub fn listings(db: State, chair: Staff, all: [Found]) -> List<Listing> {
   proved require access.are_all_saved(all, db)
   claim if succeeds {
     result.size == db.proposals.size()
       and result.all_distinct(it => it.id)
-      and every summary in result { summary.is_right(db) }
+      and every listing in result { listing.is_right(db) }
   }
 
   claim if succeeds { hides_own_ratings(result, chair.id) }
 
   outlooks = outlooks_of(db, all, ratings.for_suggesting(db, chair, all))
-  in_shown_order(List.filled_by(all.size, at => summarize(db, chair, all[at], outlooks[at])))
+  in_shown_order(List.filled_by(all.size, at => listing_of(db, chair, all[at], outlooks[at])))
 }
 
-fn in_shown_order(listed: [Summary]) -> List<Summary> {
+fn in_shown_order(listed: [Listing]) -> List<Listing> {
   claim is_permutation(result, listed) and is_in_shown_order(result)
 
   listed.sorted_by(it => (ratings.rank(it.rating), it.id[..]))
 }
 
-fn summarize(db: State, chair: Staff, found: Found, outlook: Outlook) -> Summary {
-  Summary {
+fn listing_of(db: State, chair: Staff, found: Found, outlook: Outlook) -> Listing {
+  Listing {
     id: found.id,
     title: found.proposal.title,
     revision: found.proposal.revision,
@@ -108,16 +113,16 @@ fn summarize(db: State, chair: Staff, found: Found, outlook: Outlook) -> Summary
   }
 }
 
-export query list(chair: Staff, db: State) -> List<Summary> {
+export query list(chair: Staff, db: State) -> List<Listing> {
   claim if succeeds {
     result.size == db.proposals.size()
       and result.all_distinct(it => it.id)
-      and every summary in result { summary.is_right(db) }
+      and every listing in result { listing.is_right(db) }
   }
 
   claim if succeeds { hides_own_ratings(result, chair.id) }
 
-  summaries(db, chair, access.all_proposals(db, chair))
+  listings(db, chair, access.all_proposals(db, chair))
 }
 
 export query dossier(chair: Staff, db: State, id: Text) -> Dossier {
@@ -126,24 +131,24 @@ export query dossier(chair: Staff, db: State, id: Text) -> Dossier {
     result.proposal.id == id and is_saved_as(db, result.proposal, result.proposal.status)
   }
 
-  claim if succeeds { result.summary.id == id and result.summary.is_right(db) }
+  claim if succeeds { result.listing.id == id and result.listing.is_right(db) }
   claim if succeeds {
     db.proposals.row(id) is some(stored)
       and saved_call(db).is_prospect_right(saved_entry(db, stored), result.outlook_without_draft)
   }
 
   claim if succeeds {
-    hides_own_ratings([result.summary], chair.id) and hides_own_ratings(result.others, chair.id)
+    hides_own_ratings([result.listing], chair.id) and hides_own_ratings(result.others, chair.id)
   }
 
   found = access.any_proposal(db, chair, id)
   Found { speaker_id, proposal, .. } = found
   all = access.all_proposals(db, chair)
-  listed = summaries(db, chair, all)
+  listed = listings(db, chair, all)
   without_draft = Forecast(topics.wanted(db), all.map(it => it.entry()))
   Dossier {
     proposal: Submission(id, proposal),
-    summary: listed.first_where(it => it.id == id) else panic("every proposal has a summary"),
+    listing: listed.first_where(it => it.id == id) else panic("every proposal has a listing"),
     outlook_without_draft: without_draft.prospect(found.entry()),
     submitted_at: proposal.submitted_at,
     biography: db.biographies.get(speaker_id).map(it => access.for_chair(chair, it).text) else "",

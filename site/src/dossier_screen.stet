@@ -13,14 +13,14 @@ import ../../src/ratings { Reading }
 view DossierScreen(id: Text) at "/review/{id}" in Shell {
   live dossier = await Server.review.dossier(id)
   live given = await Server.ratings.of_proposal(id)
-  live summary = @dossier.summary
+  live listing = @dossier.listing
 
-  <title>{@summary.title}</title>
+  <title>{@listing.title}</title>
   <header>
     <hgroup>
-      <p class="eyebrow">{@summary.topic}</p>
-      <h1>{@summary.title}</h1>
-      <p>"Proposed by {@summary.speaker} on {locale.moment_date(@dossier.submitted_at)}"</p>
+      <p class="eyebrow">{@listing.topic}</p>
+      <h1>{@listing.title}</h1>
+      <p>"Proposed by {@listing.speaker} on {locale.moment_date(@dossier.submitted_at)}"</p>
     </hgroup>
     if @dossier.next_to_rate is some(next) {
       <a class="button" href="/review/{next}">"Next to rate"<Icon name={icons.arrow_right}/></a>
@@ -34,9 +34,9 @@ view DossierScreen(id: Text) at "/review/{id}" in Shell {
     <div class="stack">
       <div class="card stack decision">
         <div class="row">
-          <h2>"Decision"</h2><span class="end"><OutlookBadges summary={@summary}/></span>
+          <h2>"Decision"</h2><span class="end"><OutlookBadges listing={@listing}/></span>
         </div>
-        <p>{outlooks.explanation(@summary.outlook, @dossier.outlook_without_draft)}</p>
+        <p>{outlooks.explanation(@listing.outlook, @dossier.outlook_without_draft)}</p>
         <DecisionButtons dossier={@dossier}/>
       </div>
       <Speaker dossier={@dossier}/>
@@ -45,12 +45,12 @@ view DossierScreen(id: Text) at "/review/{id}" in Shell {
 }
 
 view Speaker(dossier: Dossier) {
-  live email = Server.people.email_of(dossier.summary.speaker_id)
+  live email = Server.people.email_of(dossier.listing.speaker_id)
 
   <div class="card stack speaker">
     <div class="row">
-      <Avatar name={dossier.summary.speaker}/>
-      <div><h2>{dossier.summary.speaker}</h2><small class="muted">{@email else ""}</small></div>
+      <Avatar name={dossier.listing.speaker}/>
+      <div><h2>{dossier.listing.speaker}</h2><small class="muted">{@email else ""}</small></div>
     </div>
     if not dossier.biography.is_blank() { <p class="prose">{dossier.biography}</p> }
     if dossier.others.is_empty() {
@@ -61,7 +61,7 @@ view Speaker(dossier: Dossier) {
         for other in dossier.others {
           <li>
             <div><a href="/review/{other.id}">{other.title}</a><small>{other.topic}</small></div>
-            <OutlookBadges summary={other}/>
+            <OutlookBadges listing={other}/>
           </li>
         }
       </ul>

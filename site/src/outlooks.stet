@@ -1,7 +1,7 @@
 // How a proposal's outlook is put to the chairs.
 import ../../src/forecast { Prospect }
 import ../../src/outlook { Outlook }
-import ../../src/review { Summary }
+import ../../src/review { Listing }
 
 // Whether it could be accepted now, beside the rest of the draft.
 pub table has_place(outlook: Outlook) -> Bool {
@@ -60,18 +60,18 @@ table tone(outlook: Outlook) -> Literal {
 }
 
 // A decided proposal's outlook is its decision, so a disabled speaker takes a second badge.
-pub fn marks(summary: Summary) -> List<Outlook> {
-  if summary.is_speaker_disabled and summary.outlook is not :speaker_disabled {
-    [summary.outlook, :speaker_disabled]
+pub fn marks(listing: Listing) -> List<Outlook> {
+  if listing.is_speaker_disabled and listing.outlook is not :speaker_disabled {
+    [listing.outlook, :speaker_disabled]
   } else {
-    [summary.outlook]
+    [listing.outlook]
   }
 }
 
-pub view OutlookBadges(summary: Summary) {
+pub view OutlookBadges(listing: Listing) {
   <span class="badges">
-    for mark in marks(summary) { <Badge outlook={mark}/> }
-    if summary.is_edited_since_drafted { <span class="badge warning">"Edited since drafted"</span> }
+    for mark in marks(listing) { <Badge outlook={mark}/> }
+    if listing.is_edited_since_drafted { <span class="badge warning">"Edited since drafted"</span> }
   </span>
 }
 

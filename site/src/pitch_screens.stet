@@ -10,13 +10,13 @@ import ./layout { Field, LongField, Shell }
 view NewProposalScreen(topic: Text = "") at "/proposals/new" in Shell {
   live obstacle = await Server.proposals.why_not_submit()
   live board = await Server.board.show()
-  var draft = Draft<Pitch>.blank().preset((edit new) => new.topic_id.set(topic))
+  var typed = Draft<Pitch>.blank().preset((edit new) => new.topic_id.set(topic))
 
   <title>"Propose a talk"</title>
   <hgroup><h1>"Propose a talk"</h1><p>"Only you and the chairs can read it."</p></hgroup>
   if @obstacle is some(reason) { <p class="alert warning">{reason}</p> }
   <form
-    edits={edit @draft}
+    edits={edit @typed}
     key="new-proposal"
     on.submit={
       _ = await Server.proposals.submit(form)
@@ -26,7 +26,7 @@ view NewProposalScreen(topic: Text = "") at "/proposals/new" in Shell {
   >
     // The page's own keeping of typing goes by the whole address, which differs for each topic.
     <drafts.Autosave name="new proposal"/>
-    <PitchFields pitch={edit @draft} topics={@board.topics}>
+    <PitchFields pitch={edit @typed} topics={@board.topics}>
       <button class="primary" disabled={@obstacle is not none}>"Submit proposal"</button>
       <button
         type="button"
@@ -45,12 +45,12 @@ view NewProposalScreen(topic: Text = "") at "/proposals/new" in Shell {
 view EditProposalScreen(id: Text) at "/proposals/{id}/edit" in Shell {
   live proposal = await Server.proposals.one(id)
   live board = await Server.board.show()
-  var draft = Draft.of(@proposal.pitch)
+  var typed = Draft.of(@proposal.pitch)
 
   <title>"Edit your proposal"</title>
   <h1>"Edit your proposal"</h1>
   <form
-    edits={edit @draft}
+    edits={edit @typed}
     key={id}
     on.submit={
       await Server.proposals.reword(id, form)
@@ -58,7 +58,7 @@ view EditProposalScreen(id: Text) at "/proposals/{id}/edit" in Shell {
     }
   >
     <drafts.Autosave name="proposal {id}"/>
-    <PitchFields pitch={edit @draft} topics={@board.topics}>
+    <PitchFields pitch={edit @typed} topics={@board.topics}>
       <button class="primary">"Save"</button>
       <button
         type="button"

@@ -3,7 +3,7 @@ import browser
 import icons { Icon }
 import ../../src/board { AdvertisedTopic, Totals }
 import ../../src/program
-import ../../src/review { Summary }
+import ../../src/review { Listing }
 import ./decision_buttons { DraftButton }
 import ./draft_panel { DraftPanel }
 import ./layout { Shell }
@@ -54,7 +54,7 @@ view ProgramScreen() at "/program" in Shell {
   </ul>
 }
 
-view Track(topic: AdvertisedTopic, proposals: List<Summary>) {
+view Track(topic: AdvertisedTopic, proposals: List<Listing>) {
   live drafted = proposals.filter(it => it.outlook is :drafted)
   live talks = proposals.filter(it => it.outlook is :accepted)
     + @drafted
@@ -90,7 +90,7 @@ view Track(topic: AdvertisedTopic, proposals: List<Summary>) {
   </li>
 }
 
-view TalkRow(talk: Summary) {
+view TalkRow(talk: Listing) {
   <li>
     <div>
       <a href="/review/{talk.id}">{talk.title}</a>
@@ -100,7 +100,7 @@ view TalkRow(talk: Summary) {
       </small>
     </div>
     <span class="standing">
-      <OutlookBadges summary={talk}/><DraftButton summary={talk} is_small/>
+      <OutlookBadges listing={talk}/><DraftButton listing={talk} is_small/>
     </span>
   </li>
 }

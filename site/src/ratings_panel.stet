@@ -43,10 +43,10 @@ view RatingList(all: List<ShownRating>) {
 
 view RatingForm(reading: Reading, mine: Opinion?) {
   live decision = calls.deciding_on(reading)
-  var draft = Draft.of(mine).preset((edit new) => new.switch(true))
+  var typed = Draft.of(mine).preset((edit new) => new.switch(true))
 
   <form
-    edits={edit @draft}
+    edits={edit @typed}
     key={reading.id}
     on.submit={
       await Server.ratings.rate(@decision.seen, form)
@@ -58,13 +58,13 @@ view RatingForm(reading: Reading, mine: Opinion?) {
       <div class="row">
         for score in 1..=5 {
           <label class="choice">
-            <input type="radio" value={score} checked={edit @draft.score}/>
+            <input type="radio" value={score} checked={edit @typed.score}/>
             "{score} · {score_label(score)}"
           </label>
         }
       </div>
     </fieldset>
-    <LongField label="A note for all the chairs" value={edit @draft.note}/>
+    <LongField label="A note for all the chairs" value={edit @typed.note}/>
     <div><button>"Save rating"</button></div>
   </form>
 }

@@ -2,7 +2,7 @@
 import fields
 import extra/data_table { DataTable, Query }
 import ../../src/outlook { Outlook }
-import ../../src/review { Summary }
+import ../../src/review { Listing }
 import ./layout { Shell }
 import ./outlooks { OutlookBadges }
 
@@ -14,14 +14,14 @@ data Row {
   rating: F64?,
   my_score: Int?,
   outlook: List<Outlook>,
-  summary: Summary,
+  listing: Listing,
 }
 
 Row is fields.Fields
 
-fn Row.new(summary: Summary) -> Row {
-  Summary { title, speaker, topic, rating, my_score, .. } = summary
-  Row { title, speaker, topic, rating, my_score, outlook: outlooks.marks(summary), summary }
+fn Row.new(listing: Listing) -> Row {
+  Listing { title, speaker, topic, rating, my_score, .. } = listing
+  Row { title, speaker, topic, rating, my_score, outlook: outlooks.marks(listing), listing }
 }
 
 // The search, the filters and the order are in the address, so Back returns to the same rows.
@@ -33,7 +33,7 @@ view ReviewScreen(
   edit page_size: Int = 25,
 ) at "/review" in Shell {
   live proposals = await Server.review.list()
-  live rows = @proposals.map(summary => Row(summary))
+  live rows = @proposals.map(listing => Row(listing))
   live speakers = Set.of(@proposals.map(it => it.speaker_id)).size
   live query = Query {
     search: @search,
@@ -45,7 +45,7 @@ view ReviewScreen(
 
   live table = data_table.table(
     @rows,
-    it => it.summary.id,
+    it => it.listing.id,
     columns(),
     @query,
     on.query: (@search, @filter, @sort, @page, @page_size) = value.parts(),
@@ -65,11 +65,11 @@ view ReviewScreen(
   } else {
     <DataTable table={@table} label="Proposals">
       view cell(row, field) {
-        proposal = row.summary
+        proposal = row.listing
         match field {
           "title" => <a class="row-link" href="/review/{proposal.id}">{proposal.title}</a>
           "rating" => "{proposal.rating?.to_fixed(1) else "–"}"
-          "outlook" => <OutlookBadges summary={proposal}/>
+          "outlook" => <OutlookBadges listing={proposal}/>
           else => "{@table.cell_text(row, field)}"
         }
       }

@@ -22,26 +22,26 @@ view SetupScreen() at "/setup" in Shell {
 }
 
 view ConferenceForm(details: ConferenceDetails) {
-  var draft = Draft.of(details)
+  var typed = Draft.of(details)
 
   <section>
     <hgroup><h2>"The conference"</h2><p>"This heads the public page."</p></hgroup>
     <form
-      edits={edit @draft}
+      edits={edit @typed}
       key="conference"
       on.submit={
         await Server.conference.update(form)
         toasts.show("The details are saved.", kind: :success)
       }
     >
-      <Field label="Name" value={edit @draft.name} required/>
-      <Field label="Where and when" placeholder="Lisbon, 14–15 June" value={edit @draft.venue}/>
-      <LongField label="A word to speakers" rows="4" value={edit @draft.welcome}/>
+      <Field label="Name" value={edit @typed.name} required/>
+      <Field label="Where and when" placeholder="Lisbon, 14–15 June" value={edit @typed.venue}/>
+      <LongField label="A word to speakers" rows="4" value={edit @typed.welcome}/>
       <Field
         label="Deadline"
         hint="This is in your time zone. Leave it blank to keep the call open."
         type="datetime-local"
-        value={edit @draft.deadline}
+        value={edit @typed.deadline}
       />
       <footer><button>"Save details"</button></footer>
     </form>

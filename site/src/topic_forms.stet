@@ -5,11 +5,11 @@ import ../../src/topics { ListedTopic, TopicDetails }
 import ./layout { Field, LongField }
 
 pub view NewTopicDialog(on.close) {
-  var draft = Draft<TopicDetails>.blank()
+  var typed = Draft<TopicDetails>.blank()
 
   <dialog.Dialog aria-label="New topic" on.close={on.close()}>
     <form
-      edits={edit @draft}
+      edits={edit @typed}
       key="new-topic"
       on.submit={
         _ = await Server.topics.add(form)
@@ -17,7 +17,7 @@ pub view NewTopicDialog(on.close) {
       }
     >
       <h2>"New topic"</h2>
-      <TopicFields topic={edit @draft}/>
+      <TopicFields topic={edit @typed}/>
       <footer>
         <button type="button" on.click={on.close()}>"Cancel"</button>
         <button class="primary">"Add"</button>
@@ -27,11 +27,11 @@ pub view NewTopicDialog(on.close) {
 }
 
 pub view EditTopicDialog(listed: ListedTopic, on.close) {
-  var draft = Draft.of(listed.topic)
+  var typed = Draft.of(listed.topic)
 
   <dialog.Dialog aria-label="Edit topic" on.close={on.close()}>
     <form
-      edits={edit @draft}
+      edits={edit @typed}
       key={listed.id}
       on.submit={
         await Server.topics.update(listed.id, form)
@@ -39,7 +39,7 @@ pub view EditTopicDialog(listed: ListedTopic, on.close) {
       }
     >
       <h2>"Edit topic"</h2>
-      <TopicFields topic={edit @draft}/>
+      <TopicFields topic={edit @typed}/>
       <footer>
         <button type="button" on.click={on.close()}>"Cancel"</button>
         <button class="primary">"Save"</button>
