@@ -250,3 +250,12 @@ pub spec fn Call.suggests_best(self, outlooks: [Outlook], ratings: [big.Integer]
       and every at, outlook in outlooks { (outlook is :suggested) == program.has(at) }
   }
 }
+
+// ## The order of a list
+
+// No item comes after one whose place is later.
+pub spec fn is_in_order<T, Place: Ordered>(items: [T], place: fn(T) -> Place) -> Bool {
+  every later in 0..items.size {
+    every earlier in 0..later { not (place(items[later]) < place(items[earlier])) }
+  }
+}

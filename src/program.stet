@@ -6,7 +6,7 @@ import ./access { Found }
 import ./account
 import ./board { Board }
 import ./forecast { Forecast }
-import ./meaning { drafted_call }
+import ./meaning { drafted_call, is_in_order }
 import ./people
 import ./ratings
 import ./review { Listing }
@@ -38,12 +38,6 @@ spec fn RatedTalk.place(self) -> (Text, F64, Text) {
   (@found.proposal.topic_id, -(@rating else 3.0), @found.id)
 }
 
-spec fn is_in_order(talks: [RatedTalk]) -> Bool {
-  every later in 0..talks.size {
-    every earlier in 0..later { not (talks[later].place() < talks[earlier].place()) }
-  }
-}
-
 fn rated_talks(db: State, chair: Staff) -> List<RatedTalk> {
   // Each accepted talk is listed exactly once, and no other proposal is.
   claim if succeeds { result.all_distinct(it => it.found.id) }
@@ -68,7 +62,7 @@ fn rated_talks(db: State, chair: Staff) -> List<RatedTalk> {
     }
   }
 
-  claim if succeeds { is_in_order(result) }
+  claim if succeeds { is_in_order(result, it => it.place()) }
 
   accepted = access.all_proposals(db, chair).filter(it => it.proposal.status is :accepted)
   talks = accepted.map(found => {
@@ -83,7 +77,7 @@ fn rated_talks(db: State, chair: Staff) -> List<RatedTalk> {
 fn in_order(talks: [RatedTalk]) -> List<RatedTalk> {
   // A NaN would sort out of its topic.
   proved require every talk in talks { talk.rating?.is_nan() != true }
-  claim is_permutation(result, talks) and is_in_order(result)
+  claim is_permutation(result, talks) and is_in_order(result, it => it.place())
 
   talks.sorted_by(it => (it.found.proposal.topic_id[..], ratings.rank(it.rating), it.found.id[..]))
 }

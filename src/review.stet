@@ -5,7 +5,7 @@ import server/backend { Staff }
 import ./access { Found }
 import ./account
 import ./forecast { Forecast, Prospect }
-import ./meaning { is_outlook_right, saved_call, saved_entry }
+import ./meaning { is_in_order, is_outlook_right, saved_call, saved_entry }
 import ./outlook { Outlook, outlooks_of }
 import ./proposals { Submission, is_saved_as }
 import ./ratings
@@ -44,17 +44,17 @@ spec fn Listing.is_right(self, db: State) -> Bool {
     and is_outlook_right(db, @id, @outlook)
 }
 
+spec fn lists_each_once(listed: [Listing], db: State) -> Bool {
+  listed.size == db.proposals.size()
+    and listed.all_distinct(it => it.id)
+    and every listing in listed { listing.is_right(db) }
+}
+
 // The list has no rating of this chair's own proposals. Its order follows from what it shows, so
 // that gives none away either.
 pub spec fn hides_own_ratings(listed: [Listing], chair_id: Str) -> Bool {
-  is_in_shown_order(listed) and every listing in listed {
+  is_in_order(listed, it => it.place()) and every listing in listed {
     if listing.speaker_id == chair_id { listing.rating is none and listing.my_score is none }
-  }
-}
-
-spec fn is_in_shown_order(listed: [Listing]) -> Bool {
-  every later in 0..listed.size {
-    every earlier in 0..later { not (listed[later].place() < listed[earlier].place()) }
   }
 }
 
@@ -79,19 +79,15 @@ pub Dossier is Json { listing as "summary" }
 pub fn listings(db: State, chair: Staff, all: [Found]) -> List<Listing> {
   proved require access.are_all_saved(all, db)
   claim if succeeds {
-    result.size == db.proposals.size()
-      and result.all_distinct(it => it.id)
-      and every listing in result { listing.is_right(db) }
+    lists_each_once(result, db) and hides_own_ratings(result, chair.id)
   }
-
-  claim if succeeds { hides_own_ratings(result, chair.id) }
 
   outlooks = outlooks_of(db, all, ratings.for_suggesting(db, chair, all))
   in_shown_order(List.filled_by(all.size, at => listing_of(db, chair, all[at], outlooks[at])))
 }
 
 fn in_shown_order(listed: [Listing]) -> List<Listing> {
-  claim is_permutation(result, listed) and is_in_shown_order(result)
+  claim is_permutation(result, listed) and is_in_order(result, it => it.place())
 
   listed.sorted_by(it => (ratings.rank(it.rating), it.id[..]))
 }
@@ -115,12 +111,8 @@ fn listing_of(db: State, chair: Staff, found: Found, outlook: Outlook) -> Listin
 
 export query list(chair: Staff, db: State) -> List<Listing> {
   claim if succeeds {
-    result.size == db.proposals.size()
-      and result.all_distinct(it => it.id)
-      and every listing in result { listing.is_right(db) }
+    lists_each_once(result, db) and hides_own_ratings(result, chair.id)
   }
-
-  claim if succeeds { hides_own_ratings(result, chair.id) }
 
   listings(db, chair, access.all_proposals(db, chair))
 }
