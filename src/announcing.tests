@@ -1,7 +1,6 @@
 import calls { ExportCall }
 import tasks
 import test_tabs { css }
-import test_tabs
 import server/scenarios { TestClient, anonymous, checkpoint, last_as_reply, wait }
 import ./account { joined, signed_in }
 import ./board

@@ -20,7 +20,6 @@ pub fn play_beside(service: concurrent fn(), scene: fn()) {
   scenarios.run(main, settings: settings().map(it => it[..]), beside: service, scene)
 }
 
-// Put any settings that the server needs here, as in "LIMIT=5".
 fn settings() -> List<Text> {
   [
     "ADMIN_EMAIL=admin@example.com",

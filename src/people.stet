@@ -10,11 +10,10 @@ import server/members
 import server/password_reset
 import server/rules
 import ./account
-import ./account { UserName }
 import ./account_mail
 import ./draft
-import ./roles
 import ./roles { Role }
+import ./rows { UserName }
 import ./state { database, State }
 
 // If the role went to whoever joined first, a stranger could take over a new server. If no admin

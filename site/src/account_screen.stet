@@ -14,11 +14,11 @@ view AccountScreen() at "/account" in Shell {
 }
 
 view ProfileForm(profile: Profile) {
-  var draft = Draft.of(profile)
+  var typed = Draft.of(profile)
 
   <form
     class="card wide"
-    edits={edit @draft}
+    edits={edit @typed}
     key="profile"
     on.submit={
       await Server.profiles.update(form)
@@ -26,11 +26,11 @@ view ProfileForm(profile: Profile) {
     }
   >
     <h2>"Profile"</h2>
-    <Field label="Your name" value={edit @draft.name} required autocomplete="name"/>
+    <Field label="Your name" value={edit @typed.name} required autocomplete="name"/>
     <LongField
       label="About you"
       hint="The chairs see this beside your proposals."
-      value={edit @draft.biography}
+      value={edit @typed.biography}
     />
     <div><button class="primary">"Save profile"</button></div>
   </form>
