@@ -2,7 +2,7 @@
 // to a forecast, whose prospects know of neither.
 import big
 import ./access { Found }
-import ./forecast { Forecast, Prospect }
+import ./forecast { Entry, Forecast, Prospect }
 import ./meaning { drafted_call, is_outlook_right }
 import ./state { State }
 import ./topics
@@ -45,14 +45,17 @@ pub fn outlooks_of(db: State, all: [Found], ratings: [big.Integer]) -> List<Outl
   prove every at in program { not all[at].is_drafted }
 
   suggested = Set.of(program)
-  outlooks = List.filled_by(all.size, at => outlook_of(all[at], with_draft, suggested.has(at)))
+  outlooks = List.filled_by(all.size, at => {
+    outlook_of(with_draft, entries[at], all[at].is_drafted, suggested.has(at))
+  })
+
   prove every at, outlook in outlooks { (outlook is :suggested) == program.has(at) }
   outlooks
 }
 
-fn outlook_of(found: Found, with_draft: Forecast, is_suggested: Bool) -> Outlook {
-  proved require with_draft.call.entries.has(found.drafted_entry())
+fn outlook_of(with_draft: Forecast, entry: Entry, is_drafted: Bool, is_suggested: Bool) -> Outlook {
+  proved require with_draft.call.entries.has(entry)
 
-  if found.is_drafted { return :drafted }
-  if is_suggested { :suggested } else { Outlook(with_draft.prospect(found.entry())) }
+  if is_drafted { return :drafted }
+  if is_suggested { :suggested } else { Outlook(with_draft.prospect(entry)) }
 }

@@ -23,11 +23,12 @@ export query show(chair: Staff, db: State, now: Now) -> Program {
     result.board.is_right(db) and drafted_call(db).is_most_fillable(result.fillable_with_draft)
   }
 
-  with_draft = Forecast(topics.wanted(db), access.drafted_entries(db, chair))
+  all = access.all_proposals(db, chair)
+  with_draft = Forecast(topics.wanted(db), all.map(it => it.drafted_entry()))
   Program {
     board: Board(db, now),
     fillable_with_draft: with_draft.fillable(),
-    proposals: review.listings(db, chair, access.all_proposals(db, chair)),
+    proposals: review.listings(db, chair, all),
   }
 }
 
