@@ -26,7 +26,7 @@ spec fn is_settled(before: State, after: State, found: Found, status: Status) ->
     and now.owner == found.speaker_id
     and opened(now) == Proposal { ..found.proposal, status }
     and not is_in_draft(after, found.id)
-    and (status is not :accepted or state.has_place(after, now.owner, opened(now).topic_id))
+    and (status is not :accepted or state.breaks_no_limit(after, now.owner, opened(now).topic_id))
     and every speaker: Text {
       if state.has_one_at_most(before, speaker) { state.has_one_at_most(after, speaker) }
     }

@@ -8,7 +8,7 @@ pub spec fn drafts_soundly(before: State, after: State) -> Bool {
         and stored.owner == speaker
         and opened(stored).status is :pending
         and opened(stored).topic_id == talk.topic_id
-        and has_place(after, speaker, talk.topic_id)
+        and breaks_no_limit(after, speaker, talk.topic_id)
     }
   }
 }
@@ -18,12 +18,12 @@ pub spec fn accepts_soundly(before: State, after: State) -> Bool {
     if after.proposals.row(id) is some(now)
         and opened(now).status is :accepted
         and not identical(before.proposals.row(id), after.proposals.row(id)) {
-      has_place(after, now.owner, opened(now).topic_id)
+      breaks_no_limit(after, now.owner, opened(now).topic_id)
     }
   }
 }
 
-pub spec fn has_place(db: State, speaker: Text, topic_id: Text) -> Bool {
+pub spec fn breaks_no_limit(db: State, speaker: Text, topic_id: Text) -> Bool {
   not db.disabled.has(speaker) and has_one_at_most(db, speaker) and is_within_wanted(db, topic_id)
 }
 
