@@ -41,7 +41,7 @@ These things are proved of every call to the server that succeeds. The proofs tr
 The rest is only tested. That includes that the right calls succeed, that speakers are refused the chairs' queries, mail, accounts, the averages that are shown, opening older data, and what the screens show and send. One test takes random steps on both the server and a model that tries every program, and another checks 900 proposals on the built server.
 
 ### Limits
-- **The tests for leaks don't reach every call.** Some tests in src/access.tests find no arguments for `ratings/rate`, `drafting/add_suggested`, `drafting/empty`, `announcing/announce`, `people/withdraw` or `reset/set_password`, so they'd miss a leak there. Its search for requests that break a rule never gets `people/withdraw` to save a change. `stet release` lists each gap.
+- **The tests for leaks don't reach every call.** Some tests in src/access.tests find no arguments for `ratings/rate`, `drafting/add_suggested`, `drafting/empty`, `announcing/announce`, `people/withdraw` or `reset/set_password`, so they'd miss a leak there. Its search for requests that break a rule never gets `people/withdraw` or `reset/set_password` to save a change. `stet release` lists each gap.
 - **The suggestion can hint at a chair's own rating,** since it's made from all the ratings.
 - **A speaker is an account.** Someone who joins twice counts twice, until a chair notices and disables one.
 - **Speed is only measured.** With 6,000 proposals, no call took more than a second. One announcement can decide about 34,000 proposals at most, since a request is limited to 2 MB.
